@@ -1,0 +1,43 @@
+// Decides how far one channel of one pixel may be boosted. The rules about noise and the limit are
+// all here, and hold whatever the fit has come up with.
+
+pub type NoiseFloor = F32 where 0.0 < it <= F32.max_value()
+pub type MaxGain = F32 where 1.0 <= it <= F32.max_value()
+
+pub data Limits { noise_floor: NoiseFloor, max_gain: MaxGain }
+
+// A channel's new value, and what the mask has to say about it.
+pub data Boosted { value: F32, is_unrecoverable: Bool, is_undercorrected: Bool }
+
+// Multiplies `signal`, which is a channel without its veil, by as much of `needed_gain` as is safe.
+pub inline fn boost(signal: F32, needed_gain: F32, limits: Limits) -> Boosted {
+  claim 0.0 <= result.value <= F32.max_value()
+  claim result.is_unrecoverable == not signal >= limits.noise_floor
+  claim if result.is_unrecoverable and signal > 0.0 { result.value == signal }
+  claim if signal <= 0.0 { result.value == 0.0 }
+  claim if signal > 0.0 { result.value <= signal * limits.max_gain }
+
+  // A channel with no mark got all that it needed.
+  claim if not result.is_unrecoverable and not result.is_undercorrected {
+    result.value == signal * needed_gain
+  }
+
+  is_unrecoverable = not signal >= limits.noise_floor
+  gain = if is_unrecoverable { 1.0 } else { lesser(needed_gain, allowed_gain(signal, limits)) }
+  product = signal * gain
+  value = if product > 0.0 { lesser(product, F32.max_value()) } else { 0.0 }
+  is_undercorrected = not is_unrecoverable and value != signal * needed_gain
+  Boosted { value, is_unrecoverable, is_undercorrected }
+}
+
+// Rises from 1 at the noise floor to the limit at twice the floor. With a step in its place, each
+// grain of noise that just cleared the floor would become a bright speck.
+inline fn allowed_gain(signal: F32, limits: Limits) -> F32 {
+  clearance = signal / limits.noise_floor - 1.0
+  lesser(1.0 + (limits.max_gain - 1.0) * clearance, limits.max_gain)
+}
+
+// Unlike `min`, this is one vector instruction, and it returns `bound` if `x` is a NaN.
+inline fn lesser(x: F32, bound: F32) -> F32 {
+  if x < bound { x } else { bound }
+}
