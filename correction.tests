@@ -1,0 +1,96 @@
+import ./water { Veil }
+
+const limits = Limits { noise_floor: 0.004, max_gain: 8.0 }
+
+const sea = Water {
+  red: WaterChannel { veil: Veil { level: 0.03, rate: 0.3 }, fade_rate: 0.4 },
+  green: WaterChannel { veil: Veil { level: 0.2, rate: 0.15 }, fade_rate: 0.1 },
+  blue: WaterChannel { veil: Veil { level: 0.35, rate: 0.12 }, fade_rate: 0.07 },
+}
+
+fn corrected(color: Rgb, distance: F32, water: Water = sea) -> (Rgb, u8) {
+  var pixels = [color], mask = [u8(0xff)]
+  correct(edit pixels, [distance], edit mask, water, limits)
+  (pixels[0], mask[0])
+}
+
+fn Rgb.is_near(self, red: F32, green: F32, blue: F32) -> Bool {
+  @red.is_near(red, 1e-4) and @green.is_near(green, 1e-4) and @blue.is_near(blue, 1e-4)
+}
+
+fn Rgb.bits(self) -> [u32; 3] { [@red.bits(), @green.bits(), @blue.bits()] }
+
+// These are a color of (0.6, 0.4, 0.2) as it's seen through `sea`, worked out by hand.
+const at_3_m = Rgb { red: 0.198519, green: 0.368802, blue: 0.267930 }
+const at_8_m = Rgb { red: 0.051736, green: 0.319493, blue: 0.330229 }
+const at_15_m = Rgb { red: 0.031154, green: 0.268172, blue: 0.362133 }
+
+test "a near pixel gets its color back" {
+  (color, mark) = corrected(at_3_m, 3.0)
+  expect color.is_near(0.6, 0.4, 0.2)
+  expect mark == 0
+}
+
+test "red that needs more than the limit gets the limit" {
+  (color, mark) = corrected(at_8_m, 8.0)
+  expect color.is_near(0.024457 * 8.0, 0.4, 0.2)
+  expect mark == picture.red_undercorrected
+}
+
+test "red that has sunk below the noise floor only loses its veil" {
+  (color, mark) = corrected(at_15_m, 15.0)
+  expect color.is_near(0.001487, 0.4, 0.2)
+  expect mark == picture.red_unrecoverable
+}
+
+test "a channel whose fading isn't known only loses its veil, and is marked" {
+  water = Water { ..sea, green: WaterChannel { ..sea.green, fade_rate: none } }
+  (color, mark) = corrected(at_3_m, 3.0, water)
+  expect color.is_near(0.6, 0.296327, 0.2)
+  expect mark == picture.green_undercorrected
+}
+
+test "a pixel of unknown distance is untouched" {
+  distance = each(F32(0), -0.0, -3.0, F32.nan(), F32.infinity(), -F32.infinity())
+  expect corrected(at_3_m, distance) == (at_3_m, picture.untouched | picture.unknown_distance)
+}
+
+test "a pixel with a channel that isn't finite is untouched" {
+  broken = Rgb { ..at_3_m, green: each(F32.nan(), F32.infinity(), -F32.infinity()) }
+  (color, mark) = corrected(broken, 3.0)
+  expect color.bits() == broken.bits()
+  expect mark == picture.untouched
+}
+
+// The model and the mask as README.md gives them, in double precision.
+fn plain_channel(value: F32, distance: F64, water: WaterChannel) -> (F64, u8) {
+  veil = F64(water.veil.level) * (1.0 - (-F64(water.veil.rate) * distance).exp())
+  signal = F64(value) - veil
+  floor = F64(limits.noise_floor)
+  if signal < floor { return (max(signal, 0.0), 1) }
+
+  fade_rate = water.fade_rate else return (signal, 8)
+  needed = (F64(fade_rate) * distance).exp()
+  allowed = 1.0 + (F64(limits.max_gain) - 1.0) * min(signal / floor - 1.0, 1.0)
+  if needed > allowed { (signal * allowed, 8) } else { (signal * needed, 0) }
+}
+
+test "a picture is corrected as a plain version would" (samples: List<(u8, u8, u8, u8)>) {
+  before = samples.map(((red, green, blue, _)) => Rgb {
+    red: F32(red) / 2000.0,
+    green: F32(green) / 500.0,
+    blue: F32(blue) / 255.0,
+  })
+
+  distances = samples.map(sample => 0.3 + F32(sample.3) / 8.0)
+  var pixels = copy before, mask = List.filled(samples.size, u8(0xff))
+  correct(edit pixels, distances, edit mask, sea, limits)
+
+  for i, color in before {
+    (red, red_mark) = plain_channel(color.red, distances[i], sea.red)
+    (green, green_mark) = plain_channel(color.green, distances[i], sea.green)
+    (blue, blue_mark) = plain_channel(color.blue, distances[i], sea.blue)
+    expect pixels[i].is_near(F32(red), F32(green), F32(blue))
+    expect mask[i] == red_mark | (green_mark << 1) | (blue_mark << 2)
+  }
+}

@@ -1,0 +1,39 @@
+// The model of the water. For each channel, at a distance of z, the camera sees
+//
+//     color * exp(-fade_rate * z) + level * (1 - exp(-rate * z))
+//
+// The first term is the fading light of the reef, and the second is the veil. They have separate
+// rates, as Akkaynak and Treibitz showed that they do in the sea (CVPR 2018).
+
+// Light that the water scatters toward the camera.
+pub data Veil {
+  // The channel's value in open water, where the veil is all that there is to see.
+  level: F32,
+  // How quickly the veil approaches that level, per unit of distance.
+  rate: F32,
+}
+
+// What the water does to one channel.
+pub data WaterChannel {
+  veil: Veil,
+  // How quickly the reef's light fades, per unit of distance. It's none if too little of the
+  // channel was above the noise floor to tell, and then the channel isn't boosted.
+  fade_rate: F32?,
+}
+
+// What the water does to each channel.
+pub data Water { red: WaterChannel, green: WaterChannel, blue: WaterChannel }
+
+// Returns the light that the veil adds to a pixel at this distance. The clamp changes nothing for
+// a fitted veil. It's there so that no fit, however wrong, can brighten a pixel.
+pub inline fn Veil.at(self, distance: F32) -> F32 {
+  claim result >= 0.0
+
+  light = @level * (1.0 - (-@rate * distance).exp())
+  if light > 0.0 { light } else { 0.0 }
+}
+
+// Returns the gain that would undo the fading over this distance, or 1 if that isn't known.
+pub inline fn WaterChannel.needed_gain(self, distance: F32) -> F32 {
+  ((@fade_rate else 0.0) * distance).exp()
+}
