@@ -45,3 +45,13 @@ pub inline fn is_usable(color: Rgb, distance: F32) -> Bool {
 pub inline fn untouched_mark(distance: F32) -> u8 {
   if is_known(distance) { untouched } else { untouched | unknown_distance }
 }
+
+pub type Channel = red | green | blue
+
+pub fn Rgb.get(self, channel: Channel) -> F32 {
+  match channel {
+    :red => @red
+    :green => @green
+    :blue => @blue
+  }
+}

@@ -1,0 +1,41 @@
+// Picks the pixels that the water is fitted to.
+
+import random
+import ./picture { Rgb, is_known }
+
+pub data Sample { color: Rgb, distance: F32 }
+
+// Returns about `wanted` of the usable pixels, or all of them if there are no more, nearest first.
+// Only known distances count, so a sparse distance map gives as many samples as a dense one.
+pub fn pick(pixels: [Rgb], distances: [F32], wanted: Int) -> List<Sample> {
+  require distances.size == pixels.size, wanted > 0
+
+  mean_gap = max(count_known(distances).ceil_div(wanted) - 1, 0)
+
+  // Even gaps could line up with the rows, and see only a few columns. The seed is fixed so that
+  // the same picture always gets the same correction.
+  var gaps = random.new(0), to_skip = 0, samples = List<Sample>()
+  for i, distance in distances {
+    if not is_known(distance) { continue }
+    if to_skip > 0 {
+      to_skip -= 1
+    } else if pixels[i].is_finite() {
+      samples.push(Sample { color: pixels[i], distance })
+      to_skip = gaps.between(0, 2 * mean_gap)
+    }
+  }
+
+  samples.sort_by_int(sample => sample.distance.ordered_bits())
+  samples
+}
+
+simd fn count_known(distances: [F32]) -> Int { distances.count(distance => is_known(distance)) }
+
+// Returns the distance from the near end of the scene to the far end. It leaves out the nearest and
+// the farthest 2% of the samples, so that a few wrong distances don't make a flat wall look deep.
+pub fn span(nearest_first: [Sample]) -> F32 {
+  if nearest_first.is_empty() { return 0.0 }
+
+  strays = nearest_first.size / 50
+  nearest_first[nearest_first.size - 1 - strays].distance - nearest_first[strays].distance
+}
