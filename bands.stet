@@ -1,0 +1,105 @@
+// Groups the samples by distance, and measures the darkest and the mean color at each range.
+
+import sorted
+import ./picture { Channel, Rgb }
+import ./samples { Sample }
+
+// With fewer samples than this, a band is unlikely to hold a shadow.
+const min_samples = 100
+
+// A band reaches at least 3% past its nearest sample. The veil hardly changes over that distance.
+const min_depth: F32 = 1.03
+
+// The darkest fiftieth of a band is taken to be black.
+const samples_per_dark_one = 50
+
+// What was seen at one range.
+pub data Band {
+  sample_count: Size,
+  // The mean color, at the median distance.
+  typical: Sample,
+  // The color and the distance of the darkest pixels, which show nothing but the veil.
+  darkest: Sample,
+}
+
+// Returns the bands, nearest first. Samples at the same distance are always in the same band.
+pub fn split(nearest_first: [Sample], noise_floor: F32) -> List<Band> {
+  var bands = List<Band>(), start = 0
+  while nearest_first.size - start >= min_samples {
+    rest = nearest_first[start..]
+    size = first_band_size(rest)
+    bands.push(measure(rest[..size], noise_floor))
+    start += size
+  }
+
+  bands
+}
+
+fn first_band_size(samples: [Sample]) -> Size {
+  require samples.size >= min_samples
+
+  far_edge = max(samples[0].distance * min_depth, samples[min_samples - 1].distance)
+  var size = min_samples
+  while size < samples.size and samples[size].distance <= far_edge { size += 1 }
+
+  // What's left joins this band if it's too little for one of its own.
+  if samples.size - size < min_samples { samples.size } else { size }
+}
+
+fn measure(samples: [Sample], noise_floor: F32) -> Band {
+  require samples.size >= min_samples
+
+  color = Rgb { red: mean(samples, :red), green: mean(samples, :green), blue: mean(samples, :blue) }
+  Band {
+    sample_count: samples.size,
+    typical: Sample { color, distance: samples[samples.size / 2].distance },
+    darkest: darkest(samples, noise_floor),
+  }
+}
+
+fn mean(samples: [Sample], channel: Channel) -> F32 {
+  var total = 0.0
+  for sample in samples { total += sample.color.get(channel) }
+  F32(total / F64(samples.size))
+}
+
+fn darkest(samples: [Sample], noise_floor: F32) -> Sample {
+  require samples.size >= min_samples
+
+  dark_count = samples.size / samples_per_dark_one
+  var by_brightness = copy samples
+  sorted.select_nth(edit by_brightness, dark_count, (a, b) => brightness(a) < brightness(b))
+  estimate = median_sample(by_brightness[..dark_count])
+
+  // Those samples were picked partly because their noise was negative, so they're darker than the
+  // veil, and the difference would pass for signal. The samples that look like them aren't.
+  alike = samples.filter(sample => are_alike(sample.color, estimate.color, noise_floor))
+  if alike.size > dark_count { median_sample(alike) } else { estimate }
+}
+
+fn brightness(sample: Sample) -> F32 { sample.color.red + sample.color.green + sample.color.blue }
+
+fn are_alike(a: Rgb, b: Rgb, noise_floor: F32) -> Bool {
+  Channel.all.all(channel => a.get(channel).is_near(b.get(channel), noise_floor))
+}
+
+// A median, unlike a mean, isn't moved by a dead pixel or by one with the wrong distance.
+fn median_sample(samples: [Sample]) -> Sample {
+  require samples.size > 0
+
+  color = Rgb {
+    red: median(samples.map(sample => sample.color.red)),
+    green: median(samples.map(sample => sample.color.green)),
+    blue: median(samples.map(sample => sample.color.blue)),
+  }
+
+  Sample { color, distance: median(samples.map(sample => sample.distance)) }
+}
+
+fn median(take values: List<F32>) -> F32 {
+  require values.size > 0
+
+  middle = values.size / 2
+  sorted.select_nth(edit values, middle, (a, b) => a < b)
+  values[middle]
+}

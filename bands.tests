@@ -1,0 +1,49 @@
+import random
+
+fn gray(value: F32, distance: F32) -> Sample {
+  Sample { color: Rgb { red: value, green: value, blue: value }, distance }
+}
+
+fn band_sizes(distances: [F32]) -> List<Int> {
+  split(distances.map(distance => gray(0.5, distance)), 0.01).map(band => band.sample_count)
+}
+
+fn repeated(count: Size, distance: F32) -> List<F32> { List.filled(count, distance) }
+
+test "a band has at least 100 samples, and is at least 3% deep" {
+  expect band_sizes(repeated(99, 2.0)) == []
+  expect band_sizes(repeated(100, 2.0) + repeated(100, 2.05)) == [200]
+  expect band_sizes(repeated(100, 2.0) + repeated(100, 2.07)) == [100, 100]
+  expect band_sizes(repeated(99, 2.0) + repeated(150, 3.0) + repeated(100, 4.0)) == [249, 100]
+  expect band_sizes(repeated(100, 2.0) + repeated(100, 3.0) + repeated(99, 4.0)) == [100, 199]
+}
+
+test "every sample is in one band" (runs: List<(u8, u8)>) {
+  distances = runs.flat_map(((count, step)) => repeated(count, 1.0 + F32(step) / 16.0)).sorted()
+  sizes = band_sizes(distances)
+  expect sizes.sum() == if distances.size < 100 { 0 } else { distances.size }
+  expect sizes.all(size => size >= 100)
+}
+
+test "a band has the mean color, and the color of its shadows in spite of a dead pixel" {
+  samples = [gray(0.0, 4.0)] + List.filled(19, gray(0.25, 4.0)) + List.filled(180, gray(0.5, 4.1))
+  expect split(samples, 0.01)
+    == [Band { sample_count: 200, typical: gray(0.47375, 4.1), darkest: gray(0.25, 4.0) }]
+}
+
+test "noise doesn't make the darkest color too dark" {
+  var rng = random.new(1), samples = List<Sample>()
+  for _ in 0..2000 {
+    (red, green) = rng.normal32_pair()
+    (blue, _) = rng.normal32_pair()
+    color = Rgb { red: 0.1 + red * 0.01, green: 0.2 + green * 0.01, blue: 0.3 + blue * 0.01 }
+    samples.push(Sample { color, distance: 5.0 })
+  }
+
+  // The darkest 2% alone are about 0.015 too dark.
+  expect are_alike(
+    split(samples, 0.03)[0].darkest.color,
+    Rgb { red: 0.1, green: 0.2, blue: 0.3 },
+    0.003,
+  )
+}
