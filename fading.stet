@@ -1,0 +1,50 @@
+// Estimates how quickly a channel fades.
+//
+// It assumes that the reef has about the same mean color at every range, so that what's left of
+// that color once the veil is removed shows the fading.
+
+import ./bands { Band }
+import ./picture { Channel }
+import ./votes { Vote }
+import ./water { Veil }
+
+data Point { distance: F64, log_signal: F64, weight: F64 }
+
+// Returns the rate per unit of distance, or none unless the channel is above the noise floor in two
+// bands that are at least `min_span` apart.
+//
+// Each such pair of bands gives a rate, and the answer is their median (the Theil-Sen estimator),
+// so a patch of white sand or a dark cave at one range doesn't tilt it.
+pub fn fit(
+  nearest_first: [Band],
+  channel: Channel,
+  veil: Veil,
+  noise_floor: F32,
+  min_span: F32,
+) -> F32? {
+  require min_span > 0.0
+
+  var points = List<Point>()
+  for band in nearest_first {
+    distance = band.typical.distance
+    signal = band.typical.color.get(channel) - veil.at(distance)
+    if signal >= noise_floor {
+      points.push(Point { distance, log_signal: F64(signal).ln(), weight: F64(band.sample_count) })
+    }
+  }
+
+  var rates = List<Vote>()
+  for i, near in points {
+    for far in points[i + 1..] {
+      gap = far.distance - near.distance
+      if gap < min_span { continue }
+      rates.push(Vote {
+        value: (near.log_signal - far.log_signal) / gap,
+        weight: near.weight * far.weight,
+      })
+    }
+  }
+
+  // Water never adds to the reef's light, so a reef that's brighter far away is just paler there.
+  F32(max(try votes.quantile(rates, 0.5), 0.0))
+}
