@@ -5,7 +5,7 @@ import ./picture { Channel, Rgb }
 import ./samples { Sample }
 
 // With fewer samples than this, a band is unlikely to hold a shadow.
-const min_samples = 100
+pub const min_samples = 100
 
 // A band reaches at least 3% past its nearest sample. The veil hardly changes over that distance.
 const min_depth: F32 = 1.03

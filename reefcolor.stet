@@ -1,1 +1,95 @@
 // Removes haze and color loss from a reef photograph, given the distance to each pixel.
+
+import ./bands { Band }
+import ./boost { Limits, MaxGain, NoiseFloor }
+import ./correction
+import ./fading
+import ./picture { Channel, Rgb, untouched_mark }
+import ./samples
+import ./veil
+import ./water { Water, WaterChannel }
+
+// Each of these has to be finite.
+pub data Settings {
+  // The least signal that isn't noise, on the pixels' own scale. About three standard deviations
+  // of the camera's noise is right. It has to be above 0.
+  noise_floor: F32,
+  // The most that any channel may be multiplied by. It has to be at least 1.
+  max_gain: F32,
+  // The least distance that a scene has to span, in the map's own unit. It has to be above 0.
+  min_span: F32,
+}
+
+// In every case but the first, the picture is left alone and its whole mask says `untouched`.
+pub type Outcome =
+  // The picture was corrected for this water.
+  | restored(Water)
+  // Fewer than 300 pixels have a known distance and a finite color.
+  | too_few_pixels
+  // The scene spans less than `min_span`, or has fewer than three ranges to compare.
+  | too_little_distance
+  // No channel is above the noise floor over as much as `min_span`.
+  | too_little_signal
+
+// A mistake in the call. Neither the picture nor the mask has been changed.
+pub type BadInput = sizes_differ | bad_noise_floor | bad_max_gain | bad_min_span
+
+// The model has only three numbers for each channel, so more samples would just take longer.
+const wanted_samples = 200_000
+
+// Any two ranges fit some veil, so it takes a third to tell anything.
+const min_bands = 3
+
+// Returns settings that suit pixels from 0 to 1, and distances in meters.
+export fn default_settings() -> Settings {
+  Settings { noise_floor: 0.004, max_gain: 10.0, min_span: 1.0 }
+}
+
+// Fits the water to the picture, corrects the picture in place, and says in `mask` how reliable
+// each pixel is. All three have one item for each pixel, in the same order.
+export fn restore(
+  edit pixels: [Rgb],
+  distances: [F32],
+  edit mask: [u8],
+  settings: Settings,
+) -> Outcome fails BadInput {
+  if distances.size != pixels.size or mask.size != pixels.size { fail :sizes_differ }
+  noise_floor = NoiseFloor.of(settings.noise_floor) else fail :bad_noise_floor
+  max_gain = MaxGain.of(settings.max_gain) else fail :bad_max_gain
+  if not 0.0 < settings.min_span <= F32.max_value() { fail :bad_min_span }
+
+  outcome = fit_water(pixels, distances, noise_floor, settings.min_span)
+  if outcome is :restored(water) {
+    correction.correct(edit pixels, distances, edit mask, water, Limits { noise_floor, max_gain })
+  } else {
+    for i, distance in distances { mask[i] = untouched_mark(distance) }
+  }
+
+  outcome
+}
+
+fn fit_water(pixels: [Rgb], distances: [F32], noise_floor: F32, min_span: F32) -> Outcome {
+  require distances.size == pixels.size, min_span > 0.0
+
+  picked = samples.pick(pixels, distances, wanted_samples)
+  if picked.size < min_bands * bands.min_samples { return :too_few_pixels }
+  if samples.span(picked) < min_span { return :too_little_distance }
+
+  ranges = bands.split(picked, noise_floor)
+  if ranges.size < min_bands { return :too_little_distance }
+
+  red = fit_channel(ranges, :red, noise_floor, min_span)
+  green = fit_channel(ranges, :green, noise_floor, min_span)
+  blue = fit_channel(ranges, :blue, noise_floor, min_span)
+  if [red, green, blue].all(channel => channel.fade_rate is none) { return :too_little_signal }
+
+  :restored(Water { red, green, blue })
+}
+
+fn fit_channel(ranges: [Band], channel: Channel, noise_floor: F32, min_span: F32) -> WaterChannel {
+  require ranges.size > 0, min_span > 0.0
+
+  fitted_veil = veil.fit(ranges, channel)
+  fade_rate = fading.fit(ranges, channel, fitted_veil, noise_floor, min_span)
+  WaterChannel { veil: fitted_veil, fade_rate }
+}

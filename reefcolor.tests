@@ -1,0 +1,121 @@
+import ./picture { unknown_distance, untouched }
+import ./scenes { Photo, Scene, lagoon, river_mouth }
+
+data Restored { outcome: Outcome, pixels: List<Rgb>, mask: List<u8> }
+
+fn restored(photo: Photo, settings: Settings = default_settings()) -> Restored {
+  var pixels = copy photo.pixels, mask = List.filled(pixels.size, u8(0xff))
+  outcome = restore(edit pixels, photo.distances, edit mask, settings)
+  Restored { outcome, pixels, mask }
+}
+
+// Returns the mean error in a channel, over the pixels that the mask doesn't warn about.
+fn mean_error(photo: Photo, result: Restored, channel: Channel) -> F32 {
+  warnings = (u8(0b1001) << Int(channel)) | untouched
+  var total = F32(0), count = 0
+  for i, color in result.pixels {
+    if (result.mask[i] & warnings) != 0 { continue }
+    total += (color.get(channel) - photo.truth[i].get(channel)).abs()
+    count += 1
+  }
+
+  expect count >= photo.pixels.size / 10
+  total / F32(count)
+}
+
+fn expect_left_alone(photo: Photo, outcome: Outcome) {
+  result = restored(photo)
+  expect result.outcome == outcome
+  expect result.pixels == photo.pixels
+  expect result.mask.all(mark => mark == untouched)
+}
+
+test "a reef gets its colors back, in blue water and in green" {
+  photo = Scene { sea: each(lagoon, river_mouth) }.photograph()
+  result = restored(photo)
+  for channel in Channel.all { expect mean_error(photo, result, channel) < 0.02 }
+}
+
+test "the water that's reported is the water that was there" {
+  :restored(water) = restored(Scene {}.photograph()).outcome else panic("it was left alone")
+  for (found, truth) in [
+    (water.red, lagoon.red),
+    (water.green, lagoon.green),
+    (water.blue, lagoon.blue),
+  ] {
+    expect F64(found.veil.level).is_near(truth.veil_level, truth.veil_level / 20.0)
+    expect F64(found.veil.rate).is_near(truth.veil_rate, truth.veil_rate / 20.0)
+    expect found.fade_rate is some(rate)
+      and F64(rate).is_near(truth.fade_rate, truth.fade_rate / 20.0)
+  }
+}
+
+test "a scene that spans too little distance is left alone" {
+  photo = Scene { nearest: 3.0, farthest: each(3.0, 3.9) }.photograph()
+  expect_left_alone(photo, :too_little_distance)
+}
+
+test "a scene that spans just enough is corrected" {
+  photo = Scene { nearest: 3.0, farthest: 4.1 }.photograph()
+  result = restored(photo)
+  for channel in Channel.all { expect mean_error(photo, result, channel) < 0.04 }
+}
+
+test "a few wrong distances don't make a flat wall look deep" {
+  var photo = Scene { nearest: 3.0, farthest: 3.2 }.photograph()
+  for i in 0..photo.distances.size by 60 { photo.distances[i] = 4.0 + F32(i) / 100.0 }
+  expect_left_alone(photo, :too_little_distance)
+}
+
+test "two ranges aren't enough" {
+  var photo = Scene {}.photograph()
+  for edit distance in photo.distances {
+    distance = if distance < 6.0 { 3.0 } else { 9.0 }
+  }
+
+  expect_left_alone(photo, :too_little_distance)
+}
+
+test "a picture with too few pixels is left alone" {
+  expect_left_alone(Scene { size: each(0, 1, 299) }.photograph(), :too_few_pixels)
+  expect restored(Scene { size: 300 }.photograph()).outcome is :restored(_)
+}
+
+test "a picture of nothing but haze is left alone" {
+  expect_left_alone(Scene { nearest: 100.0, farthest: 200.0 }.photograph(), :too_little_signal)
+}
+
+test "pixels of unknown distance are unchanged, and have no say in the fit" {
+  photo = Scene {}.photograph()
+  glare = List.filled(5000, Rgb { red: 9.0, green: -1.0, blue: 0.5 })
+  misses = List.filled_by(glare.size, i => [F32(0), -1.0, F32.nan(), F32.infinity()][i % 4])
+  result =
+    restored(Photo { ..photo, pixels: glare + photo.pixels, distances: misses + photo.distances })
+
+  without = restored(photo)
+  expect result.pixels == glare + without.pixels
+  expect result.mask == List.filled(glare.size, untouched | unknown_distance) + without.mask
+}
+
+fn expect_refused(distance_count: Size, mask_size: Size, settings: Settings, problem: BadInput) {
+  photo = Scene { size: 400 }.photograph()
+  distances = List.filled_by(distance_count, i => 1.0 + F32(i) / 40.0)
+  var pixels = copy photo.pixels, mask = List.filled(mask_size, u8(0xff))
+  expect restore(edit pixels, distances, edit mask, settings) fails found and found == problem
+  expect pixels == photo.pixels
+  expect mask.all(mark => mark == 0xff)
+}
+
+test "buffers of different sizes are refused" {
+  expect_refused(each(399, 401), 400, default_settings(), :sizes_differ)
+  expect_refused(400, each(399, 401), default_settings(), :sizes_differ)
+}
+
+test "a setting that's out of range is refused" {
+  good = default_settings()
+  bad = each(F32(0), -1.0, F32.nan(), F32.infinity())
+  expect_refused(400, 400, Settings { ..good, noise_floor: bad }, :bad_noise_floor)
+  expect_refused(400, 400, Settings { ..good, max_gain: bad }, :bad_max_gain)
+  expect_refused(400, 400, Settings { ..good, max_gain: 0.99 }, :bad_max_gain)
+  expect_refused(400, 400, Settings { ..good, min_span: bad }, :bad_min_span)
+}

@@ -1,0 +1,59 @@
+// Makes photographs whose true colors are known. It shares no arithmetic with the library.
+
+import arrays
+import random
+import ./picture { Rgb }
+
+// What the water really does to one channel.
+pub data Optics { veil_level: F64, veil_rate: F64, fade_rate: F64 }
+
+pub data Sea { red: Optics, green: Optics, blue: Optics }
+
+pub const lagoon = Sea {
+  red: Optics { veil_level: 0.03, veil_rate: 0.3, fade_rate: 0.4 },
+  green: Optics { veil_level: 0.2, veil_rate: 0.15, fade_rate: 0.1 },
+  blue: Optics { veil_level: 0.35, veil_rate: 0.12, fade_rate: 0.07 },
+}
+
+pub const river_mouth = Sea {
+  red: Optics { veil_level: 0.08, veil_rate: 0.5, fade_rate: 0.6 },
+  green: Optics { veil_level: 0.3, veil_rate: 0.35, fade_rate: 0.25 },
+  blue: Optics { veil_level: 0.25, veil_rate: 0.4, fade_rate: 0.3 },
+}
+
+pub data Scene {
+  sea: Sea = lagoon,
+  nearest: F64 = 1.0,
+  farthest: F64 = 12.0,
+  size: Size = 12_000,
+  // The standard deviation of the camera's noise.
+  noise: F64 = 0.001,
+  // How much light the shadows reflect. A tenth of the reef is in shadow.
+  shadow: F64 = 0.0,
+}
+
+pub data Photo { pixels: List<Rgb>, distances: List<F32>, truth: List<Rgb> }
+
+// The pixels go evenly from the nearest distance to the farthest.
+pub fn Scene.photograph(self) -> Photo {
+  var rng = random.new(7), photo = Photo { pixels: [], distances: [], truth: [] }
+  for i in 0..@size {
+    distance = @nearest + (@farthest - @nearest) * F64(i) / F64(@size)
+    is_shadow = rng.chance(0.1)
+    [red, green, blue] =
+      arrays.map([0; 3], _ => if is_shadow { @shadow } else { 0.1 + 0.6 * rng.float() })
+    photo.truth.push(Rgb { red: F32(red), green: F32(green), blue: F32(blue) })
+    photo.distances.push(F32(distance))
+    photo.pixels.push(Rgb {
+      red: F32(@sea.red.seen(red, distance) + @noise * rng.normal()),
+      green: F32(@sea.green.seen(green, distance) + @noise * rng.normal()),
+      blue: F32(@sea.blue.seen(blue, distance) + @noise * rng.normal()),
+    })
+  }
+
+  photo
+}
+
+pub fn Optics.seen(self, color: F64, distance: F64) -> F64 {
+  color * (-@fade_rate * distance).exp() + @veil_level * (1.0 - (-@veil_rate * distance).exp())
+}
