@@ -1,6 +1,5 @@
 // Makes photographs whose true colors are known. It shares no arithmetic with the library.
 
-import arrays
 import random
 import ./picture { Rgb }
 
@@ -40,8 +39,9 @@ pub fn Scene.photograph(self) -> Photo {
   for i in 0..@size {
     distance = @nearest + (@farthest - @nearest) * F64(i) / F64(@size)
     is_shadow = rng.chance(0.1)
-    [red, green, blue] =
-      arrays.map([0; 3], _ => if is_shadow { @shadow } else { 0.1 + 0.6 * rng.float() })
+    red = if is_shadow { @shadow } else { 0.1 + 0.6 * rng.float() }
+    green = if is_shadow { @shadow } else { 0.1 + 0.6 * rng.float() }
+    blue = if is_shadow { @shadow } else { 0.1 + 0.6 * rng.float() }
     photo.truth.push(Rgb { red: F32(red), green: F32(green), blue: F32(blue) })
     photo.distances.push(F32(distance))
     photo.pixels.push(Rgb {
