@@ -1,4 +1,4 @@
-// Groups the samples by distance, and measures the darkest and the mean color at each range.
+// Groups the samples by distance, and measures the darkest and the typical color at each range.
 
 import sorted
 import ./picture { Channel, Rgb }
@@ -16,7 +16,7 @@ const samples_per_dark_one = 50
 // What was seen at one range.
 pub data Band {
   sample_count: Size,
-  // The mean color, at the median distance.
+  // The mean color without its extremes, at the median distance.
   typical: Sample,
   // The color and the distance of the darkest pixels, which show nothing but the veil.
   darkest: Sample,
@@ -35,6 +35,23 @@ pub fn split(nearest_first: [Sample], noise_floor: F32) -> List<Band> {
   bands
 }
 
+// Returns how much say each band has in a fit. That grows as this power of its distance, because a
+// near pixel covers less of the reef than a far one, and there are more of them.
+//
+// Size and distance count only up to a point. Otherwise a wall, or open water that the map puts a
+// kilometer away, would outvote all the other bands together.
+pub fn weights(bands: [Band], distance_power: Int) -> List<F64> {
+  require bands.size > 0
+
+  max_count = median(bands.map(band => F32(band.sample_count)))
+  max_distance = 5.0 * F64(bands[bands.size / 2].typical.distance)
+  bands.map(band => {
+    count = min(F32(band.sample_count), max_count)
+    distance = min(F64(band.typical.distance), max_distance)
+    F64(count) * distance.powi(distance_power)
+  })
+}
+
 fn first_band_size(samples: [Sample]) -> Size {
   require samples.size >= min_samples
 
@@ -49,7 +66,12 @@ fn first_band_size(samples: [Sample]) -> Size {
 fn measure(samples: [Sample], noise_floor: F32) -> Band {
   require samples.size >= min_samples
 
-  color = Rgb { red: mean(samples, :red), green: mean(samples, :green), blue: mean(samples, :blue) }
+  color = Rgb {
+    red: middle_mean(samples, :red),
+    green: middle_mean(samples, :green),
+    blue: middle_mean(samples, :blue),
+  }
+
   Band {
     sample_count: samples.size,
     typical: Sample { color, distance: samples[samples.size / 2].distance },
@@ -57,10 +79,17 @@ fn measure(samples: [Sample], noise_floor: F32) -> Band {
   }
 }
 
-fn mean(samples: [Sample], channel: Channel) -> F32 {
-  var total = 0.0
-  for sample in samples { total += sample.color.get(channel) }
-  F32(total / F64(samples.size))
+// Leaves out the brightest and the darkest quarter. Otherwise a glint, or a few near pixels with
+// the wrong distance, would outweigh all the red that's left at a far range.
+fn middle_mean(samples: [Sample], channel: Channel) -> F32 {
+  require samples.size >= min_samples
+
+  quarter = samples.size / 4
+  var values = samples.map(sample => sample.color.get(channel)), total = 0.0
+  sorted.select_nth(edit values, quarter, (a, b) => a < b)
+  sorted.select_nth(edit values[quarter..], 2 * quarter, (a, b) => a < b)
+  for value in values[quarter..3 * quarter] { total += value }
+  F32(total / F64(2 * quarter))
 }
 
 fn darkest(samples: [Sample], noise_floor: F32) -> Sample {

@@ -25,10 +25,12 @@ test "every sample is in one band" (runs: List<(u8, u8)>) {
   expect sizes.all(size => size >= 100)
 }
 
-test "a band has the mean color, and the color of its shadows in spite of a dead pixel" {
-  samples = [gray(0.0, 4.0)] + List.filled(19, gray(0.25, 4.0)) + List.filled(180, gray(0.5, 4.1))
+test "a band's typical and darkest colors aren't moved by a dead pixel or a glint" {
+  shadows = List.filled(99, gray(0.25, 4.0))
+  sand = List.filled(99, gray(0.5, 4.1))
+  samples = [gray(0.0, 4.0)] + shadows + sand + [gray(90.0, 4.1)]
   expect split(samples, 0.01)
-    == [Band { sample_count: 200, typical: gray(0.47375, 4.1), darkest: gray(0.25, 4.0) }]
+    == [Band { sample_count: 200, typical: gray(0.375, 4.1), darkest: gray(0.25, 4.0) }]
 }
 
 test "noise doesn't make the darkest color too dark" {

@@ -1,6 +1,6 @@
 // Estimates how quickly a channel fades.
 //
-// It assumes that the reef has about the same mean color at every range, so that what's left of
+// It assumes that the reef has about the same typical color at every range, so that what's left of
 // that color once the veil is removed shows the fading.
 
 import ./bands { Band }
@@ -11,7 +11,7 @@ import ./water { Veil }
 data Point { distance: F64, log_signal: F64, weight: F64 }
 
 // Returns the rate per unit of distance, or none unless the channel is above the noise floor in two
-// bands that are at least `min_span` apart.
+// bands that are at least `min_gap` apart.
 //
 // Each such pair of bands gives a rate, and the answer is their median (the Theil-Sen estimator),
 // so a patch of white sand or a dark cave at one range doesn't tilt it.
@@ -20,16 +20,17 @@ pub fn fit(
   channel: Channel,
   veil: Veil,
   noise_floor: F32,
-  min_span: F32,
+  min_gap: F64,
 ) -> F32? {
-  require min_span > 0.0
+  require nearest_first.size > 0, min_gap > 0.0
 
+  weights = bands.weights(nearest_first, distance_power: 1)
   var points = List<Point>()
-  for band in nearest_first {
+  for i, band in nearest_first {
     distance = band.typical.distance
     signal = band.typical.color.get(channel) - veil.at(distance)
     if signal >= noise_floor {
-      points.push(Point { distance, log_signal: F64(signal).ln(), weight: F64(band.sample_count) })
+      points.push(Point { distance, log_signal: F64(signal).ln(), weight: weights[i] })
     }
   }
 
@@ -37,7 +38,7 @@ pub fn fit(
   for i, near in points {
     for far in points[i + 1..] {
       gap = far.distance - near.distance
-      if gap < min_span { continue }
+      if gap < min_gap { continue }
       rates.push(Vote {
         value: (near.log_signal - far.log_signal) / gap,
         weight: near.weight * far.weight,

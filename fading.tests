@@ -12,7 +12,7 @@ fn rate_of(signal: fn(F32) -> F32) -> F32? {
     Band { sample_count: 500, typical, darkest: typical }
   })
 
-  fit(bands, :red, sea, noise_floor: 0.004, min_span: 1.0)
+  fit(bands, :red, sea, noise_floor: 0.004, min_gap: 1.0)
 }
 
 fn faded(rate: F32, distance: F32) -> F32 { 0.4 * (-rate * distance).exp() }
@@ -32,7 +32,7 @@ test "ranges that hold only noise don't flatten it" {
   expect found is some(rate) and rate.is_near(1.0, 1e-4)
 }
 
-test "there's no rate unless the channel clears the noise over the least span" {
+test "there's no rate unless the channel clears the noise over the least gap" {
   expect rate_of(_ => 0.003) is none
   expect rate_of(distance => if distance <= 1.5 { 0.1 } else { 0.0 }) is none
   expect rate_of(distance => if distance <= 2.0 { 0.1 } else { 0.0 }) is not none

@@ -24,11 +24,11 @@ pub data Settings {
 pub type Outcome =
   // The picture was corrected for this water.
   | restored(Water)
-  // Fewer than 300 pixels have a known distance and a finite color.
+  // Fewer than 312 pixels have a known distance and a finite color.
   | too_few_pixels
   // The scene spans less than `min_span`, or has fewer than three ranges to compare.
   | too_little_distance
-  // No channel is above the noise floor over as much as `min_span`.
+  // No channel is above the noise floor over even half of `min_span`.
   | too_little_signal
 
 // A mistake in the call. Neither the picture nor the mask has been changed.
@@ -72,10 +72,11 @@ fn fit_water(pixels: [Rgb], distances: [F32], noise_floor: F32, min_span: F32) -
   require distances.size == pixels.size, min_span > 0.0
 
   picked = samples.pick(pixels, distances, wanted_samples)
-  if picked.size < min_bands * bands.min_samples { return :too_few_pixels }
-  if samples.span(picked) < min_span { return :too_little_distance }
+  kept = samples.without_strays(picked)
+  if kept.size < min_bands * bands.min_samples { return :too_few_pixels }
+  if kept[kept.size - 1].distance - kept[0].distance < min_span { return :too_little_distance }
 
-  ranges = bands.split(picked, noise_floor)
+  ranges = bands.split(kept, noise_floor)
   if ranges.size < min_bands { return :too_little_distance }
 
   red = fit_channel(ranges, :red, noise_floor, min_span)
@@ -89,7 +90,10 @@ fn fit_water(pixels: [Rgb], distances: [F32], noise_floor: F32, min_span: F32) -
 fn fit_channel(ranges: [Band], channel: Channel, noise_floor: F32, min_span: F32) -> WaterChannel {
   require ranges.size > 0, min_span > 0.0
 
-  fitted_veil = veil.fit(ranges, channel)
-  fade_rate = fading.fit(ranges, channel, fitted_veil, noise_floor, min_span)
+  fitted_veil = veil.fit(ranges, channel, noise_floor)
+
+  // With the whole span as the gap, a scene that barely passed would have one pair of ranges at
+  // most.
+  fade_rate = fading.fit(ranges, channel, fitted_veil, noise_floor, min_gap: F64(min_span) / 2.0)
   WaterChannel { veil: fitted_veil, fade_rate }
 }

@@ -23,6 +23,11 @@ fn mean_error(photo: Photo, result: Restored, channel: Channel) -> F32 {
   total / F32(count)
 }
 
+fn expect_colors_back(photo: Photo, tolerance: F32) {
+  result = restored(photo)
+  for channel in Channel.all { expect mean_error(photo, result, channel) < tolerance }
+}
+
 fn expect_left_alone(photo: Photo, outcome: Outcome) {
   result = restored(photo)
   expect result.outcome == outcome
@@ -32,8 +37,7 @@ fn expect_left_alone(photo: Photo, outcome: Outcome) {
 
 test "a reef gets its colors back, in blue water and in green" {
   photo = Scene { sea: each(lagoon, river_mouth) }.photograph()
-  result = restored(photo)
-  for channel in Channel.all { expect mean_error(photo, result, channel) < 0.02 }
+  expect_colors_back(photo, 0.02)
 }
 
 test "the water that's reported is the water that was there" {
@@ -50,15 +54,50 @@ test "the water that's reported is the water that was there" {
   }
 }
 
+// Most of its pixels are near, and its shadows aren't quite black.
+const sea_floor = Scene { farthest: 20.0, size: 30_000, shadow: 0.02, has_perspective: true }
+
+test "far red that holds only noise isn't boosted, however many pixels are near" {
+  photo = Scene { ..sea_floor, sea: each(lagoon, river_mouth) }.photograph()
+  result = restored(photo)
+  far = List.filled_by(photo.pixels.size, i => i).filter(i => photo.distances[i] > 17.0)
+  marked = far.count(i => (result.mask[i] & picture.red_unrecoverable) != 0)
+  expect far.size > 200 and marked >= far.size * 95 / 100
+}
+
+test "wrong distances for one pixel in a hundred don't spoil the fit" {
+  var photo = sea_floor.photograph()
+  for i in 0..photo.distances.size by 100 { photo.distances[i] = 0.3 + F32(i * 7 % 4001) / 100.0 }
+  expect_colors_back(photo, 0.03)
+}
+
+test "open water that the map puts very far away doesn't spoil the fit" {
+  photo = sea_floor.photograph()
+  open_water = List.filled_by(photo.pixels.size, i => {
+    sunlight = F32(i % 50) / 1000.0
+    Rgb { red: 0.03 + sunlight, green: 0.2 + sunlight, blue: 0.35 + sunlight }
+  })
+
+  far_away = List.filled(open_water.size, each(F32(1000), F32.max_value()))
+  expect_colors_back(
+    Photo {
+      pixels: photo.pixels + open_water,
+      distances: photo.distances + far_away,
+      truth: photo.truth + open_water,
+    },
+    0.02,
+  )
+}
+
 test "a scene that spans too little distance is left alone" {
   photo = Scene { nearest: 3.0, farthest: each(3.0, 3.9) }.photograph()
   expect_left_alone(photo, :too_little_distance)
 }
 
 test "a scene that spans just enough is corrected" {
-  photo = Scene { nearest: 3.0, farthest: 4.1 }.photograph()
-  result = restored(photo)
-  for channel in Channel.all { expect mean_error(photo, result, channel) < 0.04 }
+  // Over one meter, a smaller reef's random colors vary by a good part of what the water takes.
+  photo = Scene { nearest: 3.0, farthest: 4.1, size: 100_000 }.photograph()
+  expect_colors_back(photo, 0.04)
 }
 
 test "a few wrong distances don't make a flat wall look deep" {
@@ -77,8 +116,8 @@ test "two ranges aren't enough" {
 }
 
 test "a picture with too few pixels is left alone" {
-  expect_left_alone(Scene { size: each(0, 1, 299) }.photograph(), :too_few_pixels)
-  expect restored(Scene { size: 300 }.photograph()).outcome is :restored(_)
+  expect_left_alone(Scene { size: each(0, 1, 311) }.photograph(), :too_few_pixels)
+  expect restored(Scene { size: 312 }.photograph()).outcome is :restored(_)
 }
 
 test "a picture of nothing but haze is left alone" {

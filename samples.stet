@@ -31,11 +31,9 @@ pub fn pick(pixels: [Rgb], distances: [F32], wanted: Int) -> List<Sample> {
 
 simd fn count_known(distances: [F32]) -> Int { distances.count(distance => is_known(distance)) }
 
-// Returns the distance from the near end of the scene to the far end. It leaves out the nearest and
-// the farthest 2% of the samples, so that a few wrong distances don't make a flat wall look deep.
-pub fn span(nearest_first: [Sample]) -> F32 {
-  if nearest_first.is_empty() { return 0.0 }
-
+// Leaves out the nearest and the farthest 2% of the samples, so that a few wrong distances neither
+// make a flat wall look deep nor bend the fit.
+pub fn without_strays(nearest_first: [Sample]) -> [Sample] {
   strays = nearest_first.size / 50
-  nearest_first[nearest_first.size - 1 - strays].distance - nearest_first[strays].distance
+  nearest_first[strays..nearest_first.size - strays]
 }

@@ -22,13 +22,10 @@ test "a sparse distance map gives every pixel that it knows" {
   expect pick_gray(distances, 100).size == 100
 }
 
-test "the span leaves out 2% of the samples at each end" {
-  var distances = List.filled(100, F32(3))
-  distances[..4].copy_from([0.1, 0.2, 40.0, 50.0])
-  expect span(pick_gray(distances, 100)) == 0.0
-
-  distances[4] = 30.0
-  expect span(pick_gray(distances, 100)) == 27.0
+test "2% of the samples are left out at each end" {
+  distances = List.filled_by(100, i => F32(i + 1))
+  kept = without_strays(pick_gray(distances, 100)).map(sample => sample.distance)
+  expect kept == distances[2..98]
 }
 
-expect span([]) == 0.0
+expect without_strays([]).is_empty()

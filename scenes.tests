@@ -29,15 +29,17 @@ pub data Scene {
   noise: F64 = 0.001,
   // How much light the shadows reflect. A tenth of the reef is in shadow.
   shadow: F64 = 0.0,
+  // Whether most pixels are near, as on a sea floor. Otherwise each distance has as many.
+  has_perspective: Bool = false,
 }
 
 pub data Photo { pixels: List<Rgb>, distances: List<F32>, truth: List<Rgb> }
 
-// The pixels go evenly from the nearest distance to the farthest.
+// The pixels go from the nearest distance to the farthest.
 pub fn Scene.photograph(self) -> Photo {
   var rng = random.new(7), photo = Photo { pixels: [], distances: [], truth: [] }
   for i in 0..@size {
-    distance = @nearest + (@farthest - @nearest) * F64(i) / F64(@size)
+    distance = @distance_at(F64(i) / F64(@size))
     is_shadow = rng.chance(0.1)
     red = if is_shadow { @shadow } else { 0.1 + 0.6 * rng.float() }
     green = if is_shadow { @shadow } else { 0.1 + 0.6 * rng.float() }
@@ -52,6 +54,11 @@ pub fn Scene.photograph(self) -> Photo {
   }
 
   photo
+}
+
+fn Scene.distance_at(self, share: F64) -> F64 {
+  if @has_perspective { return 1.0 / ((1.0 - share) / @nearest + share / @farthest) }
+  @nearest + (@farthest - @nearest) * share
 }
 
 pub fn Optics.seen(self, color: F64, distance: F64) -> F64 {

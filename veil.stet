@@ -8,7 +8,7 @@ import ./picture { Channel }
 import ./votes { Vote }
 import ./water { Veil }
 
-// The share of the samples whose band may lie below the curve.
+// The share of the points, by weight, that may lie below the curve.
 const share_below = 0.25
 
 // The search for the rate tries this many steps each way, and then again around the best of them.
@@ -22,21 +22,25 @@ const search_reach = 100.0
 data Point { distance: F64, value: F64, weight: F64 }
 data Curve { level: F64, rate: F64, error: F64 }
 
-pub fn fit(bands: [Band], channel: Channel) -> Veil {
-  require bands.size > 0
+pub fn fit(ranges: [Band], channel: Channel, noise_floor: F32) -> Veil {
+  require ranges.size > 0
 
-  points = bands.map(band => Point {
-    distance: band.darkest.distance,
-    value: band.darkest.color.get(channel),
-    weight: F64(band.sample_count),
+  // The far ranges count most. Their shadows are nearest to black, and there a small error in the
+  // veil is enough to pass noise off as signal.
+  weights = bands.weights(ranges, distance_power: 2)
+  points = List.filled_by(ranges.size, i => Point {
+    distance: ranges[i].darkest.distance,
+    value: ranges[i].darkest.color.get(channel),
+    weight: weights[i],
   })
 
-  var best = best_curve(points, 1.0 / points[points.size / 2].distance), step = search_reach
+  var best = best_curve(points, 1.0 / points[points.size / 2].distance, noise_floor)
+  var step = search_reach
   for _ in 0..search_rounds {
     step = step.pow(1.0 / search_steps)
     center = best.rate
     for steps in -search_steps..=search_steps {
-      curve = best_curve(points, center * step.powi(steps))
+      curve = best_curve(points, center * step.powi(steps), noise_floor)
       if curve.error < best.error { best = curve }
     }
   }
@@ -45,8 +49,8 @@ pub fn fit(bands: [Band], channel: Channel) -> Veil {
 }
 
 // Returns the best curve that has this rate. Each point votes for the level that would put the
-// curve through it, and this quantile of the votes is the level with the least error.
-fn best_curve(points: [Point], rate: F64) -> Curve {
+// curve through it.
+fn best_curve(points: [Point], rate: F64, noise_floor: F64) -> Curve {
   levels = points.map(point => {
     share = share_of_level(rate, point.distance)
     Vote { value: point.value / share, weight: point.weight * share }
@@ -55,10 +59,12 @@ fn best_curve(points: [Point], rate: F64) -> Curve {
   // Noise can take a channel below 0, but a veil only adds light.
   level = max(votes.quantile(levels, share_below) else panic("there are no bands"), 0.0)
 
+  // The logarithm makes it cheaper to miss a few points by far than to miss them all by a little.
   var error = 0.0
   for point in points {
     above = point.value - level * share_of_level(rate, point.distance)
-    error += point.weight * above * if above > 0.0 { share_below } else { share_below - 1.0 }
+    side = if above > 0.0 { share_below } else { 1.0 - share_below }
+    error += point.weight * side * (above.abs() / noise_floor).log1p()
   }
 
   Curve { level, rate, error }
