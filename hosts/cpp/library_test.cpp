@@ -1,0 +1,149 @@
+// Tests the built library as a C++ program sees it.
+#include <chrono>
+#include <cstdio>
+#include <cstdlib>
+#include <cstring>
+#include <thread>
+
+#include "reef_scene.hpp"
+
+#define EXPECT(condition)                                                           \
+  do {                                                                              \
+    if (!(condition)) {                                                             \
+      std::fprintf(stderr, "%s:%d: expected %s\n", __FILE__, __LINE__, #condition); \
+      std::exit(1);                                                                 \
+    }                                                                               \
+  } while (false)
+
+namespace {
+
+struct Restored {
+  reefcolor_OutcomeOrBadInput result;
+  std::vector<reefcolor_Rgb> pixels;
+  std::vector<uint8_t> mask;
+  double seconds;
+
+  bool ended(int outcome) const {
+    return result.kind == reefcolor_OutcomeOrBadInput_ok && result.ok.kind == outcome;
+  }
+};
+
+Restored restore(const Photo &photo, reefcolor_Settings settings = reefcolor_default_settings()) {
+  Restored out{{}, photo.pixels, std::vector<uint8_t>(photo.pixels.size(), 0xff), 0};
+  const auto start = std::chrono::steady_clock::now();
+  out.result = reefcolor_restore({out.pixels.data(), out.pixels.size()},
+                                 {photo.distances.data(), photo.distances.size()},
+                                 {out.mask.data(), out.mask.size()}, &settings);
+  out.seconds = std::chrono::duration<double>(std::chrono::steady_clock::now() - start).count();
+  return out;
+}
+
+bool same_bits(const std::vector<reefcolor_Rgb> &a, const std::vector<reefcolor_Rgb> &b) {
+  return a.size() == b.size() && std::memcmp(a.data(), b.data(), a.size() * sizeof a[0]) == 0;
+}
+
+float from_bits(uint32_t bits) {
+  float value;
+  std::memcpy(&value, &bits, sizeof value);
+  return value;
+}
+
+void expect_fish_restored(const Photo &photo, const Restored &out) {
+  EXPECT(out.ended(reefcolor_Outcome_restored));
+  for (const Fish &fish : school) {
+    const size_t at = size_t(fish.y * float(photo.height)) * size_t(photo.width) + size_t(fish.x * float(photo.width));
+    const reefcolor_Rgb color = out.pixels[at];
+    EXPECT(std::abs(color.green - fish_color.green) < 0.05f);
+    EXPECT(std::abs(color.blue - fish_color.blue) < 0.05f);
+
+    // Red needs more than the limit of 10 beyond 5.8 m, and is below the noise beyond 13.2 m.
+    if (fish.distance < 5.8f) {
+      EXPECT(out.mask[at] == 0 && std::abs(color.red - fish_color.red) < 0.05f);
+    } else if (fish.distance < 13.2f) {
+      EXPECT(out.mask[at] == reefcolor_red_undercorrected && color.red <= photo.pixels[at].red * 10);
+    } else {
+      EXPECT(out.mask[at] == reefcolor_red_unrecoverable && color.red <= photo.pixels[at].red);
+    }
+  }
+}
+
+void fish_have_the_same_color_at_every_distance() {
+  const Photo photo = photograph_reef(600, 400);
+  expect_fish_restored(photo, restore(photo));
+}
+
+// Only C++ can tell one NaN from another.
+void unknown_pixels_keep_every_bit() {
+  const float misses[] = {0.0f, -0.0f, -2.0f, NAN, INFINITY, -INFINITY};
+  const uint32_t odd_values[] = {0x7fa12345, 0xffc54321, 0x80000000, 0x00000001, 0xff800000};
+  Photo photo = photograph_reef(301, 199);
+  for (size_t i = 0; i < photo.pixels.size(); i += 7) {
+    photo.distances[i] = misses[i % 6];
+    photo.pixels[i].green = from_bits(odd_values[i % 5]);
+  }
+
+  const Restored out = restore(photo);
+  EXPECT(out.ended(reefcolor_Outcome_restored));
+  for (size_t i = 0; i < photo.pixels.size(); i++) {
+    if (photo.distances[i] > 0 && std::isfinite(photo.distances[i])) {
+      EXPECT(out.mask[i] < reefcolor_unknown_distance);
+    } else {
+      EXPECT(std::memcmp(&out.pixels[i], &photo.pixels[i], sizeof(reefcolor_Rgb)) == 0);
+      EXPECT(out.mask[i] == (reefcolor_unknown_distance | reefcolor_untouched));
+    }
+  }
+}
+
+void a_flat_scene_is_left_alone() {
+  Photo photo = photograph_reef(300, 200);
+  for (size_t i = 0; i < photo.distances.size(); i++) photo.distances[i] = 4 + float(i % 90) / 100;
+
+  const Restored out = restore(photo);
+  EXPECT(out.ended(reefcolor_Outcome_too_little_distance));
+  EXPECT(same_bits(out.pixels, photo.pixels));
+  for (uint8_t mark : out.mask) EXPECT(mark == reefcolor_untouched);
+}
+
+void an_empty_picture_is_left_alone() { EXPECT(restore(Photo{}).ended(reefcolor_Outcome_too_few_pixels)); }
+
+void a_mistake_in_the_call_is_returned() {
+  Photo photo = photograph_reef(60, 40);
+  Restored out = restore(photo, reefcolor_Settings{});
+  EXPECT(out.result.kind == reefcolor_OutcomeOrBadInput_failed);
+  EXPECT(out.result.failed == reefcolor_BadInput_bad_noise_floor);
+
+  photo.distances.pop_back();
+  out = restore(photo);
+  EXPECT(out.result.kind == reefcolor_OutcomeOrBadInput_failed);
+  EXPECT(out.result.failed == reefcolor_BadInput_sizes_differ);
+  EXPECT(same_bits(out.pixels, photo.pixels));
+}
+
+void threads_get_the_same_result() {
+  const Photo photo = photograph_reef(900, 600);
+  const Restored alone = restore(photo);
+  Restored together[4];
+  std::vector<std::thread> threads;
+  for (Restored &out : together) threads.emplace_back([&photo, &out] { out = restore(photo); });
+  for (std::thread &thread : threads) thread.join();
+  for (const Restored &out : together) EXPECT(same_bits(out.pixels, alone.pixels) && out.mask == alone.mask);
+}
+
+void a_full_size_photograph_is_restored() {
+  const Photo photo = photograph_reef(6000, 4000);
+  const Restored out = restore(photo);
+  expect_fish_restored(photo, out);
+  std::printf("24 megapixels took %.0f ms\n", out.seconds * 1000);
+}
+
+}  // namespace
+
+int main() {
+  fish_have_the_same_color_at_every_distance();
+  unknown_pixels_keep_every_bit();
+  a_flat_scene_is_left_alone();
+  an_empty_picture_is_left_alone();
+  a_mistake_in_the_call_is_returned();
+  threads_get_the_same_result();
+  a_full_size_photograph_is_restored();
+}

@@ -1,0 +1,12 @@
+#!/bin/sh
+# Builds the library for C++, and runs the tests that call it. It runs in the package's folder.
+set -eu
+
+stet build --lib c reefcolor.stet -o dist/c
+
+compile() {
+  c++ -std=c++17 -O2 -Wall -Wextra -fvisibility=hidden -Idist/c "hosts/cpp/$1.cpp" dist/c/libreefcolor.a -pthread -o "dist/$1"
+}
+
+compile library_test
+dist/library_test
