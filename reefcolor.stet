@@ -26,7 +26,8 @@ pub type Outcome =
   | restored(Water)
   // Fewer than 312 pixels have a known distance and a finite color.
   | too_few_pixels
-  // The scene spans less than `min_span`, or has fewer than three ranges to compare.
+  // The scene spans less than `min_span` or a quarter of its farthest distance, or it has fewer
+  // than three ranges to compare.
   | too_little_distance
   // No channel is above the noise floor over even half of `min_span`.
   | too_little_signal
@@ -74,7 +75,9 @@ fn fit_water(pixels: [Rgb], distances: [F32], noise_floor: F32, min_span: F32) -
   picked = samples.pick(pixels, distances, wanted_samples)
   kept = samples.without_strays(picked)
   if kept.size < min_bands * bands.min_samples { return :too_few_pixels }
-  if kept[kept.size - 1].distance - kept[0].distance < min_span { return :too_little_distance }
+  if not spans_enough(kept[0].distance, kept[kept.size - 1].distance, min_span) {
+    return :too_little_distance
+  }
 
   ranges = bands.split(kept, noise_floor)
   if ranges.size < min_bands { return :too_little_distance }
@@ -85,6 +88,13 @@ fn fit_water(pixels: [Rgb], distances: [F32], noise_floor: F32, min_span: F32) -
   if [red, green, blue].all(channel => channel.fade_rate is none) { return :too_little_signal }
 
   :restored(Water { red, green, blue })
+}
+
+// The fading that's seen across the scene has to be carried all the way back to the camera, which
+// multiplies its error. So a far scene needs a longer span than a near one.
+fn spans_enough(nearest: F32, farthest: F32, min_span: F32) -> Bool {
+  span = farthest - nearest
+  span >= min_span and span >= farthest / 4.0
 }
 
 fn fit_channel(ranges: [Band], channel: Channel, noise_floor: F32, min_span: F32) -> WaterChannel {

@@ -90,7 +90,8 @@ test "open water that the map puts very far away doesn't spoil the fit" {
 }
 
 test "a scene that spans too little distance is left alone" {
-  photo = Scene { nearest: 3.0, farthest: each(3.0, 3.9) }.photograph()
+  (nearest, farthest) = each((3.0, 3.0), (3.0, 3.9), (0.5, 1.5), (10.0, 13.0))
+  photo = Scene { nearest, farthest }.photograph()
   expect_left_alone(photo, :too_little_distance)
 }
 
