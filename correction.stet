@@ -2,7 +2,21 @@
 
 import ./boost { Boosted, Limits, boost }
 import ./picture { Rgb, is_usable, untouched_mark }
-import ./water { Water, WaterChannel }
+import ./water { Veil, Water, WaterChannel }
+
+// A WaterChannel with its optional taken apart, since that would keep the loop from being
+// vectorized.
+data ChannelPlan { veil: Veil, fade_rate: F32, is_fade_known: Bool }
+data Plan { red: ChannelPlan, green: ChannelPlan, blue: ChannelPlan }
+
+// A channel whose fading isn't known gets a gain of 1.
+fn plan_for(water: WaterChannel) -> ChannelPlan {
+  ChannelPlan {
+    veil: water.veil,
+    fade_rate: water.fade_rate else 0.0,
+    is_fade_known: water.fade_rate is not none,
+  }
+}
 
 // Corrects each usable pixel in place, and writes every byte of the mask.
 pub simd fn correct(
@@ -14,35 +28,31 @@ pub simd fn correct(
 ) {
   require distances.size == pixels.size, mask.size == pixels.size
 
+  plan = Plan { red: plan_for(water.red), green: plan_for(water.green), blue: plan_for(water.blue) }
   for i in 0..pixels.size {
-    (color, mark) = correct_pixel(pixels[i], distances[i], water, limits)
+    (color, mark) = correct_pixel(pixels[i], distances[i], plan, limits)
     pixels[i] = color
     mask[i] = mark
   }
 }
 
 // Returns the pixel's new color, and its byte of the mask.
-inline fn correct_pixel(color: Rgb, distance: F32, water: Water, limits: Limits) -> (Rgb, u8) {
-  if not is_usable(color, distance) { return (color, untouched_mark(distance)) }
-
-  red = correct_channel(color.red, distance, water.red, limits)
-  green = correct_channel(color.green, distance, water.green, limits)
-  blue = correct_channel(color.blue, distance, water.blue, limits)
+inline fn correct_pixel(color: Rgb, distance: F32, plan: Plan, limits: Limits) -> (Rgb, u8) {
+  red = correct_channel(color.red, distance, plan.red, limits)
+  green = correct_channel(color.green, distance, plan.green, limits)
+  blue = correct_channel(color.blue, distance, plan.blue, limits)
   mark = channel_mark(red, picture.red_unrecoverable, picture.red_undercorrected)
     | channel_mark(green, picture.green_unrecoverable, picture.green_undercorrected)
     | channel_mark(blue, picture.blue_unrecoverable, picture.blue_undercorrected)
 
-  (Rgb { red: red.value, green: green.value, blue: blue.value }, mark)
+  // An early return would skip work, but then the loop couldn't be vectorized.
+  corrected = Rgb { red: red.value, green: green.value, blue: blue.value }
+  if is_usable(color, distance) { (corrected, mark) } else { (color, untouched_mark(distance)) }
 }
 
-inline fn correct_channel(
-  value: F32,
-  distance: F32,
-  water: WaterChannel,
-  limits: Limits,
-) -> Boosted {
-  boosted = boost(value - water.veil.at(distance), water.needed_gain(distance), limits)
-  Boosted { ..boosted, is_undercorrected: boosted.is_undercorrected or water.fade_rate is none }
+inline fn correct_channel(value: F32, distance: F32, plan: ChannelPlan, limits: Limits) -> Boosted {
+  boosted = boost(value - plan.veil.at(distance), (plan.fade_rate * distance).exp(), limits)
+  Boosted { ..boosted, is_undercorrected: boosted.is_undercorrected or not plan.is_fade_known }
 }
 
 inline fn channel_mark(channel: Boosted, unrecoverable: u8, undercorrected: u8) -> u8 {

@@ -1,5 +1,3 @@
-import ./water { Veil }
-
 const limits = Limits { noise_floor: 0.004, max_gain: 8.0 }
 
 const sea = Water {

@@ -32,8 +32,3 @@ pub inline fn Veil.at(self, distance: F32) -> F32 {
   light = @level * (1.0 - (-@rate * distance).exp())
   if light > 0.0 { light } else { 0.0 }
 }
-
-// Returns the gain that would undo the fading over this distance, or 1 if that isn't known.
-pub inline fn WaterChannel.needed_gain(self, distance: F32) -> F32 {
-  ((@fade_rate else 0.0) * distance).exp()
-}
