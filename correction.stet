@@ -2,6 +2,7 @@
 
 import ./boost { Boosted, Limits, boost }
 import ./picture { Rgb, is_usable, untouched_mark }
+import ./rules { is_handled, keeps_rules }
 import ./water { Veil, Water, WaterChannel }
 
 // A WaterChannel with its optional taken apart, since that would keep the loop from being
@@ -18,6 +19,10 @@ fn plan_for(water: WaterChannel) -> ChannelPlan {
   }
 }
 
+spec fn ChannelPlan.water(self) -> WaterChannel {
+  WaterChannel { veil: @veil, fade_rate: if @is_fade_known { @fade_rate } else { none } }
+}
+
 // Corrects each usable pixel in place, and writes every byte of the mask.
 pub simd fn correct(
   edit pixels: [Rgb],
@@ -28,8 +33,18 @@ pub simd fn correct(
 ) {
   require distances.size == pixels.size, mask.size == pixels.size
 
+  claim every i in 0..pixels.size {
+    is_handled((old pixels)[i], pixels[i], mask[i], distances[i], water, limits)
+  }
+
   plan = Plan { red: plan_for(water.red), green: plan_for(water.green), blue: plan_for(water.blue) }
   for i in 0..pixels.size {
+    invariant every done in 0..i {
+      is_handled((old pixels)[done], pixels[done], mask[done], distances[done], water, limits)
+    }
+
+    invariant every left in i..pixels.size { identical(pixels[left], (old pixels)[left]) }
+
     (color, mark) = correct_pixel(pixels[i], distances[i], plan, limits)
     pixels[i] = color
     mask[i] = mark
@@ -38,6 +53,15 @@ pub simd fn correct(
 
 // Returns the pixel's new color, and its byte of the mask.
 inline fn correct_pixel(color: Rgb, distance: F32, plan: Plan, limits: Limits) -> (Rgb, u8) {
+  claim is_handled(
+    color,
+    result.0,
+    result.1,
+    distance,
+    Water { red: plan.red.water(), green: plan.green.water(), blue: plan.blue.water() },
+    limits,
+  )
+
   red = correct_channel(color.red, distance, plan.red, limits)
   green = correct_channel(color.green, distance, plan.green, limits)
   blue = correct_channel(color.blue, distance, plan.blue, limits)
@@ -51,8 +75,28 @@ inline fn correct_pixel(color: Rgb, distance: F32, plan: Plan, limits: Limits) -
 }
 
 inline fn correct_channel(value: F32, distance: F32, plan: ChannelPlan, limits: Limits) -> Boosted {
-  boosted = boost(value - plan.veil.at(distance), (plan.fade_rate * distance).exp(), limits)
+  claim if value.is_finite() {
+    keeps_rules(
+      value,
+      result.value,
+      result.is_unrecoverable,
+      result.is_undercorrected,
+      distance,
+      plan.water(),
+      limits,
+    )
+  }
+
+  signal = value - plan.veil.at(distance)
+  proof products_keep_order(signal, value, limits.max_gain)
+  boosted = boost(signal, (plan.fade_rate * distance).exp(), limits)
   Boosted { ..boosted, is_undercorrected: boosted.is_undercorrected or not plan.is_fade_known }
+}
+
+proof fn products_keep_order(smaller: F32, larger: F32, gain: F32) {
+  claim if 0.0 < smaller <= larger <= F32.max_value() and 1.0 <= gain <= F32.max_value() {
+    smaller * gain <= larger * gain
+  }
 }
 
 inline fn channel_mark(channel: Boosted, unrecoverable: u8, undercorrected: u8) -> u8 {

@@ -5,6 +5,7 @@ import ./boost { Limits, MaxGain, NoiseFloor }
 import ./correction
 import ./fading
 import ./picture { Channel, Rgb, untouched_mark }
+import ./rules { can_be_corrected, has_distance, is_left_alone, is_safely_corrected }
 import ./samples
 import ./veil
 import ./water { Water, WaterChannel }
@@ -54,6 +55,33 @@ export fn restore(
   edit mask: [u8],
   settings: Settings,
 ) -> Outcome fails BadInput {
+  // A call is refused only for a mistake in it, and then nothing changes.
+  claim succeeds
+    == (distances.size == pixels.size
+      and mask.size == pixels.size
+      and settings.noise_floor.is_finite()
+      and settings.noise_floor > 0.0
+      and settings.max_gain.is_finite()
+      and settings.max_gain >= 1.0
+      and settings.min_span.is_finite()
+      and settings.min_span > 0.0)
+  claim if fails { identical(pixels, old pixels) and mask == old mask }
+
+  // A pixel is corrected, within the noise floor and the limit, only if the scene was fitted and
+  // the pixel has a distance. Any other is left alone.
+  claim if succeeds {
+    every i in 0..pixels.size {
+      if result is :restored(water) and can_be_corrected((old pixels)[i], distances[i]) {
+        is_safely_corrected((old pixels)[i], pixels[i], mask[i], distances[i], water, Limits {
+          noise_floor: settings.noise_floor,
+          max_gain: settings.max_gain,
+        })
+      } else {
+        is_left_alone((old pixels)[i], pixels[i], mask[i], distances[i])
+      }
+    }
+  }
+
   if distances.size != pixels.size or mask.size != pixels.size { fail :sizes_differ }
   noise_floor = NoiseFloor.of(settings.noise_floor) else fail :bad_noise_floor
   max_gain = MaxGain.of(settings.max_gain) else fail :bad_max_gain
