@@ -55,6 +55,8 @@ pub fn weights(bands: [Band], distance_power: Int) -> List<F64> {
 fn first_band_size(samples: [Sample]) -> Size {
   require samples.size >= min_samples
 
+  claim min_samples <= result <= samples.size
+
   far_edge = max(samples[0].distance * min_depth, samples[min_samples - 1].distance)
   var size = min_samples
   while size < samples.size and samples[size].distance <= far_edge { size += 1 }

@@ -5,7 +5,7 @@ import ./boost { Limits, MaxGain, NoiseFloor }
 import ./correction
 import ./fading
 import ./picture { Channel, Rgb, untouched_mark }
-import ./rules { can_be_corrected, has_distance, is_left_alone, is_safely_corrected }
+import ./rules { can_be_corrected, is_flat, is_left_alone, is_safely_corrected }
 import ./samples
 import ./veil
 import ./water { Water, WaterChannel }
@@ -82,6 +82,10 @@ export fn restore(
     }
   }
 
+  claim if succeeds and is_flat(distances, settings.min_span) { result is not :restored(_) }
+  claim never panics
+  claim terminates
+
   if distances.size != pixels.size or mask.size != pixels.size { fail :sizes_differ }
   noise_floor = NoiseFloor.of(settings.noise_floor) else fail :bad_noise_floor
   max_gain = MaxGain.of(settings.max_gain) else fail :bad_max_gain
@@ -99,6 +103,8 @@ export fn restore(
 
 fn fit_water(pixels: [Rgb], distances: [F32], noise_floor: F32, min_span: F32) -> Outcome {
   require distances.size == pixels.size, min_span > 0.0
+
+  claim if is_flat(distances, min_span) { result is not :restored(_) }
 
   picked = samples.pick(pixels, distances, wanted_samples)
   kept = samples.without_strays(picked)
@@ -132,6 +138,7 @@ fn fit_channel(ranges: [Band], channel: Channel, noise_floor: F32, min_span: F32
 
   // With the whole span as the gap, a scene that barely passed would have one pair of ranges at
   // most.
+  prove F64(min_span) >= 1e-45
   fade_rate = fading.fit(ranges, channel, fitted_veil, noise_floor, min_gap: F64(min_span) / 2.0)
   WaterChannel { veil: fitted_veil, fade_rate }
 }

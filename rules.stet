@@ -14,6 +14,15 @@ pub spec fn can_be_corrected(color: Rgb, distance: F32) -> Bool {
     and color.blue.is_finite()
 }
 
+// No two known distances are as much as `min_span` apart.
+pub spec fn is_flat(distances: [F32], min_span: F32) -> Bool {
+  every near in distances {
+    every far in distances {
+      if has_distance(near) and has_distance(far) { far - near < min_span }
+    }
+  }
+}
+
 // The pixel is as it was, and its mark says so, and whether its distance was known.
 pub spec fn is_left_alone(before: Rgb, after: Rgb, mark: u8, distance: F32) -> Bool {
   identical(after, before) and mark == if has_distance(distance) { 128 } else { 192 }

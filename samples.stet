@@ -10,6 +10,10 @@ pub data Sample { color: Rgb, distance: F32 }
 pub fn pick(pixels: [Rgb], distances: [F32], wanted: Int) -> List<Sample> {
   require distances.size == pixels.size, wanted > 0
 
+  claim every sample in result {
+    is_known(sample.distance) and any distance in distances { identical(distance, sample.distance) }
+  }
+
   mean_gap = max(count_known(distances).ceil_div(wanted) - 1, 0)
 
   // Even gaps could line up with the rows, and see only a few columns. The seed is fixed so that

@@ -7,6 +7,8 @@ pub data Vote { value: F64, weight: F64 }
 pub fn quantile(take votes: List<Vote>, fraction: F64) -> F64? {
   require 0.0 <= fraction <= 1.0
 
+  claim (result is none) == (old votes).is_empty()
+
   votes.sort_by(vote => vote.value)
   var total = 0.0, so_far = 0.0
   for vote in votes { total += vote.weight }
@@ -16,5 +18,5 @@ pub fn quantile(take votes: List<Vote>, fraction: F64) -> F64? {
     if so_far >= fraction * total { return vote.value }
   }
 
-  none
+  votes.last()?.value
 }
