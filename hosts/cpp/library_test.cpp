@@ -94,6 +94,40 @@ void unknown_pixels_keep_every_bit() {
   }
 }
 
+void expect_channel_unharmed(float before, float after, bool is_unrecoverable) {
+  const reefcolor_Settings settings = reefcolor_default_settings();
+  EXPECT(std::isfinite(after) && after >= 0);
+  EXPECT(is_unrecoverable || before >= settings.noise_floor);
+  EXPECT(after <= std::max(before, 0.0f) * (is_unrecoverable ? 1 : settings.max_gain));
+}
+
+// Distances of every magnitude also make the most ranges that a fit can have.
+void random_bits_break_no_rule() {
+  std::mt19937 rng(1);
+  const auto any_float = [&] { return from_bits(uint32_t(rng())); };
+  const auto positive_float = [&] { return std::abs(any_float()); };
+  Photo photo{1000, 500, {}, {}};
+  for (int i = 0; i < photo.width * photo.height; i++) {
+    photo.pixels.push_back({any_float(), positive_float(), positive_float()});
+    photo.distances.push_back(any_float());
+  }
+
+  const Restored out = restore(photo);
+  EXPECT(out.ended(reefcolor_Outcome_restored));
+  for (size_t i = 0; i < photo.pixels.size(); i++) {
+    const reefcolor_Rgb &before = photo.pixels[i], &after = out.pixels[i];
+    if (out.mask[i] & reefcolor_untouched) {
+      EXPECT(std::memcmp(&before, &after, sizeof before) == 0);
+    } else {
+      expect_channel_unharmed(before.red, after.red, out.mask[i] & reefcolor_red_unrecoverable);
+      expect_channel_unharmed(before.green, after.green, out.mask[i] & reefcolor_green_unrecoverable);
+      expect_channel_unharmed(before.blue, after.blue, out.mask[i] & reefcolor_blue_unrecoverable);
+    }
+  }
+
+  std::printf("random bits took %.0f ms\n", out.seconds * 1000);
+}
+
 void a_flat_scene_is_left_alone() {
   Photo photo = photograph_reef(300, 200);
   for (size_t i = 0; i < photo.distances.size(); i++) photo.distances[i] = 4 + float(i % 90) / 100;
@@ -141,6 +175,7 @@ void a_full_size_photograph_is_restored() {
 int main() {
   fish_have_the_same_color_at_every_distance();
   unknown_pixels_keep_every_bit();
+  random_bits_break_no_rule();
   a_flat_scene_is_left_alone();
   an_empty_picture_is_left_alone();
   a_mistake_in_the_call_is_returned();
