@@ -10,3 +10,7 @@ compile() {
 
 compile library_test
 dist/library_test
+
+compile make_sample
+compile restore_photo
+sh hosts/cpp/restore_photo_test.sh dist

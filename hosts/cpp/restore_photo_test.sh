@@ -1,0 +1,49 @@
+#!/bin/sh
+# Tests the caller. Its argument is the folder that has restore_photo and make_sample.
+set -eu
+
+PATH=$(cd "$1" && pwd):$PATH
+work=$(mktemp -d)
+trap 'rm -r "$work"' EXIT
+cd "$work"
+
+expect_equal() {
+  if [ "$1" != "$2" ]; then
+    echo "expected '$2', but got '$1'" >&2
+    exit 1
+  fi
+}
+
+expect_refused() {
+  status=0
+  restore_photo "$1" "$2" refused.pfm refused.pgm 2>errors || status=$?
+  expect_equal "$status $(cat errors)" "1 restore_photo: $3"
+  test ! -e refused.pfm
+}
+
+# The mask follows a header of 15 bytes.
+mark_at() { od -An -tu1 -j $((15 + $2 * 900 + $1)) -N1 mask.pgm | tr -d ' '; }
+
+# The sample's water fades red at a rate of 0.4. It has open water at the top, and a near fish below.
+make_sample reef.pfm distances.pfm
+restore_photo reef.pfm distances.pfm restored.pfm mask.pgm >report
+expect_equal "$(grep -c '^red: .* fades at rate 0.40$' report)" 1
+expect_equal "$(mark_at 0 0) $(mark_at 180 432)" "192 0"
+if cmp -s reef.pfm restored.pfm; then
+  echo "the photograph wasn't changed" >&2
+  exit 1
+fi
+
+# Four @ signs are the float 3.004, in either byte order.
+{ printf 'Pf\n900 600\n1.0\n'; head -c $((900 * 600 * 4)) /dev/zero | tr '\0' @; } >wall.pfm
+restore_photo reef.pfm wall.pfm restored.pfm mask.pgm >report
+expect_equal "$(cat report)" "left alone: the scene spans too little distance"
+expect_equal "$(mark_at 180 432)" 128
+cmp reef.pfm restored.pfm
+
+printf 'Pf\n1 1\n-1.0\n@@@@' >tiny.pfm
+printf 'PF\n4000000000 4000000000\n-1.0\n@@@@' >huge.pfm
+expect_refused reef.pfm tiny.pfm "the photograph and its distance map differ in size"
+expect_refused huge.pfm distances.pfm "huge.pfm is cut short"
+expect_refused distances.pfm reef.pfm "distances.pfm isn't a PFM file of type PF"
+expect_refused missing.pfm distances.pfm "can't open missing.pfm"
