@@ -101,7 +101,7 @@ void expect_channel_unharmed(float before, float after, bool is_unrecoverable) {
   EXPECT(after <= std::max(before, 0.0f) * (is_unrecoverable ? 1 : settings.max_gain));
 }
 
-// Distances of every magnitude also make the most ranges that a fit can have.
+// Distances of every magnitude also give the fit far more ranges than a reef does.
 void random_bits_break_no_rule() {
   std::mt19937 rng(1);
   const auto any_float = [&] { return from_bits(uint32_t(rng())); };

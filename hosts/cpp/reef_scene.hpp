@@ -14,7 +14,7 @@
 struct Fish { float x, y, distance; };
 constexpr Fish school[] = {
     {0.20f, 0.72f, 1.3f}, {0.70f, 0.52f, 2.2f}, {0.35f, 0.36f, 3.8f},
-    {0.60f, 0.26f, 6.5f}, {0.82f, 0.17f, 14.0f},
+    {0.60f, 0.26f, 6.5f}, {0.82f, 0.17f, 17.0f},
 };
 constexpr reefcolor_Rgb fish_color = {0.8f, 0.3f, 0.05f};
 
