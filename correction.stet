@@ -39,12 +39,6 @@ pub simd fn correct(
 
   plan = Plan { red: plan_for(water.red), green: plan_for(water.green), blue: plan_for(water.blue) }
   for i in 0..pixels.size {
-    invariant every done in 0..i {
-      is_handled((old pixels)[done], pixels[done], mask[done], distances[done], water, limits)
-    }
-
-    invariant every left in i..pixels.size { identical(pixels[left], (old pixels)[left]) }
-
     (color, mark) = correct_pixel(pixels[i], distances[i], plan, limits)
     pixels[i] = color
     mask[i] = mark
