@@ -1,5 +1,5 @@
 import ./picture { unknown_distance, untouched }
-import ./scenes { Photo, Scene, lagoon, river_mouth }
+import ./scenes { Photo, Scene, clear_water, lagoon, river_mouth }
 
 data Restored { outcome: Outcome, pixels: List<Rgb>, mask: List<u8> }
 
@@ -123,6 +123,54 @@ test "a picture with too few pixels is left alone" {
 
 test "a picture of nothing but haze is left alone" {
   expect_left_alone(Scene { nearest: 100.0, farthest: 200.0 }.photograph(), :too_little_signal)
+}
+
+const sand_flat = Scene { floor: :sand(0.1), nearest: 1.5, size: 60_000, shadow: 0.01 }
+const bare_sand = Scene { ..sand_flat, shaded: :nowhere }
+
+// Around 2 m and around 3 m, the mean color of what isn't in shadow has to be within 0.05 of the
+// truth, whatever the mask says.
+fn expect_corrected_properly(photo: Photo, result: Restored) {
+  expect result.outcome is :restored(_)
+  for distance in [F32(2), 3.0] {
+    lit = List
+      .filled_by(photo.pixels.size, i => i)
+      .filter(i => photo.distances[i].is_near(distance, 0.25) and photo.truth[i].red > 0.05)
+    for channel in Channel.all {
+      var total = F32(0)
+      for i in lit {
+        total += result.pixels[i].get(channel) - photo.truth[i].get(channel)
+      }
+
+      expect (total / F32(lit.size)).abs() < 0.05
+    }
+  }
+}
+
+test "sand with a few shadows at every distance is corrected" {
+  sea = each(lagoon, clear_water, river_mouth)
+  photo = Scene { ..sand_flat, sea, shadow_share: each(0.01, 0.05) }.photograph()
+  expect_corrected_properly(photo, restored(photo))
+}
+
+test "sand with no shadows in the foreground is corrected" {
+  photo = Scene { ..sand_flat, shaded: :outside(0.0, 3.0) }.photograph()
+  expect_corrected_properly(photo, restored(photo))
+}
+
+test "murky water is corrected, though its shadows are pale with haze" {
+  photo = Scene { ..sand_flat, floor: :coral, sea: river_mouth, farthest: 25.0 }.photograph()
+  expect_corrected_properly(photo, restored(photo))
+}
+
+test "murky water is corrected even if no shadow is near enough to look dark" {
+  photo = Scene { sea: river_mouth, nearest: 6.0, farthest: 20.0 }.photograph()
+  expect mean_error(photo, restored(photo), :green) < 0.05
+}
+
+test "bare sand that spans too little distance is left alone for that reason" {
+  photo = Scene { ..bare_sand, nearest: 3.0, farthest: 3.5 }.photograph()
+  expect_left_alone(photo, :too_little_distance)
 }
 
 test "pixels of unknown distance are unchanged, and have no say in the fit" {

@@ -14,21 +14,40 @@ pub const lagoon = Sea {
   blue: Optics { veil_level: 0.35, veil_rate: 0.12, fade_rate: 0.07 },
 }
 
+pub const clear_water = Sea {
+  red: Optics { veil_level: 0.02, veil_rate: 0.25, fade_rate: 0.3 },
+  green: Optics { veil_level: 0.12, veil_rate: 0.1, fade_rate: 0.07 },
+  blue: Optics { veil_level: 0.25, veil_rate: 0.08, fade_rate: 0.04 },
+}
+
 pub const river_mouth = Sea {
   red: Optics { veil_level: 0.08, veil_rate: 0.5, fade_rate: 0.6 },
   green: Optics { veil_level: 0.3, veil_rate: 0.35, fade_rate: 0.25 },
   blue: Optics { veil_level: 0.25, veil_rate: 0.4, fade_rate: 0.3 },
 }
 
+pub type Floor =
+  // Each channel of each pixel is drawn from 0.1 to 0.7.
+  | coral
+  // White sand, whose brightness varies by up to this share.
+  | sand(F64)
+
+// The distances at which there are shadows.
+pub type Stretch = everywhere | nowhere | between(F64, F64) | outside(F64, F64)
+
 pub data Scene {
   sea: Sea = lagoon,
+  floor: Floor = :coral,
   nearest: F64 = 1.0,
   farthest: F64 = 12.0,
   size: Size = 12_000,
   // The standard deviation of the camera's noise.
   noise: F64 = 0.001,
-  // How much light the shadows reflect. A tenth of the reef is in shadow.
+  // How much light the shadows reflect.
   shadow: F64 = 0.0,
+  // Where the shadows are, and how much of the floor they cover there.
+  shaded: Stretch = :everywhere,
+  shadow_share: F64 = 0.1,
   // Whether most pixels are near, as on a sea floor. Otherwise each distance has as many.
   has_perspective: Bool = false,
 }
@@ -40,10 +59,13 @@ pub fn Scene.photograph(self) -> Photo {
   var rng = random.new(7), photo = Photo { pixels: [], distances: [], truth: [] }
   for i in 0..@size {
     distance = @distance_at(F64(i) / F64(@size))
-    is_shadow = rng.chance(0.1)
-    red = if is_shadow { @shadow } else { 0.1 + 0.6 * rng.float() }
-    green = if is_shadow { @shadow } else { 0.1 + 0.6 * rng.float() }
-    blue = if is_shadow { @shadow } else { 0.1 + 0.6 * rng.float() }
+    is_shadow = rng.chance(@shadow_share) and @shaded.has(distance)
+    (red, green, blue) = if is_shadow {
+      (@shadow, @shadow, @shadow)
+    } else {
+      @floor.color(edit rng)
+    }
+
     photo.truth.push(Rgb { red: F32(red), green: F32(green), blue: F32(blue) })
     photo.distances.push(F32(distance))
     photo.pixels.push(Rgb {
@@ -54,6 +76,25 @@ pub fn Scene.photograph(self) -> Photo {
   }
 
   photo
+}
+
+fn Stretch.has(self, distance: F64) -> Bool {
+  match self {
+    :everywhere => true
+    :nowhere => false
+    :between(near, far) => near <= distance < far
+    :outside(near, far) => not near <= distance < far
+  }
+}
+
+fn Floor.color(self, edit rng: random.Rng) -> (F64, F64, F64) {
+  match self {
+    :coral => (0.1 + 0.6 * rng.float(), 0.1 + 0.6 * rng.float(), 0.1 + 0.6 * rng.float())
+    :sand(variation) => {
+      brightness = 1.0 + variation * (2.0 * rng.float() - 1.0)
+      (0.6 * brightness, 0.57 * brightness, 0.48 * brightness)
+    }
+  }
 }
 
 fn Scene.distance_at(self, share: F64) -> F64 {
