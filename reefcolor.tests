@@ -168,6 +168,17 @@ test "murky water is corrected even if no shadow is near enough to look dark" {
   expect mean_error(photo, restored(photo), :green) < 0.05
 }
 
+fn expect_corrected_or_left_alone(photo: Photo) {
+  result = restored(photo)
+  if result.outcome is :restored(_) { expect_corrected_properly(photo, result) }
+}
+
+test "bare sand doesn't turn orange" { expect_corrected_or_left_alone(bare_sand.photograph()) }
+
+test "sand whose shadows end at 5 m doesn't turn orange" {
+  expect_corrected_or_left_alone(Scene { ..sand_flat, shaded: :between(0.0, 5.0) }.photograph())
+}
+
 test "bare sand that spans too little distance is left alone for that reason" {
   photo = Scene { ..bare_sand, nearest: 3.0, farthest: 3.5 }.photograph()
   expect_left_alone(photo, :too_little_distance)
