@@ -1,5 +1,5 @@
 import ./picture { unknown_distance, untouched }
-import ./scenes { Photo, Scene, clear_water, lagoon, river_mouth }
+import ./scenes { Floor, Photo, Scene, Sea, Stretch, clear_water, lagoon, river_mouth }
 
 data Restored { outcome: Outcome, pixels: List<Rgb>, mask: List<u8> }
 
@@ -128,9 +128,9 @@ test "a picture of nothing but haze is left alone" {
 const sand_flat = Scene { floor: :sand(0.1), nearest: 1.5, size: 60_000, shadow: 0.01 }
 const bare_sand = Scene { ..sand_flat, shaded: :nowhere }
 
-// Around 2 m and around 3 m, the mean color of what isn't in shadow has to be within 0.05 of the
-// truth, whatever the mask says.
-fn expect_corrected_properly(photo: Photo, result: Restored) {
+// Around 2 m and around 3 m, the mean color of what isn't in shadow has to be near the truth,
+// whatever the mask says.
+fn expect_corrected_properly(photo: Photo, result: Restored, tolerance: F32 = 0.05) {
   expect result.outcome is :restored(_)
   for distance in [F32(2), 3.0] {
     lit = List
@@ -142,7 +142,7 @@ fn expect_corrected_properly(photo: Photo, result: Restored) {
         total += result.pixels[i].get(channel) - photo.truth[i].get(channel)
       }
 
-      expect (total / F32(lit.size)).abs() < 0.05
+      expect (total / F32(lit.size)).abs() < tolerance
     }
   }
 }
@@ -168,15 +168,85 @@ test "murky water is corrected even if no shadow is near enough to look dark" {
   expect mean_error(photo, restored(photo), :green) < 0.05
 }
 
-fn expect_corrected_or_left_alone(photo: Photo) {
+fn expect_corrected_or_left_alone(photo: Photo, tolerance: F32 = 0.05) {
   result = restored(photo)
-  if result.outcome is :restored(_) { expect_corrected_properly(photo, result) }
+  if result.outcome is :restored(_) { expect_corrected_properly(photo, result, tolerance) }
 }
 
 test "bare sand doesn't turn orange" { expect_corrected_or_left_alone(bare_sand.photograph()) }
 
 test "sand whose shadows end at 5 m doesn't turn orange" {
   expect_corrected_or_left_alone(Scene { ..sand_flat, shaded: :between(0.0, 5.0) }.photograph())
+}
+
+table Waters | sea: Sea {
+  blue       | lagoon
+  clear      | clear_water
+  murky      | river_mouth
+}
+
+table Ground   | floor: Floor {
+  even_sand    | :sand(0.0)
+  sand         | :sand(0.1)
+  rippled_sand | :sand(0.25)
+  coral        | :coral
+}
+
+table Reach | nearest: F64 | farthest: F64 {
+  short     | 1.0          | 4.0
+  middle    | 1.5          | 12.0
+  long      | 1.5          | 25.0
+}
+
+table Shade | share: F64 {
+  light     | 0.05
+  usual     | 0.1
+  heavy     | 0.3
+}
+
+type Tenths = Int where 0 <= it <= 10
+
+// A scene for a test to draw.
+data Survey { waters: Waters, ground: Ground, reach: Reach, shade: Shade, has_perspective: Bool }
+
+fn Survey.photograph(self, shaded: Stretch) -> Photo {
+  Scene {
+    ..sand_flat,
+    sea: @waters.sea,
+    floor: @ground.floor,
+    nearest: @reach.nearest,
+    farthest: @reach.farthest,
+    shadow_share: @shade.share,
+    has_perspective: @has_perspective,
+    shaded,
+  }.photograph()
+}
+
+// Two kinds of scene can be off by more than 0.05 if their shadows are at only some ranges.
+fn Survey.tolerance(self) -> F32 {
+  // Far dark coral fades until it looks just like shadow.
+  if @waters == :murky and @ground == :coral and @reach == :middle { return 0.1 }
+
+  // So many shadows sway the typical color, by 0.03 even if they're everywhere.
+  if @shade == :heavy { 0.06 } else { 0.05 }
+}
+
+fn Reach.at(self, tenths: Tenths) -> F64 { @nearest + (@farthest - @nearest) * F64(tenths) / 10.0 }
+
+test "wherever its shadows are, a picture is corrected properly or left alone" (
+  survey: Survey,
+  a: Tenths,
+  b: Tenths,
+  is_gap: Bool,
+) {
+  (near, far) = (survey.reach.at(min(a, b)), survey.reach.at(max(a, b)))
+  photo = survey.photograph(if is_gap { :outside(near, far) } else { :between(near, far) })
+  expect_corrected_or_left_alone(photo, survey.tolerance())
+}
+
+test "a picture with shadows at every range is corrected properly" (survey: Survey) {
+  photo = survey.photograph(:everywhere)
+  expect_corrected_properly(photo, restored(photo))
 }
 
 test "bare sand that spans too little distance is left alone for that reason" {
