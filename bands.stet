@@ -24,6 +24,8 @@ pub data Band {
 
 // Returns the bands, nearest first. Samples at the same distance are always in the same band.
 pub fn split(nearest_first: [Sample], noise_floor: F32) -> List<Band> {
+  claim result.sum(band => band.sample_count) <= nearest_first.size
+
   var bands = List<Band>(), start = 0
   while nearest_first.size - start >= min_samples {
     rest = nearest_first[start..]
@@ -44,12 +46,17 @@ pub fn weights(bands: [Band], distance_power: Int) -> List<F64> {
   require bands.size > 0
 
   max_count = median(bands.map(band => F32(band.sample_count)))
-  max_distance = 5.0 * F64(bands[bands.size / 2].typical.distance)
   bands.map(band => {
     count = min(F32(band.sample_count), max_count)
-    distance = min(F64(band.typical.distance), max_distance)
-    F64(count) * distance.powi(distance_power)
+    F64(count) * capped_distance(band, bands).powi(distance_power)
   })
+}
+
+// Returns the band's distance, up to five times that of the middle one of `bands`.
+pub fn capped_distance(band: Band, bands: [Band]) -> F64 {
+  require bands.size > 0
+
+  min(F64(band.typical.distance), 5.0 * F64(bands[bands.size / 2].typical.distance))
 }
 
 fn first_band_size(samples: [Sample]) -> Size {

@@ -7,6 +7,7 @@ import ./fading
 import ./picture { Channel, Rgb, untouched_mark }
 import ./rules { can_be_corrected, is_flat, is_left_alone, is_safely_corrected }
 import ./samples
+import ./shadows
 import ./veil
 import ./water { Water, WaterChannel }
 
@@ -32,6 +33,9 @@ pub type Outcome =
   | too_little_distance
   // No channel is above the noise floor over even half of `min_span`.
   | too_little_signal
+  // Over a fifth of the visible distance has no shadows that match the fitted veil, so the veil
+  // can't be told from the sea floor. The reasons above come first.
+  | too_few_shadows
 
 // A mistake in the call. Neither the picture nor the mask has been changed.
 pub type BadInput = sizes_differ | bad_noise_floor | bad_max_gain | bad_min_span
@@ -116,12 +120,13 @@ fn fit_water(pixels: [Rgb], distances: [F32], noise_floor: F32, min_span: F32) -
   ranges = bands.split(kept, noise_floor)
   if ranges.size < min_bands { return :too_little_distance }
 
-  red = fit_channel(ranges, :red, noise_floor, min_span)
-  green = fit_channel(ranges, :green, noise_floor, min_span)
-  blue = fit_channel(ranges, :blue, noise_floor, min_span)
-  if [red, green, blue].all(channel => channel.fade_rate is none) { return :too_little_signal }
+  first_fit = fit_bands(ranges, noise_floor, min_span) else return :too_little_signal
+  shaded = shadows.shaded_bands(kept, ranges, first_fit, noise_floor) else return :too_few_shadows
+  if shaded.size == ranges.size { return :restored(first_fit) }
+  if shaded.size < min_bands { return :too_few_shadows }
 
-  :restored(Water { red, green, blue })
+  // A range with no shadows is paler than the rest, which would tilt both the veil and the fading.
+  :restored(fit_bands(shaded, noise_floor, min_span) else return :too_few_shadows)
 }
 
 // The fading that's seen across the scene has to be carried all the way back to the camera, which
@@ -129,6 +134,18 @@ fn fit_water(pixels: [Rgb], distances: [F32], noise_floor: F32, min_span: F32) -
 fn spans_enough(nearest: F32, farthest: F32, min_span: F32) -> Bool {
   span = farthest - nearest
   span >= min_span and span >= farthest / 4.0
+}
+
+// Returns none if no channel's fading can be measured.
+fn fit_bands(ranges: [Band], noise_floor: F32, min_span: F32) -> Water? {
+  require ranges.size > 0, min_span > 0.0
+
+  red = fit_channel(ranges, :red, noise_floor, min_span)
+  green = fit_channel(ranges, :green, noise_floor, min_span)
+  blue = fit_channel(ranges, :blue, noise_floor, min_span)
+  if [red, green, blue].all(channel => channel.fade_rate is none) { return none }
+
+  Water { red, green, blue }
 }
 
 fn fit_channel(ranges: [Band], channel: Channel, noise_floor: F32, min_span: F32) -> WaterChannel {

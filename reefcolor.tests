@@ -170,10 +170,65 @@ test "murky water is corrected even if no shadow is near enough to look dark" {
 
 fn expect_corrected_or_left_alone(photo: Photo, tolerance: F32 = 0.05) {
   result = restored(photo)
-  if result.outcome is :restored(_) { expect_corrected_properly(photo, result, tolerance) }
+  if result.outcome != :too_few_shadows { expect_corrected_properly(photo, result, tolerance) }
 }
 
-test "bare sand doesn't turn orange" { expect_corrected_or_left_alone(bare_sand.photograph()) }
+test "bare sand is left alone" {
+  scene = each(
+    bare_sand,
+    Scene { ..bare_sand, floor: :sand(0.0) },
+    Scene { ..bare_sand, floor: :sand(0.25) },
+    Scene { ..bare_sand, sea: clear_water },
+    Scene { ..bare_sand, sea: river_mouth },
+    Scene { ..bare_sand, nearest: 1.0, farthest: 4.0 },
+  )
+
+  expect_left_alone(scene.photograph(), :too_few_shadows)
+}
+
+test "bare sand's pixels of unknown distance are still marked so" {
+  var photo = bare_sand.photograph()
+  for i in 0..photo.distances.size by 7 { photo.distances[i] = F32.nan() }
+  result = restored(photo)
+  expect result.outcome == :too_few_shadows
+  expect result.pixels == photo.pixels
+  expect result.mask
+    == List.filled_by(photo.pixels.size, i => u8(if i % 7 == 0 { 192 } else { 128 }))
+}
+
+test "two ranges with shadows aren't enough" {
+  near = Scene { ..bare_sand, nearest: 2.0, farthest: 2.0, size: 1000 }.photograph()
+  middle = Scene { ..sand_flat, nearest: 6.0, farthest: 6.0, size: 1000 }.photograph()
+  far = Scene { ..sand_flat, nearest: 10.0, farthest: 10.0, size: 1000 }.photograph()
+  photo = Photo {
+    pixels: near.pixels + middle.pixels + far.pixels,
+    distances: near.distances + middle.distances + far.distances,
+    truth: near.truth + middle.truth + far.truth,
+  }
+
+  expect_left_alone(photo, :too_few_shadows)
+}
+
+test "the ranges with shadows have to be far enough apart to show the fading" {
+  photo =
+    Scene { ..sand_flat, sea: river_mouth, farthest: 40.0, shaded: :outside(0.0, 4.5) }.photograph()
+  expect restored(photo).outcome is :restored(_)
+  expect restored(photo, Settings { ..default_settings(), min_span: 32.0 }).outcome
+    == :too_few_shadows
+}
+
+test "a short stretch of bare sand doesn't tilt the fit" {
+  scene = Scene {
+    ..sand_flat,
+    nearest: 1.0,
+    farthest: 4.0,
+    shadow_share: 0.3,
+    shaded: :between(0.0, 3.5),
+  }
+
+  photo = scene.photograph()
+  expect_corrected_properly(photo, restored(photo))
+}
 
 test "sand whose shadows end at 5 m doesn't turn orange" {
   expect_corrected_or_left_alone(Scene { ..sand_flat, shaded: :between(0.0, 5.0) }.photograph())

@@ -1,0 +1,71 @@
+// Checks that the veil was fitted to shadows, and not to the sea floor.
+//
+// The fit takes the darkest pixels at each range for shadows. If they are, then at every range they
+// show nothing but the veil. Bare sand loses red with distance while a veil only grows, so no veil
+// runs through it in all three channels. Being pale says nothing, since murky shadows are pale too.
+
+import ./bands { Band }
+import ./picture { Channel, Rgb }
+import ./samples { Sample }
+import ./water { Water }
+
+// A shadow is at least this many times nearer to the veil than the typical color at its range is.
+const min_contrast: F32 = 6.0
+
+// A band has shadows if one sample in this many is one.
+const samples_per_shadow = 200
+
+// The share of the visible distance that has to have shadows.
+const min_share = 0.8
+
+// Returns the bands without those that lack shadows, or none if too much of the scene does.
+// `ranges` is what `bands.split` made of `nearest_first`, and `water` was fitted to all of them.
+pub fn shaded_bands(
+  nearest_first: [Sample],
+  ranges: [Band],
+  water: Water,
+  noise_floor: F32,
+) -> List<Band>? {
+  require ranges.size > 0, ranges.sum(band => band.sample_count) <= nearest_first.size
+
+  var kept = List<Band>(), start = 0, visible = 0.0, shaded = 0.0
+  for band in ranges {
+    own_samples = nearest_first[start..start + band.sample_count]
+    start += band.sample_count
+
+    // Where only haze is left, sand and shadow look alike, so the band counts neither way.
+    typical = without_veil(band.typical, water)
+    if Channel.all.all(channel => typical.get(channel).abs() < noise_floor) {
+      kept.push(band)
+      continue
+    }
+
+    // A band's depth grows with its distance, so that stands for how much of the scene it covers.
+    depth = bands.capped_distance(band, ranges)
+    visible += depth
+    count =
+      own_samples.count(sample => is_shadow(without_veil(sample, water), typical, noise_floor))
+    if count >= own_samples.size.ceil_div(samples_per_shadow) {
+      kept.push(band)
+      shaded += depth
+    }
+  }
+
+  if shaded >= min_share * visible { kept } else { none }
+}
+
+// Both colors are without their veil. One that's well below 0 isn't a shadow that fits, but a sign
+// that the veil is too bright.
+fn is_shadow(color: Rgb, typical: Rgb, noise_floor: F32) -> Bool {
+  Channel.all.all(channel => {
+    color.get(channel).abs() <= max(typical.get(channel) / min_contrast, noise_floor)
+  })
+}
+
+fn without_veil(sample: Sample, water: Water) -> Rgb {
+  Rgb {
+    red: sample.color.red - water.red.veil.at(sample.distance),
+    green: sample.color.green - water.green.veil.at(sample.distance),
+    blue: sample.color.blue - water.blue.veil.at(sample.distance),
+  }
+}

@@ -1,0 +1,67 @@
+import ./water { Veil, WaterChannel }
+
+// The veil is 0.25 at every distance here.
+const haze = WaterChannel { veil: Veil { level: 0.25, rate: 100.0 }, fade_rate: 0.0 }
+const sea = Water { red: haze, green: haze, blue: haze }
+
+fn gray(value: F32) -> Rgb { Rgb { red: value, green: value, blue: value } }
+
+// A band of 400 samples, some of which are dark.
+data Range { dark: Rgb = gray(0.25), dark_count: Size = 40, rest: Rgb = gray(1.0) }
+
+const shaded = Range {}
+const bare = Range { dark_count: 0 }
+const hazy = Range { dark_count: 0, rest: gray(0.253) }
+
+// Returns the distances of the bands that are kept. The ranges are at 1 m, 2 m and so on.
+fn kept_of(ranges: [Range]) -> List<F32>? {
+  var all = List<Sample>()
+  for i, range in ranges {
+    for n in 0..400 {
+      color = if n < range.dark_count { range.dark } else { range.rest }
+      all.push(Sample { color, distance: F32(i + 1) })
+    }
+  }
+
+  kept = try shaded_bands(all, bands.split(all, 0.004), sea, noise_floor: 0.004)
+  kept.map(band => band.typical.distance)
+}
+
+fn has_shadows(range: Range) -> Bool { kept_of([range]) is not none }
+
+test "a shadow is within a sixth of the way from the veil to the typical color, on either side" {
+  expect has_shadows(Range { dark: gray(each(F32(0.13), 0.25, 0.37)) })
+  expect not has_shadows(Range { dark: gray(each(F32(0.12), 0.38)) })
+}
+
+test "a shadow matches the veil in every channel" {
+  veil = gray(0.25)
+  dark = each(Rgb { ..veil, red: 0.5 }, Rgb { ..veil, green: 0.5 }, Rgb { ..veil, blue: 0.5 })
+  expect not has_shadows(Range { dark })
+}
+
+test "a faint range's shadows may be off by the noise floor" {
+  expect has_shadows(Range { dark: gray(0.253), rest: gray(0.26) })
+  expect not has_shadows(Range { dark: gray(0.255), rest: gray(0.26) })
+}
+
+test "a range needs one shadow in 200 samples" {
+  expect has_shadows(Range { dark_count: 2 })
+  expect not has_shadows(Range { dark_count: 1 })
+}
+
+test "up to a fifth of the distance may lack shadows, and is left out" {
+  expect kept_of([bare, shaded, shaded, shaded]) == [2.0, 3.0, 4.0]
+  expect kept_of([shaded, bare, shaded, shaded]) == [1.0, 3.0, 4.0]
+  expect kept_of([shaded, shaded, bare, shaded]) is none
+  expect kept_of([bare, bare, shaded, shaded]) is none
+}
+
+test "ranges that show only haze are kept, and count neither way" {
+  expect kept_of([shaded, hazy, hazy]) == [1.0, 2.0, 3.0]
+  expect kept_of([bare, hazy, hazy, hazy, hazy]) is none
+}
+
+test "a range that's darker than the veil isn't haze" {
+  expect kept_of([shaded, Range { dark_count: 0, rest: gray(0.1) }]) is none
+}
