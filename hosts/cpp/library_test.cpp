@@ -15,6 +15,11 @@
     }                                                                               \
   } while (false)
 
+// A tool may have stored these numbers.
+static_assert(reefcolor_Outcome_restored == 0 && reefcolor_Outcome_too_few_pixels == 1 &&
+              reefcolor_Outcome_too_little_distance == 2 && reefcolor_Outcome_too_little_signal == 3 &&
+              reefcolor_Outcome_too_few_shadows == 4);
+
 namespace {
 
 struct Restored {
@@ -170,6 +175,14 @@ void a_full_size_photograph_is_restored() {
   std::printf("24 megapixels took %.0f ms\n", out.seconds * 1000);
 }
 
+void a_full_size_photograph_of_bare_sand_is_left_alone() {
+  const Photo photo = photograph_reef(6000, 4000, Floor::bare_sand);
+  const Restored out = restore(photo);
+  EXPECT(out.ended(reefcolor_Outcome_too_few_shadows));
+  EXPECT(same_bits(out.pixels, photo.pixels));
+  for (size_t i = 0; i < out.mask.size(); i++) EXPECT(out.mask[i] == (std::isinf(photo.distances[i]) ? 192 : 128));
+}
+
 }  // namespace
 
 int main() {
@@ -181,4 +194,5 @@ int main() {
   a_mistake_in_the_call_is_returned();
   threads_get_the_same_result();
   a_full_size_photograph_is_restored();
+  a_full_size_photograph_of_bare_sand_is_left_alone();
 }

@@ -18,6 +18,8 @@ constexpr Fish school[] = {
 };
 constexpr reefcolor_Rgb fish_color = {0.8f, 0.3f, 0.05f};
 
+enum class Floor { coral, bare_sand };
+
 struct Photo {
   int width, height;
   std::vector<reefcolor_Rgb> pixels;
@@ -27,6 +29,8 @@ struct Photo {
 namespace reef_scene {
 
 struct Surface { reefcolor_Rgb color; float distance; };
+
+constexpr reefcolor_Rgb sand = {0.5f, 0.45f, 0.35f};
 
 // Returns a number from 0 to 1 that's fixed for each cell of the sea floor.
 inline float cell_random(int column, int row, int which) {
@@ -38,7 +42,7 @@ inline float cell_random(int column, int row, int which) {
 
 // The floor is sand, with a head of coral and its shadow in each cell of a grid.
 inline reefcolor_Rgb floor_color(float across, float along) {
-  constexpr reefcolor_Rgb sand = {0.5f, 0.45f, 0.35f}, shadow = {0.005f, 0.005f, 0.005f};
+  constexpr reefcolor_Rgb shadow = {0.005f, 0.005f, 0.005f};
   constexpr reefcolor_Rgb corals[] = {{0.6f, 0.15f, 0.25f}, {0.55f, 0.45f, 0.08f}, {0.25f, 0.12f, 0.5f},
                                       {0.12f, 0.4f, 0.2f}, {0.3f, 0.18f, 0.1f}};
   const int column = int(std::floor(across * 5));
@@ -54,7 +58,7 @@ inline reefcolor_Rgb floor_color(float across, float along) {
 }
 
 // Open water, which is all that's beyond 18 m, has an infinite distance.
-inline Surface surface_at(float x, float y) {
+inline Surface surface_at(float x, float y, Floor floor) {
   for (const Fish &fish : school) {
     const float length = 0.02f + 0.1f / fish.distance;
     const float u = (x - fish.x) / length, v = (y - fish.y) / length * 1.5f;
@@ -67,7 +71,7 @@ inline Surface surface_at(float x, float y) {
   const float along = 0.9f / (y - 0.15f), across = (x - 0.5f) * along;
   const float distance = std::hypot(across, along);
   if (y <= 0.15f || distance > 18) return {{0, 0, 0}, INFINITY};
-  return {floor_color(across, along), distance};
+  return {floor == Floor::coral ? floor_color(across, along) : sand, distance};
 }
 
 inline float through_water(float color, float distance, float fade_rate, float veil_level, float veil_rate) {
@@ -76,7 +80,7 @@ inline float through_water(float color, float distance, float fade_rate, float v
 
 }  // namespace reef_scene
 
-inline Photo photograph_reef(int width, int height) {
+inline Photo photograph_reef(int width, int height, Floor floor = Floor::coral) {
   using namespace reef_scene;
   std::minstd_rand rng(1);
   std::normal_distribution<float> noise(0, 0.001f);
@@ -84,7 +88,7 @@ inline Photo photograph_reef(int width, int height) {
   Photo photo{width, height, {}, {}};
   for (int row = 0; row < height; row++) {
     for (int column = 0; column < width; column++) {
-      const auto [color, distance] = surface_at(float(column) / float(width), float(row) / float(height));
+      const auto [color, distance] = surface_at(float(column) / float(width), float(row) / float(height), floor);
       photo.distances.push_back(distance);
       photo.pixels.push_back({through_water(color.red, distance, 0.4f, 0.03f, 0.3f) + noise(rng),
                               through_water(color.green, distance, 0.1f, 0.2f, 0.15f) + noise(rng),

@@ -31,6 +31,9 @@ void print_outcome(const reefcolor_Outcome &outcome) {
     case reefcolor_Outcome_too_little_signal:
       std::puts("left alone: too little of the scene is above the noise");
       break;
+    case reefcolor_Outcome_too_few_shadows:
+      std::puts("left alone: too few shadows to tell the veil from the sea floor");
+      break;
   }
 }
 

@@ -42,6 +42,12 @@ expect_equal "$(cat report)" "left alone: the scene spans too little distance"
 expect_equal "$(mark_at 180 432)" 128
 cmp reef.pfm restored.pfm
 
+make_sample sand.pfm sand_distances.pfm --bare-sand
+restore_photo sand.pfm sand_distances.pfm restored.pfm mask.pgm >report
+expect_equal "$(cat report)" "left alone: too few shadows to tell the veil from the sea floor"
+expect_equal "$(mark_at 0 0) $(mark_at 180 432)" "192 128"
+cmp sand.pfm restored.pfm
+
 printf 'Pf\n1 1\n-1.0\n@@@@' >tiny.pfm
 printf 'PF\n4000000000 4000000000\n-1.0\n@@@@' >huge.pfm
 expect_refused reef.pfm tiny.pfm "the photograph and its distance map differ in size"
