@@ -1,13 +1,9 @@
 # Notes
 
 ## Open questions
-- **Should the cast of the daylight be removed too?** Light also loses red on its way down from the
-  surface, and a distance map says nothing about that. The library undoes only the water between
-  the camera and the reef, so white balance stays with the tool.
-- **What is "the limit"?** It's taken to be one largest gain, which the caller sets, for every
-  channel. A channel below the noise floor gets no gain at all, since the spec also says not to
-  amplify noise.
-- **How little distance is too little?** The spec gives no number. It's a setting, 1 m by default.
+- **Is it enough that rule 9 holds only as far as the shadow rule can tell?** Far dark coral in murky
+  water looks just like shadow, so such a picture can still be corrected wrongly. README.md lists
+  what fools the rule. A stricter rule would leave alone more of the reefs that rule 7 is about.
 
 ## Rules that must always hold
 1. A pixel whose distance is unknown comes back exactly as it went in.
@@ -16,9 +12,15 @@
 4. A scene that spans too little distance is left alone, and so is the picture of a refused call.
 5. The mask never calls a pixel reliable unless it was fully corrected.
 6. A good pixel never turns into a NaN, an infinity or a negative number.
-7. In a scene that can be fitted, a fish has about the same color far away as it has close up.
+7. A reef with shadows at every range is corrected, in murky water too, and a fish has about the
+   same color far away as it has close up.
+8. A picture with too few shadows, by the rule in README.md, comes back exactly as it went in, and
+   the call says why.
+9. A picture with shadows at only some ranges is corrected properly, or left alone for that reason.
+10. The reasons for leaving a picture alone keep their numbers.
 
 ## Other rules
+- Only the water between the camera and the reef is undone. White balance stays with the tool.
 - The gain that's allowed rises evenly from 1 at the noise floor to the limit at twice the floor.
 - A channel that's darker than the veil becomes 0. Bright results aren't clipped to 1.
 - A pixel with a NaN or an infinity in its color is left out of the fit, and stays untouched.
@@ -27,6 +29,8 @@
 - The picture is also left alone if it spans less than a quarter of its farthest distance, has fewer
   than three ranges or 312 usable pixels, or has no channel above the noise floor at two ranges half
   of `min_span` apart. A range holds at least 100 sampled pixels, and is at least 3% deep.
+- Too few shadows is the reason only if no other applies. It's also given if the ranges that are left,
+  without those that lack shadows, are fewer than three or too close together to show any fading.
 - If only some channels are too faint to fit, they lose their veil, get no gain, and are marked.
 - A channel is never dimmed to undo fading, even if the reef is brighter far away.
 - A large picture is fitted from about 200,000 of its pixels. The same input gives the same output.

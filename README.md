@@ -64,12 +64,35 @@ A 24-megapixel picture takes about 0.2 s on one core with AVX2, and about 10 MB 
 The library keeps no state, so threads can restore different pictures at once. It aborts the process
 if the buffers overlap or memory runs out.
 
+## Too few shadows
+
+Without shadows the veil can't be told from the sea floor, so the picture is left alone, and the
+reason is `reefcolor_Outcome_too_few_shadows`. To see it, add `--bare-sand` to `make_sample`'s line.
+
+**The rule: four fifths of the scene's visible distance must have shadows that match the fitted veil.**
+- A pixel is such a shadow if, in every channel, it's six times nearer to the veil than the typical
+  color at its range is, or within the noise floor of the veil. So it may be pale with haze.
+- A range has shadows if one pixel in 200 is one. Ranges that have none are left out of the final
+  fit, but they are corrected.
+- A range whose typical color is within the noise floor of the veil isn't visible, and doesn't count.
+
+These can still fool it, and then colors are wrong **with no warning in the mask**:
+- A floor that's dark, or has little red, such as seagrass or dim sand in murky water. Its darkest
+  pixels can brighten with distance just as a veil does.
+- Dark coral with no shadows, if all of it is far away or it spans little distance.
+- Dark coral beyond the last shadows in murky water. With shadows out to 8 m of 12, colors at 3 m were
+  off by up to 0.09.
+
+It can also leave alone a picture that could have been corrected: one with a long stretch of bare
+sand, with shadows so rare that many ranges have none, or with shadows not much darker than the floor.
+
 ## What it assumes
 
 At a distance z, each channel is `color * exp(-fade_rate * z) + level * (1 - exp(-rate * z))`. That
-needs even daylight with no strobe, shadows at most ranges and above all the far ones, a reef of
-about the same typical color near and far, and wrong distances for under 2% of the pixels. If a scene
-breaks those, its colors can be wrong **with no warning in the mask**, though the proved rules hold.
+needs even daylight with no strobe, a reef of about the same typical color near and far, and wrong
+distances for under 2% of the pixels. Shadows sway the typical color if they cover over a quarter of a
+range. If a scene breaks those, its colors can be wrong **with no warning in the mask**, though the
+proved rules hold.
 
 ## What's proved, and what's tested
 
@@ -80,12 +103,16 @@ These are proved of `restore`, for every input:
 - A corrected channel is finite, isn't negative, and is black or at most `max_gain` times what it was.
 - A channel with no mark got the whole gain that the fitted fading calls for.
 - If no two known distances are `min_span` apart, the picture is left alone.
+- A picture that's left alone, for any reason, is unchanged, and its whole mask says so.
 - A call is refused exactly when a size or a setting is wrong, and then nothing changes.
 - A call ends, and doesn't panic.
 
 Only tested, on synthetic scenes and not yet on real photographs:
-- That a scene with enough distance is corrected at all, that the fitted veil and fading are close to
-  the truth, and so that the colors are right. The veil's formula is tested against a plain version.
+- That a scene with enough distance and shadows is corrected at all, that the fitted veil and fading
+  are close to the truth, and so that the colors are right. The veil's formula is tested against a
+  plain version.
+- Finding that there are too few shadows. A test draws sand and coral with shadows at any stretch of
+  distance, and expects each picture to be left alone or to get its colors back.
 - The other reasons for leaving a picture alone, and the gradual rise in gain above the noise floor.
 - That a NaN in an unchanged pixel keeps its exact bits.
 - The C++ caller. test/hosts.sh builds and runs the C++ tests, which are in hosts/cpp/.
