@@ -3,7 +3,7 @@
 
 import ./boost { Limits }
 import ./picture { Rgb }
-import ./water { Water, WaterChannel }
+import ./water { Veil, Water, WaterChannel }
 
 pub spec fn has_distance(distance: F32) -> Bool { distance.is_finite() and distance > 0.0 }
 
@@ -67,6 +67,12 @@ pub spec fn is_safely_corrected(
     )
 }
 
+// The veil as README.md gives it. One that comes out negative or a NaN adds no light.
+pub spec fn veil_light(veil: Veil, distance: F32) -> F32 {
+  share_of_level = 1.0 - (-veil.rate * distance).exp()
+  if veil.level * share_of_level > 0.0 { veil.level * share_of_level } else { 0.0 }
+}
+
 // The rules for one channel of a corrected pixel.
 pub spec fn keeps_rules(
   before: F32,
@@ -79,7 +85,7 @@ pub spec fn keeps_rules(
 ) -> Bool {
   opaque
 
-  signal = before - water.veil.at(distance)
+  signal = before - veil_light(water.veil, distance)
   is_valid = after.is_finite() and after >= 0.0
   is_within_limit = after == 0.0 or after <= before * limits.max_gain
   is_noise_marked = is_unrecoverable == (signal < limits.noise_floor)

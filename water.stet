@@ -5,6 +5,8 @@
 // The first term is the fading light of the reef, and the second is the veil. They have separate
 // rates, as Akkaynak and Treibitz showed that they do in the sea (CVPR 2018).
 
+import ./rules { veil_light }
+
 // Light that the water scatters toward the camera.
 pub data Veil {
   // The channel's value in open water, where the veil is all that there is to see.
@@ -28,6 +30,7 @@ pub data Water { red: WaterChannel, green: WaterChannel, blue: WaterChannel }
 // a fitted veil. It's there so that no fit, however wrong, can brighten a pixel.
 pub inline fn Veil.at(self, distance: F32) -> F32 {
   claim result >= 0.0
+  claim result == veil_light(self, distance)
 
   light = @level * (1.0 - (-@rate * distance).exp())
   if light > 0.0 { light } else { 0.0 }
