@@ -1,6 +1,8 @@
 // Decides how far one channel of one pixel may be boosted. The rules about noise and the limit are
 // all here, and hold whatever the fit has come up with.
 
+import ./rules { boosted_value }
+
 pub type NoiseFloor = F32 where 0.0 < it <= F32.max_value()
 pub type MaxGain = F32 where 1.0 <= it <= F32.max_value()
 
@@ -17,14 +19,23 @@ pub inline fn boost(signal: F32, needed_gain: F32, limits: Limits) -> Boosted {
   claim if signal <= 0.0 { result.value == 0.0 }
   claim if signal > 0.0 { result.value <= signal * limits.max_gain }
 
-  // A channel with no mark got all that it needed.
-  claim if not result.is_unrecoverable and not result.is_undercorrected {
-    result.value == signal * needed_gain
+  claim if limits.noise_floor <= signal <= F32.max_value() {
+    result.value == boosted_value(signal, needed_gain, limits)
   }
 
+  // A channel that's above the noise floor is marked exactly when it didn't get what it needed.
+  claim result.is_undercorrected
+    == (not result.is_unrecoverable and result.value != signal * needed_gain)
+
   is_unrecoverable = not signal >= limits.noise_floor
-  gain = if is_unrecoverable { 1.0 } else { lesser(needed_gain, allowed_gain(signal, limits)) }
+  safe_gain = lesser(needed_gain, allowed_gain(signal, limits))
+
+  // A fitted fading never calls for a gain below 1. The test is there so that no fit, however
+  // wrong, can dim a pixel.
+  gain = if not is_unrecoverable and safe_gain > 1.0 { safe_gain } else { 1.0 }
+  prove 1.0 <= gain <= limits.max_gain
   product = signal * gain
+  prove if signal > 0.0 { signal <= product <= signal * limits.max_gain }
   value = if product > 0.0 { lesser(product, F32.max_value()) } else { 0.0 }
   is_undercorrected = not is_unrecoverable and value != signal * needed_gain
   Boosted { value, is_unrecoverable, is_undercorrected }

@@ -25,6 +25,10 @@ test "the gain rises gradually between the noise floor and twice the floor" {
   expect boost(0.25, 5.0, limits) == reliable(1.25)
 }
 
+test "a gain below 1 dims nothing, and is marked" {
+  expect boost(0.5, each(F32(0), 0.9), limits) == undercorrected(0.5)
+}
+
 test "a product that's too large for a float stays finite" {
   expect boost(3e38, 2.0, limits) == undercorrected(F32.max_value())
 }

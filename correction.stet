@@ -8,6 +8,8 @@ import ./water { Veil, Water, WaterChannel }
 // A WaterChannel with its optional taken apart, since that would keep the loop from being
 // vectorized.
 data ChannelPlan { veil: Veil, fade_rate: F32, is_fade_known: Bool }
+  where is_fade_known or fade_rate == 0.0
+
 data Plan { red: ChannelPlan, green: ChannelPlan, blue: ChannelPlan }
 
 // A channel whose fading isn't known gets a gain of 1.
@@ -69,12 +71,12 @@ inline fn correct_pixel(color: Rgb, distance: F32, plan: Plan, limits: Limits) -
 }
 
 inline fn correct_channel(value: F32, distance: F32, plan: ChannelPlan, limits: Limits) -> Boosted {
-  claim if value.is_finite() {
+  claim if value.is_finite() and distance.is_finite() {
     keeps_rules(
       value,
       result.value,
       result.is_unrecoverable,
-      result.is_undercorrected,
+      result.is_undercorrected and not result.is_unrecoverable,
       distance,
       plan.water(),
       limits,
@@ -83,7 +85,13 @@ inline fn correct_channel(value: F32, distance: F32, plan: ChannelPlan, limits: 
 
   signal = value - plan.veil.at(distance)
   proof products_keep_order(signal, value, limits.max_gain)
-  boosted = boost(signal, (plan.fade_rate * distance).exp(), limits)
+  needed_gain = (plan.fade_rate * distance).exp()
+  prove if distance.is_finite() and not plan.is_fade_known { needed_gain == 1.0 } by {
+    zero_fades_nothing(plan.fade_rate, distance)
+  }
+
+  prove if value.is_finite() { signal <= F32.max_value() }
+  boosted = boost(signal, needed_gain, limits)
   Boosted { ..boosted, is_undercorrected: boosted.is_undercorrected or not plan.is_fade_known }
 }
 
@@ -91,6 +99,11 @@ proof fn products_keep_order(smaller: F32, larger: F32, gain: F32) {
   claim if 0.0 < smaller <= larger <= F32.max_value() and 1.0 <= gain <= F32.max_value() {
     smaller * gain <= larger * gain
   }
+}
+
+proof fn zero_fades_nothing(rate: F32, distance: F32) {
+  claim if rate == 0.0 and distance.is_finite() { (rate * distance).exp() == 1.0 }
+  prove if rate == 0.0 and distance.is_finite() { rate * distance == 0.0 }
 }
 
 inline fn channel_mark(channel: Boosted, unrecoverable: u8, undercorrected: u8) -> u8 {

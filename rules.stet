@@ -94,7 +94,37 @@ pub spec fn keeps_rules(
     or is_undercorrected
     or (water.fade_rate is some(rate) and after == signal * (rate * distance).exp())
 
-  is_valid and is_within_limit and is_noise_marked and is_noise_not_amplified and is_mask_honest
+  // The rules above could be kept by turning the channel black and marking it. These can't.
+  is_value_due = after == due_value(signal, distance, water.fade_rate, limits)
+  is_warning_earned = not is_undercorrected
+    or (not is_unrecoverable
+      and not (water.fade_rate is some(rate) and after == signal * (rate * distance).exp()))
+
+  is_valid
+    and is_within_limit
+    and is_noise_marked
+    and is_noise_not_amplified
+    and is_mask_honest
+    and is_value_due
+    and is_warning_earned
+}
+
+// What a channel has to come out as, if `signal` is left of it without the veil.
+spec fn due_value(signal: F32, distance: F32, fade_rate: F32?, limits: Limits) -> F32 {
+  if signal <= 0.0 { return 0.0 }
+  if signal < limits.noise_floor { return signal }
+
+  rate = fade_rate else return signal
+  boosted_value(signal, (rate * distance).exp(), limits)
+}
+
+// A signal that's above the noise floor gets the gain that it needs, or else all that's allowed.
+pub spec fn boosted_value(signal: F32, needed_gain: F32, limits: Limits) -> F32 {
+  // This is 1 at the noise floor, and the limit at twice the floor.
+  rising = 1.0 + (limits.max_gain - 1.0) * (signal / limits.noise_floor - 1.0)
+  allowed = if rising < limits.max_gain { rising } else { limits.max_gain }
+  gain = if needed_gain < allowed { needed_gain } else { allowed }
+  if gain <= 1.0 { signal } else { min(signal * gain, F32.max_value()) }
 }
 
 // What a picture that was fitted has to have done with each of its pixels.
