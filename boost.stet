@@ -16,6 +16,7 @@ pub inline fn boost(signal: F32, needed_gain: F32, limits: Limits) -> Boosted {
   claim 0.0 <= result.value <= F32.max_value()
   claim result.is_unrecoverable == not signal >= limits.noise_floor
   claim if result.is_unrecoverable and signal > 0.0 { result.value == signal }
+  claim if needed_gain == 1.0 and 0.0 < signal <= F32.max_value() { result.value == signal }
   claim if signal <= 0.0 { result.value == 0.0 }
   claim if signal > 0.0 { result.value <= signal * limits.max_gain }
 

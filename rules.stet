@@ -120,11 +120,19 @@ spec fn due_value(signal: F32, distance: F32, fade_rate: F32?, limits: Limits) -
 
 // A signal that's above the noise floor gets the gain that it needs, or else all that's allowed.
 pub spec fn boosted_value(signal: F32, needed_gain: F32, limits: Limits) -> F32 {
-  // This is 1 at the noise floor, and the limit at twice the floor.
-  rising = 1.0 + (limits.max_gain - 1.0) * (signal / limits.noise_floor - 1.0)
+  min(signal * due_gain(signal, needed_gain, limits), F32.max_value())
+}
+
+pub spec fn due_gain(signal: F32, needed_gain: F32, limits: Limits) -> F32 {
+  rising = rising_gain(signal, limits)
   allowed = if rising < limits.max_gain { rising } else { limits.max_gain }
   gain = if needed_gain < allowed { needed_gain } else { allowed }
-  if gain <= 1.0 { signal } else { min(signal * gain, F32.max_value()) }
+  if gain > 1.0 { gain } else { 1.0 }
+}
+
+// This is 1 at the noise floor, and the limit at twice the floor.
+pub spec fn rising_gain(signal: F32, limits: Limits) -> F32 {
+  1.0 + (limits.max_gain - 1.0) * (signal / limits.noise_floor - 1.0)
 }
 
 // What a picture that was fitted has to have done with each of its pixels.
