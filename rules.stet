@@ -14,11 +14,13 @@ pub spec fn can_be_corrected(color: Rgb, distance: F32) -> Bool {
     and color.blue.is_finite()
 }
 
-// No two known distances are as much as `min_span` apart.
+// No two known distances are apart by both `min_span` and a quarter of the farther one.
 pub spec fn is_flat(distances: [F32], min_span: F32) -> Bool {
   every near in distances {
     every far in distances {
-      if has_distance(near) and has_distance(far) { far - near < min_span }
+      if has_distance(near) and has_distance(far) {
+        far - near < min_span or far - near < far / 4.0
+      }
     }
   }
 }
