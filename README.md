@@ -15,7 +15,7 @@ how each color fades, corrects the image in place, and writes a reliability mask
 
 That draws a hazy reef with five orange fish, restores it, and prints what the water did:
 
-    red: veil 0.030 at rate 0.33, fades at rate 0.41
+    red: veil 0.030 at rate 0.33, fades at rate 0.40
     green: veil 0.198 at rate 0.16, fades at rate 0.10
     blue: veil 0.346 at rate 0.13, fades at rate 0.07
 

@@ -13,6 +13,9 @@ const min_depth: F32 = 1.03
 // The darkest fiftieth of a band is taken to be black.
 const samples_per_dark_one = 50
 
+// A typical color is the mean of the two middle quarters of its samples.
+const min_typical_samples = 4
+
 // What was seen at one range.
 pub data Band {
   sample_count: Size,
@@ -35,6 +38,17 @@ pub fn split(nearest_first: [Sample], noise_floor: F32) -> List<Band> {
   }
 
   bands
+}
+
+// Returns the band with the typical color of its lit samples alone, given that its darkest ones are
+// shadows. Otherwise a range with more shadows than the next would seem to have faded more.
+pub fn Band.apart_from_shadows(self, own_samples: [Sample]) -> Band {
+  // A third of the way up takes in shadows that are paler than the darkest, but little dark coral.
+  edge = brightness(@darkest) + (brightness(@typical) - brightness(@darkest)) / 3.0
+  lit = own_samples.filter(sample => brightness(sample) > edge)
+  if lit.size < min_typical_samples { return self }
+
+  Band { ..self, typical: typical(lit) }
 }
 
 // Returns how much say each band has in a fit. That grows as this power of its distance, because a
@@ -75,23 +89,29 @@ fn first_band_size(samples: [Sample]) -> Size {
 fn measure(samples: [Sample], noise_floor: F32) -> Band {
   require samples.size >= min_samples
 
-  color = Rgb {
-    red: middle_mean(samples, :red),
-    green: middle_mean(samples, :green),
-    blue: middle_mean(samples, :blue),
-  }
-
   Band {
     sample_count: samples.size,
-    typical: Sample { color, distance: samples[samples.size / 2].distance },
+    typical: typical(samples),
     darkest: darkest(samples, noise_floor),
   }
+}
+
+fn typical(nearest_first: [Sample]) -> Sample {
+  require nearest_first.size >= min_typical_samples
+
+  color = Rgb {
+    red: middle_mean(nearest_first, :red),
+    green: middle_mean(nearest_first, :green),
+    blue: middle_mean(nearest_first, :blue),
+  }
+
+  Sample { color, distance: nearest_first[nearest_first.size / 2].distance }
 }
 
 // Leaves out the brightest and the darkest quarter. Otherwise a glint, or a few near pixels with
 // the wrong distance, would outweigh all the red that's left at a far range.
 fn middle_mean(samples: [Sample], channel: Channel) -> F32 {
-  require samples.size >= min_samples
+  require samples.size >= min_typical_samples
 
   quarter = samples.size / 4
   var values = samples.map(sample => sample.color.get(channel)), total = 0.0

@@ -33,6 +33,18 @@ test "a band's typical and darkest colors aren't moved by a dead pixel or a glin
     == [Band { sample_count: 200, typical: gray(0.375, 4.1), darkest: gray(0.25, 4.0) }]
 }
 
+test "apart from its shadows, a band's typical color is the floor's, however many there are" {
+  count = each(10, 40, 70)
+  shadows = List.filled_by(count, i => gray(0.25 + F32(i % 2) / 256.0, 4.0))
+  samples = shadows + List.filled(100 - count, gray(0.75, 4.0))
+  expect split(samples, 0.001)[0].apart_from_shadows(samples).typical == gray(0.75, 4.0)
+}
+
+test "a band that's all shadow keeps its typical color" {
+  samples = List.filled(100, gray(0.25, 4.0))
+  expect split(samples, 0.01)[0].apart_from_shadows(samples).typical == gray(0.25, 4.0)
+}
+
 test "noise doesn't make the darkest color too dark" {
   var rng = random.new(1), samples = List<Sample>()
   for _ in 0..2000 {

@@ -122,10 +122,10 @@ fn fit_water(pixels: [Rgb], distances: [F32], noise_floor: F32, min_span: F32) -
 
   first_fit = fit_bands(ranges, noise_floor, min_span) else return :too_little_signal
   shaded = shadows.shaded_bands(kept, ranges, first_fit, noise_floor) else return :too_few_shadows
-  if shaded.size == ranges.size { return :restored(first_fit) }
   if shaded.size < min_bands { return :too_few_shadows }
 
-  // A range with no shadows is paler than the rest, which would tilt both the veil and the fading.
+  // The first fit only served to find the shadows. A range with none is paler than the rest, and
+  // one with many is darker, and either would have tilted it.
   :restored(fit_bands(shaded, noise_floor, min_span) else return :too_few_shadows)
 }
 

@@ -41,7 +41,9 @@ test "a reef gets its colors back, in blue water and in green" {
 }
 
 test "the water that's reported is the water that was there" {
-  :restored(water) = restored(Scene {}.photograph()).outcome else panic("it was left alone")
+  // A smaller reef's random colors can tilt blue's slow fading by more than a twentieth.
+  :restored(water) =
+    restored(Scene { size: 150_000 }.photograph()).outcome else panic("it was left alone")
   for (found, truth) in [
     (water.red, lagoon.red),
     (water.green, lagoon.green),
@@ -147,6 +149,56 @@ fn expect_corrected_properly(photo: Photo, result: Restored, tolerance: F32 = 0.
   }
 }
 
+// Judges each channel of each fish, at every distance, by the water that was really there. `result`
+// is of `scene.photograph_with_fish()`.
+fn expect_fish_restored(scene: Scene, result: Restored, tolerance: F64 = 0.05) {
+  expect result.outcome is :restored(_)
+  school = scene.school()
+  for i, distance in school.distances {
+    for channel in Channel.all {
+      truth = F64(school.truth[i].get(channel))
+      error = F64(result.pixels[i].get(channel)) - truth
+      is_reliable = (result.mask[i] & (u8(0b1001) << Int(channel))) == 0
+      is_unrecoverable = (result.mask[i] & (u8(1) << Int(channel))) != 0
+
+      // The light that shadows reflect is taken for veil, so a fish may lose that much.
+      expect error < tolerance
+      if is_reliable { expect error > -scene.shadow - tolerance }
+
+      // These leave room on each side of the noise floor of 0.004, and under the limit of 10.
+      share_left = (-scene.sea.get(channel).fade_rate * F64(distance)).exp()
+      if truth * share_left < 0.001 { expect is_unrecoverable }
+      if (truth - scene.shadow) * share_left > 0.016 and share_left > 1.0 / 7.0 {
+        expect is_reliable
+      }
+    }
+  }
+}
+
+test "a fish has its own color at every distance, or else the mask warns of it" {
+  scene = Scene {
+    ..sand_flat,
+    sea: each(lagoon, clear_water, river_mouth),
+    floor: each(Floor.coral, :sand(0.25)),
+    farthest: 25.0,
+  }
+
+  expect_fish_restored(scene, restored(scene.photograph_with_fish()))
+}
+
+test "shadows that cover half of the floor don't change a far fish's color" {
+  sea = each(lagoon, clear_water, river_mouth)
+  scene = Scene {
+    ..sand_flat,
+    sea,
+    floor: each(Floor.coral, :sand(0.25)),
+    farthest: 25.0,
+    shadow_share: 0.5,
+  }
+
+  expect_fish_restored(scene, restored(scene.photograph_with_fish()))
+}
+
 test "sand with a few shadows at every distance is corrected" {
   sea = each(lagoon, clear_water, river_mouth)
   photo = Scene { ..sand_flat, sea, shadow_share: each(0.01, 0.05) }.photograph()
@@ -200,13 +252,7 @@ test "two ranges with shadows aren't enough" {
   near = Scene { ..bare_sand, nearest: 2.0, farthest: 2.0, size: 1000 }.photograph()
   middle = Scene { ..sand_flat, nearest: 6.0, farthest: 6.0, size: 1000 }.photograph()
   far = Scene { ..sand_flat, nearest: 10.0, farthest: 10.0, size: 1000 }.photograph()
-  photo = Photo {
-    pixels: near.pixels + middle.pixels + far.pixels,
-    distances: near.distances + middle.distances + far.distances,
-    truth: near.truth + middle.truth + far.truth,
-  }
-
-  expect_left_alone(photo, :too_few_shadows)
+  expect_left_alone(near.followed_by(middle).followed_by(far), :too_few_shadows)
 }
 
 test "the ranges with shadows have to be far enough apart to show the fading" {

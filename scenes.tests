@@ -1,12 +1,20 @@
 // Makes photographs whose true colors are known. It shares no arithmetic with the library.
 
 import random
-import ./picture { Rgb }
+import ./picture { Channel, Rgb }
 
 // What the water really does to one channel.
 pub data Optics { veil_level: F64, veil_rate: F64, fade_rate: F64 }
 
 pub data Sea { red: Optics, green: Optics, blue: Optics }
+
+pub fn Sea.get(self, channel: Channel) -> Optics {
+  match channel {
+    :red => @red
+    :green => @green
+    :blue => @blue
+  }
+}
 
 pub const lagoon = Sea {
   red: Optics { veil_level: 0.03, veil_rate: 0.3, fade_rate: 0.4 },
@@ -54,6 +62,14 @@ pub data Scene {
 
 pub data Photo { pixels: List<Rgb>, distances: List<F32>, truth: List<Rgb> }
 
+pub fn Photo.followed_by(self, other: Photo) -> Photo {
+  Photo {
+    pixels: @pixels + other.pixels,
+    distances: @distances + other.distances,
+    truth: @truth + other.truth,
+  }
+}
+
 // The pixels go from the nearest distance to the farthest.
 pub fn Scene.photograph(self) -> Photo {
   var rng = random.new(7), photo = Photo { pixels: [], distances: [], truth: [] }
@@ -77,6 +93,34 @@ pub fn Scene.photograph(self) -> Photo {
 
   photo
 }
+
+// A fit evens out the floor's own color even if it's wrong, since too much gain can make up for too
+// much veil. So each channel of a fish is brighter than the floor in one species, and darker in
+// one.
+const species = [(0.8, 0.3, 0.05), (0.05, 0.8, 0.3), (0.3, 0.05, 0.8)]
+
+// A fish of each species at each of 25 distances, from the nearest to the farthest. Each is one
+// pixel with no noise, so all of its error is the fit's.
+pub fn Scene.school(self) -> Photo {
+  var photo = Photo { pixels: [], distances: [], truth: [] }
+  for step in 0..=24 {
+    distance = @nearest + (@farthest - @nearest) * F64(step) / 24.0
+    for (red, green, blue) in species {
+      photo.truth.push(Rgb { red: F32(red), green: F32(green), blue: F32(blue) })
+      photo.distances.push(F32(distance))
+      photo.pixels.push(Rgb {
+        red: F32(@sea.red.seen(red, distance)),
+        green: F32(@sea.green.seen(green, distance)),
+        blue: F32(@sea.blue.seen(blue, distance)),
+      })
+    }
+  }
+
+  photo
+}
+
+// The school's pixels come first.
+pub fn Scene.photograph_with_fish(self) -> Photo { @school().followed_by(@photograph()) }
 
 fn Stretch.has(self, distance: F64) -> Bool {
   match self {

@@ -18,7 +18,8 @@ const samples_per_shadow = 200
 // The share of the visible distance that has to have shadows.
 const min_share = 0.8
 
-// Returns the bands without those that lack shadows, or none if too much of the scene does.
+// Returns the bands without those that lack shadows, or none if too much of the scene does. Those
+// whose darkest color is a shadow are measured again, apart from their shadows.
 // `ranges` is what `bands.split` made of `nearest_first`, and `water` was fitted to all of them.
 pub fn shaded_bands(
   nearest_first: [Sample],
@@ -46,7 +47,9 @@ pub fn shaded_bands(
     count =
       own_samples.count(sample => is_shadow(without_veil(sample, water), typical, noise_floor))
     if count >= own_samples.size.ceil_div(samples_per_shadow) {
-      kept.push(band)
+      // Where shadows are rare, most of the darkest samples are just dark floor.
+      is_darkest_shadow = is_shadow(without_veil(band.darkest, water), typical, noise_floor)
+      kept.push(if is_darkest_shadow { band.apart_from_shadows(own_samples) } else { band })
       shaded += depth
     }
   }

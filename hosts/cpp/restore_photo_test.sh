@@ -28,7 +28,7 @@ mark_at() { od -An -tu1 -j $((15 + $2 * 900 + $1)) -N1 mask.pgm | tr -d ' '; }
 # It has open water at the top, and a near fish below.
 make_sample reef.pfm distances.pfm
 restore_photo reef.pfm distances.pfm restored.pfm mask.pgm >report
-expect_equal "$(grep -c '^red: .* fades at rate 0.41$' report)" 1
+expect_equal "$(grep -c '^red: .* fades at rate 0.40$' report)" 1
 expect_equal "$(mark_at 0 0) $(mark_at 180 432)" "192 0"
 if cmp -s reef.pfm restored.pfm; then
   echo "the photograph wasn't changed" >&2
