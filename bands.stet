@@ -23,6 +23,8 @@ pub data Band {
   typical: Sample,
   // The color and the distance of the darkest pixels, which show nothing but the veil.
   darkest: Sample,
+  // Whether `darkest` has been found to be a shadow, and left out of `typical`.
+  is_darkest_shadow: Bool = false,
 }
 
 // Returns the bands, nearest first. Samples at the same distance are always in the same band.
@@ -48,7 +50,7 @@ pub fn Band.apart_from_shadows(self, own_samples: [Sample]) -> Band {
   lit = own_samples.filter(sample => brightness(sample) > edge)
   if lit.size < min_typical_samples { return self }
 
-  Band { ..self, typical: typical(lit) }
+  Band { ..self, typical: typical(lit), is_darkest_shadow: true }
 }
 
 // Returns how much say each band has in a fit. That grows as this power of its distance, because a

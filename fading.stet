@@ -27,10 +27,13 @@ pub fn fit(
   weights = bands.weights(nearest_first, distance_power: 1)
   var points = List<Point>()
   for i, band in nearest_first {
-    distance = band.typical.distance
-    signal = band.typical.color.get(channel) - veil.at(distance)
+    signal = signal_of(band, channel, veil)
     if signal >= noise_floor {
-      points.push(Point { distance, log_signal: F64(signal).ln(), weight: weights[i] })
+      points.push(Point {
+        distance: band.typical.distance,
+        log_signal: F64(signal).ln(),
+        weight: weights[i],
+      })
     }
   }
 
@@ -48,4 +51,16 @@ pub fn fit(
 
   // Water never adds to the reef's light, so a reef that's brighter far away is just paler there.
   F32(max(try votes.quantile(rates, 0.5), 0.0))
+}
+
+// Returns how much of the reef's own light is left at this range.
+//
+// Shadows are seldom quite black. The veil takes in their light far away, but it can't close up,
+// where it has to start from 0, so the reef would seem to fade too fast. The difference between the
+// reef and its shadows fades at the true rate, wherever the veil lies.
+fn signal_of(band: Band, channel: Channel, veil: Veil) -> F32 {
+  above_veil = band.typical.color.get(channel) - veil.at(band.typical.distance)
+  if not band.is_darkest_shadow { return above_veil }
+
+  above_veil - (band.darkest.color.get(channel) - veil.at(band.darkest.distance))
 }

@@ -32,6 +32,24 @@ test "ranges that hold only noise don't flatten it" {
   expect found is some(rate) and rate.is_near(1.0, 1e-4)
 }
 
+test "where the shadows are known, a veil that's a little off doesn't tilt it" {
+  bands = List.filled_by(24, i => {
+    distance = 1.0 + F32(i) / 2.0
+    shadow = Rgb { red: sea.at(distance) + faded(0.3, distance) / 10.0, green: 0.0, blue: 0.0 }
+    lit = Rgb { ..shadow, red: sea.at(distance) + faded(0.3, distance) }
+    Band {
+      sample_count: 500,
+      typical: Sample { color: lit, distance },
+      darkest: Sample { color: shadow, distance },
+      is_darkest_shadow: true,
+    }
+  })
+
+  veil = Veil { ..sea, level: each(F32(0.045), 0.055) }
+  found = fit(bands, :red, veil, noise_floor: 0.004, min_gap: 1.0)
+  expect found is some(rate) and rate.is_near(0.3, 1e-4)
+}
+
 test "there's no rate unless the channel clears the noise over the least gap" {
   expect rate_of(_ => 0.003) is none
   expect rate_of(distance => if distance <= 1.5 { 0.1 } else { 0.0 }) is none

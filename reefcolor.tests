@@ -199,6 +199,19 @@ test "shadows that cover half of the floor don't change a far fish's color" {
   expect_fish_restored(scene, restored(scene.photograph_with_fish()))
 }
 
+test "shadows that aren't black don't make a far fish too bright" {
+  scene = Scene {
+    ..sand_flat,
+    sea: each(lagoon, clear_water, river_mouth),
+    floor: each(Floor.coral, :sand(0.25)),
+    farthest: 25.0,
+    shadow: 0.05,
+    has_perspective: true,
+  }
+
+  expect_fish_restored(scene, restored(scene.photograph_with_fish()))
+}
+
 test "sand with a few shadows at every distance is corrected" {
   sea = each(lagoon, clear_water, river_mouth)
   photo = Scene { ..sand_flat, sea, shadow_share: each(0.01, 0.05) }.photograph()
