@@ -13,6 +13,9 @@ const min_depth: F32 = 1.03
 // The darkest fiftieth of a band is taken to be black.
 const samples_per_dark_one = 50
 
+// A small band takes this many, or two near shadows with a wrong distance could pass for its veil.
+const min_dark_samples = 4
+
 // A typical color is the mean of the two middle quarters of its samples.
 const min_typical_samples = 4
 
@@ -42,15 +45,15 @@ pub fn split(nearest_first: [Sample], noise_floor: F32) -> List<Band> {
   bands
 }
 
-// Returns the band with the typical color of its lit samples alone, given that its darkest ones are
-// shadows. Otherwise a range with more shadows than the next would seem to have faded more.
-pub fn Band.apart_from_shadows(self, own_samples: [Sample]) -> Band {
-  // A third of the way up takes in shadows that are paler than the darkest, but little dark coral.
-  edge = brightness(@darkest) + (brightness(@typical) - brightness(@darkest)) / 3.0
+// Returns the band with `shadow` as its darkest color, and the typical color of its lit samples
+// alone. Otherwise a range with more shadows than the next would seem to have faded more.
+pub fn Band.apart_from(self, shadow: Sample, own_samples: [Sample]) -> Band {
+  // A third of the way up takes in shadows that are paler than this one, but little dark coral.
+  edge = brightness(shadow) + (brightness(@typical) - brightness(shadow)) / 3.0
   lit = own_samples.filter(sample => brightness(sample) > edge)
   if lit.size < min_typical_samples { return self }
 
-  Band { ..self, typical: typical(lit), is_darkest_shadow: true }
+  Band { ..self, typical: typical(lit), darkest: shadow, is_darkest_shadow: true }
 }
 
 // Returns how much say each band has in a fit. That grows as this power of its distance, because a
@@ -126,7 +129,7 @@ fn middle_mean(samples: [Sample], channel: Channel) -> F32 {
 fn darkest(samples: [Sample], noise_floor: F32) -> Sample {
   require samples.size >= min_samples
 
-  dark_count = samples.size / samples_per_dark_one
+  dark_count = max(samples.size / samples_per_dark_one, min_dark_samples)
   var by_brightness = copy samples
   sorted.select_nth(edit by_brightness, dark_count, (a, b) => brightness(a) < brightness(b))
   estimate = median_sample(by_brightness[..dark_count])
@@ -144,7 +147,7 @@ fn are_alike(a: Rgb, b: Rgb, noise_floor: F32) -> Bool {
 }
 
 // A median, unlike a mean, isn't moved by a dead pixel or by one with the wrong distance.
-fn median_sample(samples: [Sample]) -> Sample {
+pub fn median_sample(samples: [Sample]) -> Sample {
   require samples.size > 0
 
   color = Rgb {

@@ -33,16 +33,23 @@ test "a band's typical and darkest colors aren't moved by a dead pixel or a glin
     == [Band { sample_count: 200, typical: gray(0.375, 4.1), darkest: gray(0.25, 4.0) }]
 }
 
+test "two pixels that are too dark don't move a small band's darkest color" {
+  samples = List.filled(2, gray(0.0, 4.0))
+    + List.filled(10, gray(0.25, 4.0))
+    + List.filled(88, gray(0.5, 4.0))
+  expect split(samples, 0.01)[0].darkest == gray(0.25, 4.0)
+}
+
 test "apart from its shadows, a band's typical color is the floor's, however many there are" {
   count = each(10, 40, 70)
   shadows = List.filled_by(count, i => gray(0.25 + F32(i % 2) / 256.0, 4.0))
   samples = shadows + List.filled(100 - count, gray(0.75, 4.0))
-  expect split(samples, 0.001)[0].apart_from_shadows(samples).typical == gray(0.75, 4.0)
+  expect split(samples, 0.001)[0].apart_from(shadows[0], samples).typical == gray(0.75, 4.0)
 }
 
 test "a band that's all shadow keeps its typical color" {
   samples = List.filled(100, gray(0.25, 4.0))
-  expect split(samples, 0.01)[0].apart_from_shadows(samples).typical == gray(0.25, 4.0)
+  expect split(samples, 0.01)[0].apart_from(samples[0], samples).typical == gray(0.25, 4.0)
 }
 
 test "noise doesn't make the darkest color too dark" {

@@ -40,10 +40,15 @@ test "a reef gets its colors back, in blue water and in green" {
   expect_colors_back(photo, 0.02)
 }
 
-test "the water that's reported is the water that was there" {
+test "so does any reef that's large enough for its random colors to average out" (seed: u32) {
+  photo = Scene { sea: each(lagoon, river_mouth), size: 60_000, seed }.photograph()
+  expect_colors_back(photo, 0.02)
+}
+
+test "the water that's reported is the water that was there" (seed: u32) {
   // A smaller reef's random colors can tilt blue's slow fading by more than a twentieth.
   :restored(water) =
-    restored(Scene { size: 150_000 }.photograph()).outcome else panic("it was left alone")
+    restored(Scene { size: 150_000, seed }.photograph()).outcome else panic("it was left alone")
   for (found, truth) in [
     (water.red, lagoon.red),
     (water.green, lagoon.green),
@@ -59,22 +64,34 @@ test "the water that's reported is the water that was there" {
 // Most of its pixels are near, and its shadows aren't quite black.
 const sea_floor = Scene { farthest: 20.0, size: 30_000, shadow: 0.02, has_perspective: true }
 
-test "far red that holds only noise isn't boosted, however many pixels are near" {
-  photo = Scene { ..sea_floor, sea: each(lagoon, river_mouth) }.photograph()
+test "far red that holds only noise isn't boosted, however many pixels are near" (seed: u32) {
+  photo = Scene { ..sea_floor, sea: each(lagoon, river_mouth), seed }.photograph()
   result = restored(photo)
   far = List.filled_by(photo.pixels.size, i => i).filter(i => photo.distances[i] > 17.0)
   marked = far.count(i => (result.mask[i] & picture.red_unrecoverable) != 0)
   expect far.size > 200 and marked >= far.size * 95 / 100
 }
 
-test "wrong distances for one pixel in a hundred don't spoil the fit" {
-  var photo = sea_floor.photograph()
+fn with_wrong_distances(scene: Scene) -> Photo {
+  var photo = scene.photograph()
   for i in 0..photo.distances.size by 100 { photo.distances[i] = 0.3 + F32(i * 7 % 4001) / 100.0 }
-  expect_colors_back(photo, 0.03)
+  photo
 }
 
-test "open water that the map puts very far away doesn't spoil the fit" {
-  photo = sea_floor.photograph()
+test "wrong distances for one pixel in a hundred don't spoil the fit" (seed: u32) {
+  expect_colors_back(with_wrong_distances(Scene { ..sea_floor, seed }), 0.03)
+}
+
+// With the first two seeds, they're the darkest pixels at several far ranges.
+test "near shadows that the map puts far away don't lower the veil" {
+  expect_colors_back(
+    with_wrong_distances(Scene { ..sea_floor, seed: each(2_786_695_112, 2_082_184_447, 7) }),
+    0.03,
+  )
+}
+
+test "open water that the map puts very far away doesn't spoil the fit" (seed: u32) {
+  photo = Scene { ..sea_floor, seed }.photograph()
   open_water = List.filled_by(photo.pixels.size, i => {
     sunlight = F32(i % 50) / 1000.0
     Rgb { red: 0.03 + sunlight, green: 0.2 + sunlight, blue: 0.35 + sunlight }
@@ -131,8 +148,14 @@ const sand_flat = Scene { floor: :sand(0.1), nearest: 1.5, size: 60_000, shadow:
 const bare_sand = Scene { ..sand_flat, shaded: :nowhere }
 
 // Around 2 m and around 3 m, the mean color of what isn't in shadow has to be near the truth,
-// whatever the mask says.
-fn expect_corrected_properly(photo: Photo, result: Restored, tolerance: F32 = 0.05) {
+// whatever the mask says. Light that the shadows reflect is taken for veil, so if they're paler
+// than `sand_flat`'s by `extra_shadow`, the floor may be darker by that much more.
+fn expect_corrected_properly(
+  photo: Photo,
+  result: Restored,
+  tolerance: F32 = 0.05,
+  extra_shadow: F32 = 0.0,
+) {
   expect result.outcome is :restored(_)
   for distance in [F32(2), 3.0] {
     lit = List
@@ -144,7 +167,7 @@ fn expect_corrected_properly(photo: Photo, result: Restored, tolerance: F32 = 0.
         total += result.pixels[i].get(channel) - photo.truth[i].get(channel)
       }
 
-      expect (total / F32(lit.size)).abs() < tolerance
+      expect -tolerance - extra_shadow < total / F32(lit.size) < tolerance
     }
   }
 }
@@ -233,11 +256,6 @@ test "murky water is corrected even if no shadow is near enough to look dark" {
   expect mean_error(photo, restored(photo), :green) < 0.05
 }
 
-fn expect_corrected_or_left_alone(photo: Photo, tolerance: F32 = 0.05) {
-  result = restored(photo)
-  if result.outcome != :too_few_shadows { expect_corrected_properly(photo, result, tolerance) }
-}
-
 test "bare sand is left alone" {
   scene = each(
     bare_sand,
@@ -290,7 +308,10 @@ test "a short stretch of bare sand doesn't tilt the fit" {
 }
 
 test "sand whose shadows end at 5 m doesn't turn orange" {
-  expect_corrected_or_left_alone(Scene { ..sand_flat, shaded: :between(0.0, 5.0) }.photograph())
+  photo = Scene { ..sand_flat, shaded: :between(0.0, 5.0) }.photograph()
+  result = restored(photo)
+  expect result.outcome is :too_few_shadows | :restored(_)
+  if result.outcome is :restored(_) { expect_corrected_properly(photo, result) }
 }
 
 table Waters | sea: Sea {
@@ -318,31 +339,63 @@ table Shade | share: F64 {
   heavy     | 0.3
 }
 
+table Darkness | reflected: F64 {
+  black        | 0.0
+  deep         | 0.01
+  dim          | 0.03
+  gray         | 0.05
+}
+
 type Tenths = Int where 0 <= it <= 10
 
 // A scene for a test to draw.
-data Survey { waters: Waters, ground: Ground, reach: Reach, shade: Shade, has_perspective: Bool }
+data Survey {
+  waters: Waters,
+  ground: Ground,
+  reach: Reach,
+  shade: Shade,
+  darkness: Darkness,
+  has_perspective: Bool,
+  seed: u32,
+}
 
-fn Survey.photograph(self, shaded: Stretch) -> Photo {
+fn Survey.scene(self, shaded: Stretch) -> Scene {
   Scene {
     ..sand_flat,
     sea: @waters.sea,
     floor: @ground.floor,
     nearest: @reach.nearest,
     farthest: @reach.farthest,
+    shadow: @darkness.reflected,
     shadow_share: @shade.share,
     has_perspective: @has_perspective,
+    seed: @seed,
     shaded,
-  }.photograph()
+  }
 }
 
-// Two kinds of scene can be off by more than 0.05 if their shadows are at only some ranges.
-fn Survey.tolerance(self) -> F32 {
-  // Far dark coral fades until it looks just like shadow.
-  if @waters == :murky and @ground == :coral and @reach == :middle { return 0.1 }
+// How far off the floor may be at 2 m and 3 m, and how far off any fish may be.
+data Tolerances { floor: F32 = 0.05, fish: F64 = 0.05 }
 
-  // So many shadows sway the typical color, by 0.03 even if they're everywhere.
-  if @shade == :heavy { 0.06 } else { 0.05 }
+// Coral's random colors don't quite average out at each range. And where it has no shadows, far
+// dark coral fades until it looks just like them, which is the open question in NOTES.md.
+table tolerances(ground: Ground, has_gaps: Bool, waters: Waters, reach: Reach) -> Tolerances {
+  :coral | false | _      | _       => Tolerances { fish: 0.08 }
+  :coral | true  | :murky | :middle => Tolerances { floor: 0.1, fish: 0.3 }
+  :coral | true  | _      | :long   => Tolerances { fish: 0.3 }
+  :coral | true  | _      | _       => Tolerances { fish: 0.1 }
+  _      | _     | _      | _       => Tolerances {}
+}
+
+fn Survey.expect_restored(self, scene: Scene, photo: Photo, result: Restored) {
+  allowed = tolerances(@ground, scene.shaded != :everywhere, @waters, @reach)
+  expect_corrected_properly(
+    photo,
+    result,
+    allowed.floor,
+    extra_shadow: F32(max(scene.shadow - sand_flat.shadow, 0.0)),
+  )
+  expect_fish_restored(scene, result, allowed.fish)
 }
 
 fn Reach.at(self, tenths: Tenths) -> F64 { @nearest + (@farthest - @nearest) * F64(tenths) / 10.0 }
@@ -354,13 +407,21 @@ test "wherever its shadows are, a picture is corrected properly or left alone" (
   is_gap: Bool,
 ) {
   (near, far) = (survey.reach.at(min(a, b)), survey.reach.at(max(a, b)))
-  photo = survey.photograph(if is_gap { :outside(near, far) } else { :between(near, far) })
-  expect_corrected_or_left_alone(photo, survey.tolerance())
+  scene = survey.scene(if is_gap { :outside(near, far) } else { :between(near, far) })
+  photo = scene.photograph_with_fish()
+  result = restored(photo)
+  if result.outcome != :too_few_shadows { survey.expect_restored(scene, photo, result) }
 }
 
 test "a picture with shadows at every range is corrected properly" (survey: Survey) {
-  photo = survey.photograph(:everywhere)
-  expect_corrected_properly(photo, restored(photo))
+  scene = survey.scene(:everywhere)
+  photo = scene.photograph_with_fish()
+  survey.expect_restored(scene, photo, restored(photo))
+}
+
+test "a floor of sand with no shadows is always left alone" (survey: Survey) {
+  scene = Scene { ..survey.scene(:nowhere), floor: :sand(each(0.0, 0.25)) }
+  expect_left_alone(scene.photograph(), :too_few_shadows)
 }
 
 test "bare sand that spans too little distance is left alone for that reason" {

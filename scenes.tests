@@ -58,6 +58,8 @@ pub data Scene {
   shadow_share: F64 = 0.1,
   // Whether most pixels are near, as on a sea floor. Otherwise each distance has as many.
   has_perspective: Bool = false,
+  // Picks the floor's colors, the shadows' places and the noise.
+  seed: Int = 7,
 }
 
 pub data Photo { pixels: List<Rgb>, distances: List<F32>, truth: List<Rgb> }
@@ -72,7 +74,7 @@ pub fn Photo.followed_by(self, other: Photo) -> Photo {
 
 // The pixels go from the nearest distance to the farthest.
 pub fn Scene.photograph(self) -> Photo {
-  var rng = random.new(7), photo = Photo { pixels: [], distances: [], truth: [] }
+  var rng = random.new(@seed), photo = Photo { pixels: [], distances: [], truth: [] }
   for i in 0..@size {
     distance = @distance_at(F64(i) / F64(@size))
     is_shadow = rng.chance(@shadow_share) and @shaded.has(distance)

@@ -19,7 +19,7 @@ const samples_per_shadow = 200
 const min_share = 0.8
 
 // Returns the bands without those that lack shadows, or none if too much of the scene does. Those
-// whose darkest color is a shadow are measured again, apart from their shadows.
+// that have shadows are measured again, apart from them.
 // `ranges` is what `bands.split` made of `nearest_first`, and `water` was fitted to all of them.
 pub fn shaded_bands(
   nearest_first: [Sample],
@@ -44,12 +44,18 @@ pub fn shaded_bands(
     // A band's depth grows with its distance, so that stands for how much of the scene it covers.
     depth = bands.capped_distance(band, ranges)
     visible += depth
-    count =
-      own_samples.count(sample => is_shadow(without_veil(sample, water), typical, noise_floor))
-    if count >= own_samples.size.ceil_div(samples_per_shadow) {
-      // Where shadows are rare, most of the darkest samples are just dark floor.
-      is_darkest_shadow = is_shadow(without_veil(band.darkest, water), typical, noise_floor)
-      kept.push(if is_darkest_shadow { band.apart_from_shadows(own_samples) } else { band })
+    shadows =
+      own_samples.filter(sample => is_shadow(without_veil(sample, water), typical, noise_floor))
+    if shadows.size >= own_samples.size.ceil_div(samples_per_shadow) {
+      // The darkest samples may be floor, if shadows are rare, or nearer ones with a wrong
+      // distance.
+      shadow = if is_shadow(without_veil(band.darkest, water), typical, noise_floor) {
+        band.darkest
+      } else {
+        bands.median_sample(shadows)
+      }
+
+      kept.push(band.apart_from(shadow, own_samples))
       shaded += depth
     }
   }

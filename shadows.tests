@@ -13,8 +13,8 @@ const shaded = Range {}
 const bare = Range { dark_count: 0 }
 const hazy = Range { dark_count: 0, rest: gray(0.253) }
 
-// Returns the distances of the bands that are kept. The ranges are at 1 m, 2 m and so on.
-fn kept_of(ranges: [Range]) -> List<F32>? {
+// The ranges are at 1 m, 2 m and so on.
+fn bands_of(ranges: [Range]) -> List<Band>? {
   var all = List<Sample>()
   for i, range in ranges {
     for n in 0..400 {
@@ -23,8 +23,12 @@ fn kept_of(ranges: [Range]) -> List<F32>? {
     }
   }
 
-  kept = try shaded_bands(all, bands.split(all, 0.004), sea, noise_floor: 0.004)
-  kept.map(band => band.typical.distance)
+  shaded_bands(all, bands.split(all, 0.004), sea, noise_floor: 0.004)
+}
+
+// Returns the distances of the bands that are kept.
+fn kept_of(ranges: [Range]) -> List<F32>? {
+  (try bands_of(ranges)).map(band => band.typical.distance)
 }
 
 fn has_shadows(range: Range) -> Bool { kept_of([range]) is not none }
@@ -48,6 +52,12 @@ test "a faint range's shadows may be off by the noise floor" {
 test "a range needs one shadow in 200 samples" {
   expect has_shadows(Range { dark_count: 2 })
   expect not has_shadows(Range { dark_count: 1 })
+}
+
+test "a range's shadows become its darkest color, however rare they are" {
+  expect bands_of([Range { dark_count: each(2, 40) }]) is some([band])
+    and band.darkest.color == gray(0.25)
+    and band.is_darkest_shadow
 }
 
 test "up to a fifth of the distance may lack shadows, and is left out" {
