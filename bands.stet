@@ -19,9 +19,11 @@ const min_dark_samples = 4
 // A typical color is the mean of the two middle quarters of its samples.
 const min_typical_samples = 4
 
+pub type SampleCount = Size where it >= min_samples
+
 // What was seen at one range.
 pub data Band {
-  sample_count: Size,
+  sample_count: SampleCount,
   // The mean color without its extremes, at the median distance.
   typical: Sample,
   // The color and the distance of the darkest pixels, which show nothing but the veil.
