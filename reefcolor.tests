@@ -441,6 +441,44 @@ test "pixels of unknown distance are unchanged, and have no say in the fit" {
   expect result.mask == List.filled(glare.size, untouched | unknown_distance) + without.mask
 }
 
+test "a pixel with a color that isn't finite is marked, and has no say in the fit" {
+  photo = Scene {}.photograph()
+  broken = Rgb { red: 0.0, green: each(F32.nan(), F32.infinity(), -F32.infinity()), blue: 0.0 }
+  result =
+    restored(photo.followed_by(Photo { ..photo, pixels: List.filled(photo.pixels.size, broken) }))
+
+  without = restored(photo)
+  expect result.outcome == without.outcome
+  expect result.mask == without.mask + List.filled(photo.pixels.size, untouched)
+}
+
+fn Rgb.times(self, scale: F32) -> Rgb {
+  Rgb { red: @red * scale, green: @green * scale, blue: @blue * scale }
+}
+
+// The proofs follow the settings only through the correction, so this follows them through the fit.
+// Scaling by a power of two rounds nothing.
+test "the pixels' scale and the unit of distance change nothing, if the settings are in them too" {
+  (scale, unit) = each((F32(65_536), F32(1024)), (F32(1.0 / 256.0), F32(1.0 / 1024.0)))
+  photo = each(sea_floor, Scene { sea: river_mouth, farthest: 25.0 }, bare_sand).photograph()
+  usual = default_settings()
+  result = restored(
+    Photo {
+      ..photo,
+      pixels: photo.pixels.map(color => color.times(scale)),
+      distances: photo.distances.map(distance => distance * unit),
+    },
+    Settings { ..usual, noise_floor: usual.noise_floor * scale, min_span: usual.min_span * unit },
+  )
+
+  unscaled = restored(photo)
+  expect result.mask == unscaled.mask
+  expect result.pixels == unscaled.pixels.map(color => color.times(scale))
+}
+
+// README.md gives these.
+expect default_settings() == Settings { noise_floor: 0.004, max_gain: 10.0, min_span: 1.0 }
+
 fn expect_refused(distance_count: Size, mask_size: Size, settings: Settings, problem: BadInput) {
   photo = Scene { size: 400 }.photograph()
   distances = List.filled_by(distance_count, i => 1.0 + F32(i) / 40.0)

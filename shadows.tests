@@ -67,6 +67,12 @@ test "up to a fifth of the distance may lack shadows, and is left out" {
   expect kept_of([bare, bare, shaded, shaded]) is none
 }
 
+test "exactly a fifth may lack them, and no more" {
+  // The distances come to 45 m, of which 9 lack shadows in the first scene, and 10 in the second.
+  expect kept_of(List.filled(8, shaded) + [bare]) is not none
+  expect kept_of([bare] + List.filled(7, shaded) + [bare]) is none
+}
+
 test "ranges that show only haze are kept, and count neither way" {
   expect kept_of([shaded, hazy, hazy]) == [1.0, 2.0, 3.0]
   expect kept_of([bare, hazy, hazy, hazy, hazy]) is none
