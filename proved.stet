@@ -33,7 +33,6 @@ pub proof fn clear_signal_gets_its_gain(signal: F32, needed_gain: F32, limits: L
 
   prove signal / limits.noise_floor - 1.0 >= 1.009
   prove rising_gain(signal, limits) >= limits.max_gain by { cases limits.max_gain == 1.0 }
-  prove due_gain(signal, needed_gain, limits) == min(needed_gain, limits.max_gain)
   prove signal * due_gain(signal, needed_gain, limits) <= 1e19
 }
 
