@@ -1,9 +1,13 @@
 # Notes
 
 ## Open questions
-- **Is it enough that rule 9 holds only as far as the shadow rule can tell?** Far dark coral in murky
-  water looks just like shadow, so such a picture can still be corrected wrongly. README.md lists
-  what fools the rule. A stricter rule would leave alone more of the reefs that rule 7 is about.
+- **Is it enough that rule 9 holds only as far as the shadow rule can tell?** Far dark coral looks
+  just like shadow, above all in murky water, so such a picture can still be corrected wrongly, and
+  distant fish most of all. README.md lists what fools the rule. A stricter rule would leave alone
+  more of the reefs that rule 7 is about.
+- **How close is rule 7's "about the same color"?** The spec gives no number. It's taken as 0.05 in
+  each channel over sand and 0.08 over coral, besides the light that the shadows reflect. A reef with
+  very few shadows, or mostly shadow, misses that by as much as README.md's table says.
 
 ## Rules that must always hold
 1. A pixel whose distance is unknown comes back exactly as it went in.
@@ -21,8 +25,7 @@
 
 ## Other rules
 - Only the water between the camera and the reef is undone. White balance stays with the tool.
-- The gain that's allowed rises evenly from 1 at the noise floor to the limit at twice the floor.
-- A channel that's darker than the veil becomes 0. Bright results aren't clipped to 1.
+- Bright results aren't clipped to 1.
 - A pixel with a NaN or an infinity in its color is left out of the fit, and stays untouched.
 - The nearest and the farthest 2% of the pixels don't count toward the span or the fit, but they
   are corrected.
@@ -30,7 +33,9 @@
   than three ranges or 312 usable pixels, or has no channel above the noise floor at two ranges half
   of `min_span` apart. A range holds at least 100 sampled pixels, and is at least 3% deep.
 - Too few shadows is the reason only if no other applies. It's also given if the ranges that are left,
-  without those that lack shadows, are fewer than three or too close together to show any fading.
+  without those that lack shadows, are fewer than three, or too faint or too close together to show
+  any fading.
 - If only some channels are too faint to fit, they lose their veil, get no gain, and are marked.
-- A channel is never dimmed to undo fading, even if the reef is brighter far away.
+- The fading is measured from the lit floor against its shadows, so how much of a range is in shadow
+  hardly sways it.
 - A large picture is fitted from about 200,000 of its pixels. The same input gives the same output.

@@ -80,39 +80,72 @@ These can still fool it, and then colors are wrong **with no warning in the mask
 - A floor that's dark, or has little red, such as seagrass or dim sand in murky water. Its darkest
   pixels can brighten with distance just as a veil does.
 - Dark coral with no shadows, if all of it is far away or it spans little distance.
-- Dark coral beyond the last shadows in murky water. With shadows out to 8 m of 12, colors at 3 m were
-  off by up to 0.09.
+- Far dark coral in a stretch with no shadows: from about 7 m in murky water, and 13 m in clear. A far
+  fish was then off by up to 0.3.
 
 It can also leave alone a picture that could have been corrected: one with a long stretch of bare
-sand, with shadows so rare that many ranges have none, or with shadows not much darker than the floor.
+sand, with shadows so rare that many ranges have none, or with shadows that are not much darker than
+the floor, or are pale and cover most of it.
 
 ## What it assumes
 
 At a distance z, each channel is `color * exp(-fade_rate * z) + level * (1 - exp(-rate * z))`. That
 needs even daylight with no strobe, a reef of about the same typical color near and far, and wrong
-distances for under 2% of the pixels. Shadows sway the typical color if they cover over a quarter of a
-range. If a scene breaks those, its colors can be wrong **with no warning in the mask**, though the
-proved rules hold.
+distances for under 2% of the pixels. If a scene breaks those, its colors can be wrong **with no
+warning in the mask**, though the proved rules hold.
+
+These errors were seen on synthetic reefs that reach out to 25 m, in the channels that the mask calls
+reliable. Each is the worst for any fish, near or far, whose channels run from 0.05 to 0.8. **Light
+that the shadows reflect is taken for veil,** so if they reflect 0.05, colors can be that much darker
+besides.
+
+| The reef | Worst error |
+|-|-|
+| Shadows on 5% to 30% of every range | 0.03 over sand, 0.08 over coral |
+| Shadows on only 1% or 2% of it | 0.09 over sand, 0.21 over coral |
+| Shadows on 70% of it, if it's corrected at all | 0.05 over sand, 0.5 over coral |
+| A stretch with no shadows, if it's corrected at all | 0.05 over sand, 0.3 over coral |
+| The first reef, with wrong distances for 1% of the pixels | About the same. But of 10,000 reefs, 19 were left alone and 2 were off by up to 0.32 |
 
 ## What's proved, and what's tested
 
 These are proved of `restore`, for every input:
 - A pixel of unknown distance is unchanged, and is marked so unless the call is refused.
-- A channel is marked unrecoverable exactly when it's below the noise floor without the fitted veil,
-  and then it comes out no brighter than it went in, or black.
+- Each corrected channel has exactly this value. It loses the veil that the formula above gives for
+  the fitted water, and stops at black. If it's then at or above the noise floor, and its fading was
+  measured, it gets the gain that the fading calls for, up to what's allowed. That rises evenly from
+  1 at the noise floor to `max_gain` at twice the floor.
+- A channel is marked unrecoverable exactly when it's below the noise floor without that veil, and
+  then it comes out no brighter than it went in, or black.
+- Any other is marked undercorrected exactly when its fading wasn't measured, or it didn't get the
+  gain that the fading calls for.
 - A corrected channel is finite, isn't negative, and is black or at most `max_gain` times what it was.
-- A channel with no mark got the whole gain that the fitted fading calls for.
-- If no two known distances are `min_span` apart, the picture is left alone.
+- If no two known distances are apart by both `min_span` and a quarter of the farther one, the picture
+  is left alone.
 - A picture that's left alone, for any reason, is unchanged, and its whole mask says so.
 - A call is refused exactly when a size or a setting is wrong, and then nothing changes.
 - A call ends, and doesn't panic.
 
-Only tested, on synthetic scenes and not yet on real photographs:
+proved.stet shows what that gain means for a channel that's above the noise floor:
+- It's never dimmed, and never boosted by more than the fitted fading calls for.
+- Of two at the same distance, the brighter never comes out darker.
+- Within a tenth of the floor it gets at most about a tenth of the limit's extra gain, and from 2.01
+  times the floor only the limit holds it back. These two are proved for a floor from 1e-12 to 1e12,
+  values up to 1e12, and a limit up to a million.
+
+The proofs stop at the fit. They say that the picture is corrected for the water that `restore`
+returns, and would hold if that water were wrong, or if every picture were left alone. They also take
+Stet's `exp` as it is. So these are only tested, on synthetic scenes and not yet on real photographs:
 - That a scene with enough distance and shadows is corrected at all, that the fitted veil and fading
-  are close to the truth, and so that the colors are right. The veil's formula is tested against a
-  plain version.
+  are close to the truth, and so that the colors are right. Tests draw the water, the floor, the seed
+  and shadows that reflect up to 0.05. They check the color and the mask of fish at 25 distances, for
+  the first and the fourth row of the table above, and allow 0.05 over sand. The other rows come from
+  trials that aren't kept as tests.
 - Finding that there are too few shadows. A test draws sand and coral with shadows at any stretch of
-  distance, and expects each picture to be left alone or to get its colors back.
-- The other reasons for leaving a picture alone, and the gradual rise in gain above the noise floor.
-- That a NaN in an unchanged pixel keeps its exact bits.
+  distance, and expects each picture to be left alone or to get its colors back, as far as that table
+  says.
+- That the fit uses the caller's settings, on any scale, and ignores pixels that can't be corrected.
+- The other reasons for leaving a picture alone.
+- That the veil and the gain are close to their formulas in double precision.
+- That a NaN in an unchanged pixel keeps its exact bits, and that the reasons keep their numbers.
 - The C++ caller. test/hosts.sh builds and runs the C++ tests, which are in hosts/cpp/.
