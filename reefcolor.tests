@@ -235,6 +235,12 @@ test "shadows that aren't black don't make a far fish too bright" {
   expect_fish_restored(scene, restored(scene.photograph_with_fish()))
 }
 
+test "sunlit open water behind a short reef doesn't hide the fading" {
+  scene = Scene { ..sand_flat, sea: each(lagoon, river_mouth), nearest: 5.0, farthest: 7.0 }
+  photo = scene.photograph_with_fish().followed_by(scene.open_water(1000.0, 1000.0, sunlight: 0.2))
+  expect_fish_restored(scene, restored(photo))
+}
+
 test "sand with a few shadows at every distance is corrected" {
   sea = each(lagoon, clear_water, river_mouth)
   photo = Scene { ..sand_flat, sea, shadow_share: each(0.01, 0.05) }.photograph()

@@ -124,6 +124,24 @@ pub fn Scene.school(self) -> Photo {
 // The school's pixels come first.
 pub fn Scene.photograph_with_fish(self) -> Photo { @school().followed_by(@photograph()) }
 
+// Open water that the map puts from `nearest` to `farthest`, with as many pixels as a third of the
+// reef. Sunlight brightens the veil there by up to that share.
+pub fn Scene.open_water(self, nearest: F64, farthest: F64, sunlight: F64) -> Photo {
+  var rng = random.new(@seed + 1), photo = Photo { pixels: [], distances: [], truth: [] }
+  for _ in 0..@size / 3 {
+    light = 1.0 + sunlight * rng.float()
+    photo.truth.push(Rgb { red: 0.0, green: 0.0, blue: 0.0 })
+    photo.distances.push(F32(nearest + (farthest - nearest) * rng.float()))
+    photo.pixels.push(Rgb {
+      red: F32(@sea.red.veil_level * light + @noise * rng.normal()),
+      green: F32(@sea.green.veil_level * light + @noise * rng.normal()),
+      blue: F32(@sea.blue.veil_level * light + @noise * rng.normal()),
+    })
+  }
+
+  photo
+}
+
 fn Stretch.has(self, distance: F64) -> Bool {
   match self {
     :everywhere => true
