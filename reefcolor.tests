@@ -430,6 +430,45 @@ test "a floor of sand with no shadows is always left alone" (survey: Survey) {
   expect_left_alone(scene.photograph(), :too_few_shadows)
 }
 
+// A small floor of sand, whose own colors hardly sway the fit, for a test to place where it likes.
+data Patch { waters: Waters, darkness: Darkness, seed: u32 }
+
+fn Patch.scene(self, nearest: F64, farthest: F64) -> Scene {
+  Scene {
+    ..sand_flat,
+    sea: @waters.sea,
+    shadow: @darkness.reflected,
+    seed: @seed,
+    size: 12_000,
+    nearest,
+    farthest,
+  }
+}
+
+// The distances that a map might give to open water.
+table Backdrop | nearest: F64 | farthest: F64 {
+  near_clamp   | 200.0        | 200.0
+  far_clamp    | 65_535.0     | 65_535.0
+  scattered    | 200.0        | 2000.0
+}
+
+fn Backdrop.behind(self, scene: Scene, sunlight: Tenths) -> Photo {
+  scene.open_water(@nearest, @farthest, F64(sunlight) / 40.0)
+}
+
+test "open water behind a reef doesn't change a fish's color, however it's lit" (
+  patch: Patch,
+  start: Tenths,
+  depth: Tenths,
+  backdrop: Backdrop,
+  sunlight: Tenths,
+) {
+  nearest = 1.0 + F64(start) / 2.0
+  scene = patch.scene(nearest, nearest + 2.5 + F64(depth))
+  photo = scene.photograph_with_fish().followed_by(backdrop.behind(scene, sunlight))
+  expect_fish_restored(scene, restored(photo))
+}
+
 test "bare sand that spans too little distance is left alone for that reason" {
   photo = Scene { ..bare_sand, nearest: 3.0, farthest: 3.5 }.photograph()
   expect_left_alone(photo, :too_little_distance)
