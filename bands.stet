@@ -142,7 +142,9 @@ fn darkest(samples: [Sample], noise_floor: F32) -> Sample {
   if alike.size > dark_count { median_sample(alike) } else { estimate }
 }
 
-fn brightness(sample: Sample) -> F32 { sample.color.red + sample.color.green + sample.color.blue }
+pub fn brightness(sample: Sample) -> F32 {
+  sample.color.red + sample.color.green + sample.color.blue
+}
 
 fn are_alike(a: Rgb, b: Rgb, noise_floor: F32) -> Bool {
   Channel.all.all(channel => a.get(channel).is_near(b.get(channel), noise_floor))

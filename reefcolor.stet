@@ -8,6 +8,7 @@ import ./picture { Channel, Rgb, untouched_mark }
 import ./rules { can_be_corrected, is_flat, is_left_alone, is_safely_corrected }
 import ./samples
 import ./shadows
+import ./sight
 import ./veil
 import ./water { Water, WaterChannel }
 
@@ -117,7 +118,8 @@ fn fit_water(pixels: [Rgb], distances: [F32], noise_floor: F32, min_span: F32) -
     return :too_little_distance
   }
 
-  ranges = bands.split(kept, noise_floor)
+  all_ranges = bands.split(kept, noise_floor)
+  ranges = sight.before_open_water(all_ranges, noise_floor)
   if ranges.size < min_bands { return :too_little_distance }
 
   first_fit = fit_bands(ranges, noise_floor, min_span) else return :too_little_signal

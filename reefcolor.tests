@@ -241,6 +241,12 @@ test "sunlit open water behind a short reef doesn't hide the fading" {
   expect_fish_restored(scene, restored(photo))
 }
 
+test "a reef behind a large, close fish isn't taken for open water" {
+  scene = Scene { ..sand_flat, sea: each(lagoon, clear_water, river_mouth), nearest: 6.0 }
+  photo = scene.photograph_with_fish().followed_by(scene.grouper(0.5))
+  expect_fish_restored(scene, restored(photo))
+}
+
 test "sand with a few shadows at every distance is corrected" {
   sea = each(lagoon, clear_water, river_mouth)
   photo = Scene { ..sand_flat, sea, shadow_share: each(0.01, 0.05) }.photograph()

@@ -121,6 +121,22 @@ pub fn Scene.school(self) -> Photo {
   photo
 }
 
+// One large fish with no shadows on it, and as many pixels as a tenth of the reef.
+pub fn Scene.grouper(self, distance: F64) -> Photo {
+  (red, green, blue) = species[0]
+  color = Rgb {
+    red: F32(@sea.red.seen(red, distance)),
+    green: F32(@sea.green.seen(green, distance)),
+    blue: F32(@sea.blue.seen(blue, distance)),
+  }
+
+  Photo {
+    pixels: List.filled(@size / 10, color),
+    distances: List.filled(@size / 10, F32(distance)),
+    truth: List.filled(@size / 10, Rgb { red: F32(red), green: F32(green), blue: F32(blue) }),
+  }
+}
+
 // The school's pixels come first.
 pub fn Scene.photograph_with_fish(self) -> Photo { @school().followed_by(@photograph()) }
 
