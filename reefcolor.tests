@@ -126,6 +126,17 @@ test "a few wrong distances don't make a flat wall look deep" {
   expect_left_alone(photo, :too_little_distance)
 }
 
+const wall = Scene { nearest: 10.0, farthest: 10.8, size: 60_000 }
+
+test "open water behind a flat wall doesn't make it look deep" {
+  photo = wall.photograph().followed_by(wall.open_water(1000.0, 1000.0, sunlight: 0.0))
+  expect_left_alone(photo, :too_little_distance)
+}
+
+test "nor does a fish in front of it" {
+  expect_left_alone(wall.photograph().followed_by(wall.grouper(3.0)), :too_few_shadows)
+}
+
 test "two ranges aren't enough" {
   var photo = Scene {}.photograph()
   for edit distance in photo.distances {
