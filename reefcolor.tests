@@ -473,6 +473,30 @@ fn Backdrop.behind(self, scene: Scene, sunlight: Tenths) -> Photo {
   scene.open_water(@nearest, @farthest, F64(sunlight) / 40.0)
 }
 
+test "a flat wall is left alone, whatever else is in the picture" (
+  patch: Patch,
+  start: Tenths,
+  depth: Tenths,
+  is_coral: Bool,
+  backdrop: Backdrop?,
+  sunlight: Tenths,
+  fish_at: Tenths?,
+) {
+  nearest = 2.0 + F64(start)
+  scene = Scene {
+    ..patch.scene(nearest, nearest + max(0.6, nearest / 5.0) * F64(depth) / 10.0),
+    floor: if is_coral { :coral } else { :sand(0.1) },
+  }
+
+  var photo = scene.photograph()
+  if backdrop is some(water) { photo = photo.followed_by(water.behind(scene, sunlight)) }
+  if fish_at is some(tenths) {
+    photo = photo.followed_by(scene.grouper(0.5 + 2.0 * F64(tenths)))
+  }
+
+  expect restored(photo).outcome is not :restored(_)
+}
+
 test "open water behind a reef doesn't change a fish's color, however it's lit" (
   patch: Patch,
   start: Tenths,
