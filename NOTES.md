@@ -34,8 +34,10 @@
 - The picture is also left alone if it spans less than a quarter of its farthest distance, has fewer
   than three ranges or 312 usable pixels, or has no channel above the noise floor at two ranges half
   of `min_span` apart. A range holds at least 100 sampled pixels, and is at least 3% deep.
+- The ranges that show both lit reef and shadows have to span enough by themselves. So haze behind a
+  flat wall, or a fish in front of it, doesn't make it deep.
 - Too few shadows is the reason only if no other applies. It's also given if the ranges that are left,
-  without those that lack shadows, are fewer than three, or too faint or too close together to show
+  without those that lack shadows, are fewer than three, span too little, or are too faint to show
   any fading.
 - If only some channels are too faint to fit, they lose their veil, get no gain, and are marked.
 - The fading is measured from the lit floor against its shadows, so how much of a range is in shadow

@@ -8,7 +8,7 @@ import ./samples { Sample }
 pub const min_samples = 100
 
 // A band reaches at least 3% past its nearest sample. The veil hardly changes over that distance.
-const min_depth: F32 = 1.03
+pub const min_depth: F32 = 1.03
 
 // The darkest fiftieth of a band is taken to be black.
 const samples_per_dark_one = 50

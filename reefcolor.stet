@@ -29,8 +29,8 @@ pub type Outcome =
   | restored(Water)
   // Fewer than 312 pixels have a known distance and a finite color.
   | too_few_pixels
-  // The scene spans less than `min_span` or a quarter of its farthest distance, or it has fewer
-  // than three ranges to compare.
+  // What can be seen of the reef spans less than `min_span` or a quarter of its farthest distance,
+  // or it has fewer than three ranges to compare.
   | too_little_distance
   // No channel is above the noise floor over even half of `min_span`.
   | too_little_signal
@@ -119,7 +119,7 @@ fn fit_water(pixels: [Rgb], distances: [F32], noise_floor: F32, min_span: F32) -
   }
 
   all_ranges = bands.split(kept, noise_floor)
-  ranges = sight.before_open_water(all_ranges, noise_floor)
+  ranges = sight.before_open_water(all_ranges)
   if ranges.size < min_bands { return :too_little_distance }
 
   first_fit = fit_bands(ranges, noise_floor, min_span) else return :too_little_signal
@@ -128,7 +128,13 @@ fn fit_water(pixels: [Rgb], distances: [F32], noise_floor: F32, min_span: F32) -
 
   // The first fit only served to find the shadows. A range with none is paler than the rest, and
   // one with many is darker, and either would have tilted it.
-  :restored(fit_bands(shaded, noise_floor, min_span) else return :too_few_shadows)
+  water = fit_bands(shaded, noise_floor, min_span) else return :too_few_shadows
+  if sight.reef_extent(shaded) is some(reef)
+      and spans_enough(reef.nearest, reef.farthest, min_span) {
+    return :restored(water)
+  }
+
+  if shaded.size < ranges.size { :too_few_shadows } else { :too_little_distance }
 }
 
 // The fading that's seen across the scene has to be carried all the way back to the camera, which

@@ -456,7 +456,7 @@ fn Patch.scene(self, nearest: F64, farthest: F64) -> Scene {
     sea: @waters.sea,
     shadow: @darkness.reflected,
     seed: @seed,
-    size: 12_000,
+    size: 24_000,
     nearest,
     farthest,
   }
