@@ -220,6 +220,18 @@ test "a fish has its own color at every distance, or else the mask warns of it" 
   expect_fish_restored(scene, restored(scene.photograph_with_fish()))
 }
 
+test "a fish far behind a short reef isn't called reliable with the wrong color" {
+  scene = Scene { ..sand_flat, nearest: 1.0, farthest: 4.0, fish_beyond: 12.0 }
+  result = restored(scene.photograph_with_fish())
+  expect result.outcome is :restored(_)
+
+  // This one is at 16 m, and its green is 0.8.
+  fish = scene.school().pixels.size - 2
+  is_marked =
+    (result.mask[fish] & (picture.green_unrecoverable | picture.green_undercorrected)) != 0
+  expect is_marked or result.pixels[fish].green.is_near(0.8, 0.05)
+}
+
 test "shadows that cover half of the floor don't change a far fish's color" {
   sea = each(lagoon, clear_water, river_mouth)
   scene = Scene {

@@ -60,6 +60,8 @@ pub data Scene {
   has_perspective: Bool = false,
   // Picks the floor's colors, the shadows' places and the noise.
   seed: Int = 7,
+  // How far the school of fish goes on behind the reef.
+  fish_beyond: F64 = 0.0,
 }
 
 pub data Photo { pixels: List<Rgb>, distances: List<F32>, truth: List<Rgb> }
@@ -106,7 +108,7 @@ const species = [(0.8, 0.3, 0.05), (0.05, 0.8, 0.3), (0.3, 0.05, 0.8)]
 pub fn Scene.school(self) -> Photo {
   var photo = Photo { pixels: [], distances: [], truth: [] }
   for step in 0..=24 {
-    distance = @nearest + (@farthest - @nearest) * F64(step) / 24.0
+    distance = @nearest + (@farthest + @fish_beyond - @nearest) * F64(step) / 24.0
     for (red, green, blue) in species {
       photo.truth.push(Rgb { red: F32(red), green: F32(green), blue: F32(blue) })
       photo.distances.push(F32(distance))
