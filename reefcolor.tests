@@ -509,6 +509,41 @@ test "a flat wall is left alone, whatever else is in the picture" (
   expect restored(photo).outcome is not :restored(_)
 }
 
+test "however far behind the reef a fish is, it's right or it's marked, and its noise isn't boosted" (
+  patch: Patch,
+  start: Tenths,
+  depth: Tenths,
+  beyond: Tenths,
+) {
+  nearest = 1.0 + F64(start) / 5.0
+  scene = Scene {
+    ..patch.scene(nearest, nearest + 1.2 + F64(depth)),
+    fish_beyond: 3.0 * F64(beyond),
+  }
+
+  result = restored(scene.photograph_with_fish())
+  expect result.outcome is :restored(_)
+
+  school = scene.school()
+  for i, distance in school.distances {
+    for channel in Channel.all {
+      truth = F64(school.truth[i].get(channel))
+      found = result.pixels[i].get(channel)
+      is_reliable = (result.mask[i] & (u8(0b1001) << Int(channel))) == 0
+      if is_reliable { expect -scene.shadow - 0.05 < F64(found) - truth < 0.05 }
+
+      share_left = (-scene.sea.get(channel).fade_rate * F64(distance)).exp()
+      if truth * share_left < 0.001 { expect found <= school.pixels[i].get(channel) }
+
+      // Marking every fish wouldn't do. One that's a little way behind the reef is still restored.
+      is_close = F64(distance) < scene.farthest + (scene.farthest - scene.nearest) / 3.0
+      if is_close and (truth - scene.shadow) * share_left > 0.016 and share_left > 1.0 / 7.0 {
+        expect is_reliable
+      }
+    }
+  }
+}
+
 test "open water behind a reef doesn't change a fish's color, however it's lit" (
   patch: Patch,
   start: Tenths,
