@@ -28,7 +28,7 @@
 - Bright results aren't clipped to 1.
 - A pixel with a NaN or an infinity in its color is left out of the fit, and stays untouched.
 - The nearest and the farthest 2% of the pixels don't count toward the span or the fit, but they
-  are corrected.
+  are corrected, as far as the fit reaches.
 - Nor does open water that the map gives a distance. That's whatever lies behind a gap, at least twice
   as far as the range before it, if it has little contrast and the veil there is complete.
 - The picture is also left alone if it spans less than a quarter of its farthest distance, has fewer

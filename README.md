@@ -56,9 +56,13 @@ A pixel's byte in the mask is 0 if it was fully corrected. Otherwise it has thes
 | Bits | Name, after `reefcolor_` | Meaning |
 |-|-|-|
 | 1, 2, 4 | `red_unrecoverable`, `green_…`, `blue_…` | Without its veil the channel is below the noise floor, so it wasn't boosted. Deep shadows have these too |
-| 8, 16, 32 | `red_undercorrected`, `green_…`, `blue_…` | The channel needed more gain than it could safely have, or its fading couldn't be measured |
+| 8, 16, 32 | `red_undercorrected`, `green_…`, `blue_…` | The channel needed more gain than it could safely have, or its fading couldn't be measured, or the pixel is beyond the fit's reach |
 | 64 | `unknown_distance` | The pixel has no distance |
 | 128 | `untouched` | The pixel is exactly as it was |
+
+The fit is trusted out to the water's `reach`, which is behind the reef by three quarters of the
+reef's own span. A fish that's farther away is marked, and its gain falls back to 1 at twice the
+reach, since the veil there is only a guess.
 
 A 24-megapixel picture takes about 0.2 s on one core with AVX2, and about 10 MB besides your buffers.
 The library keeps no state, so threads can restore different pictures at once. It aborts the process

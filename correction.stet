@@ -10,7 +10,7 @@ import ./water { Veil, Water, WaterChannel }
 data ChannelPlan { veil: Veil, fade_rate: F32, is_fade_known: Bool }
   where is_fade_known or fade_rate == 0.0
 
-data Plan { red: ChannelPlan, green: ChannelPlan, blue: ChannelPlan }
+data Plan { red: ChannelPlan, green: ChannelPlan, blue: ChannelPlan, reach: F32 }
 
 // A channel whose fading isn't known gets a gain of 1.
 fn plan_for(water: WaterChannel) -> ChannelPlan {
@@ -39,7 +39,13 @@ pub simd fn correct(
     is_handled((old pixels)[i], pixels[i], mask[i], distances[i], water, limits)
   }
 
-  plan = Plan { red: plan_for(water.red), green: plan_for(water.green), blue: plan_for(water.blue) }
+  plan = Plan {
+    red: plan_for(water.red),
+    green: plan_for(water.green),
+    blue: plan_for(water.blue),
+    reach: water.reach,
+  }
+
   for i in 0..pixels.size {
     (color, mark) = correct_pixel(pixels[i], distances[i], plan, limits)
     pixels[i] = color
@@ -54,13 +60,18 @@ inline fn correct_pixel(color: Rgb, distance: F32, plan: Plan, limits: Limits) -
     result.0,
     result.1,
     distance,
-    Water { red: plan.red.water(), green: plan.green.water(), blue: plan.blue.water() },
+    Water {
+      red: plan.red.water(),
+      green: plan.green.water(),
+      blue: plan.blue.water(),
+      reach: plan.reach,
+    },
     limits,
   )
 
-  red = correct_channel(color.red, distance, plan.red, limits)
-  green = correct_channel(color.green, distance, plan.green, limits)
-  blue = correct_channel(color.blue, distance, plan.blue, limits)
+  red = correct_channel(color.red, distance, plan.red, plan.reach, limits)
+  green = correct_channel(color.green, distance, plan.green, plan.reach, limits)
+  blue = correct_channel(color.blue, distance, plan.blue, plan.reach, limits)
   mark = channel_mark(red, picture.red_unrecoverable, picture.red_undercorrected)
     | channel_mark(green, picture.green_unrecoverable, picture.green_undercorrected)
     | channel_mark(blue, picture.blue_unrecoverable, picture.blue_undercorrected)
@@ -70,7 +81,13 @@ inline fn correct_pixel(color: Rgb, distance: F32, plan: Plan, limits: Limits) -
   if is_usable(color, distance) { (corrected, mark) } else { (color, untouched_mark(distance)) }
 }
 
-inline fn correct_channel(value: F32, distance: F32, plan: ChannelPlan, limits: Limits) -> Boosted {
+inline fn correct_channel(
+  value: F32,
+  distance: F32,
+  plan: ChannelPlan,
+  reach: F32,
+  limits: Limits,
+) -> Boosted {
   claim if value.is_finite() and distance.is_finite() {
     keeps_rules(
       value,
@@ -79,20 +96,31 @@ inline fn correct_channel(value: F32, distance: F32, plan: ChannelPlan, limits: 
       result.is_undercorrected and not result.is_unrecoverable,
       distance,
       plan.water(),
+      reach,
       limits,
     )
   }
 
   signal = value - plan.veil.at(distance)
   proof products_keep_order(signal, value, limits.max_gain)
-  needed_gain = (plan.fade_rate * distance).exp()
+  path = path_to_undo(distance, reach)
+  needed_gain = (plan.fade_rate * path).exp()
   prove if distance.is_finite() and not plan.is_fade_known { needed_gain == 1.0 } by {
-    zero_fades_nothing(plan.fade_rate, distance)
+    zero_fades_nothing(plan.fade_rate, path)
   }
 
   prove if value.is_finite() { signal <= F32.max_value() }
   boosted = boost(signal, needed_gain, limits)
-  Boosted { ..boosted, is_undercorrected: boosted.is_undercorrected or not plan.is_fade_known }
+  is_measured = plan.is_fade_known and distance <= reach
+  Boosted { ..boosted, is_undercorrected: boosted.is_undercorrected or not is_measured }
+}
+
+// Returns the length of water whose fading is made up for. Beyond the fit's reach the veil grows
+// ever more wrong, and its error mustn't be boosted. A sudden stop would draw a line in the
+// picture.
+inline fn path_to_undo(distance: F32, reach: F32) -> F32 {
+  falling = reach - (distance - reach)
+  if distance <= reach { distance } else if falling > 0.0 { falling } else { 0.0 }
 }
 
 proof fn products_keep_order(smaller: F32, larger: F32, gain: F32) {

@@ -4,6 +4,7 @@ const sea = Water {
   red: WaterChannel { veil: Veil { level: 0.03, rate: 0.3 }, fade_rate: 0.4 },
   green: WaterChannel { veil: Veil { level: 0.2, rate: 0.15 }, fade_rate: 0.1 },
   blue: WaterChannel { veil: Veil { level: 0.35, rate: 0.12 }, fade_rate: 0.07 },
+  reach: 20.0,
 }
 
 fn corrected(color: Rgb, distance: F32, water: Water = sea) -> (Rgb, u8) {
@@ -48,6 +49,19 @@ test "a channel whose fading isn't known only loses its veil, and is marked" {
   expect mark == picture.green_undercorrected
 }
 
+test "beyond the fit's reach the gain falls back to 1, and the pixel is marked" {
+  all_undercorrected =
+    picture.red_undercorrected | picture.green_undercorrected | picture.blue_undercorrected
+  expect corrected(at_3_m, 3.0, Water { ..sea, reach: 3.0 }).1 == 0
+
+  // A meter past a reach of 2, it gets the gain for 1 m.
+  (color, mark) = corrected(at_3_m, 3.0, Water { ..sea, reach: 2.0 })
+  expect color.is_near(0.269597, 0.327492, 0.173872) and mark == all_undercorrected
+
+  (far_color, far_mark) = corrected(at_3_m, 3.0, Water { ..sea, reach: each(F32(1.5), 0.5) })
+  expect far_color.is_near(0.180717, 0.296327, 0.162117) and far_mark == all_undercorrected
+}
+
 test "a pixel of unknown distance is untouched" {
   distance = each(F32(0), -0.0, -3.0, F32.nan(), F32.infinity(), -F32.infinity())
   expect corrected(at_3_m, distance) == (at_3_m, picture.untouched | picture.unknown_distance)
@@ -68,9 +82,11 @@ fn plain_channel(value: F32, distance: F64, water: WaterChannel) -> (F64, u8) {
   if signal < floor { return (max(signal, 0.0), 1) }
 
   fade_rate = water.fade_rate else return (signal, 8)
-  needed = (F64(fade_rate) * distance).exp()
+  reach = F64(sea.reach)
+  path = if distance <= reach { distance } else { max(2.0 * reach - distance, 0.0) }
+  needed = (F64(fade_rate) * path).exp()
   allowed = 1.0 + (F64(limits.max_gain) - 1.0) * min(signal / floor - 1.0, 1.0)
-  if needed > allowed { (signal * allowed, 8) } else { (signal * needed, 0) }
+  (signal * min(needed, allowed), if needed > allowed or distance > reach { 8 } else { 0 })
 }
 
 test "a picture is corrected as a plain version would" (samples: List<(u8, u8, u8, u8)>) {

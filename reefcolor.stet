@@ -131,7 +131,7 @@ fn fit_water(pixels: [Rgb], distances: [F32], noise_floor: F32, min_span: F32) -
   water = fit_bands(shaded, noise_floor, min_span) else return :too_few_shadows
   if sight.reef_extent(shaded) is some(reef)
       and spans_enough(reef.nearest, reef.farthest, min_span) {
-    return :restored(water)
+    return :restored(Water { ..water, reach: reef.reach() })
   }
 
   if shaded.size < ranges.size { :too_few_shadows } else { :too_little_distance }
@@ -144,7 +144,7 @@ fn spans_enough(nearest: F32, farthest: F32, min_span: F32) -> Bool {
   span >= min_span and span >= farthest / 4.0
 }
 
-// Returns none if no channel's fading can be measured.
+// Returns none if no channel's fading can be measured. The water isn't yet trusted at any distance.
 fn fit_bands(ranges: [Band], noise_floor: F32, min_span: F32) -> Water? {
   require ranges.size > 0, min_span > 0.0
 
@@ -153,7 +153,7 @@ fn fit_bands(ranges: [Band], noise_floor: F32, min_span: F32) -> Water? {
   blue = fit_channel(ranges, :blue, noise_floor, min_span)
   if [red, green, blue].all(channel => channel.fade_rate is none) { return none }
 
-  Water { red, green, blue }
+  Water { red, green, blue, reach: 0.0 }
 }
 
 fn fit_channel(ranges: [Band], channel: Channel, noise_floor: F32, min_span: F32) -> WaterChannel {

@@ -47,6 +47,7 @@ pub spec fn is_safely_corrected(
       (mark & 8) != 0,
       distance,
       water.red,
+      water.reach,
       limits,
     )
     and keeps_rules(
@@ -56,6 +57,7 @@ pub spec fn is_safely_corrected(
       (mark & 16) != 0,
       distance,
       water.green,
+      water.reach,
       limits,
     )
     and keeps_rules(
@@ -65,6 +67,7 @@ pub spec fn is_safely_corrected(
       (mark & 32) != 0,
       distance,
       water.blue,
+      water.reach,
       limits,
     )
 }
@@ -83,6 +86,7 @@ pub spec fn keeps_rules(
   is_undercorrected: Bool,
   distance: F32,
   water: WaterChannel,
+  reach: F32,
   limits: Limits,
 ) -> Bool {
   opaque
@@ -92,15 +96,14 @@ pub spec fn keeps_rules(
   is_within_limit = after == 0.0 or after <= before * limits.max_gain
   is_noise_marked = is_unrecoverable == (signal < limits.noise_floor)
   is_noise_not_amplified = not is_unrecoverable or after == 0.0 or after <= before
-  is_mask_honest = is_unrecoverable
-    or is_undercorrected
-    or (water.fade_rate is some(rate) and after == signal * (rate * distance).exp())
+  is_fully_corrected = distance <= reach
+    and water.fade_rate is some(rate)
+    and after == signal * (rate * distance).exp()
+  is_mask_honest = is_unrecoverable or is_undercorrected or is_fully_corrected
 
   // The rules above could be kept by turning the channel black and marking it. These can't.
-  is_value_due = after == due_value(signal, distance, water.fade_rate, limits)
-  is_warning_earned = not is_undercorrected
-    or (not is_unrecoverable
-      and not (water.fade_rate is some(rate) and after == signal * (rate * distance).exp()))
+  is_value_due = after == due_value(signal, due_path(distance, reach), water.fade_rate, limits)
+  is_warning_earned = not is_undercorrected or (not is_unrecoverable and not is_fully_corrected)
 
   is_valid
     and is_within_limit
@@ -111,13 +114,22 @@ pub spec fn keeps_rules(
     and is_warning_earned
 }
 
+// How much water a pixel is corrected for. Past the reach, that falls as fast as the distance
+// grows.
+spec fn due_path(distance: F32, reach: F32) -> F32 {
+  if distance <= reach { return distance }
+
+  excess = distance - reach
+  if reach - excess > 0.0 { reach - excess } else { 0.0 }
+}
+
 // What a channel has to come out as, if `signal` is left of it without the veil.
-spec fn due_value(signal: F32, distance: F32, fade_rate: F32?, limits: Limits) -> F32 {
+spec fn due_value(signal: F32, path: F32, fade_rate: F32?, limits: Limits) -> F32 {
   if signal <= 0.0 { return 0.0 }
   if signal < limits.noise_floor { return signal }
 
   rate = fade_rate else return signal
-  boosted_value(signal, (rate * distance).exp(), limits)
+  boosted_value(signal, (rate * path).exp(), limits)
 }
 
 // A signal that's above the noise floor gets the gain that it needs, or else all that's allowed.

@@ -2,7 +2,7 @@ import ./water { Veil, WaterChannel }
 
 // The veil is 0.25 at every distance here.
 const haze = WaterChannel { veil: Veil { level: 0.25, rate: 100.0 }, fade_rate: 0.0 }
-const sea = Water { red: haze, green: haze, blue: haze }
+const sea = Water { red: haze, green: haze, blue: haze, reach: 100.0 }
 
 fn gray(value: F32) -> Rgb { Rgb { red: value, green: value, blue: value } }
 

@@ -66,3 +66,7 @@ pub fn reef_extent(nearest_first: [Band]) -> Extent? {
     farthest: min(far.typical.distance, far.darkest.distance) * bands.min_depth,
   }
 }
+
+// Returns the farthest distance that a fit to this much reef holds for. Over a short span, a high,
+// slow veil looks just like a low, quick one, and they soon part ways behind it.
+pub fn Extent.reach(self) -> F32 { @farthest + 0.75 * (@farthest - @nearest) }

@@ -24,7 +24,14 @@ pub data WaterChannel {
 }
 
 // What the water does to each channel.
-pub data Water { red: WaterChannel, green: WaterChannel, blue: WaterChannel }
+pub data Water {
+  red: WaterChannel,
+  green: WaterChannel,
+  blue: WaterChannel,
+  // The farthest distance at which this can be trusted. No pixel beyond it is called reliable, and
+  // the gain falls back to 1 at twice this distance.
+  reach: F32,
+}
 
 // Returns the light that the veil adds to a pixel at this distance. The clamp changes nothing for
 // a fitted veil. It's there so that no fit, however wrong, can brighten a pixel.
