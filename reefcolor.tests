@@ -585,6 +585,13 @@ test "a pixel with a color that isn't finite is marked, and has no say in the fi
   expect result.mask == without.mask + List.filled(photo.pixels.size, untouched)
 }
 
+test "a small reef in a large picture of NaNs has enough pixels" {
+  photo = Scene { size: 1000 }.photograph()
+  cut_out = List.filled(1_000_000, Rgb { red: F32.nan(), green: F32.nan(), blue: F32.nan() })
+  surroundings = Photo { pixels: cut_out, distances: List.filled(cut_out.size, F32(5)), truth: [] }
+  expect restored(photo.followed_by(surroundings)).outcome == restored(photo).outcome
+}
+
 fn Rgb.times(self, scale: F32) -> Rgb {
   Rgb { red: @red * scale, green: @green * scale, blue: @blue * scale }
 }
