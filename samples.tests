@@ -22,6 +22,33 @@ test "a sparse distance map gives every pixel that it knows" {
   expect pick_gray(distances, 100).size == 100
 }
 
+// Pixels that tell nothing of the water.
+table Dud     | color: Rgb                           | distance: F32 {
+  no_distance | gray                                 | 0.0
+  no_color    | Rgb { ..gray, red: F32.nan() }       | 3.0
+  overflowed  | Rgb { ..gray, blue: F32.infinity() } | 3.0
+}
+
+test "pixels that can't be sampled don't change which are, however many there are" (
+  runs: List<(u8, Dud, u8)>,
+  wanted: u8,
+) {
+  var pixels = List<Rgb>(), distances = List<F32>(), good_distances = List<F32>()
+  for (good_count, dud, dud_count) in runs {
+    for _ in 0..good_count {
+      distance = F32(good_distances.size + 1)
+      good_distances.push(distance)
+      distances.push(distance)
+      pixels.push(gray)
+    }
+
+    pixels.grow_by(dud_count, dud.color)
+    distances.grow_by(dud_count, dud.distance)
+  }
+
+  expect pick(pixels, distances, Int(wanted) + 1) == pick_gray(good_distances, Int(wanted) + 1)
+}
+
 test "2% of the samples are left out at each end" {
   distances = List.filled_by(100, i => F32(i + 1))
   kept = without_strays(pick_gray(distances, 100)).map(sample => sample.distance)
