@@ -1,12 +1,12 @@
 // Picks the pixels that the water is fitted to.
 
 import random
-import ./picture { Rgb, is_known }
+import ./picture { Rgb, is_known, is_usable }
 
 pub data Sample { color: Rgb, distance: F32 }
 
 // Returns about `wanted` of the usable pixels, or all of them if there are no more, nearest first.
-// Only known distances count, so a sparse distance map gives as many samples as a dense one.
+// Only usable pixels count, so a sparse distance map gives as many samples as a dense one.
 pub fn pick(pixels: [Rgb], distances: [F32], wanted: Int) -> List<Sample> {
   require distances.size == pixels.size, wanted > 0
 
@@ -14,16 +14,16 @@ pub fn pick(pixels: [Rgb], distances: [F32], wanted: Int) -> List<Sample> {
     is_known(sample.distance) and any distance in distances { identical(distance, sample.distance) }
   }
 
-  mean_gap = max(count_known(distances).ceil_div(wanted) - 1, 0)
+  mean_gap = max(count_usable(pixels, distances).ceil_div(wanted) - 1, 0)
 
   // Even gaps could line up with the rows, and see only a few columns. The seed is fixed so that
   // the same picture always gets the same correction.
   var gaps = random.new(0), to_skip = 0, samples = List<Sample>()
   for i, distance in distances {
-    if not is_known(distance) { continue }
+    if not is_usable(pixels[i], distance) { continue }
     if to_skip > 0 {
       to_skip -= 1
-    } else if pixels[i].is_finite() {
+    } else {
       samples.push(Sample { color: pixels[i], distance })
       to_skip = gaps.between(0, 2 * mean_gap)
     }
@@ -33,7 +33,16 @@ pub fn pick(pixels: [Rgb], distances: [F32], wanted: Int) -> List<Sample> {
   samples
 }
 
-simd fn count_known(distances: [F32]) -> Int { distances.count(distance => is_known(distance)) }
+simd fn count_usable(pixels: [Rgb], distances: [F32]) -> Size {
+  require distances.size == pixels.size
+
+  var count = 0
+  for i in 0..pixels.size {
+    count += if is_usable(pixels[i], distances[i]) { 1 } else { 0 }
+  }
+
+  count
+}
 
 // Leaves out the nearest and the farthest 2% of the samples, so that a few wrong distances neither
 // make a flat wall look deep nor bend the fit.
