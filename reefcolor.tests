@@ -585,6 +585,13 @@ test "a pixel with a color that isn't finite is marked, and has no say in the fi
   expect result.mask == without.mask + List.filled(photo.pixels.size, untouched)
 }
 
+test "a black border down the side of a picture isn't taken for its shadows" {
+  scene = Scene { ..sand_flat, sea: each(lagoon, river_mouth) }
+  var photo = scene.photograph()
+  for i in 0..photo.pixels.size by 60 { photo.pixels[i] = Rgb { red: 0.0, green: 0.0, blue: 0.0 } }
+  expect_fish_restored(scene, restored(scene.school().followed_by(photo)))
+}
+
 test "a small reef in a large picture of NaNs has enough pixels" {
   photo = Scene { size: 1000 }.photograph()
   cut_out = List.filled(1_000_000, Rgb { red: F32.nan(), green: F32.nan(), blue: F32.nan() })
