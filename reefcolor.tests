@@ -544,6 +544,31 @@ test "however far behind the reef a fish is, it's right or it's marked, and its 
   }
 }
 
+table Filler | value: F32 {
+  black      | 0.0
+  minus_zero | -0.0
+  missing    | F32.nan()
+}
+
+test "filler in a picture doesn't change the water that's found, wherever the map puts it" (
+  patch: Patch,
+  filler: Filler,
+  amount: Tenths,
+  start: Tenths,
+  depth: Tenths,
+) {
+  photo = patch.scene(1.5, 12.0).photograph()
+  color = Rgb { red: filler.value, green: filler.value, blue: filler.value }
+  count = 200 * amount * amount
+  border = Photo {
+    pixels: List.filled(count, color),
+    distances: List.filled_by(count, i => F32(1 + start) + F32(depth * i) / F32(count)),
+    truth: [],
+  }
+
+  expect restored(border.followed_by(photo)).outcome == restored(photo).outcome
+}
+
 test "open water behind a reef doesn't change a fish's color, however it's lit" (
   patch: Patch,
   start: Tenths,
