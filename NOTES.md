@@ -27,6 +27,7 @@
 - Only the water between the camera and the reef is undone. White balance stays with the tool.
 - Bright results aren't clipped to 1.
 - A pixel with a NaN or an infinity in its color is left out of the fit, and stays untouched.
+- A pixel that's exactly black in all three channels is taken for padding, and left out of the fit.
 - The nearest and the farthest 2% of the pixels don't count toward the span or the fit, but they
   are corrected, as far as the fit reaches.
 - Nor does open water that the map gives a distance. That's whatever lies behind a gap, at least twice

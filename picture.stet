@@ -36,7 +36,7 @@ pub inline fn Rgb.is_finite(self) -> Bool {
   @red.is_finite() and @green.is_finite() and @blue.is_finite()
 }
 
-// Whether a pixel can take part in the fit, and be corrected.
+// Whether a pixel can be corrected.
 pub inline fn is_usable(color: Rgb, distance: F32) -> Bool {
   is_known(distance) and color.is_finite()
 }

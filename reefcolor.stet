@@ -27,7 +27,7 @@ pub data Settings {
 pub type Outcome =
   // The picture was corrected for this water.
   | restored(Water)
-  // Fewer than 312 pixels have a known distance and a finite color.
+  // Fewer than 312 pixels have a known distance and a color that's finite and not exactly black.
   | too_few_pixels
   // What can be seen of the reef spans less than `min_span` or a quarter of its farthest distance,
   // or it has fewer than three ranges to compare.

@@ -5,8 +5,8 @@ import ./picture { Rgb, is_known, is_usable }
 
 pub data Sample { color: Rgb, distance: F32 }
 
-// Returns about `wanted` of the usable pixels, or all of them if there are no more, nearest first.
-// Only usable pixels count, so a sparse distance map gives as many samples as a dense one.
+// Returns about `wanted` of the pixels that show the water, or all of them if there are no more,
+// nearest first. No others count, so a sparse distance map gives as many samples as a dense one.
 pub fn pick(pixels: [Rgb], distances: [F32], wanted: Int) -> List<Sample> {
   require distances.size == pixels.size, wanted > 0
 
@@ -14,13 +14,13 @@ pub fn pick(pixels: [Rgb], distances: [F32], wanted: Int) -> List<Sample> {
     is_known(sample.distance) and any distance in distances { identical(distance, sample.distance) }
   }
 
-  mean_gap = max(count_usable(pixels, distances).ceil_div(wanted) - 1, 0)
+  mean_gap = max(count_showing_water(pixels, distances).ceil_div(wanted) - 1, 0)
 
   // Even gaps could line up with the rows, and see only a few columns. The seed is fixed so that
   // the same picture always gets the same correction.
   var gaps = random.new(0), to_skip = 0, samples = List<Sample>()
   for i, distance in distances {
-    if not is_usable(pixels[i], distance) { continue }
+    if not shows_water(pixels[i], distance) { continue }
     if to_skip > 0 {
       to_skip -= 1
     } else {
@@ -33,12 +33,17 @@ pub fn pick(pixels: [Rgb], distances: [F32], wanted: Int) -> List<Sample> {
   samples
 }
 
-simd fn count_usable(pixels: [Rgb], distances: [F32]) -> Size {
+// Even a shadow has a veil over it, so a pixel that's exactly black is padding, or dead.
+inline fn shows_water(color: Rgb, distance: F32) -> Bool {
+  is_usable(color, distance) and (color.red != 0.0 or color.green != 0.0 or color.blue != 0.0)
+}
+
+simd fn count_showing_water(pixels: [Rgb], distances: [F32]) -> Size {
   require distances.size == pixels.size
 
   var count = 0
   for i in 0..pixels.size {
-    count += if is_usable(pixels[i], distances[i]) { 1 } else { 0 }
+    count += if shows_water(pixels[i], distances[i]) { 1 } else { 0 }
   }
 
   count
