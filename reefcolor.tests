@@ -342,6 +342,18 @@ test "a short stretch of bare sand doesn't tilt the fit" {
   expect_corrected_properly(photo, restored(photo))
 }
 
+test "a sparse map of sand whose shadows end at 7.5 m of 12 is left alone, as a dense one is" {
+  scene = Scene {
+    ..sand_flat,
+    sea: each(lagoon, clear_water),
+    size: each(60_000, 3000),
+    has_perspective: true,
+    shaded: :between(0.0, 7.5),
+  }
+
+  expect_left_alone(scene.photograph(), :too_few_shadows)
+}
+
 test "sand whose shadows end at 5 m doesn't turn orange" {
   photo = Scene { ..sand_flat, shaded: :between(0.0, 5.0) }.photograph()
   result = restored(photo)
