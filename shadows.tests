@@ -73,6 +73,29 @@ test "exactly a fifth may lack them, and no more" {
   expect kept_of([bare] + List.filled(7, shaded) + [bare]) is none
 }
 
+type Tenths = Int where 0 <= it <= 10
+
+// The scene goes from 2 to 12 m, and the lower `evenness` is, the more of its samples are near.
+test "the share that has shadows is one of distance, however the samples are spread" (
+  size: Tenths,
+  evenness: Tenths,
+) {
+  count = 3000 + 30 * size * size
+  even = F32(evenness) / 10.0
+
+  // A range counts whole if any part of it has shadows, so these stay well clear of four fifths.
+  shaded_share = each(F32(0.5), 0.68, 0.85)
+  all = List.filled_by(count, i => {
+    along = F32(i) / F32(count)
+    distance = even * (2.0 + 10.0 * along) + (1.0 - even) * 12.0 / (6.0 - 5.0 * along)
+    is_dark = i % 10 == 0 and distance < 2.0 + 10.0 * shaded_share
+    Sample { color: gray(if is_dark { 0.25 } else { 1.0 }), distance }
+  })
+
+  kept = shaded_bands(all, bands.split(all, 0.004), sea, noise_floor: 0.004)
+  expect (kept is not none) == (shaded_share > 0.8)
+}
+
 test "ranges that show only haze are kept, and count neither way" {
   expect kept_of([shaded, hazy, hazy]) == [1.0, 2.0, 3.0]
   expect kept_of([bare, hazy, hazy, hazy, hazy]) is none
