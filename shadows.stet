@@ -41,8 +41,7 @@ pub fn shaded_bands(
       continue
     }
 
-    // A band's depth grows with its distance, so that stands for how much of the scene it covers.
-    depth = bands.capped_distance(band, ranges)
+    depth = relative_depth(own_samples) * bands.capped_distance(band, ranges)
     visible += depth
     shadows =
       own_samples.filter(sample => is_shadow(without_veil(sample, water), typical, noise_floor))
@@ -61,6 +60,19 @@ pub fn shaded_bands(
   }
 
   if shaded >= min_share * visible { kept } else { none }
+}
+
+// Returns a band's depth as a share of its distance, with the least that a band has as 1. It's more
+// where samples are scarce. The shallower of its two middle quarters tells, since a band may reach
+// across a gap, and there's no scene in that.
+fn relative_depth(nearest_first: [Sample]) -> F64 {
+  require nearest_first.size >= bands.min_samples
+
+  quarter = nearest_first.size / 4
+  near = nearest_first[quarter].distance
+  middle = nearest_first[2 * quarter].distance
+  far = nearest_first[3 * quarter].distance
+  max(4.0 * F64(min(middle - near, far - middle) / middle) / F64(bands.min_depth - 1.0), 1.0)
 }
 
 // Both colors are without their veil. One that's well below 0 isn't a shadow that fits, but a sign
