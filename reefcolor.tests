@@ -270,6 +270,16 @@ test "a reef behind a large, close fish isn't taken for open water" {
   expect_fish_restored(scene, restored(photo))
 }
 
+test "green isn't called reliable if pale sand behind the coral hides its fading" {
+  coral = Scene { sea: clear_water, nearest: 1.0, farthest: 2.5 }
+  sand = Scene { ..coral, floor: :sand(0.1), nearest: 2.5, farthest: 4.0 }
+  result = restored(coral.photograph().followed_by(sand.photograph()))
+  expect result.outcome is :restored(_)
+
+  warnings = picture.green_unrecoverable | picture.green_undercorrected
+  expect result.mask.all(mark => (mark & warnings) != 0)
+}
+
 test "sand with a few shadows at every distance is corrected" {
   sea = each(lagoon, clear_water, river_mouth)
   photo = Scene { ..sand_flat, sea, shadow_share: each(0.01, 0.05) }.photograph()
