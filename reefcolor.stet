@@ -5,7 +5,9 @@ import ./boost { Limits, MaxGain, NoiseFloor }
 import ./correction
 import ./fading
 import ./picture { Channel, Rgb, untouched_mark }
-import ./rules { can_be_corrected, is_flat, is_left_alone, is_safely_corrected }
+import ./rules {
+  can_be_corrected, fades_wherever_measured, is_flat, is_left_alone, is_safely_corrected,
+}
 import ./samples
 import ./shadows
 import ./sight
@@ -87,6 +89,9 @@ export fn restore(
     }
   }
 
+  // All water takes some light, so a channel never counts as measured unless it was seen to fade.
+  claim if succeeds and result is :restored(water) { fades_wherever_measured(water) }
+
   claim if succeeds and is_flat(distances, settings.min_span) { result is not :restored(_) }
   claim never panics
   claim terminates
@@ -109,6 +114,7 @@ export fn restore(
 fn fit_water(pixels: [Rgb], distances: [F32], noise_floor: F32, min_span: F32) -> Outcome {
   require distances.size == pixels.size, min_span > 0.0
 
+  claim if result is :restored(water) { fades_wherever_measured(water) }
   claim if is_flat(distances, min_span) { result is not :restored(_) }
 
   picked = samples.pick(pixels, distances, wanted_samples)

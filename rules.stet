@@ -25,6 +25,12 @@ pub spec fn is_flat(distances: [F32], min_span: F32) -> Bool {
   }
 }
 
+pub spec fn fades_wherever_measured(water: Water) -> Bool {
+  (if water.red.fade_rate is some(rate) { rate > 0.0 })
+    and (if water.green.fade_rate is some(rate) { rate > 0.0 })
+    and (if water.blue.fade_rate is some(rate) { rate > 0.0 })
+}
+
 // The pixel is as it was, and its mark says so, and whether its distance was known.
 pub spec fn is_left_alone(before: Rgb, after: Rgb, mark: u8, distance: F32) -> Bool {
   identical(after, before) and mark == if has_distance(distance) { 128 } else { 192 }
