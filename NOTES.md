@@ -40,7 +40,8 @@
 - Too few shadows is the reason only if no other applies. It's also given if the ranges that are left,
   without those that lack shadows, are fewer than three, span too little, or are too faint to show
   any fading.
-- If only some channels are too faint to fit, they lose their veil, get no gain, and are marked.
+- If only some channels are too faint to fit, they lose their veil, get no gain, and are marked. So
+  does any channel that doesn't seem to fade, because the floor is paler far away.
 - The fading is measured from the lit floor against its shadows, so how much of a range is in shadow
   hardly sways it.
 - A large picture is fitted from about 200,000 of its pixels. The same input gives the same output.

@@ -137,7 +137,7 @@ fn fit_water(pixels: [Rgb], distances: [F32], noise_floor: F32, min_span: F32) -
   water = fit_bands(shaded, noise_floor, min_span) else return :too_few_shadows
   if sight.reef_extent(shaded) is some(reef)
       and spans_enough(reef.nearest, reef.farthest, min_span) {
-    return :restored(Water { ..water, reach: reef.reach() })
+    return :restored(water.trusted_to(reef.reach()))
   }
 
   if shaded.size < ranges.size { :too_few_shadows } else { :too_little_distance }

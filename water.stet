@@ -5,7 +5,7 @@
 // The first term is the fading light of the reef, and the second is the veil. They have separate
 // rates, as Akkaynak and Treibitz showed that they do in the sea (CVPR 2018).
 
-import ./rules { veil_light }
+import ./rules { fades_wherever_measured, veil_light }
 
 // Light that the water scatters toward the camera.
 pub data Veil {
@@ -19,7 +19,8 @@ pub data Veil {
 pub data WaterChannel {
   veil: Veil,
   // How quickly the reef's light fades, per unit of distance. It's none if too little of the
-  // channel was above the noise floor to tell, and then the channel isn't boosted.
+  // channel was above the noise floor to tell, or the reef's own colors hid it. Then the channel
+  // isn't boosted.
   fade_rate: F32?,
 }
 
@@ -31,6 +32,22 @@ pub data Water {
   // The farthest distance at which this can be trusted. No pixel beyond it is called reliable, and
   // the gain falls back to 1 at twice this distance.
   reach: F32,
+}
+
+// Returns what can be trusted of a fit that holds out to `reach`.
+pub fn Water.trusted_to(self, reach: F32) -> Water {
+  claim fades_wherever_measured(result)
+
+  Water { red: @red.trusted(), green: @green.trusted(), blue: @blue.trusted(), reach }
+}
+
+// All water takes some light. If none seems to be lost, the reef is paler far away, and hides it.
+fn WaterChannel.trusted(self) -> WaterChannel {
+  if @fade_rate is some(rate) and rate > 0.0 {
+    self
+  } else {
+    WaterChannel { ..self, fade_rate: none }
+  }
 }
 
 // Returns the light that the veil adds to a pixel at this distance. The clamp changes nothing for
