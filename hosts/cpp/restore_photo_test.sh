@@ -54,3 +54,8 @@ expect_refused reef.pfm tiny.pfm "the photograph and its distance map differ in 
 expect_refused huge.pfm distances.pfm "huge.pfm is cut short"
 expect_refused distances.pfm reef.pfm "distances.pfm isn't a PFM file of type PF"
 expect_refused missing.pfm distances.pfm "can't open missing.pfm"
+
+# A run that fails mustn't have cost the original.
+cp reef.pfm original.pfm
+if restore_photo original.pfm distances.pfm original.pfm no_folder/mask.pgm 2>errors; then exit 1; fi
+cmp reef.pfm original.pfm
