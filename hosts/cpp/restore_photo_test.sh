@@ -59,3 +59,25 @@ expect_refused missing.pfm distances.pfm "can't open missing.pfm"
 cp reef.pfm original.pfm
 if restore_photo original.pfm distances.pfm original.pfm no_folder/mask.pgm 2>errors; then exit 1; fi
 cmp reef.pfm original.pfm
+
+# No output may replace another of the files, by whatever name it's reached.
+cp distances.pfm map.pfm
+for target in original.pfm map.pfm; do
+  ln -sf $target soft
+  ln -f $target hard
+  for name in $target ./$target soft hard; do
+    for outputs in "$name refused.pgm" "refused.pfm $name"; do
+      status=0
+      restore_photo original.pfm map.pfm $outputs >report 2>errors || status=$?
+      expect_equal "$status $(cat errors)" "1 restore_photo: $name would replace $target"
+      cmp reef.pfm original.pfm
+      cmp distances.pfm map.pfm
+    done
+  done
+done
+
+status=0
+restore_photo reef.pfm distances.pfm refused.pfm ./refused.pfm >report 2>errors || status=$?
+expect_equal "$status $(cat errors)" "1 restore_photo: ./refused.pfm would replace refused.pfm"
+test ! -e refused.pfm
+restore_photo reef.pfm distances.pfm /dev/null /dev/null >report
