@@ -37,7 +37,19 @@ void print_outcome(const reefcolor_Outcome &outcome) {
   }
 }
 
+// A write that failed halfway would cost the only copy. A device, such as /dev/null, holds nothing.
+void refuse_to_replace(const std::string &path, const std::string &output_path) {
+  namespace fs = std::filesystem;
+  const bool is_same = fs::exists(path)
+                           ? fs::is_regular_file(path) && fs::exists(output_path) && fs::equivalent(path, output_path)
+                           : fs::weakly_canonical(fs::absolute(path)) == fs::weakly_canonical(fs::absolute(output_path));
+  if (is_same) throw std::runtime_error(output_path + " would replace " + path);
+}
+
 void run(const char *photo_path, const char *distances_path, const char *restored_path, const char *mask_path) {
+  for (const char *path : {photo_path, distances_path}) refuse_to_replace(path, restored_path);
+  for (const char *path : {photo_path, distances_path, restored_path}) refuse_to_replace(path, mask_path);
+
   auto photo = read_pfm<reefcolor_Rgb>(photo_path);
   const auto distances = read_pfm<float>(distances_path);
   if (distances.width != photo.width || distances.height != photo.height) {
