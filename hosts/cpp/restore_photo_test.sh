@@ -81,3 +81,9 @@ restore_photo reef.pfm distances.pfm refused.pfm ./refused.pfm >report 2>errors 
 expect_equal "$status $(cat errors)" "1 restore_photo: ./refused.pfm would replace refused.pfm"
 test ! -e refused.pfm
 restore_photo reef.pfm distances.pfm /dev/null /dev/null >report
+
+# The samples follow a header of 16 bytes.
+with_header() { printf "$1"; tail -c +17 "$2"; }
+
+with_header 'PF\r\n900 600\r\n-1.0\r\n' reef.pfm >odd.pfm
+expect_refused odd.pfm distances.pfm "odd.pfm is longer than its header says"
