@@ -87,3 +87,11 @@ with_header() { printf "$1"; tail -c +17 "$2"; }
 
 with_header 'PF\r\n900 600\r\n-1.0\r\n' reef.pfm >odd.pfm
 expect_refused odd.pfm distances.pfm "odd.pfm is longer than its header says"
+
+# Whatever else makes a header disagree with its samples is refused too, in either file.
+for header in '900 600\n-1.0 \n' '900 600\n-1.0\n\n' '900 600\n-1.0\n# A comment\n' '899 600\n-1.0\n' '900 300\n-1.0\n'; do
+  with_header "PF\n$header" reef.pfm >odd.pfm
+  expect_refused odd.pfm distances.pfm "odd.pfm is longer than its header says"
+  with_header "Pf\n$header" distances.pfm >odd.pfm
+  expect_refused reef.pfm odd.pfm "odd.pfm is longer than its header says"
+done
