@@ -42,6 +42,9 @@ Picture<Pixel> read_pfm(const std::string &path) {
   const size_t bytes_left = std::filesystem::file_size(path) - size_t(file.tellg());
   if (bytes_left / sizeof(Pixel) / width < height) throw std::runtime_error(path + " is cut short");
 
+  // Extra bytes may be the end of the header, such as the LF of a CR LF, and would shift every float.
+  if (bytes_left != width * height * sizeof(Pixel)) throw std::runtime_error(path + " is longer than its header says");
+
   Picture<Pixel> picture{width, height, std::vector<Pixel>(width * height)};
   for (size_t row = height; row-- > 0;) {
     char *bytes = reinterpret_cast<char *>(&picture.pixels[row * width]);
