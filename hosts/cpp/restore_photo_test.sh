@@ -95,3 +95,10 @@ for header in '900 600\n-1.0 \n' '900 600\n-1.0\n\n' '900 600\n-1.0\n# A comment
   with_header "Pf\n$header" distances.pfm >odd.pfm
   expect_refused reef.pfm odd.pfm "odd.pfm is longer than its header says"
 done
+
+# A picture that's left alone keeps its scale, which says what its samples stand for.
+for scale in -4.0 -0.001953125 -65535.0; do
+  with_header "PF\n900 600\n$scale\n" reef.pfm >scaled.pfm
+  restore_photo scaled.pfm wall.pfm restored.pfm mask.pgm >report
+  cmp scaled.pfm restored.pfm
+done
