@@ -4,6 +4,7 @@
 
 #include <algorithm>
 #include <cstdint>
+#include <cstdlib>
 #include <filesystem>
 #include <fstream>
 #include <stdexcept>
@@ -19,6 +20,8 @@ template <typename Pixel>
 struct Picture {
   size_t width, height;
   std::vector<Pixel> pixels;
+  // The unit of a PFM file's samples, as its header spells it, without the sign.
+  std::string scale = "1.0";
 };
 
 template <typename Pixel>
@@ -29,12 +32,13 @@ Picture<Pixel> read_pfm(const std::string &path) {
   std::ifstream file(path, std::ios::binary);
   if (!file) throw std::runtime_error("can't open " + path);
 
-  std::string magic;
+  std::string magic, scale_text;
   size_t width = 0, height = 0;
-  double scale = 0;
-  file >> magic >> width >> height >> scale;
+  file >> magic >> width >> height >> scale_text;
   file.ignore();
-  if (!file || magic != pfm_magic<Pixel> || width == 0 || height == 0) {
+  char *scale_end = nullptr;
+  const double scale = std::strtod(scale_text.c_str(), &scale_end);
+  if (!file || magic != pfm_magic<Pixel> || width == 0 || height == 0 || *scale_end != '\0') {
     throw std::runtime_error(path + " isn't a PFM file of type " + pfm_magic<Pixel>);
   }
 
@@ -46,6 +50,7 @@ Picture<Pixel> read_pfm(const std::string &path) {
   if (bytes_left != width * height * sizeof(Pixel)) throw std::runtime_error(path + " is longer than its header says");
 
   Picture<Pixel> picture{width, height, std::vector<Pixel>(width * height)};
+  picture.scale = scale_text.substr(scale_text.find_first_not_of("+-"));
   for (size_t row = height; row-- > 0;) {
     char *bytes = reinterpret_cast<char *>(&picture.pixels[row * width]);
     const size_t size = width * sizeof(Pixel);
@@ -61,7 +66,7 @@ Picture<Pixel> read_pfm(const std::string &path) {
 template <typename Pixel>
 void write_pfm(const std::string &path, const Picture<Pixel> &picture) {
   std::ofstream file(path, std::ios::binary);
-  file << pfm_magic<Pixel> << '\n' << picture.width << ' ' << picture.height << "\n-1.0\n";
+  file << pfm_magic<Pixel> << '\n' << picture.width << ' ' << picture.height << "\n-" << picture.scale << '\n';
   for (size_t row = picture.height; row-- > 0;) {
     file.write(reinterpret_cast<const char *>(&picture.pixels[row * picture.width]),
                std::streamsize(picture.width * sizeof(Pixel)));
