@@ -245,6 +245,19 @@ test "shadows that cover half of the floor don't change a far fish's color" {
   expect_fish_restored(scene, restored(scene.photograph_with_fish()))
 }
 
+test "murky coral with very few shadows doesn't make a fish too bright" {
+  scene = Scene {
+    ..sand_flat,
+    sea: river_mouth,
+    floor: :coral,
+    farthest: 25.0,
+    shadow_share: 0.01,
+    seed: each(0..5),
+  }
+
+  expect_fish_restored(scene, restored(scene.photograph_with_fish()), 0.08)
+}
+
 test "shadows that aren't black don't make a far fish too bright" {
   scene = Scene {
     ..sand_flat,
