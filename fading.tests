@@ -32,6 +32,18 @@ test "ranges that hold only noise don't flatten it" {
   expect found is some(rate) and rate.is_near(1.0, 1e-4)
 }
 
+type Tenths = Int where 0 <= it <= 10
+
+test "an error of up to half the noise floor in every range hardly tilts it" (
+  speed: Tenths,
+  size: Tenths,
+) {
+  truth = 0.3 + F32(speed) / 40.0
+  error = each(F32(-0.002), 0.002) * F32(size) / 10.0
+  found = rate_of(distance => faded(truth, distance) + error)
+  expect found is some(rate) and rate.is_near(truth, truth / 14.0)
+}
+
 test "where the shadows are known, a veil that's a little off doesn't tilt it" {
   bands = List.filled_by(24, i => {
     distance = 1.0 + F32(i) / 2.0
