@@ -258,6 +258,11 @@ test "murky coral with very few shadows doesn't make a fish too bright" {
   expect_fish_restored(scene, restored(scene.photograph_with_fish()), 0.08)
 }
 
+test "coral that's mostly in shadow doesn't make a far fish too bright" {
+  scene = Scene { ..sand_flat, sea: clear_water, floor: :coral, farthest: 25.0, shadow_share: 0.7 }
+  expect_fish_restored(scene, restored(scene.photograph_with_fish()), 0.08)
+}
+
 test "shadows that aren't black don't make a far fish too bright" {
   scene = Scene {
     ..sand_flat,
