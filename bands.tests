@@ -47,6 +47,32 @@ test "apart from its shadows, a band's typical color is the floor's, however man
   expect split(samples, 0.001)[0].apart_from(shadows[0], samples).typical == gray(0.75, 4.0)
 }
 
+type Tenths = Int where 0 <= it <= 10
+
+test "noise doesn't make shadows pass for lit floor, however many there are, and however faint it is" (
+  share: Tenths,
+  light: Tenths,
+  seed: u32,
+) {
+  floor = 0.26 + F32(light) / 100.0
+  var rng = random.new(seed)
+  samples = List.filled_by(1000, i => {
+    (red, green) = rng.normal32_pair()
+    (blue, _) = rng.normal32_pair()
+    value = if i < 100 + 65 * share { F32(0.25) } else { floor }
+    color = Rgb {
+      red: value + red / 1000.0,
+      green: value + green / 1000.0,
+      blue: value + blue / 1000.0,
+    }
+
+    Sample { color, distance: 4.0 }
+  })
+
+  lit = split(samples, 0.004)[0].apart_from(gray(0.25, 4.0), samples).typical
+  expect are_alike(lit.color, gray(floor, 4.0).color, 0.001)
+}
+
 test "a band that's all shadow keeps its typical color" {
   samples = List.filled(100, gray(0.25, 4.0))
   expect split(samples, 0.01)[0].apart_from(samples[0], samples).typical == gray(0.25, 4.0)
