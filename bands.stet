@@ -49,9 +49,10 @@ pub fn split(nearest_first: [Sample], noise_floor: F32) -> List<Band> {
 
 // Returns the band with `shadow` as its darkest color, and the typical color of its lit samples
 // alone. Otherwise a range with more shadows than the next would seem to have faded more.
-pub fn Band.apart_from(self, shadow: Sample, own_samples: [Sample]) -> Band {
+pub fn Band.apart_from(self, shadow: Sample, own_samples: [Sample], noise_floor: F32) -> Band {
   // A third of the way up takes in shadows that are paler than this one, but little dark coral.
-  edge = brightness(shadow) + (brightness(@typical) - brightness(shadow)) / 3.0
+  // If most samples are shadows, so is the typical color, and their noise would clear that third.
+  edge = brightness(shadow) + max((brightness(@typical) - brightness(shadow)) / 3.0, noise_floor)
   lit = own_samples.filter(sample => brightness(sample) > edge)
   if lit.size < min_typical_samples { return self }
 

@@ -44,7 +44,7 @@ test "apart from its shadows, a band's typical color is the floor's, however man
   count = each(10, 40, 70)
   shadows = List.filled_by(count, i => gray(0.25 + F32(i % 2) / 256.0, 4.0))
   samples = shadows + List.filled(100 - count, gray(0.75, 4.0))
-  expect split(samples, 0.001)[0].apart_from(shadows[0], samples).typical == gray(0.75, 4.0)
+  expect split(samples, 0.001)[0].apart_from(shadows[0], samples, 0.001).typical == gray(0.75, 4.0)
 }
 
 type Tenths = Int where 0 <= it <= 10
@@ -69,13 +69,13 @@ test "noise doesn't make shadows pass for lit floor, however many there are, and
     Sample { color, distance: 4.0 }
   })
 
-  lit = split(samples, 0.004)[0].apart_from(gray(0.25, 4.0), samples).typical
+  lit = split(samples, 0.004)[0].apart_from(gray(0.25, 4.0), samples, 0.004).typical
   expect are_alike(lit.color, gray(floor, 4.0).color, 0.001)
 }
 
 test "a band that's all shadow keeps its typical color" {
   samples = List.filled(100, gray(0.25, 4.0))
-  expect split(samples, 0.01)[0].apart_from(samples[0], samples).typical == gray(0.25, 4.0)
+  expect split(samples, 0.01)[0].apart_from(samples[0], samples, 0.01).typical == gray(0.25, 4.0)
 }
 
 test "noise doesn't make the darkest color too dark" {

@@ -54,7 +54,7 @@ pub fn shaded_bands(
         bands.median_sample(shadows)
       }
 
-      kept.push(band.apart_from(shadow, own_samples))
+      kept.push(band.apart_from(shadow, own_samples, noise_floor))
       shaded += depth
     }
   }
