@@ -11,7 +11,7 @@ void print_channel(const char *name, const reefcolor_WaterChannel &water) {
   if (water.fade_rate.is_some) {
     std::printf("fades at rate %.2f\n", water.fade_rate.value);
   } else {
-    std::puts("too faint to boost");
+    std::puts("not boosted, since its fading couldn't be measured");
   }
 }
 
