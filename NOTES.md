@@ -43,5 +43,5 @@
 - If only some channels are too faint to fit, they lose their veil, get no gain, and are marked. So
   does any channel that doesn't seem to fade, because the floor is paler far away.
 - The fading is measured from the lit floor against its shadows, so how much of a range is in shadow
-  hardly sways it. Ranges that are under ten times the noise floor have less say in it.
+  hardly sways it. Ranges that are under 20 times the noise floor have less say in it.
 - A large picture is fitted from about 200,000 of its pixels. The same input gives the same output.

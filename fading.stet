@@ -10,7 +10,7 @@ import ./water { Veil }
 
 // A range has less say if its signal is under this many times the noise floor. There dark reef
 // passes for shadow, and any error in the veil is a large share of what's left.
-const clear_signal = 10.0
+const clear_signal = 20.0
 
 data Point { distance: F64, log_signal: F64, weight: F64 }
 
@@ -36,7 +36,7 @@ pub fn fit(
       points.push(Point {
         distance: band.typical.distance,
         log_signal: F64(signal).ln(),
-        weight: weights[i] * min(F64(signal / noise_floor) / clear_signal, 1.0).powi(2),
+        weight: weights[i] * min(F64(signal / noise_floor) / clear_signal, 1.0),
       })
     }
   }

@@ -309,6 +309,20 @@ test "sand with no shadows in the foreground is corrected" {
   expect_corrected_properly(photo, restored(photo))
 }
 
+test "a few near ranges don't decide red's fading alone, where the next have no shadows" {
+  scene = Scene {
+    ..sand_flat,
+    sea: river_mouth,
+    floor: :coral,
+    farthest: 25.0,
+    shaded: :outside(3.85, 6.2),
+    seed: 1,
+  }
+
+  photo = scene.photograph_with_fish()
+  expect_corrected_properly(photo, restored(photo))
+}
+
 test "murky water is corrected, though its shadows are pale with haze" {
   photo = Scene { ..sand_flat, floor: :coral, sea: river_mouth, farthest: 25.0 }.photograph()
   expect_corrected_properly(photo, restored(photo))
