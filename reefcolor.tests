@@ -468,16 +468,15 @@ data Tolerances { floor: F32 = 0.05, fish: F64 = 0.05 }
 
 // Coral's random colors don't quite average out at each range. And where it has no shadows, far
 // dark coral fades until it looks just like them, which is the open question in NOTES.md.
-table tolerances(ground: Ground, has_gaps: Bool, waters: Waters, reach: Reach) -> Tolerances {
-  :coral | false | _      | _       => Tolerances { fish: 0.08 }
-  :coral | true  | :murky | :middle => Tolerances { floor: 0.1, fish: 0.3 }
-  :coral | true  | _      | :long   => Tolerances { fish: 0.3 }
-  :coral | true  | _      | _       => Tolerances { fish: 0.1 }
-  _      | _     | _      | _       => Tolerances {}
+table tolerances(ground: Ground, has_gaps: Bool, reach: Reach) -> Tolerances {
+  :coral | false | _     => Tolerances { fish: 0.08 }
+  :coral | true  | :long => Tolerances { fish: 0.3 }
+  :coral | true  | _     => Tolerances { fish: 0.1 }
+  _      | _     | _     => Tolerances {}
 }
 
 fn Survey.expect_restored(self, scene: Scene, photo: Photo, result: Restored) {
-  allowed = tolerances(@ground, scene.shaded != :everywhere, @waters, @reach)
+  allowed = tolerances(@ground, scene.shaded != :everywhere, @reach)
   expect_corrected_properly(
     photo,
     result,
