@@ -2,22 +2,30 @@
 
 ## Open questions
 - **Is it enough that rule 9 holds only as far as the shadow rule can tell?** Far dark coral looks
-  just like shadow, above all in murky water, so such a picture can still be corrected wrongly, and
-  distant fish most of all. README.md lists what fools the rule. A stricter rule would leave alone
-  more of the reefs that rule 7 is about.
+  just like shadow, and so does any coral in a dim picture. Such a picture can still be corrected
+  wrongly, and distant fish most of all. README.md lists what fools the rule. A stricter rule would
+  leave alone more of the reefs that rule 7 is about.
 - **How close is rule 7's "about the same color"?** The spec gives no number. It's taken as 0.05 in
-  each channel over sand and 0.08 over coral, besides the light that the shadows reflect. A reef with
-  very few shadows, or mostly shadow, misses that by as much as README.md's table says.
+  each channel over sand and 0.08 over coral, besides the light that the shadows reflect. Some reefs
+  miss that by as much as README.md's table says.
+- **Should a sparse map or a faint reef be left alone?** Today 312 pixels are enough, and so is a reef
+  that only just clears the noise floor. Their colors can be far off, with a mask of 0. Asking for more
+  would end that, but would also leave alone some pictures that come out well.
+- **What should a fish beyond the fit's reach look like?** It's marked, and loses its veil, but its gain
+  falls to 1, so it can come out dark. With the full gain it would look brighter, but its color could
+  be wrong by more than 1, and its noise would be boosted.
+- **Should the library check that the floor is alike near and far?** It only notices if a channel
+  doesn't seem to fade at all. Sand that gives way to coral is otherwise taken for fading.
 
 ## Rules that must always hold
 1. A pixel whose distance is unknown comes back exactly as it went in.
 2. A channel that has sunk below the noise floor is marked unrecoverable, and isn't amplified.
 3. No channel is ever boosted past the limit.
 4. A scene that spans too little distance is left alone, and so is the picture of a refused call.
-5. The mask never calls a pixel reliable unless it was fully corrected.
+5. The mask never calls a pixel reliable unless it was fully corrected, and is within the fit's reach.
 6. A good pixel never turns into a NaN, an infinity or a negative number.
 7. A reef with shadows at every range is corrected, in murky water too, and a fish has about the
-   same color far away as it has close up.
+   same color far away as it has close up, or else is marked.
 8. A picture with too few shadows, by the rule in README.md, comes back exactly as it went in, and
    the call says why.
 9. A picture with shadows at only some ranges is corrected properly, or left alone for that reason.
@@ -30,8 +38,8 @@
 - A pixel that's exactly black in all three channels is taken for padding, and left out of the fit.
 - The nearest and the farthest 2% of the pixels don't count toward the span or the fit, but they
   are corrected, as far as the fit reaches.
-- Nor does open water that the map gives a distance. That's whatever lies behind a gap, at least twice
-  as far as the range before it, if it has little contrast and the veil there is complete.
+- Open water that the map gives a distance is left out of the fit. That's whatever lies behind a gap, at
+  least twice as far as the range before it, if it has little contrast and the veil there is complete.
 - The picture is also left alone if it spans less than a quarter of its farthest distance, has fewer
   than three ranges or 312 usable pixels, or has no channel above the noise floor at two ranges half
   of `min_span` apart. A range holds at least 100 sampled pixels, and is at least 3% deep.

@@ -19,6 +19,8 @@ That draws a hazy reef with five orange fish, restores it, and prints what the w
     green: veil 0.198 at rate 0.16, fades at rate 0.10
     blue: veil 0.346 at rate 0.13, fades at rate 0.07
 
+The caller won't save over one of its inputs, and refuses a file whose size doesn't match its header.
+
 GIMP and ImageMagick open the files. The farthest fish comes out green, because none of its red
 reached the camera, and the mask says so. **Check the mask before you trust a fish's color.**
 
@@ -47,7 +49,8 @@ bool restore(std::vector<reefcolor_Rgb> &pixels, const std::vector<float> &meter
 | `max_gain` | 10 | The limit: the most that any channel is multiplied by |
 | `min_span` | 1 | The least distance that the scene has to span, in the map's unit |
 
-A distance is unknown unless it's positive and finite. Mark open water as unknown. The call fails if
+A distance is unknown unless it's positive and finite. Mark open water as unknown, since the fit only
+recognizes it if the map puts it far behind the reef, at 200 m or so. The call fails if
 the buffers' sizes differ or a setting is out of range. Otherwise it returns the fitted water, or the
 reason why it left the picture alone. dist/c/reefcolor.h describes each case.
 
@@ -64,7 +67,7 @@ The fit is trusted out to the water's `reach`, which is behind the reef by three
 reef's own span. A fish that's farther away is marked, and its gain falls back to 1 at twice the
 reach, since the veil there is only a guess.
 
-A 24-megapixel picture takes about 0.2 s on one core with AVX2, and about 10 MB besides your buffers.
+A 24-megapixel picture takes 0.2 to 0.4 s on one core with AVX2, and about 10 MB besides your buffers.
 The library keeps no state, so threads can restore different pictures at once. It aborts the process
 if the buffers overlap or memory runs out.
 
@@ -84,8 +87,9 @@ These can still fool it, and then colors are wrong **with no warning in the mask
 - A floor that's dark, or has little red, such as seagrass or dim sand in murky water. Its darkest
   pixels can brighten with distance just as a veil does.
 - Dark coral with no shadows, if all of it is far away or it spans little distance.
-- Far dark coral in a stretch with no shadows: from about 7 m in murky water, and 13 m in clear. A far
+- Far dark coral in a stretch with no shadows, or a school of dark fish far behind the reef. A far
   fish was then off by up to 0.3.
+- A dim picture, or a map with only a few thousand known pixels. The table below has both.
 
 It can also leave alone a picture that could have been corrected: one with a long stretch of bare
 sand, with shadows so rare that many ranges have none, or with shadows that are not much darker than
@@ -96,7 +100,8 @@ the floor, or are pale and cover most of it.
 At a distance z, each channel is `color * exp(-fade_rate * z) + level * (1 - exp(-rate * z))`. That
 needs even daylight with no strobe, a reef of about the same typical color near and far, and wrong
 distances for under 2% of the pixels. If a scene breaks those, its colors can be wrong **with no
-warning in the mask**, though the proved rules hold.
+warning in the mask**, though the proved rules hold. A floor that's half as bright far away put a fish
+off by 1.0.
 
 These errors were seen on synthetic reefs that reach out to 25 m, in the channels that the mask calls
 reliable. Each is the worst for any fish, near or far, whose channels run from 0.05 to 0.8. **Light
@@ -105,11 +110,17 @@ besides.
 
 | The reef | Worst error |
 |-|-|
-| Shadows on 5% to 30% of every range | 0.03 over sand, 0.08 over coral |
-| Shadows on only 1% or 2% of it | 0.09 over sand, 0.21 over coral |
-| Shadows on 70% of it, if it's corrected at all | 0.05 over sand, 0.5 over coral |
+| Shadows on 5% to 30% of every range, from about 1 m on | 0.03 over sand, 0.08 over coral |
+| Shadows on only 1% or 2% of it, if it's corrected at all | 0.04 over sand, 0.12 over coral |
+| Shadows on 70% of it, if it's corrected at all | 0.03 over sand, 0.3 over coral |
 | A stretch with no shadows, if it's corrected at all | 0.05 over sand, 0.3 over coral |
-| The first reef, with wrong distances for 1% of the pixels | About the same. But of 10,000 reefs, 19 were left alone and 2 were off by up to 0.32 |
+| The first reef, with wrong distances for 1% of the pixels | About the same, but 2% of reefs were left alone |
+| The first reef, with a tenth of the light | 0.09 over sand, 0.22 over coral |
+| Coral with no shadows, and a tenth of the light | 1.3. It's often corrected, when it should be left alone |
+| A floor from 0.5 m on, with 98% of its pixels within 13 m | 0.07 over sand, 0.17 over coral |
+| A reef that starts at 12 m, with fish in front of it | 0.11 over sand, 0.45 over coral |
+| A map with only 3,000 known pixels | 0.09 over sand, 0.3 over coral |
+| One with 400, or with 2,000 and no shadows far away | 1.1 |
 
 ## What's proved, and what's tested
 
@@ -118,14 +129,16 @@ These are proved of `restore`, for every input:
 - Each corrected channel has exactly this value. It loses the veil that the formula above gives for
   the fitted water, and stops at black. If it's then at or above the noise floor, and its fading was
   measured, it gets the gain that the fading calls for, up to what's allowed. That rises evenly from
-  1 at the noise floor to `max_gain` at twice the floor.
+  1 at the noise floor to `max_gain` at twice the floor. Beyond the reach, the gain is that of a pixel
+  as far short of the reach, down to a distance of 0.
 - A channel is marked unrecoverable exactly when it's below the noise floor without that veil, and
   then it comes out no brighter than it went in, or black.
-- Any other is marked undercorrected exactly when its fading wasn't measured, or it didn't get the
-  gain that the fading calls for.
+- Any other is marked undercorrected exactly when its fading wasn't measured, it's beyond the reach,
+  or it didn't get the gain that the fading calls for.
+- A fading never counts as measured unless its rate is above 0.
 - A corrected channel is finite, isn't negative, and is black or at most `max_gain` times what it was.
 - If no two known distances are apart by both `min_span` and a quarter of the farther one, the picture
-  is left alone.
+  is left alone. One far or near pixel voids that, so a flat wall among other things is only tested.
 - A picture that's left alone, for any reason, is unchanged, and its whole mask says so.
 - A call is refused exactly when a size or a setting is wrong, and then nothing changes.
 - A call ends, and doesn't panic.
@@ -138,13 +151,17 @@ proved.stet shows what that gain means for a channel that's above the noise floo
   values up to 1e12, and a limit up to a million.
 
 The proofs stop at the fit. They say that the picture is corrected for the water that `restore`
-returns, and would hold if that water were wrong, or if every picture were left alone. They also take
-Stet's `exp` as it is. So these are only tested, on synthetic scenes and not yet on real photographs:
+returns, and would hold if that water or its reach were wrong, or if every picture were left alone. They
+also take Stet's `exp` as it is. Noise is judged by the fitted veil, so beyond the reach a channel that
+holds only noise may be marked undercorrected, and not unrecoverable. These are only tested, on
+synthetic scenes and not yet on real photographs:
 - That a scene with enough distance and shadows is corrected at all, that the fitted veil and fading
   are close to the truth, and so that the colors are right. Tests draw the water, the floor, the seed
   and shadows that reflect up to 0.05. They check the color and the mask of fish at 25 distances, for
   the first and the fourth row of the table above, and allow 0.05 over sand. The other rows come from
   trials that aren't kept as tests.
+- That a fish up to 30 m behind a floor of sand is right or marked, and that its noise isn't boosted.
+- That open water from 200 m on, and black padding, don't spoil the fit.
 - Finding that there are too few shadows. A test draws sand and coral with shadows at any stretch of
   distance, and expects each picture to be left alone or to get its colors back, as far as that table
   says.
