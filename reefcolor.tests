@@ -232,6 +232,33 @@ test "a fish far behind a short reef isn't called reliable with the wrong color"
   expect is_marked or result.pixels[fish].green.is_near(0.8, 0.05)
 }
 
+fn Restored.water(self) -> Water {
+  :restored(water) = @outcome else panic("it was left alone")
+  water
+}
+
+fn Restored.is_reliable(self, pixel: Size, channel: Channel) -> Bool {
+  (@mask[pixel] & ((u8(0b1001) << Int(channel)) | untouched)) == 0
+}
+
+const shaded_sand = Scene { floor: :sand(0.1), size: 60_000, shadow_share: 0.15 }
+
+test "the reach behind a far, short reef goes by its span, and not by its distance" {
+  scene = Scene { ..shaded_sand, sea: clear_water, nearest: 6.0, farthest: 9.0 }
+  result = restored(scene.fish(10.0).followed_by(scene.fish(14.0)).followed_by(scene.photograph()))
+  expect 11.0 <= result.water().reach <= 12.0
+  expect result.is_reliable(0, :green) and result.is_reliable(0, :blue)
+  expect result.mask[1] == 56
+}
+
+test "murky open water at only 30 m doesn't stretch the reach" {
+  scene = Scene { ..shaded_sand, sea: river_mouth, nearest: 1.0, farthest: 4.0 }
+  open_water = scene.open_water(30.0, 30.0, sunlight: 0.14, dimmest: 0.93)
+  result = restored(scene.fish(9.0).followed_by(scene.photograph()).followed_by(open_water))
+  expect 6.0 <= result.water().reach <= 7.0
+  expect not Channel.all.any(channel => result.is_reliable(0, channel))
+}
+
 test "shadows that cover half of the floor don't change a far fish's color" {
   sea = each(lagoon, clear_water, river_mouth)
   scene = Scene {

@@ -123,6 +123,19 @@ pub fn Scene.school(self) -> Photo {
   photo
 }
 
+pub const orange = Rgb { red: 0.75, green: 0.45, blue: 0.08 }
+
+// One orange fish, which is one pixel with no noise.
+pub fn Scene.fish(self, distance: F64) -> Photo {
+  color = Rgb {
+    red: F32(@sea.red.seen(orange.red, distance)),
+    green: F32(@sea.green.seen(orange.green, distance)),
+    blue: F32(@sea.blue.seen(orange.blue, distance)),
+  }
+
+  Photo { pixels: [color], distances: [F32(distance)], truth: [orange] }
+}
+
 // One large fish with no shadows on it, and as many pixels as a tenth of the reef.
 pub fn Scene.grouper(self, distance: F64) -> Photo {
   (red, green, blue) = species[0]
@@ -143,11 +156,17 @@ pub fn Scene.grouper(self, distance: F64) -> Photo {
 pub fn Scene.photograph_with_fish(self) -> Photo { @school().followed_by(@photograph()) }
 
 // Open water that the map puts from `nearest` to `farthest`, with as many pixels as a third of the
-// reef. Sunlight brightens the veil there by up to that share.
-pub fn Scene.open_water(self, nearest: F64, farthest: F64, sunlight: F64) -> Photo {
+// reef. Its brightness runs from `dimmest` times the veil's to that plus `sunlight`.
+pub fn Scene.open_water(
+  self,
+  nearest: F64,
+  farthest: F64,
+  sunlight: F64,
+  dimmest: F64 = 1.0,
+) -> Photo {
   var rng = random.new(@seed + 1), photo = Photo { pixels: [], distances: [], truth: [] }
   for _ in 0..@size / 3 {
-    light = 1.0 + sunlight * rng.float()
+    light = dimmest + sunlight * rng.float()
     photo.truth.push(Rgb { red: 0.0, green: 0.0, blue: 0.0 })
     photo.distances.push(F32(nearest + (farthest - nearest) * rng.float()))
     photo.pixels.push(Rgb {
