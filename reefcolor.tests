@@ -155,6 +155,33 @@ test "a picture of nothing but haze is left alone" {
   expect_left_alone(Scene { nearest: 100.0, farthest: 200.0 }.photograph(), :too_little_signal)
 }
 
+const garden = Scene { floor: :garden, size: 60_000, shadow_share: 0.15 }
+
+test "coral in a tenth of the light is left alone, with or without shadows" {
+  scene = Scene { ..garden, light: 0.1, shaded: each(Stretch.nowhere, :everywhere) }
+  expect_left_alone(scene.photograph(), :too_little_signal)
+}
+
+test "bare sand in a tenth of the light is still left alone for its lack of shadows" {
+  scene = Scene { ..garden, floor: :sand(0.1), light: 0.1, shaded: :nowhere }
+  expect_left_alone(scene.photograph(), :too_few_shadows)
+}
+
+// The picture's first pixel has to be a `Scene.fish`.
+fn expect_orange(result: Restored, channels: [Channel], light: F64 = 1.0) {
+  for channel in channels {
+    expect result.is_reliable(0, channel)
+    expect (F64(result.pixels[0].get(channel)) / light).is_near(scenes.orange.get(channel), 0.05)
+  }
+}
+
+test "a dim picture is corrected if it's well above its own noise" {
+  (light, noise, noise_floor) = each((0.3, 0.001, F32(0.004)), (0.1, 0.0001, F32(0.0004)))
+  scene = Scene { ..garden, light, noise }
+  photo = scene.fish(4.0).followed_by(scene.photograph())
+  expect_orange(restored(photo, Settings { ..default_settings(), noise_floor }), Channel.all, light)
+}
+
 const sand_flat = Scene { floor: :sand(0.1), nearest: 1.5, size: 60_000, shadow: 0.01 }
 const bare_sand = Scene { ..sand_flat, shaded: :nowhere }
 

@@ -37,8 +37,19 @@ pub const river_mouth = Sea {
 pub type Floor =
   // Each channel of each pixel is drawn from 0.1 to 0.7.
   | coral
+  // Each pixel is one of `garden_colors`, times a number from 0.6 to 1.4.
+  | garden
   // White sand, whose brightness varies by up to this share.
   | sand(F64)
+
+const garden_colors = [
+  (0.45, 0.3, 0.18),
+  (0.4, 0.38, 0.12),
+  (0.3, 0.15, 0.3),
+  (0.15, 0.3, 0.16),
+  (0.5, 0.25, 0.25),
+  (0.25, 0.2, 0.12),
+]
 
 // The distances at which there are shadows.
 pub type Stretch = everywhere | nowhere | between(F64, F64) | outside(F64, F64)
@@ -51,6 +62,8 @@ pub data Scene {
   size: Size = 12_000,
   // The standard deviation of the camera's noise.
   noise: F64 = 0.001,
+  // Scales all that the camera sees, but not its noise. True colors are given as if this were 1.
+  light: F64 = 1.0,
   // How much light the shadows reflect.
   shadow: F64 = 0.0,
   // Where the shadows are, and how much of the floor they cover there.
@@ -89,9 +102,9 @@ pub fn Scene.photograph(self) -> Photo {
     photo.truth.push(Rgb { red: F32(red), green: F32(green), blue: F32(blue) })
     photo.distances.push(F32(distance))
     photo.pixels.push(Rgb {
-      red: F32(@sea.red.seen(red, distance) + @noise * rng.normal()),
-      green: F32(@sea.green.seen(green, distance) + @noise * rng.normal()),
-      blue: F32(@sea.blue.seen(blue, distance) + @noise * rng.normal()),
+      red: F32(@light * @sea.red.seen(red, distance) + @noise * rng.normal()),
+      green: F32(@light * @sea.green.seen(green, distance) + @noise * rng.normal()),
+      blue: F32(@light * @sea.blue.seen(blue, distance) + @noise * rng.normal()),
     })
   }
 
@@ -113,9 +126,9 @@ pub fn Scene.school(self) -> Photo {
       photo.truth.push(Rgb { red: F32(red), green: F32(green), blue: F32(blue) })
       photo.distances.push(F32(distance))
       photo.pixels.push(Rgb {
-        red: F32(@sea.red.seen(red, distance)),
-        green: F32(@sea.green.seen(green, distance)),
-        blue: F32(@sea.blue.seen(blue, distance)),
+        red: F32(@light * @sea.red.seen(red, distance)),
+        green: F32(@light * @sea.green.seen(green, distance)),
+        blue: F32(@light * @sea.blue.seen(blue, distance)),
       })
     }
   }
@@ -128,9 +141,9 @@ pub const orange = Rgb { red: 0.75, green: 0.45, blue: 0.08 }
 // One orange fish, which is one pixel with no noise.
 pub fn Scene.fish(self, distance: F64) -> Photo {
   color = Rgb {
-    red: F32(@sea.red.seen(orange.red, distance)),
-    green: F32(@sea.green.seen(orange.green, distance)),
-    blue: F32(@sea.blue.seen(orange.blue, distance)),
+    red: F32(@light * @sea.red.seen(orange.red, distance)),
+    green: F32(@light * @sea.green.seen(orange.green, distance)),
+    blue: F32(@light * @sea.blue.seen(orange.blue, distance)),
   }
 
   Photo { pixels: [color], distances: [F32(distance)], truth: [orange] }
@@ -140,9 +153,9 @@ pub fn Scene.fish(self, distance: F64) -> Photo {
 pub fn Scene.grouper(self, distance: F64) -> Photo {
   (red, green, blue) = species[0]
   color = Rgb {
-    red: F32(@sea.red.seen(red, distance)),
-    green: F32(@sea.green.seen(green, distance)),
-    blue: F32(@sea.blue.seen(blue, distance)),
+    red: F32(@light * @sea.red.seen(red, distance)),
+    green: F32(@light * @sea.green.seen(green, distance)),
+    blue: F32(@light * @sea.blue.seen(blue, distance)),
   }
 
   Photo {
@@ -166,13 +179,13 @@ pub fn Scene.open_water(
 ) -> Photo {
   var rng = random.new(@seed + 1), photo = Photo { pixels: [], distances: [], truth: [] }
   for _ in 0..@size / 3 {
-    light = dimmest + sunlight * rng.float()
+    sheen = dimmest + sunlight * rng.float()
     photo.truth.push(Rgb { red: 0.0, green: 0.0, blue: 0.0 })
     photo.distances.push(F32(nearest + (farthest - nearest) * rng.float()))
     photo.pixels.push(Rgb {
-      red: F32(@sea.red.veil_level * light + @noise * rng.normal()),
-      green: F32(@sea.green.veil_level * light + @noise * rng.normal()),
-      blue: F32(@sea.blue.veil_level * light + @noise * rng.normal()),
+      red: F32(@light * @sea.red.veil_level * sheen + @noise * rng.normal()),
+      green: F32(@light * @sea.green.veil_level * sheen + @noise * rng.normal()),
+      blue: F32(@light * @sea.blue.veil_level * sheen + @noise * rng.normal()),
     })
   }
 
@@ -191,6 +204,11 @@ fn Stretch.has(self, distance: F64) -> Bool {
 fn Floor.color(self, edit rng: random.Rng) -> (F64, F64, F64) {
   match self {
     :coral => (0.1 + 0.6 * rng.float(), 0.1 + 0.6 * rng.float(), 0.1 + 0.6 * rng.float())
+    :garden => {
+      (red, green, blue) = garden_colors[rng.below(garden_colors.size)]
+      brightness = 0.6 + 0.8 * rng.float()
+      (red * brightness, green * brightness, blue * brightness)
+    }
     :sand(variation) => {
       brightness = 1.0 + variation * (2.0 * rng.float() - 1.0)
       (0.6 * brightness, 0.57 * brightness, 0.48 * brightness)
