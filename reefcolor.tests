@@ -651,6 +651,44 @@ test "however far behind the reef a fish is, it's right or it's marked, and its 
   }
 }
 
+// Sand whose true signal is known, for a test to make as faint as it likes.
+data Gloom { waters: Waters, weakest: Channel, shade: Shade, has_grouper: Bool, seed: u32 }
+
+fn Gloom.scene(self, nearest: F64) -> Scene {
+  Scene {
+    floor: :sand(0.1),
+    sea: @waters.sea.hardest_on(@weakest),
+    shadow_share: @shade.share,
+    seed: @seed,
+    size: 24_000,
+    nearest,
+    farthest: nearest + 6.0,
+  }
+}
+
+// A large fish in front is far brighter than the floor, but tells nothing of the water.
+fn Gloom.photograph(self, scene: Scene) -> Photo {
+  photo = scene.photograph_with_fish()
+  if @has_grouper { photo.followed_by(scene.grouper(scene.nearest / 4.0)) } else { photo }
+}
+
+test "a picture is corrected exactly if its floor is somewhere ten times the noise floor" (
+  gloom: Gloom,
+  start: Tenths,
+  margin: Tenths,
+) {
+  sunny = gloom.scene(1.0 + F64(start))
+  signals = Channel.all.map(channel => sunny.sand_signal(channel, sunny.nearest))
+  light_for_ten = 0.04 / (signals.max() else panic("there are no channels"))
+
+  dim = Scene { ..sunny, light: light_for_ten * (0.95 - F64(margin) / 25.0) }
+  expect_left_alone(gloom.photograph(dim), :too_little_signal)
+
+  // The fit doesn't see the very nearest of the floor, which is a little brighter than the rest.
+  bright = Scene { ..sunny, light: light_for_ten * (1.15 + F64(margin) / 5.0) }
+  expect restored(gloom.photograph(bright)).outcome is :restored(_)
+}
+
 table Filler | value: F32 {
   black      | 0.0
   minus_zero | -0.0

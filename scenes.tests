@@ -16,6 +16,15 @@ pub fn Sea.get(self, channel: Channel) -> Optics {
   }
 }
 
+// Returns this water with its channels turned round, so that `channel` fares as red did.
+pub fn Sea.hardest_on(self, channel: Channel) -> Sea {
+  match channel {
+    :red => self
+    :green => Sea { red: @blue, green: @red, blue: @green }
+    :blue => Sea { red: @green, green: @blue, blue: @red }
+  }
+}
+
 pub const lagoon = Sea {
   red: Optics { veil_level: 0.03, veil_rate: 0.3, fade_rate: 0.4 },
   green: Optics { veil_level: 0.2, veil_rate: 0.15, fade_rate: 0.1 },
@@ -41,6 +50,8 @@ pub type Floor =
   | garden
   // White sand, whose brightness varies by up to this share.
   | sand(F64)
+
+const sand_color = (0.6, 0.57, 0.48)
 
 const garden_colors = [
   (0.45, 0.3, 0.18),
@@ -192,6 +203,12 @@ pub fn Scene.open_water(
   photo
 }
 
+// Returns how much of the light of typical sand reaches the camera from this distance.
+pub fn Scene.sand_signal(self, channel: Channel, distance: F64) -> F64 {
+  color = [sand_color.0, sand_color.1, sand_color.2][Int(channel)]
+  @light * color * (-@sea.get(channel).fade_rate * distance).exp()
+}
+
 fn Stretch.has(self, distance: F64) -> Bool {
   match self {
     :everywhere => true
@@ -211,7 +228,7 @@ fn Floor.color(self, edit rng: random.Rng) -> (F64, F64, F64) {
     }
     :sand(variation) => {
       brightness = 1.0 + variation * (2.0 * rng.float() - 1.0)
-      (0.6 * brightness, 0.57 * brightness, 0.48 * brightness)
+      (sand_color.0 * brightness, sand_color.1 * brightness, sand_color.2 * brightness)
     }
   }
 }
