@@ -30,6 +30,9 @@
    the call says why.
 9. A picture with shadows at only some ranges is corrected properly, or left alone for that reason.
 10. The reasons for leaving a picture alone keep their numbers.
+11. A picture is corrected only if at some range, in some channel, the lit floor's typical color without
+    its veil is at least ten times the noise floor. Any other comes back exactly as it went in, as
+    `too_little_signal` unless another reason applies.
 
 ## Other rules
 - Only the water between the camera and the reef is undone. White balance stays with the tool.
@@ -45,9 +48,9 @@
   of `min_span` apart. A range holds at least 100 sampled pixels, and is at least 3% deep.
 - The ranges that show both lit reef and shadows have to span enough by themselves. So haze behind a
   flat wall, or a fish in front of it, doesn't make it deep.
-- Too few shadows is the reason only if no other applies. It's also given if the ranges that are left,
-  without those that lack shadows, are fewer than three, span too little, or are too faint to show
-  any fading.
+- Too few shadows is the reason only if no other applies, apart from rule 11. It's also given if the
+  ranges that are left, without those that lack shadows, are fewer than three, span too little, or are
+  too faint to show any fading.
 - If only some channels are too faint to fit, they lose their veil, get no gain, and are marked. So
   does any channel that doesn't seem to fade, because the floor is paler far away.
 - The fading is measured from the lit floor against its shadows, so how much of a range is in shadow

@@ -4,6 +4,7 @@ import ./bands { Band }
 import ./boost { Limits, MaxGain, NoiseFloor }
 import ./correction
 import ./fading
+import ./faintness
 import ./picture { Channel, Rgb, untouched_mark }
 import ./rules {
   can_be_corrected, fades_wherever_measured, is_flat, is_left_alone, is_safely_corrected,
@@ -34,10 +35,11 @@ pub type Outcome =
   // What can be seen of the reef spans less than `min_span` or a quarter of its farthest distance,
   // or it has fewer than three ranges to compare.
   | too_little_distance
-  // No channel is above the noise floor over even half of `min_span`.
+  // No channel is above the noise floor over even half of `min_span`. Or else no other reason
+  // applies, but the lit floor without its veil is nowhere ten times the noise floor.
   | too_little_signal
   // Over a fifth of the visible distance has no shadows that match the fitted veil, so the veil
-  // can't be told from the sea floor. The reasons above come first.
+  // can't be told from the sea floor. Only the test for ten times the noise floor comes later.
   | too_few_shadows
 
 // A mistake in the call. Neither the picture nor the mask has been changed.
@@ -137,6 +139,7 @@ fn fit_water(pixels: [Rgb], distances: [F32], noise_floor: F32, min_span: F32) -
   water = fit_bands(shaded, noise_floor, min_span) else return :too_few_shadows
   if sight.reef_extent(shaded) is some(reef)
       and spans_enough(reef.nearest, reef.farthest, min_span) {
+    if not faintness.is_bright_enough(shaded, water, noise_floor) { return :too_little_signal }
     return :restored(water.trusted_to(reef.reach()))
   }
 

@@ -605,6 +605,8 @@ test "a flat wall is left alone, whatever else is in the picture" (
   scene = Scene {
     ..patch.scene(nearest, nearest + max(0.6, nearest / 5.0) * F64(depth) / 10.0),
     floor: if is_coral { :coral } else { :sand(0.1) },
+    // In ordinary light, a far wall in murky water would be left alone just for being faint.
+    light: each(1.0, 3.0),
   }
 
   var photo = scene.photograph()

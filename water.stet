@@ -5,6 +5,7 @@
 // The first term is the fading light of the reef, and the second is the veil. They have separate
 // rates, as Akkaynak and Treibitz showed that they do in the sea (CVPR 2018).
 
+import ./picture { Channel }
 import ./rules { fades_wherever_measured, veil_light }
 
 // Light that the water scatters toward the camera.
@@ -32,6 +33,14 @@ pub data Water {
   // The farthest distance at which this can be trusted. No pixel beyond it is called reliable, and
   // the gain falls back to 1 at twice this distance.
   reach: F32,
+}
+
+pub fn Water.get(self, channel: Channel) -> WaterChannel {
+  match channel {
+    :red => @red
+    :green => @green
+    :blue => @blue
+  }
 }
 
 // Returns what can be trusted of a fit that holds out to `reach`.

@@ -1,0 +1,25 @@
+// Decides whether the reef stood far enough above the noise for its fit to be trusted.
+
+import ./bands { Band }
+import ./picture { Channel }
+import ./water { Water }
+
+// In a picture with less than this many times the noise floor, dark coral passes for shadow.
+const min_picture_signal: F32 = 10.0
+
+// Whether the lit floor is bright enough at some range, in some channel.
+pub fn is_bright_enough(ranges: [Band], water: Water, noise_floor: F32) -> Bool {
+  Channel.all.any(channel => {
+    lit_floor_reaches(min_picture_signal * noise_floor, ranges, channel, water)
+  })
+}
+
+// Whether, at some range, the lit floor's typical color without its veil is at least `signal`. Only
+// a range with shadows counts. Any other may be a fish, and the fit has learned nothing from it.
+fn lit_floor_reaches(signal: F32, ranges: [Band], channel: Channel, water: Water) -> Bool {
+  veil = water.get(channel).veil
+  ranges.any(band => {
+    band.is_darkest_shadow
+      and band.typical.color.get(channel) - veil.at(band.typical.distance) >= signal
+  })
+}

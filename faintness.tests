@@ -1,0 +1,43 @@
+import arrays
+import ./picture { Rgb }
+import ./samples { Sample }
+import ./water { Veil, WaterChannel }
+
+// These are powers of two, so that nothing rounds. The veil is complete at every distance here.
+const noise_floor = F32(1.0 / 256.0)
+
+fn hazy(level: F32) -> WaterChannel {
+  WaterChannel { veil: Veil { level, rate: 100.0 }, fade_rate: 0.1 }
+}
+
+const sea = Water { red: hazy(0.125), green: hazy(0.25), blue: hazy(0.5), reach: 100.0 }
+
+// Returns a range whose lit floor has this many times the noise floor in one channel, and twice the
+// floor in the others. Its shadows aren't quite black, which takes nothing from that.
+fn range_with(channel: Channel, times: F32) -> Band {
+  [red, green, blue] = arrays.map([Channel.red, :green, :blue], other => {
+    sea.get(other).veil.level + noise_floor * if other == channel { times } else { 2.0 }
+  })
+
+  Band {
+    sample_count: 500,
+    typical: Sample { color: Rgb { red, green, blue }, distance: 4.0 },
+    darkest: Sample { color: Rgb { red: 0.127, green: 0.252, blue: 0.502 }, distance: 4.0 },
+    is_darkest_shadow: true,
+  }
+}
+
+const faint = range_with(:red, 2.0)
+
+test "ten times the noise floor is enough for a picture, at any one range and in any one channel" {
+  channel = each(Channel.all)
+  (times, is_enough) = each((F32(9.99), false), (F32(10), true))
+  var ranges = List.filled(3, faint)
+  ranges[each(0..3)] = range_with(channel, times)
+  expect is_bright_enough(ranges, sea, noise_floor) == is_enough
+}
+
+test "a range with no shadows doesn't count, however bright it is" {
+  ranges = [Band { ..range_with(:red, 100.0), is_darkest_shadow: false }, faint]
+  expect not is_bright_enough(ranges, sea, noise_floor)
+}
