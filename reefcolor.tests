@@ -182,6 +182,20 @@ test "a dim picture is corrected if it's well above its own noise" {
   expect_orange(restored(photo, Settings { ..default_settings(), noise_floor }), Channel.all, light)
 }
 
+test "red isn't boosted or trusted on a fish in front of a reef that shows too little of it" {
+  scene = Scene { ..garden, nearest: 10.0, farthest: 22.0 }
+  result = restored(scene.fish(4.0).followed_by(scene.photograph()))
+  expect result.water().red.fade_rate is none
+  expect result.mask[0] == picture.red_undercorrected
+  expect result.pixels[0].red.is_near(0.15, 0.01)
+  expect_orange(result, [:green, :blue])
+}
+
+test "a fish in front of a nearer reef gets all of its colors back" {
+  scene = Scene { ..garden, nearest: 5.0, farthest: 17.0 }
+  expect_orange(restored(scene.fish(4.0).followed_by(scene.photograph())), Channel.all)
+}
+
 const sand_flat = Scene { floor: :sand(0.1), nearest: 1.5, size: 60_000, shadow: 0.01 }
 const bare_sand = Scene { ..sand_flat, shaded: :nowhere }
 
