@@ -705,6 +705,43 @@ test "a picture is corrected exactly if its floor is somewhere ten times the noi
   expect restored(gloom.photograph(bright)).outcome is :restored(_)
 }
 
+// Returns the scene that begins where its weakest channel is this many times the noise floor.
+fn Gloom.faded_to(self, times: F64) -> Scene {
+  near = @scene(1.0)
+  fade_rate = near.sea.get(@weakest).fade_rate
+  @scene((near.sand_signal(@weakest, 0.0) / (times * 0.004)).ln() / fade_rate)
+}
+
+test "a channel that's nowhere three times the noise floor is never boosted or called reliable" (
+  gloom: Gloom,
+  margin: Tenths,
+) {
+  scene = gloom.faded_to(2.7 - F64(margin) / 6.0)
+  photo = scene.fish(2.0).followed_by(gloom.photograph(scene))
+  result = restored(photo)
+  for channel in Channel.all {
+    expect (result.water().get(channel).fade_rate is none) == (channel == gloom.weakest)
+  }
+
+  for i, color in photo.pixels {
+    expect result.pixels[i].get(gloom.weakest) <= max(color.get(gloom.weakest), 0.0)
+    expect not result.is_reliable(i, gloom.weakest)
+  }
+}
+
+test "a channel that's brighter than that is measured, for a fish in front of the reef too" (
+  gloom: Gloom,
+  margin: Tenths,
+) {
+  times = 3.5 + F64(margin)
+  scene = gloom.faded_to(times)
+  result = restored(scene.fish(2.0).followed_by(gloom.photograph(scene)))
+  expect result.mask[0] == 0
+
+  // A channel that only just counts as measured can be off by more, as README.md says.
+  if times > 6.0 { expect_orange(result, Channel.all) }
+}
+
 table Filler | value: F32 {
   black      | 0.0
   minus_zero | -0.0
