@@ -33,6 +33,8 @@
 11. A picture is corrected only if at some range, in some channel, the lit floor's typical color without
     its veil is at least ten times the noise floor. Any other comes back exactly as it went in, as
     `too_little_signal` unless another reason applies.
+12. A channel's fading counts as measured only if, at some range, that typical color is at least three
+    times the noise floor in that channel. Any other is never boosted, and never called reliable.
 
 ## Other rules
 - Only the water between the camera and the reef is undone. White balance stays with the tool.

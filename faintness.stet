@@ -2,16 +2,37 @@
 
 import ./bands { Band }
 import ./picture { Channel }
-import ./water { Water }
+import ./water { Water, WaterChannel }
 
 // In a picture with less than this many times the noise floor, dark coral passes for shadow.
 const min_picture_signal: F32 = 10.0
+
+// In a channel with less than this, a small error in the veil tilts the fading, and that grows on
+// the way back to a fish in front of the reef.
+const min_channel_signal: F32 = 3.0
 
 // Whether the lit floor is bright enough at some range, in some channel.
 pub fn is_bright_enough(ranges: [Band], water: Water, noise_floor: F32) -> Bool {
   Channel.all.any(channel => {
     lit_floor_reaches(min_picture_signal * noise_floor, ranges, channel, water)
   })
+}
+
+// Returns the water with no fading for any channel that was too faint to measure.
+pub fn without_faint_fading(ranges: [Band], water: Water, noise_floor: F32) -> Water {
+  Water {
+    ..water,
+    red: as_measured(ranges, :red, water, noise_floor),
+    green: as_measured(ranges, :green, water, noise_floor),
+    blue: as_measured(ranges, :blue, water, noise_floor),
+  }
+}
+
+fn as_measured(ranges: [Band], channel: Channel, water: Water, noise_floor: F32) -> WaterChannel {
+  fitted = water.get(channel)
+  if lit_floor_reaches(min_channel_signal * noise_floor, ranges, channel, water) { return fitted }
+
+  WaterChannel { ..fitted, fade_rate: none }
 }
 
 // Whether, at some range, the lit floor's typical color without its veil is at least `signal`. Only

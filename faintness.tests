@@ -37,7 +37,19 @@ test "ten times the noise floor is enough for a picture, at any one range and in
   expect is_bright_enough(ranges, sea, noise_floor) == is_enough
 }
 
+test "three times is enough for a channel's fading, and a fainter channel keeps only its veil" {
+  bright = each(Channel.all)
+  (times, is_enough) = each((F32(2.99), false), (F32(3), true))
+  water = without_faint_fading([faint, range_with(bright, times), faint], sea, noise_floor)
+  for channel in Channel.all {
+    expect water.get(channel).veil == sea.get(channel).veil
+    expect water.get(channel).fade_rate
+      == if is_enough and channel == bright { sea.get(channel).fade_rate } else { none }
+  }
+}
+
 test "a range with no shadows doesn't count, however bright it is" {
   ranges = [Band { ..range_with(:red, 100.0), is_darkest_shadow: false }, faint]
   expect not is_bright_enough(ranges, sea, noise_floor)
+  expect without_faint_fading(ranges, sea, noise_floor).red.fade_rate is none
 }

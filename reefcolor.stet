@@ -140,7 +140,9 @@ fn fit_water(pixels: [Rgb], distances: [F32], noise_floor: F32, min_span: F32) -
   if sight.reef_extent(shaded) is some(reef)
       and spans_enough(reef.nearest, reef.farthest, min_span) {
     if not faintness.is_bright_enough(shaded, water, noise_floor) { return :too_little_signal }
-    return :restored(water.trusted_to(reef.reach()))
+
+    measured = faintness.without_faint_fading(shaded, water, noise_floor)
+    return :restored(measured.trusted_to(reef.reach()))
   }
 
   if shaded.size < ranges.size { :too_few_shadows } else { :too_little_distance }

@@ -20,8 +20,8 @@ pub data Veil {
 pub data WaterChannel {
   veil: Veil,
   // How quickly the reef's light fades, per unit of distance. It's none if too little of the
-  // channel was above the noise floor to tell, or the reef's own colors hid it. Then the channel
-  // isn't boosted.
+  // channel was above the noise floor to tell, if the lit floor nowhere had three times that floor,
+  // or if the reef's own colors hid the fading. Then the channel isn't boosted.
   fade_rate: F32?,
 }
 
