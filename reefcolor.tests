@@ -196,6 +196,35 @@ test "a fish in front of a nearer reef gets all of its colors back" {
   expect_orange(restored(scene.fish(4.0).followed_by(scene.photograph())), Channel.all)
 }
 
+// Only `count` of the pixels have a distance. They're spread evenly, and include the last.
+fn sparse_garden(count: Size) -> Photo {
+  var photo = garden.photograph()
+  for i, edit distance in photo.distances {
+    if i * count / garden.size == (i + 1) * count / garden.size { distance = 0.0 }
+  }
+
+  photo
+}
+
+test "a map with fewer than 10,000 known pixels is left alone" {
+  count = each(400, 9999)
+  photo = sparse_garden(count)
+  result = restored(photo)
+  expect result.outcome == :too_few_pixels
+  expect result.pixels == photo.pixels
+  expect result.mask == photo.distances.map(distance => u8(if distance > 0.0 { 128 } else { 192 }))
+  expect result.mask.count(mark => mark == 128) == count
+}
+
+test "exactly 10,000 are enough, unless one of them has a NaN or is exactly black" {
+  var photo = sparse_garden(10_000)
+  expect restored(photo).outcome is :restored(_)
+
+  edit last = photo.pixels[garden.size - 1]
+  last = each(Rgb { ..last, green: F32.nan() }, Rgb { red: 0.0, green: 0.0, blue: 0.0 })
+  expect restored(photo).outcome == :too_few_pixels
+}
+
 const sand_flat = Scene { floor: :sand(0.1), nearest: 1.5, size: 60_000, shadow: 0.01 }
 const bare_sand = Scene { ..sand_flat, shaded: :nowhere }
 
