@@ -8,6 +8,7 @@ import ./faintness
 import ./picture { Channel, Rgb, untouched_mark }
 import ./rules {
   can_be_corrected, fades_wherever_measured, is_flat, is_left_alone, is_safely_corrected,
+  usable_count,
 }
 import ./samples
 import ./shadows
@@ -94,6 +95,11 @@ export fn restore(
   // All water takes some light, so a channel never counts as measured unless it was seen to fade.
   claim if succeeds and result is :restored(water) { fades_wherever_measured(water) }
 
+  // A sparse picture is always left alone for that reason, and no other picture is.
+  claim if succeeds {
+    (result is :too_few_pixels) == (usable_count(old pixels, distances) < 10_000)
+  }
+
   claim if succeeds and is_flat(distances, settings.min_span) { result is not :restored(_) }
   claim never panics
   claim terminates
@@ -117,6 +123,7 @@ fn fit_water(pixels: [Rgb], distances: [F32], noise_floor: F32, min_span: F32) -
   require distances.size == pixels.size, min_span > 0.0
 
   claim if result is :restored(water) { fades_wherever_measured(water) }
+  claim (result is :too_few_pixels) == (usable_count(pixels, distances) < 10_000)
   claim if is_flat(distances, min_span) { result is not :restored(_) }
 
   picked = samples.pick(pixels, distances, wanted_samples)

@@ -14,6 +14,16 @@ pub spec fn can_be_corrected(color: Rgb, distance: F32) -> Bool {
     and color.blue.is_finite()
 }
 
+// How many pixels have a known distance, and a color that's finite and not exactly black.
+pub spec fn usable_count(pixels: [Rgb], distances: [F32]) -> Int {
+  require distances.size == pixels.size
+
+  range_list(0, pixels.size).count(i => {
+    can_be_corrected(pixels[i], distances[i])
+      and not (pixels[i].red == 0.0 and pixels[i].green == 0.0 and pixels[i].blue == 0.0)
+  })
+}
+
 // No two known distances are apart by both `min_span` and a quarter of the farther one.
 pub spec fn is_flat(distances: [F32], min_span: F32) -> Bool {
   every near in distances {
