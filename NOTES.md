@@ -35,6 +35,8 @@
     `too_little_signal` unless another reason applies.
 12. A channel's fading counts as measured only if, at some range, that typical color is at least three
     times the noise floor in that channel. Any other is never boosted, and never called reliable.
+13. A picture with fewer than 10,000 usable pixels comes back exactly as it went in, as
+    `too_few_pixels`. A usable pixel has a known distance, and a color that's finite and not exactly black.
 
 ## Other rules
 - Only the water between the camera and the reef is undone. White balance stays with the tool.
@@ -46,8 +48,8 @@
 - Open water that the map gives a distance is left out of the fit. That's whatever lies behind a gap, at
   least twice as far as the range before it, if it has little contrast and the veil there is complete.
 - The picture is also left alone if it spans less than a quarter of its farthest distance, has fewer
-  than three ranges or 312 usable pixels, or has no channel above the noise floor at two ranges half
-  of `min_span` apart. A range holds at least 100 sampled pixels, and is at least 3% deep.
+  than three ranges, or has no channel above the noise floor at two ranges half of `min_span` apart.
+  A range holds at least 100 sampled pixels, and is at least 3% deep.
 - The ranges that show both lit reef and shadows have to span enough by themselves. So haze behind a
   flat wall, or a fish in front of it, doesn't make it deep.
 - Too few shadows is the reason only if no other applies, apart from rule 11. It's also given if the

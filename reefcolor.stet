@@ -31,7 +31,7 @@ pub data Settings {
 pub type Outcome =
   // The picture was corrected for this water.
   | restored(Water)
-  // Fewer than 312 pixels have a known distance and a color that's finite and not exactly black.
+  // Fewer than 10,000 pixels have a known distance and a color that's finite and not exactly black.
   | too_few_pixels
   // What can be seen of the reef spans less than `min_span` or a quarter of its farthest distance,
   // or it has fewer than three ranges to compare.
@@ -48,6 +48,9 @@ pub type BadInput = sizes_differ | bad_noise_floor | bad_max_gain | bad_min_span
 
 // The model has only three numbers for each channel, so more samples would just take longer.
 const wanted_samples = 200_000
+
+// With fewer usable pixels, the reef's own colors don't average out at each range.
+const min_pixels = 10_000
 
 // Any two ranges fit some veil, so it takes a third to tell anything.
 const min_bands = 3
@@ -127,8 +130,9 @@ fn fit_water(pixels: [Rgb], distances: [F32], noise_floor: F32, min_span: F32) -
   claim if is_flat(distances, min_span) { result is not :restored(_) }
 
   picked = samples.pick(pixels, distances, wanted_samples)
+  if picked.size < min_pixels { return :too_few_pixels }
+
   kept = samples.without_strays(picked)
-  if kept.size < min_bands * bands.min_samples { return :too_few_pixels }
   if not spans_enough(kept[0].distance, kept[kept.size - 1].distance, min_span) {
     return :too_little_distance
   }

@@ -147,8 +147,8 @@ test "two ranges aren't enough" {
 }
 
 test "a picture with too few pixels is left alone" {
-  expect_left_alone(Scene { size: each(0, 1, 311) }.photograph(), :too_few_pixels)
-  expect restored(Scene { size: 312 }.photograph()).outcome is :restored(_)
+  expect_left_alone(Scene { size: each(0, 1, 311, 9999) }.photograph(), :too_few_pixels)
+  expect restored(Scene { size: 10_000 }.photograph()).outcome is :restored(_)
 }
 
 test "a picture of nothing but haze is left alone" {
@@ -454,9 +454,9 @@ test "bare sand's pixels of unknown distance are still marked so" {
 }
 
 test "two ranges with shadows aren't enough" {
-  near = Scene { ..bare_sand, nearest: 2.0, farthest: 2.0, size: 1000 }.photograph()
-  middle = Scene { ..sand_flat, nearest: 6.0, farthest: 6.0, size: 1000 }.photograph()
-  far = Scene { ..sand_flat, nearest: 10.0, farthest: 10.0, size: 1000 }.photograph()
+  near = Scene { ..bare_sand, nearest: 2.0, farthest: 2.0, size: 4000 }.photograph()
+  middle = Scene { ..sand_flat, nearest: 6.0, farthest: 6.0, size: 4000 }.photograph()
+  far = Scene { ..sand_flat, nearest: 10.0, farthest: 10.0, size: 4000 }.photograph()
   expect_left_alone(near.followed_by(middle).followed_by(far), :too_few_shadows)
 }
 
@@ -485,7 +485,9 @@ test "a sparse map of sand whose shadows end at 7.5 m of 12 is left alone, as a 
   scene = Scene {
     ..sand_flat,
     sea: each(lagoon, clear_water),
-    size: each(60_000, 3000),
+    // From this near, so few of 10,000 pixels are far that their ranges are well over 3% deep.
+    nearest: 1.0,
+    size: each(60_000, 10_000),
     has_perspective: true,
     shaded: :between(0.0, 7.5),
   }
@@ -845,9 +847,10 @@ test "a black border down the side of a picture isn't taken for its shadows" {
 }
 
 test "a small reef in a large picture of NaNs has enough pixels" {
-  photo = Scene { size: 1000 }.photograph()
+  photo = Scene { size: 10_000 }.photograph()
   cut_out = List.filled(1_000_000, Rgb { red: F32.nan(), green: F32.nan(), blue: F32.nan() })
   surroundings = Photo { pixels: cut_out, distances: List.filled(cut_out.size, F32(5)), truth: [] }
+  expect restored(photo).outcome is :restored(_)
   expect restored(photo.followed_by(surroundings)).outcome == restored(photo).outcome
 }
 
@@ -879,8 +882,8 @@ test "the pixels' scale and the unit of distance change nothing, if the settings
 expect default_settings() == Settings { noise_floor: 0.004, max_gain: 10.0, min_span: 1.0 }
 
 fn expect_refused(distance_count: Size, mask_size: Size, settings: Settings, problem: BadInput) {
-  photo = Scene { size: 400 }.photograph()
-  distances = List.filled_by(distance_count, i => 1.0 + F32(i) / 40.0)
+  photo = Scene { size: 12_000 }.photograph()
+  distances = List.filled_by(distance_count, i => 1.0 + F32(i) / 1200.0)
   var pixels = copy photo.pixels, mask = List.filled(mask_size, u8(0xff))
   expect restore(edit pixels, distances, edit mask, settings) fails found and found == problem
   expect pixels == photo.pixels
@@ -888,15 +891,15 @@ fn expect_refused(distance_count: Size, mask_size: Size, settings: Settings, pro
 }
 
 test "buffers of different sizes are refused" {
-  expect_refused(each(399, 401), 400, default_settings(), :sizes_differ)
-  expect_refused(400, each(399, 401), default_settings(), :sizes_differ)
+  expect_refused(each(11_999, 12_001), 12_000, default_settings(), :sizes_differ)
+  expect_refused(12_000, each(11_999, 12_001), default_settings(), :sizes_differ)
 }
 
 test "a setting that's out of range is refused" {
   good = default_settings()
   bad = each(F32(0), -1.0, F32.nan(), F32.infinity())
-  expect_refused(400, 400, Settings { ..good, noise_floor: bad }, :bad_noise_floor)
-  expect_refused(400, 400, Settings { ..good, max_gain: bad }, :bad_max_gain)
-  expect_refused(400, 400, Settings { ..good, max_gain: 0.99 }, :bad_max_gain)
-  expect_refused(400, 400, Settings { ..good, min_span: bad }, :bad_min_span)
+  expect_refused(12_000, 12_000, Settings { ..good, noise_floor: bad }, :bad_noise_floor)
+  expect_refused(12_000, 12_000, Settings { ..good, max_gain: bad }, :bad_max_gain)
+  expect_refused(12_000, 12_000, Settings { ..good, max_gain: 0.99 }, :bad_max_gain)
+  expect_refused(12_000, 12_000, Settings { ..good, min_span: bad }, :bad_min_span)
 }

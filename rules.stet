@@ -18,10 +18,19 @@ pub spec fn can_be_corrected(color: Rgb, distance: F32) -> Bool {
 pub spec fn usable_count(pixels: [Rgb], distances: [F32]) -> Int {
   require distances.size == pixels.size
 
-  range_list(0, pixels.size).count(i => {
-    can_be_corrected(pixels[i], distances[i])
-      and not (pixels[i].red == 0.0 and pixels[i].green == 0.0 and pixels[i].blue == 0.0)
-  })
+  usable_before(pixels.size, pixels, distances)
+}
+
+// How many of those are among the first `end` pixels.
+pub spec fn usable_before(end: Size, pixels: [Rgb], distances: [F32]) -> Int {
+  require distances.size == pixels.size, end <= pixels.size
+
+  if end == 0 { return 0 }
+
+  color = pixels[end - 1]
+  is_black = color.red == 0.0 and color.green == 0.0 and color.blue == 0.0
+  is_usable = can_be_corrected(color, distances[end - 1]) and not is_black
+  usable_before(end - 1, pixels, distances) + if is_usable { 1 } else { 0 }
 }
 
 // No two known distances are apart by both `min_span` and a quarter of the farther one.

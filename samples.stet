@@ -2,6 +2,7 @@
 
 import random
 import ./picture { Rgb, is_known, is_usable }
+import ./rules { usable_before, usable_count }
 
 pub data Sample { color: Rgb, distance: F32 }
 
@@ -14,12 +15,20 @@ pub fn pick(pixels: [Rgb], distances: [F32], wanted: Int) -> List<Sample> {
     is_known(sample.distance) and any distance in distances { identical(distance, sample.distance) }
   }
 
+  // Usable pixels are left out only if there are plenty, so few samples mean few pixels.
+  claim result.size <= usable_count(pixels, distances)
+  claim result.size == usable_count(pixels, distances) or 3 * result.size >= wanted
+
   mean_gap = max(count_showing_water(pixels, distances).ceil_div(wanted) - 1, 0)
 
   // Even gaps could line up with the rows, and see only a few columns. The seed is fixed so that
   // the same picture always gets the same correction.
   var gaps = random.new(0), to_skip = 0, samples = List<Sample>()
   for i, distance in distances {
+    // Each sample stands for itself and one gap.
+    invariant 0 <= to_skip <= 2 * mean_gap
+    invariant usable_before(i, pixels, distances) + to_skip <= samples.size * (2 * mean_gap + 1)
+
     if not shows_water(pixels[i], distance) { continue }
     if to_skip > 0 {
       to_skip -= 1
@@ -40,6 +49,8 @@ inline fn shows_water(color: Rgb, distance: F32) -> Bool {
 
 simd fn count_showing_water(pixels: [Rgb], distances: [F32]) -> Size {
   require distances.size == pixels.size
+
+  claim result == usable_count(pixels, distances)
 
   var count = 0
   for i in 0..pixels.size {

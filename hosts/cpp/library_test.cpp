@@ -146,7 +146,7 @@ void a_flat_scene_is_left_alone() {
 void an_empty_picture_is_left_alone() { EXPECT(restore(Photo{}).ended(reefcolor_Outcome_too_few_pixels)); }
 
 void a_mistake_in_the_call_is_returned() {
-  Photo photo = photograph_reef(60, 40);
+  Photo photo = photograph_reef(300, 200);
   Restored out = restore(photo, reefcolor_Settings{});
   EXPECT(out.result.kind == reefcolor_OutcomeOrBadInput_failed);
   EXPECT(out.result.failed == reefcolor_BadInput_bad_noise_floor);
