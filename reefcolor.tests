@@ -184,7 +184,10 @@ test "a dim picture is corrected if it's well above its own noise" {
 
 test "red isn't boosted or trusted on a fish in front of a reef that shows too little of it" {
   scene = Scene { ..garden, nearest: 10.0, farthest: 22.0 }
-  result = restored(scene.fish(4.0).followed_by(scene.photograph()))
+
+  // The larger fish is just over 2% of the picture, so a little of it shares the reef's first
+  // range.
+  result = restored(scene.fish(4.0, size: each(1, 1300)).followed_by(scene.photograph()))
   expect result.water().red.fade_rate is none
   expect result.mask[0] == picture.red_undercorrected
   expect result.pixels[0].red.is_near(0.15, 0.01)

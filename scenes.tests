@@ -149,15 +149,19 @@ pub fn Scene.school(self) -> Photo {
 
 pub const orange = Rgb { red: 0.75, green: 0.45, blue: 0.08 }
 
-// One orange fish, which is one pixel with no noise.
-pub fn Scene.fish(self, distance: F64) -> Photo {
+// One orange fish of `size` pixels, with no noise.
+pub fn Scene.fish(self, distance: F64, size: Size = 1) -> Photo {
   color = Rgb {
     red: F32(@light * @sea.red.seen(orange.red, distance)),
     green: F32(@light * @sea.green.seen(orange.green, distance)),
     blue: F32(@light * @sea.blue.seen(orange.blue, distance)),
   }
 
-  Photo { pixels: [color], distances: [F32(distance)], truth: [orange] }
+  Photo {
+    pixels: List.filled(size, color),
+    distances: List.filled(size, F32(distance)),
+    truth: List.filled(size, orange),
+  }
 }
 
 // One large fish with no shadows on it, and as many pixels as a tenth of the reef.
