@@ -701,8 +701,11 @@ test "however far behind the reef a fish is, it's right or it's marked, and its 
   }
 }
 
+// How large a fish is. Of one that's middling, under 100 pixels are left without the strays.
+type Bulk = absent | middling(Tenths) | large
+
 // Sand whose true signal is known, for a test to make as faint as it likes.
-data Gloom { waters: Waters, weakest: Channel, shade: Shade, has_grouper: Bool, seed: u32 }
+data Gloom { waters: Waters, weakest: Channel, shade: Shade, fish: Bulk, seed: u32 }
 
 fn Gloom.scene(self, nearest: F64) -> Scene {
   Scene {
@@ -716,10 +719,15 @@ fn Gloom.scene(self, nearest: F64) -> Scene {
   }
 }
 
-// A large fish in front is far brighter than the floor, but tells nothing of the water.
+// A fish in front is far brighter than the floor, but tells nothing of the water.
 fn Gloom.photograph(self, scene: Scene) -> Photo {
-  photo = scene.photograph_with_fish()
-  if @has_grouper { photo.followed_by(scene.grouper(scene.nearest / 4.0)) } else { photo }
+  size = match @fish {
+    :absent => 0
+    :middling(tenths) => 495 + 9 * tenths
+    :large => 2400
+  }
+
+  scene.photograph_with_fish().followed_by(scene.fish(scene.nearest / 4.0, size))
 }
 
 test "a picture is corrected exactly if its floor is somewhere ten times the noise floor" (
