@@ -52,6 +52,8 @@
   A range holds at least 100 sampled pixels, and is at least 3% deep.
 - The ranges that show both lit reef and shadows have to span enough by themselves. So haze behind a
   flat wall, or a fish in front of it, doesn't make it deep.
+- For rules 11 and 12, only a range that has shadows shows lit floor, and not if it reaches across a gap
+  of over a tenth of its distance. So a fish in front of a faint reef doesn't make it bright enough.
 - Too few shadows is the reason only if no other applies, apart from rule 11. It's also given if the
   ranges that are left, without those that lack shadows, are fewer than three, span too little, or are
   too faint to show any fading.

@@ -18,6 +18,13 @@ test "a band has at least 100 samples, and is at least 3% deep" {
   expect band_sizes(repeated(100, 2.0) + repeated(100, 3.0) + repeated(99, 4.0)) == [100, 199]
 }
 
+test "a band has a gap if any sample is over a tenth farther than the one before" {
+  near_count = each(1, 50, 99)
+  (far, is_gap) = each((F32(2.19), false), (F32(2.21), true))
+  samples = List.filled(near_count, gray(0.5, 2.0)) + List.filled(100, gray(0.5, far))
+  expect split(samples, 0.01).map(band => band.has_gap) == [is_gap]
+}
+
 test "every sample is in one band" (runs: List<(u8, u8)>) {
   distances = runs.flat_map(((count, step)) => repeated(count, 1.0 + F32(step) / 16.0)).sorted()
   sizes = band_sizes(distances)

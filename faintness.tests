@@ -48,8 +48,12 @@ test "three times is enough for a channel's fading, and a fainter channel keeps 
   }
 }
 
-test "a range with no shadows doesn't count, however bright it is" {
-  ranges = [Band { ..range_with(:red, 100.0), is_darkest_shadow: false }, faint]
+test "a range with no shadows, or with a gap, doesn't count, however bright it is" {
+  bright = range_with(:red, 100.0)
+  ranges = [
+    each(Band { ..bright, is_darkest_shadow: false }, Band { ..bright, has_gap: true }),
+    faint,
+  ]
   expect not is_bright_enough(ranges, sea, noise_floor)
   expect without_faint_fading(ranges, sea, noise_floor).red.fade_rate is none
 }

@@ -721,13 +721,14 @@ fn Gloom.scene(self, nearest: F64) -> Scene {
 
 // A fish in front is far brighter than the floor, but tells nothing of the water.
 fn Gloom.photograph(self, scene: Scene) -> Photo {
-  size = match @fish {
-    :absent => 0
-    :middling(tenths) => 495 + 9 * tenths
-    :large => 2400
+  (share_of_distance, size) = match @fish {
+    :absent => (1.0, 0)
+    // If it's nearer, see the test of open water below.
+    :middling(tenths) => (0.6, 495 + 9 * tenths)
+    :large => (0.25, 2400)
   }
 
-  scene.photograph_with_fish().followed_by(scene.fish(scene.nearest / 4.0, size))
+  scene.photograph_with_fish().followed_by(scene.fish(share_of_distance * scene.nearest, size))
 }
 
 test "a picture is corrected exactly if its floor is somewhere ten times the noise floor" (
@@ -745,6 +746,14 @@ test "a picture is corrected exactly if its floor is somewhere ten times the noi
   // The fit doesn't see the very nearest of the floor, which is a little brighter than the rest.
   bright = Scene { ..sunny, light: light_for_ten * (1.15 + F64(margin) / 5.0) }
   expect restored(gloom.photograph(bright)).outcome is :restored(_)
+}
+
+test "a faint reef that passes for open water behind a fish is left alone for that reason" {
+  gloom = Gloom { waters: :murky, weakest: :green, shade: :usual, fish: :absent, seed: 0 }
+  scene = Scene { ..gloom.scene(8.0), light: 0.5 }
+  photo = gloom.photograph(scene)
+  expect_left_alone(photo, :too_little_signal)
+  expect_left_alone(photo.followed_by(scene.fish(2.0, size: 585)), :too_little_distance)
 }
 
 // Returns the scene that begins where its weakest channel is this many times the noise floor.
