@@ -1,21 +1,10 @@
 # Notes
 
 ## Open questions
-- **Is it enough that rule 9 holds only as far as the shadow rule can tell?** Far dark coral looks
-  just like shadow, and so does any coral in a dim picture. Such a picture can still be corrected
-  wrongly, and distant fish most of all. README.md lists what fools the rule. A stricter rule would
-  leave alone more of the reefs that rule 7 is about.
-- **How close is rule 7's "about the same color"?** The spec gives no number. It's taken as 0.05 in
-  each channel over sand and 0.08 over coral, besides the light that the shadows reflect. Some reefs
-  miss that by as much as README.md's table says.
-- **Should a sparse map or a faint reef be left alone?** Today 312 pixels are enough, and so is a reef
-  that only just clears the noise floor. Their colors can be far off, with a mask of 0. Asking for more
-  would end that, but would also leave alone some pictures that come out well.
-- **What should a fish beyond the fit's reach look like?** It's marked, and loses its veil, but its gain
-  falls to 1, so it can come out dark. With the full gain it would look brighter, but its color could
-  be wrong by more than 1, and its noise would be boosted.
-- **Should the library check that the floor is alike near and far?** It only notices if a channel
-  doesn't seem to fade at all. Sand that gives way to coral is otherwise taken for fading.
+- **Should a range with no shadows count as lit floor, for rules 11 and 12?** It doesn't now, since it's
+  left out of the fit and looks just like a large fish. So bright, bare sand in front of a faint reef
+  doesn't get it corrected. In trials, counting such ranges let most of the wrong colors back in
+  whenever a large fish was in view.
 
 ## Rules that must always hold
 1. A pixel whose distance is unknown comes back exactly as it went in.
@@ -25,10 +14,13 @@
 5. The mask never calls a pixel reliable unless it was fully corrected, and is within the fit's reach.
 6. A good pixel never turns into a NaN, an infinity or a negative number.
 7. A reef with shadows at every range is corrected, in murky water too, and a fish has about the
-   same color far away as it has close up, or else is marked.
+   same color far away as it has close up, or else is marked. With shadows on 5% to 30% of every range,
+   that's within 0.05 over sand and 0.08 over coral, besides what the shadows reflect. This gives way
+   to rules 11, 12 and 13. README.md lists the reefs that are known to miss it.
 8. A picture with too few shadows, by the rule in README.md, comes back exactly as it went in, and
    the call says why.
 9. A picture with shadows at only some ranges is corrected properly, or left alone for that reason.
+   This holds only as far as the shadow rule can tell, and README.md lists what fools that.
 10. The reasons for leaving a picture alone keep their numbers.
 11. A picture is corrected only if at some range, in some channel, the lit floor's typical color without
     its veil is at least ten times the noise floor. Any other comes back exactly as it went in, as

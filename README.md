@@ -71,6 +71,28 @@ A 24-megapixel picture takes 0.2 to 0.4 s on one core with AVX2, and about 10 MB
 The library keeps no state, so threads can restore different pictures at once. It aborts the process
 if the buffers overlap or memory runs out.
 
+## Too sparse or too faint
+
+Such input can't settle the true colors, so each kind has one simple rule.
+
+| The picture needs | Or else |
+|-|-|
+| 10,000 pixels with a known distance, and a color that's finite and not exactly black | It's left alone, as `reefcolor_Outcome_too_few_pixels` |
+| A lit floor that's ten times the noise floor, at some range and in some channel | It's left alone, as `reefcolor_Outcome_too_little_signal`. This is judged last, so any other reason comes first |
+| For each channel, a lit floor that's three times the noise floor at some range | That channel has no `fade_rate`. It loses its veil, gets no gain, and is marked in every pixel |
+
+The lit floor is a range's typical color, without its shadows or its veil. A range doesn't count if it
+has no shadows, or reaches across a gap of over a tenth of its distance, since it may be a fish.
+
+These rules have limits:
+- They leave alone some dim reefs that would have come out well. In a tenth of the light, that's nearly
+  all coral.
+- A picture that only just passes can still be off **with no warning in the mask**, as the table of errors
+  below says.
+- One range is enough. So a bright patch among shadows, or a school of fish right at the reef, can get a
+  faint picture or channel through.
+- They trust `noise_floor`. If that's set too low, faint pictures pass.
+
 ## Too few shadows
 
 Without shadows the veil can't be told from the sea floor, so the picture is left alone, and the
@@ -88,8 +110,9 @@ These can still fool it, and then colors are wrong **with no warning in the mask
   pixels can brighten with distance just as a veil does.
 - Dark coral with no shadows, if all of it is far away or it spans little distance.
 - Far dark coral in a stretch with no shadows, or a school of dark fish far behind the reef. A far
-  fish was then off by up to 0.3.
-- A dim picture, or a map with only a few thousand known pixels. The table below has both.
+  fish was then off by up to 0.36.
+- A dim picture that's just bright enough to be corrected, or a map with little more than 10,000 known
+  pixels. The table below has both.
 
 It can also leave alone a picture that could have been corrected: one with a long stretch of bare
 sand, with shadows so rare that many ranges have none, or with shadows that are not much darker than
@@ -103,24 +126,31 @@ distances for under 2% of the pixels. If a scene breaks those, its colors can be
 warning in the mask**, though the proved rules hold. A floor that's half as bright far away put a fish
 off by 1.0.
 
-These errors were seen on synthetic reefs that reach out to 25 m, in the channels that the mask calls
-reliable. Each is the worst for any fish, near or far, whose channels run from 0.05 to 0.8. **Light
+These errors were seen on synthetic reefs that reach out to 25 m, in the pictures that were corrected and
+the channels that the mask calls reliable. Each is the worst for any fish, near or far, whose channels run from 0.05 to 0.8. **Light
 that the shadows reflect is taken for veil,** so if they reflect 0.05, colors can be that much darker
 besides.
 
 | The reef | Worst error |
 |-|-|
 | Shadows on 5% to 30% of every range, from about 1 m on | 0.03 over sand, 0.08 over coral |
-| Shadows on only 1% or 2% of it, if it's corrected at all | 0.04 over sand, 0.12 over coral |
-| Shadows on 70% of it, if it's corrected at all | 0.03 over sand, 0.3 over coral |
-| A stretch with no shadows, if it's corrected at all | 0.05 over sand, 0.3 over coral |
-| The first reef, with wrong distances for 1% of the pixels | About the same, but 2% of reefs were left alone |
-| The first reef, with a tenth of the light | 0.09 over sand, 0.22 over coral |
-| Coral with no shadows, and a tenth of the light | 1.3. It's often corrected, when it should be left alone |
-| A floor from 0.5 m on, with 98% of its pixels within 13 m | 0.07 over sand, 0.17 over coral |
-| A reef that starts at 12 m, with fish in front of it | 0.11 over sand, 0.45 over coral |
-| A map with only 3,000 known pixels | 0.09 over sand, 0.3 over coral |
-| One with 400, or with 2,000 and no shadows far away | 1.1 |
+| Shadows on only 1% or 2% of it | 0.04 over sand, 0.12 over coral |
+| Shadows on 70% of it | 0.04 over sand, 0.3 over coral |
+| A stretch with no shadows | 0.05 over sand, 0.36 over coral |
+| The same, in a tenth to three tenths of the light | 0.12 over sand, 0.5 over coral |
+| Coral with no shadows, in full light | 0.16. About 1 in 13 was corrected, and shouldn't have been |
+| The same, in a tenth to six tenths of the light | 0.5, for about 1 in 80. With just a tenth, none was corrected |
+| The first reef, with wrong distances for 1% of the pixels | About the same, but 2% were left alone, and 1 in 2,000 was off by 0.34 |
+| The first reef, in a tenth to three tenths of the light | 0.08 over sand or coral |
+| A short reef of large patches, from 1.4 to 3 m | 0.13, as the owner saw it |
+| A floor from 0.5 m on, with 98% of its pixels within 13 m | 0.08 over sand, 0.17 over coral |
+| A reef that starts at 5 to 12 m, with fish in front of it | 0.07 over sand, 0.14 over coral |
+| A map with only 10,000 known pixels | 0.04 over sand, 0.14 over coral |
+| The same, with no shadows far away | 0.06 over sand, 0.21 over coral |
+
+The aim is 0.05 over sand and 0.08 over coral, for shadows on 5% to 30% of every range. A short reef of
+large patches misses that. So can a very near floor, and one that's dim, far or sparsely mapped, though
+it clears the rules above.
 
 ## What's proved, and what's tested
 
@@ -139,6 +169,8 @@ These are proved of `restore`, for every input:
 - A corrected channel is finite, isn't negative, and is black or at most `max_gain` times what it was.
 - If no two known distances are apart by both `min_span` and a quarter of the farther one, the picture
   is left alone. One far or near pixel voids that, so a flat wall among other things is only tested.
+- The reason is `too_few_pixels` exactly when fewer than 10,000 pixels have a known distance and a color
+  that's finite and not exactly black.
 - A picture that's left alone, for any reason, is unchanged, and its whole mask says so.
 - A call is refused exactly when a size or a setting is wrong, and then nothing changes.
 - A call ends, and doesn't panic.
@@ -165,6 +197,9 @@ synthetic scenes and not yet on real photographs:
 - Finding that there are too few shadows. A test draws sand and coral with shadows at any stretch of
   distance, and expects each picture to be left alone or to get its colors back, as far as that table
   says.
+- Finding that a picture or a channel is too faint. What then happens to it is proved above. Tests draw
+  sand on each side of both limits, with each channel as the weakest, and a fish of any size in front.
+- Where the reach ends, and that murky open water at 30 m doesn't stretch it.
 - That the fit uses the caller's settings, on any scale, and ignores pixels that can't be corrected.
 - The other reasons for leaving a picture alone.
 - That the veil and the gain are close to their formulas in double precision.

@@ -569,7 +569,7 @@ fn Survey.scene(self, shaded: Stretch) -> Scene {
 data Tolerances { floor: F32 = 0.05, fish: F64 = 0.05 }
 
 // Coral's random colors don't quite average out at each range. And where it has no shadows, far
-// dark coral fades until it looks just like them, which is the open question in NOTES.md.
+// dark coral fades until it looks just like them, so the shadow rule can't tell.
 table tolerances(ground: Ground, has_gaps: Bool, reach: Reach) -> Tolerances {
   :coral | false | _     => Tolerances { fish: 0.08 }
   :coral | true  | :long => Tolerances { fish: 0.3 }
