@@ -1,4 +1,3 @@
-import arrays
 import ./picture { Rgb }
 import ./samples { Sample }
 import ./water { Veil, WaterChannel }
@@ -15,13 +14,14 @@ const sea = Water { red: hazy(0.125), green: hazy(0.25), blue: hazy(0.5), reach:
 // Returns a range whose lit floor has this many times the noise floor in one channel, and twice the
 // floor in the others. Its shadows aren't quite black, which takes nothing from that.
 fn range_with(channel: Channel, times: F32) -> Band {
-  [red, green, blue] = arrays.map([Channel.red, :green, :blue], other => {
+  levels = Channel.all.map(other => {
     sea.get(other).veil.level + noise_floor * if other == channel { times } else { 2.0 }
   })
 
+  color = Rgb { red: levels[0], green: levels[1], blue: levels[2] }
   Band {
     sample_count: 500,
-    typical: Sample { color: Rgb { red, green, blue }, distance: 4.0 },
+    typical: Sample { color, distance: 4.0 },
     darkest: Sample { color: Rgb { red: 0.127, green: 0.252, blue: 0.502 }, distance: 4.0 },
     is_darkest_shadow: true,
   }
