@@ -1,16 +1,17 @@
 # Notes
 
 ## Open questions
-- **Should a range with no shadows count as lit floor, for rules 11 and 12?** It doesn't now, since it's
-  left out of the fit and looks just like a large fish. So bright, bare sand in front of a faint reef
-  doesn't get it corrected. In trials, counting such ranges let most of the wrong colors back in
-  whenever a large fish was in view.
+None.
 
 ## Rules that must always hold
+Rules 1, 2, 3, 5 and 6 hold for any water that `apply` is given, as they do for one that's fitted.
+The rules on too little distance and too few shadows, pixels or signal (4, 7 to 9, and 11 to 13)
+govern only the calls that fit, which are `restore` and `measure`.
+
 1. A pixel whose distance is unknown comes back exactly as it went in.
 2. A channel that has sunk below the noise floor is marked unrecoverable, and isn't amplified.
 3. No channel is ever boosted past the limit.
-4. A scene that spans too little distance is left alone, and so is the picture of a refused call.
+4. A scene that spans too little distance is left alone.
 5. The mask never calls a pixel reliable unless it was fully corrected, and is within the fit's reach.
 6. A good pixel never turns into a NaN, an infinity or a negative number.
 7. A reef with shadows at every range is corrected, in murky water too, and a fish has about the
@@ -21,7 +22,7 @@
    the call says why.
 9. A picture with shadows at only some ranges is corrected properly, or left alone for that reason.
    This holds only as far as the shadow rule can tell, and README.md lists what fools that.
-10. The reasons for leaving a picture alone keep their numbers.
+10. The reasons for leaving a picture alone keep their numbers, and so do the refusals.
 11. A picture is corrected only if at some range, in some channel, the lit floor's typical color without
     its veil is at least ten times the noise floor. Any other comes back exactly as it went in, as
     `too_little_signal` unless another reason applies.
@@ -29,6 +30,15 @@
     times the noise floor in that channel. Any other is never boosted, and never called reliable.
 13. A picture with fewer than 10,000 usable pixels comes back exactly as it went in, as
     `too_few_pixels`. A usable pixel has a known distance, and a color that's finite and not exactly black.
+14. A refused call changes nothing.
+15. `measure` returns the water, reason or refusal that `restore` would, and changes nothing.
+16. No one picture decides a dive. Each combined number lies within those of the other waters,
+    whichever one is left out, and their order changes nothing.
+17. A picture that's darker than its water allows comes back from `apply` exactly as it went in, as
+    `wrong_water`. That's when over 3% of its usable pixels within the reach are below three quarters of
+    their veil, less the noise floor, in some channel.
+18. The dive's caller writes nothing if a line or an input is bad, too few pictures give a water, or an
+    output would replace the list, any input or another output.
 
 ## Other rules
 - Only the water between the camera and the reef is undone. White balance stays with the tool.
@@ -45,7 +55,8 @@
 - The ranges that show both lit reef and shadows have to span enough by themselves. So haze behind a
   flat wall, or a fish in front of it, doesn't make it deep.
 - For rules 11 and 12, only a range that has shadows shows lit floor, and not if it reaches across a gap
-  of over a tenth of its distance. So a fish in front of a faint reef doesn't make it bright enough.
+  of over a tenth of its distance. So a fish in front of a faint reef doesn't make it bright enough,
+  and nor does bright, bare sand.
 - Too few shadows is the reason only if no other applies, apart from rule 11. It's also given if the
   ranges that are left, without those that lack shadows, are fewer than three, span too little, or are
   too faint to show any fading.
@@ -54,3 +65,8 @@
 - The fading is measured from the lit floor against its shadows, so how much of a range is in shadow
   hardly sways it. Ranges that are under 20 times the noise floor have less say in it.
 - A large picture is fitted from about 200,000 of its pixels. The same input gives the same output.
+- `combine` takes a weighted median of each number, with the veil levels divided by their exposures. A
+  water's weight is its reach, but the greatest is cut to the second greatest. A fading is combined, and
+  its weights are cut, among just the waters that measured it, and it takes three of those.
+- `combine` refuses `too_few_pictures`, then `bad_water`, then `bad_exposure`, each for any of its
+  waters. `apply` refuses what `restore` does, and then those last two.
