@@ -27,6 +27,15 @@ pub data Settings {
   min_span: F32,
 }
 
+pub spec fn Settings.are_in_range(self) -> Bool {
+  @noise_floor.is_finite()
+    and @noise_floor > 0.0
+    and @max_gain.is_finite()
+    and @max_gain >= 1.0
+    and @min_span.is_finite()
+    and @min_span > 0.0
+}
+
 // In every case but the first, the picture is left alone and its whole mask says `untouched`.
 pub type Outcome =
   // The picture was corrected for this water.
@@ -70,14 +79,7 @@ export fn restore(
 ) -> Outcome fails BadInput {
   // A call is refused only for a mistake in it, and then nothing changes.
   claim succeeds
-    == (distances.size == pixels.size
-      and mask.size == pixels.size
-      and settings.noise_floor.is_finite()
-      and settings.noise_floor > 0.0
-      and settings.max_gain.is_finite()
-      and settings.max_gain >= 1.0
-      and settings.min_span.is_finite()
-      and settings.min_span > 0.0)
+    == (distances.size == pixels.size and mask.size == pixels.size and settings.are_in_range())
   claim if fails { identical(pixels, old pixels) and mask == old mask }
 
   // A pixel is corrected, within the noise floor and the limit, only if the scene was fitted and
@@ -104,22 +106,42 @@ export fn restore(
   }
 
   claim if succeeds and is_flat(distances, settings.min_span) { result is not :restored(_) }
+  claim if succeeds { identical(result, measure(old pixels, distances, settings)) }
   claim never panics
   claim terminates
 
   if distances.size != pixels.size or mask.size != pixels.size { fail :sizes_differ }
-  noise_floor = NoiseFloor.of(settings.noise_floor) else fail :bad_noise_floor
-  max_gain = MaxGain.of(settings.max_gain) else fail :bad_max_gain
-  if not 0.0 < settings.min_span <= F32.max_value() { fail :bad_min_span }
+  limits = checked_limits(settings)
 
-  outcome = fit_water(pixels, distances, noise_floor, settings.min_span)
+  outcome = fit_water(pixels, distances, limits.noise_floor, settings.min_span)
   if outcome is :restored(water) {
-    correction.correct(edit pixels, distances, edit mask, water, Limits { noise_floor, max_gain })
+    correction.correct(edit pixels, distances, edit mask, water, limits)
   } else {
     for i, distance in distances { mask[i] = untouched_mark(distance) }
   }
 
   outcome
+}
+
+// Returns what `restore` would, but changes nothing. So `restored` only holds the picture's water.
+export fn measure(pixels: [Rgb], distances: [F32], settings: Settings) -> Outcome fails BadInput {
+  claim succeeds == (distances.size == pixels.size and settings.are_in_range())
+  claim never panics
+  claim terminates
+
+  if distances.size != pixels.size { fail :sizes_differ }
+  limits = checked_limits(settings)
+
+  fit_water(pixels, distances, limits.noise_floor, settings.min_span)
+}
+
+// Returns the limits on a correction, or fails if any of the settings is out of range.
+fn checked_limits(settings: Settings) -> Limits fails BadInput {
+  noise_floor = NoiseFloor.of(settings.noise_floor) else fail :bad_noise_floor
+  max_gain = MaxGain.of(settings.max_gain) else fail :bad_max_gain
+  if not 0.0 < settings.min_span <= F32.max_value() { fail :bad_min_span }
+
+  Limits { noise_floor, max_gain }
 }
 
 fn fit_water(pixels: [Rgb], distances: [F32], noise_floor: F32, min_span: F32) -> Outcome {

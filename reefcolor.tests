@@ -908,6 +908,10 @@ fn expect_refused(distance_count: Size, mask_size: Size, settings: Settings, pro
   expect restore(edit pixels, distances, edit mask, settings) fails found and found == problem
   expect pixels == photo.pixels
   expect mask.all(mark => mark == 0xff)
+
+  if mask_size == pixels.size {
+    expect measure(pixels, distances, settings) fails same and same == problem
+  }
 }
 
 test "buffers of different sizes are refused" {
@@ -922,4 +926,14 @@ test "a setting that's out of range is refused" {
   expect_refused(12_000, 12_000, Settings { ..good, max_gain: bad }, :bad_max_gain)
   expect_refused(12_000, 12_000, Settings { ..good, max_gain: 0.99 }, :bad_max_gain)
   expect_refused(12_000, 12_000, Settings { ..good, min_span: bad }, :bad_min_span)
+}
+
+fn measured(photo: Photo) -> Outcome { measure(photo.pixels, photo.distances, default_settings()) }
+
+test "measuring a picture gives the water or the reason that restoring it does" {
+  expect measured(garden.photograph()) is :restored(_)
+  expect measured(bare_sand.photograph()) == :too_few_shadows
+
+  scene = each(garden, bare_sand, wall, Scene { ..garden, light: 0.1 }, Scene { size: 400 })
+  expect measured(scene.photograph()) == restored(scene.photograph()).outcome
 }

@@ -43,6 +43,12 @@ Restored restore(const Photo &photo, reefcolor_Settings settings = reefcolor_def
   return out;
 }
 
+reefcolor_OutcomeOrBadInput measure(const Photo &photo) {
+  const reefcolor_Settings settings = reefcolor_default_settings();
+  return reefcolor_measure({photo.pixels.data(), photo.pixels.size()},
+                           {photo.distances.data(), photo.distances.size()}, &settings);
+}
+
 bool same_bits(const std::vector<reefcolor_Rgb> &a, const std::vector<reefcolor_Rgb> &b) {
   return a.size() == b.size() && std::memcmp(a.data(), b.data(), a.size() * sizeof a[0]) == 0;
 }
@@ -158,6 +164,14 @@ void a_mistake_in_the_call_is_returned() {
   EXPECT(same_bits(out.pixels, photo.pixels));
 }
 
+void measuring_changes_nothing() {
+  const Photo photo = photograph_reef(300, 200);
+  const reefcolor_OutcomeOrBadInput result = measure(photo);
+  EXPECT(result.kind == reefcolor_OutcomeOrBadInput_ok && result.ok.kind == reefcolor_Outcome_restored);
+  EXPECT(result.ok.restored.reach == restore(photo).result.ok.restored.reach);
+  EXPECT(same_bits(photo.pixels, photograph_reef(300, 200).pixels));
+}
+
 void threads_get_the_same_result() {
   const Photo photo = photograph_reef(900, 600);
   const Restored alone = restore(photo);
@@ -192,6 +206,7 @@ int main() {
   a_flat_scene_is_left_alone();
   an_empty_picture_is_left_alone();
   a_mistake_in_the_call_is_returned();
+  measuring_changes_nothing();
   threads_get_the_same_result();
   a_full_size_photograph_is_restored();
   a_full_size_photograph_of_bare_sand_is_left_alone();
