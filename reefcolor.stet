@@ -8,7 +8,7 @@ import ./faintness
 import ./picture { Channel, Rgb, untouched_mark }
 import ./rules {
   can_be_corrected, fades_wherever_measured, is_flat, is_left_alone, is_safely_corrected,
-  usable_count,
+  usable_count, is_handled, is_possible_water, can_expose, exposed_water,
 }
 import ./samples
 import ./shadows
@@ -53,7 +53,15 @@ pub type Outcome =
   | too_few_shadows
 
 // A mistake in the call. Neither the picture nor the mask has been changed.
-pub type BadInput = sizes_differ | bad_noise_floor | bad_max_gain | bad_min_span
+pub type BadInput =
+  | sizes_differ
+  | bad_noise_floor
+  | bad_max_gain
+  | bad_min_span
+  // A water has a number that's negative or not finite, or a fading or a reach of 0.
+  | bad_water
+  // An exposure isn't positive and finite, or makes a veil's level overflow.
+  | bad_exposure
 
 // The model has only three numbers for each channel, so more samples would just take longer.
 const wanted_samples = 200_000
@@ -133,6 +141,50 @@ export fn measure(pixels: [Rgb], distances: [F32], settings: Settings) -> Outcom
   limits = checked_limits(settings)
 
   fit_water(pixels, distances, limits.noise_floor, settings.min_span)
+}
+
+// Corrects the picture in place and writes `mask` as `restore` does, but for a given water, so the
+// picture may be one that can't be fitted. `water` is at an exposure of 1, and an exposure of 2
+// doubles every pixel. The result, and the water in `restored`, are on the picture's own scale.
+export fn apply(
+  edit pixels: [Rgb],
+  distances: [F32],
+  edit mask: [u8],
+  settings: Settings,
+  water: Water,
+  exposure: F32,
+) -> Outcome fails BadInput {
+  // A call is refused only for a mistake in it, and then nothing changes.
+  spec is_call_right =
+    distances.size == pixels.size and mask.size == pixels.size and settings.are_in_range()
+  claim succeeds == (is_call_right and is_possible_water(water) and can_expose(water, exposure))
+  claim (fails :bad_water) == (is_call_right and not is_possible_water(water))
+  claim (fails :bad_exposure)
+    == (is_call_right and is_possible_water(water) and not can_expose(water, exposure))
+  claim if fails { identical(pixels, old pixels) and mask == old mask }
+
+  // Whatever the water is, each pixel keeps the rules that it would in `restore`.
+  claim if succeeds {
+    result is :restored(used)
+      and identical(used, exposed_water(water, exposure))
+      and every i in 0..pixels.size {
+        is_handled((old pixels)[i], pixels[i], mask[i], distances[i], used, Limits {
+          noise_floor: settings.noise_floor,
+          max_gain: settings.max_gain,
+        })
+      }
+  }
+
+  claim never panics
+  claim terminates
+
+  if distances.size != pixels.size or mask.size != pixels.size { fail :sizes_differ }
+  limits = checked_limits(settings)
+  if not water.is_valid() { fail :bad_water }
+  exposed = water.at_exposure(exposure) else fail :bad_exposure
+
+  correction.correct(edit pixels, distances, edit mask, exposed, limits)
+  :restored(exposed)
 }
 
 // Returns the limits on a correction, or fails if any of the settings is out of range.

@@ -1,4 +1,5 @@
 import ./picture { unknown_distance, untouched }
+import ./water { Veil }
 import ./scenes { Floor, Photo, Scene, Sea, Stretch, clear_water, lagoon, river_mouth }
 
 data Restored { outcome: Outcome, pixels: List<Rgb>, mask: List<u8> }
@@ -906,6 +907,11 @@ fn expect_refused(distance_count: Size, mask_size: Size, settings: Settings, pro
   distances = List.filled_by(distance_count, i => 1.0 + F32(i) / 1200.0)
   var pixels = copy photo.pixels, mask = List.filled(mask_size, u8(0xff))
   expect restore(edit pixels, distances, edit mask, settings) fails found and found == problem
+
+  // These mistakes come before a bad water or a bad exposure.
+  (water, exposure) = each((lagoon_water, F32(1)), (Water { ..lagoon_water, reach: 0.0 }, F32(0)))
+  expect apply(edit pixels, distances, edit mask, settings, water, exposure) fails first
+    and first == problem
   expect pixels == photo.pixels
   expect mask.all(mark => mark == 0xff)
 
@@ -936,4 +942,120 @@ test "measuring a picture gives the water or the reason that restoring it does" 
 
   scene = each(garden, bare_sand, wall, Scene { ..garden, light: 0.1 }, Scene { size: 400 })
   expect measured(scene.photograph()) == restored(scene.photograph()).outcome
+}
+
+const lagoon_water = Water {
+  red: WaterChannel { veil: Veil { level: 0.03, rate: 0.3 }, fade_rate: 0.4 },
+  green: WaterChannel { veil: Veil { level: 0.2, rate: 0.15 }, fade_rate: 0.1 },
+  blue: WaterChannel { veil: Veil { level: 0.35, rate: 0.12 }, fade_rate: 0.07 },
+  reach: 20.0,
+}
+
+fn applied(
+  photo: Photo,
+  water: Water = lagoon_water,
+  exposure: F32 = 1.0,
+  settings: Settings = default_settings(),
+) -> Restored {
+  var pixels = copy photo.pixels, mask = List.filled(pixels.size, u8(0xff))
+  outcome = apply(edit pixels, photo.distances, edit mask, settings, water, exposure)
+  Restored { outcome, pixels, mask }
+}
+
+fn Rgb.bits(self) -> [u32; 3] { [@red.bits(), @green.bits(), @blue.bits()] }
+
+fn Rgb.is_near(self, red: F32, green: F32, blue: F32) -> Bool {
+  @red.is_near(red, 0.001) and @green.is_near(green, 0.001) and @blue.is_near(blue, 0.001)
+}
+
+test "applying a picture's own water gives what restoring it does, bit for bit" {
+  settings = each(default_settings(), Settings { noise_floor: 0.006, max_gain: 4.0, min_span: 2.0 })
+  photo = garden.photograph()
+  :restored(water) = measure(photo.pixels, photo.distances, settings) else panic("it has no water")
+  (result, expected) = (applied(photo, water, settings: settings), restored(photo, settings))
+  expect result.outcome == expected.outcome and result.mask == expected.mask
+  expect result.pixels.map(color => color.bits()) == expected.pixels.map(color => color.bits())
+}
+
+test "a given water corrects and marks just four pixels" {
+  var photo = garden.fish(4.0).followed_by(garden.fish(14.0)).followed_by(garden.fish(25.0))
+  photo = photo.followed_by(Photo { ..garden.fish(4.0), distances: [0.0] })
+  result = applied(photo)
+  expect result.mask == [0, 1, 49, 192]
+  expect result.pixels[0].is_near(0.75, 0.45, 0.08)
+  expect result.pixels[1].is_near(0.003, 0.45, 0.08)
+  expect result.pixels[3] == photo.pixels[3]
+}
+
+test "a corrected picture stays on the scale of its own exposure" {
+  result = applied(Scene { light: 2.0 }.fish(4.0), exposure: 2.0)
+  expect result.pixels[0].is_near(1.5, 0.9, 0.16) and result.mask == [0]
+  expect result.water().green
+    == WaterChannel { ..lagoon_water.green, veil: Veil { level: 0.4, rate: 0.15 } }
+}
+
+test "an empty picture counts as corrected by a given water" {
+  expect applied(garden.fish(4.0, size: 0)).outcome == :restored(lagoon_water)
+}
+
+fn Water.with_channel(self, channel: Channel, changed: WaterChannel) -> Water {
+  match channel {
+    :red => Water { ..self, red: changed }
+    :green => Water { ..self, green: changed }
+    :blue => Water { ..self, blue: changed }
+  }
+}
+
+fn lagoon_with(
+  channel: Channel,
+  level: F32 = 0.2,
+  rate: F32 = 0.15,
+  fade_rate: F32? = 0.1,
+) -> Water {
+  lagoon_water.with_channel(channel, WaterChannel { veil: Veil { level, rate }, fade_rate })
+}
+
+// Returns the lagoon with each of its numbers spoiled in each way.
+fn bad_waters() -> List<Water> {
+  var waters: List<Water> = [Water { ..lagoon_water, reach: 0.0 }]
+  for bad in [F32(-0.1), F32.nan(), F32.infinity()] {
+    waters.push(Water { ..lagoon_water, reach: bad })
+    for channel in Channel.all {
+      waters.push(lagoon_with(channel, level: bad))
+      waters.push(lagoon_with(channel, rate: bad))
+      waters.push(lagoon_with(channel, fade_rate: bad))
+    }
+  }
+
+  waters + Channel.all.map(channel => lagoon_with(channel, fade_rate: 0.0))
+}
+
+const bad_exposures: List<F32> = [0.0, -1.0, F32.nan(), F32.infinity()]
+
+fn expect_not_applied(water: Water, exposure: F32, problem: BadInput) {
+  photo = garden.fish(4.0, size: 3)
+  var pixels = copy photo.pixels, mask = List.filled(3, u8(0xff))
+  expect apply(
+    edit pixels,
+    photo.distances,
+    edit mask,
+    default_settings(),
+    water,
+    exposure,
+  ) fails found and found == problem
+  expect pixels == photo.pixels and mask == [0xff, 0xff, 0xff]
+}
+
+test "a water that makes no sense isn't applied, whatever the exposure" {
+  expect_not_applied(each(bad_waters()), each(F32(1), 0.0), :bad_water)
+}
+
+test "nor is a good water at an exposure that makes no sense, or makes a level overflow" {
+  expect_not_applied(lagoon_water, each(bad_exposures), :bad_exposure)
+  expect_not_applied(lagoon_with(each(Channel.all), level: 4.0), 1e38, :bad_exposure)
+}
+
+test "a water may have no veil, or no measured fading" {
+  water = lagoon_with(each(Channel.all), level: 0.0, rate: 0.0, fade_rate: none)
+  expect applied(garden.fish(4.0), water).outcome == :restored(water)
 }

@@ -189,3 +189,40 @@ pub spec fn is_handled(
     is_left_alone(before, after, mark, distance)
   }
 }
+
+// No number is negative or not finite, and neither a fading nor the reach is 0.
+pub spec fn is_possible_water(water: Water) -> Bool {
+  is_possible_channel(water.red)
+    and is_possible_channel(water.green)
+    and is_possible_channel(water.blue)
+    and water.reach.is_finite()
+    and water.reach > 0.0
+}
+
+spec fn is_possible_channel(water: WaterChannel) -> Bool {
+  water.veil.level.is_finite()
+    and water.veil.level >= 0.0
+    and water.veil.rate.is_finite()
+    and water.veil.rate >= 0.0
+    and if water.fade_rate is some(rate) { rate.is_finite() and rate > 0.0 }
+}
+
+// The exposure is positive and finite, and no level overflows when it's multiplied by that.
+pub spec fn can_expose(water: Water, exposure: F32) -> Bool {
+  exposure.is_finite() and exposure > 0.0 and has_finite_levels(exposed_water(water, exposure))
+}
+
+spec fn has_finite_levels(water: Water) -> Bool {
+  water.red.veil.level.is_finite()
+    and water.green.veil.level.is_finite()
+    and water.blue.veil.level.is_finite()
+}
+
+// An exposure scales the levels, and nothing else.
+pub spec fn exposed_water(water: Water, exposure: F32) -> Water {
+  var exposed = water
+  exposed.red.veil.level = water.red.veil.level * exposure
+  exposed.green.veil.level = water.green.veil.level * exposure
+  exposed.blue.veil.level = water.blue.veil.level * exposure
+  exposed
+}

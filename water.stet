@@ -43,6 +43,40 @@ pub fn Water.get(self, channel: Channel) -> WaterChannel {
   }
 }
 
+// Whether a water that a caller gave makes sense. Clear water has no veil, but all water takes some
+// light.
+pub fn Water.is_valid(self) -> Bool {
+  @red.is_valid() and @green.is_valid() and @blue.is_valid() and is_positive_and_finite(@reach)
+}
+
+fn WaterChannel.is_valid(self) -> Bool {
+  if @fade_rate is some(rate) and not is_positive_and_finite(rate) { return false }
+  0.0 <= @veil.level <= F32.max_value() and 0.0 <= @veil.rate <= F32.max_value()
+}
+
+fn is_positive_and_finite(number: F32) -> Bool { 0.0 < number <= F32.max_value() }
+
+// Returns how this water, which is at an exposure of 1, looks at another. Returns none if the
+// exposure isn't positive and finite, or makes a level overflow.
+pub fn Water.at_exposure(self, exposure: F32) -> Water? {
+  if not is_positive_and_finite(exposure) { return none }
+  @with_levels(level => level * exposure)
+}
+
+// Returns none if a new level isn't finite.
+fn Water.with_levels(self, new_level: fn(F32) -> F32) -> Water? {
+  Water {
+    red: try @red.with_level(new_level(@red.veil.level)),
+    green: try @green.with_level(new_level(@green.veil.level)),
+    blue: try @blue.with_level(new_level(@blue.veil.level)),
+    reach: @reach,
+  }
+}
+
+fn WaterChannel.with_level(self, level: F32) -> WaterChannel? {
+  if level.is_finite() { WaterChannel { ..self, veil: Veil { ..@veil, level } } } else { none }
+}
+
 // Returns what can be trusted of a fit that holds out to `reach`.
 pub fn Water.trusted_to(self, reach: F32) -> Water {
   claim fades_wherever_measured(result)
