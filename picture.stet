@@ -41,6 +41,11 @@ pub inline fn is_usable(color: Rgb, distance: F32) -> Bool {
   is_known(distance) and color.is_finite()
 }
 
+// Even a shadow has a veil over it, so a pixel that's exactly black is padding, or dead.
+pub inline fn shows_water(color: Rgb, distance: F32) -> Bool {
+  is_usable(color, distance) and (color.red != 0.0 or color.green != 0.0 or color.blue != 0.0)
+}
+
 // Returns the mask's byte for a pixel that isn't corrected.
 pub inline fn untouched_mark(distance: F32) -> u8 {
   if is_known(distance) { untouched } else { untouched | unknown_distance }

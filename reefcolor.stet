@@ -3,12 +3,13 @@
 import ./bands { Band }
 import ./boost { Limits, MaxGain, NoiseFloor }
 import ./correction
+import ./darkness
 import ./fading
 import ./faintness
 import ./picture { Channel, Rgb, untouched_mark }
 import ./rules {
-  can_be_corrected, fades_wherever_measured, is_flat, is_left_alone, is_safely_corrected,
-  usable_count, is_handled, is_possible_water, can_expose, exposed_water,
+  can_be_corrected, can_expose, exposed_water, fades_wherever_measured, is_flat, is_handled,
+  is_left_alone, is_possible_water, is_safely_corrected, is_too_dark_for, usable_count,
 }
 import ./samples
 import ./shadows
@@ -51,6 +52,9 @@ pub type Outcome =
   // Over a fifth of the visible distance has no shadows that match the fitted veil, so the veil
   // can't be told from the sea floor. Only the test for ten times the noise floor comes later.
   | too_few_shadows
+  // Over 3% of the usable pixels within the reach are below three quarters of their veil, less the
+  // noise floor, in some channel. Only `apply` gives this reason, and it gives no other.
+  | wrong_water
 
 // A mistake in the call. Neither the picture nor the mask has been changed.
 pub type BadInput =
@@ -114,6 +118,7 @@ export fn restore(
   }
 
   claim if succeeds and is_flat(distances, settings.min_span) { result is not :restored(_) }
+  claim if succeeds { result is not :wrong_water }
   claim if succeeds { identical(result, measure(old pixels, distances, settings)) }
   claim never panics
   claim terminates
@@ -163,8 +168,17 @@ export fn apply(
     == (is_call_right and is_possible_water(water) and not can_expose(water, exposure))
   claim if fails { identical(pixels, old pixels) and mask == old mask }
 
-  // Whatever the water is, each pixel keeps the rules that it would in `restore`.
-  claim if succeeds {
+  // A picture that's darker than the water allows is left alone, and the call says why.
+  spec is_too_dark = is_call_right
+    and is_too_dark_for(old pixels, distances, exposed_water(water, exposure), settings.noise_floor)
+  claim if succeeds and is_too_dark {
+    result is :wrong_water and every i in 0..pixels.size {
+      is_left_alone((old pixels)[i], pixels[i], mask[i], distances[i])
+    }
+  }
+
+  // Any other is corrected. Whatever the water is, each pixel keeps the rules of `restore`.
+  claim if succeeds and not is_too_dark {
     result is :restored(used)
       and identical(used, exposed_water(water, exposure))
       and every i in 0..pixels.size {
@@ -182,6 +196,11 @@ export fn apply(
   limits = checked_limits(settings)
   if not water.is_valid() { fail :bad_water }
   exposed = water.at_exposure(exposure) else fail :bad_exposure
+
+  if darkness.is_too_dark(pixels, distances, exposed, limits.noise_floor) {
+    for i, distance in distances { mask[i] = untouched_mark(distance) }
+    return :wrong_water
+  }
 
   correction.correct(edit pixels, distances, edit mask, exposed, limits)
   :restored(exposed)
@@ -202,6 +221,7 @@ fn fit_water(pixels: [Rgb], distances: [F32], noise_floor: F32, min_span: F32) -
   claim if result is :restored(water) { fades_wherever_measured(water) }
   claim (result is :too_few_pixels) == (usable_count(pixels, distances) < 10_000)
   claim if is_flat(distances, min_span) { result is not :restored(_) }
+  claim result is not :wrong_water
 
   picked = samples.pick(pixels, distances, wanted_samples)
   if picked.size < min_pixels { return :too_few_pixels }

@@ -1059,3 +1059,79 @@ test "a water may have no veil, or no measured fading" {
   water = lagoon_with(each(Channel.all), level: 0.0, rate: 0.0, fade_rate: none)
   expect applied(garden.fish(4.0), water).outcome == :restored(water)
 }
+
+// Returns 1,000 fish at 4 m, of which the first `count` have this value in one channel.
+fn dimmed_school(count: Size, value: F32, channel: Channel = :green) -> Photo {
+  var photo = garden.fish(4.0, size: 1000)
+  for edit color in photo.pixels[..count] {
+    match channel {
+      :red => color.red = value
+      :green => color.green = value
+      :blue => color.blue = value
+    }
+  }
+
+  photo
+}
+
+fn expect_wrong_water(photo: Photo, water: Water = lagoon_water) {
+  result = applied(photo, water)
+  expect result.outcome == :wrong_water
+  expect result.pixels.map(color => color.bits()) == photo.pixels.map(color => color.bits())
+  expect result.mask == photo.distances.map(distance => u8(if distance > 0.0 { 128 } else { 192 }))
+}
+
+test "a picture is left alone if over 3% of it is too dark for the water, in any channel" {
+  // At 4 m the limits are 0.0117, 0.0637 and 0.0961.
+  (channel, dark, bright) = each(
+    (Channel.red, F32(0.011), F32(0.012)),
+    (Channel.green, F32(0.06), F32(0.065)),
+    (Channel.blue, F32(0.095), F32(0.097)),
+  )
+
+  expect applied(dimmed_school(30, dark, channel)).outcome is :restored(_)
+  expect_wrong_water(dimmed_school(31, dark, channel))
+  expect applied(dimmed_school(31, bright, channel)).outcome is :restored(_)
+}
+
+test "pixels that are beyond the reach or aren't usable don't make up for dark ones" {
+  fish = garden.fish(4.0, size: 1000)
+  others = each(
+    garden.fish(25.0, size: 1000),
+    Photo { ..fish, distances: List.filled(1000, F32(0)) },
+    Photo { ..fish, pixels: List.filled(1000, Rgb { red: 0.0, green: 0.0, blue: 0.0 }) },
+    dimmed_school(1000, F32.nan()),
+  )
+
+  expect_wrong_water(dimmed_school(31, 0.06).followed_by(others))
+}
+
+test "nor do they count as dark" {
+  var photo = dimmed_school(31, 0.06)
+  (color, distance) = each(
+    (photo.pixels[0], F32(25)),
+    (photo.pixels[0], F32.infinity()),
+    (Rgb { red: 0.0, green: 0.0, blue: 0.0 }, F32(4)),
+    (Rgb { ..photo.pixels[0], red: -F32.infinity() }, F32(4)),
+  )
+
+  for i in 0..31 {
+    photo.pixels[i] = color
+    photo.distances[i] = distance
+  }
+
+  expect applied(photo).outcome is :restored(_)
+}
+
+test "a pixel that's just at the reach counts" {
+  expect_wrong_water(dimmed_school(31, 0.06), Water { ..lagoon_water, reach: 4.0 })
+}
+
+test "darkness is judged at the picture's exposure, and by the caller's noise floor" {
+  photo = Scene { ..garden, light: 0.5 }.photograph()
+  expect_wrong_water(photo)
+  expect applied(photo, exposure: 0.5).outcome is :restored(_)
+
+  noisy = Settings { ..default_settings(), noise_floor: 0.01 }
+  expect applied(dimmed_school(31, 0.06), settings: noisy).outcome is :restored(_)
+}

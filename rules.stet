@@ -27,10 +27,13 @@ pub spec fn usable_before(end: Size, pixels: [Rgb], distances: [F32]) -> Int {
 
   if end == 0 { return 0 }
 
-  color = pixels[end - 1]
-  is_black = color.red == 0.0 and color.green == 0.0 and color.blue == 0.0
-  is_usable = can_be_corrected(color, distances[end - 1]) and not is_black
+  is_usable = counts_as_usable(pixels[end - 1], distances[end - 1])
   usable_before(end - 1, pixels, distances) + if is_usable { 1 } else { 0 }
+}
+
+spec fn counts_as_usable(color: Rgb, distance: F32) -> Bool {
+  is_black = color.red == 0.0 and color.green == 0.0 and color.blue == 0.0
+  can_be_corrected(color, distance) and not is_black
 }
 
 // No two known distances are apart by both `min_span` and a quarter of the farther one.
@@ -225,4 +228,48 @@ pub spec fn exposed_water(water: Water, exposure: F32) -> Water {
   exposed.green.veil.level = water.green.veil.level * exposure
   exposed.blue.veil.level = water.blue.veil.level * exposure
   exposed
+}
+
+// Over 3% of the usable pixels within the reach are too dark for the water.
+pub spec fn is_too_dark_for(
+  pixels: [Rgb],
+  distances: [F32],
+  water: Water,
+  noise_floor: F32,
+) -> Bool {
+  require distances.size == pixels.size
+
+  100 * dark_before(pixels.size, pixels, distances, water, noise_floor)
+    > 3 * judged_before(pixels.size, pixels, distances, water.reach)
+}
+
+// How many of the first `end` pixels are usable, and within the reach.
+pub spec fn judged_before(end: Size, pixels: [Rgb], distances: [F32], reach: F32) -> Int {
+  require distances.size == pixels.size, end <= pixels.size
+
+  if end == 0 { return 0 }
+
+  is_judged = counts_as_usable(pixels[end - 1], distances[end - 1]) and distances[end - 1] <= reach
+  judged_before(end - 1, pixels, distances, reach) + if is_judged { 1 } else { 0 }
+}
+
+// How many of those are below three quarters of their veil, less the noise floor, in some channel.
+pub spec fn dark_before(
+  end: Size,
+  pixels: [Rgb],
+  distances: [F32],
+  water: Water,
+  noise_floor: F32,
+) -> Int {
+  require distances.size == pixels.size, end <= pixels.size
+
+  if end == 0 { return 0 }
+
+  (color, distance) = (pixels[end - 1], distances[end - 1])
+  is_dark = counts_as_usable(color, distance)
+    and distance <= water.reach
+    and (color.red < 0.75 * veil_light(water.red.veil, distance) - noise_floor
+      or color.green < 0.75 * veil_light(water.green.veil, distance) - noise_floor
+      or color.blue < 0.75 * veil_light(water.blue.veil, distance) - noise_floor)
+  dark_before(end - 1, pixels, distances, water, noise_floor) + if is_dark { 1 } else { 0 }
 }

@@ -1,7 +1,7 @@
 // Picks the pixels that the water is fitted to.
 
 import random
-import ./picture { Rgb, is_known, is_usable }
+import ./picture { Rgb, is_known, shows_water }
 import ./rules { usable_before, usable_count }
 
 pub data Sample { color: Rgb, distance: F32 }
@@ -40,11 +40,6 @@ pub fn pick(pixels: [Rgb], distances: [F32], wanted: Int) -> List<Sample> {
 
   samples.sort_by_int(sample => sample.distance.ordered_bits())
   samples
-}
-
-// Even a shadow has a veil over it, so a pixel that's exactly black is padding, or dead.
-inline fn shows_water(color: Rgb, distance: F32) -> Bool {
-  is_usable(color, distance) and (color.red != 0.0 or color.green != 0.0 or color.blue != 0.0)
 }
 
 simd fn count_showing_water(pixels: [Rgb], distances: [F32]) -> Size {

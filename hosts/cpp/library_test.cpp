@@ -18,7 +18,10 @@
 // A tool may have stored these numbers.
 static_assert(reefcolor_Outcome_restored == 0 && reefcolor_Outcome_too_few_pixels == 1 &&
               reefcolor_Outcome_too_little_distance == 2 && reefcolor_Outcome_too_little_signal == 3 &&
-              reefcolor_Outcome_too_few_shadows == 4);
+              reefcolor_Outcome_too_few_shadows == 4 && reefcolor_Outcome_wrong_water == 5);
+static_assert(reefcolor_BadInput_sizes_differ == 0 && reefcolor_BadInput_bad_noise_floor == 1 &&
+              reefcolor_BadInput_bad_max_gain == 2 && reefcolor_BadInput_bad_min_span == 3 &&
+              reefcolor_BadInput_bad_water == 4 && reefcolor_BadInput_bad_exposure == 5);
 
 namespace {
 
