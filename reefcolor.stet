@@ -4,8 +4,11 @@ import ./bands { Band }
 import ./boost { Limits, MaxGain, NoiseFloor }
 import ./correction
 import ./darkness
+import ./dive { Measurement }
+import ./dive_rules { can_unexpose, is_combined, unexposed_water }
 import ./fading
 import ./faintness
+import ./median
 import ./picture { Channel, Rgb, untouched_mark }
 import ./rules {
   can_be_corrected, can_expose, exposed_water, fades_wherever_measured, is_flat, is_handled,
@@ -66,6 +69,8 @@ pub type BadInput =
   | bad_water
   // An exposure isn't positive and finite, or makes a veil's level overflow.
   | bad_exposure
+  // There are fewer than three waters to combine.
+  | too_few_pictures
 
 // The model has only three numbers for each channel, so more samples would just take longer.
 const wanted_samples = 200_000
@@ -146,6 +151,40 @@ export fn measure(pixels: [Rgb], distances: [F32], settings: Settings) -> Outcom
   limits = checked_limits(settings)
 
   fit_water(pixels, distances, limits.noise_floor, settings.min_span)
+}
+
+// Returns a dive's water at an exposure of 1, from those that `measure` found in its pictures. Each
+// number is a median that's weighted by the waters' reaches, so no one picture decides it. A fading
+// is none unless three of them measured it.
+export fn combine(measurements: [Measurement]) -> Water fails BadInput {
+  spec are_enough = measurements.size >= 3
+  spec are_waters_right = every each in measurements { is_possible_water(each.water) }
+  spec are_exposures_right = every each in measurements { can_unexpose(each) }
+  claim succeeds == (are_enough and are_waters_right and are_exposures_right)
+  claim (fails :too_few_pictures) == not are_enough
+  claim (fails :bad_water) == (are_enough and not are_waters_right)
+  claim (fails :bad_exposure) == (are_enough and are_waters_right and not are_exposures_right)
+
+  claim if succeeds {
+    is_combined(result, measurements.map(each => unexposed_water(each)))
+  }
+
+  claim never panics
+  claim terminates
+
+  if measurements.size < median.min_estimates { fail :too_few_pictures }
+  if not measurements.all(each => each.water.is_valid()) { fail :bad_water }
+
+  var waters = List<Water>()
+  for i, each in measurements {
+    invariant identical(waters, measurements[..i].map(done => unexposed_water(done)))
+    invariant every done in measurements[..i] { can_unexpose(done) }
+    invariant every water in waters { is_possible_water(water) }
+
+    waters.push(each.water.without_exposure(each.exposure) else fail :bad_exposure)
+  }
+
+  dive.combined(waters)
 }
 
 // Corrects the picture in place and writes `mask` as `restore` does, but for a given water, so the

@@ -215,7 +215,7 @@ pub spec fn can_expose(water: Water, exposure: F32) -> Bool {
   exposure.is_finite() and exposure > 0.0 and has_finite_levels(exposed_water(water, exposure))
 }
 
-spec fn has_finite_levels(water: Water) -> Bool {
+pub spec fn has_finite_levels(water: Water) -> Bool {
   water.red.veil.level.is_finite()
     and water.green.veil.level.is_finite()
     and water.blue.veil.level.is_finite()

@@ -63,6 +63,12 @@ pub fn Water.at_exposure(self, exposure: F32) -> Water? {
   @with_levels(level => level * exposure)
 }
 
+// The reverse: returns how this water, which was seen at `exposure`, looks at an exposure of 1.
+pub fn Water.without_exposure(self, exposure: F32) -> Water? {
+  if not is_positive_and_finite(exposure) { return none }
+  @with_levels(level => level / exposure)
+}
+
 // Returns none if a new level isn't finite.
 fn Water.with_levels(self, new_level: fn(F32) -> F32) -> Water? {
   Water {

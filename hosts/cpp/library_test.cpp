@@ -21,7 +21,8 @@ static_assert(reefcolor_Outcome_restored == 0 && reefcolor_Outcome_too_few_pixel
               reefcolor_Outcome_too_few_shadows == 4 && reefcolor_Outcome_wrong_water == 5);
 static_assert(reefcolor_BadInput_sizes_differ == 0 && reefcolor_BadInput_bad_noise_floor == 1 &&
               reefcolor_BadInput_bad_max_gain == 2 && reefcolor_BadInput_bad_min_span == 3 &&
-              reefcolor_BadInput_bad_water == 4 && reefcolor_BadInput_bad_exposure == 5);
+              reefcolor_BadInput_bad_water == 4 && reefcolor_BadInput_bad_exposure == 5 &&
+              reefcolor_BadInput_too_few_pictures == 6);
 
 namespace {
 
