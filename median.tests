@@ -35,3 +35,29 @@ test "a weight is exactly its reach times 2^149" (bits: u32) {
   )
   expect big.Integer.from_float(F64(reach).ldexp(149)) == weight(reach).to_integer()
 }
+
+// Few values and reaches, so that they often tie.
+type Small = Int where 1 <= it <= 6
+
+// The rule as README.md gives it, in whole numbers.
+fn plain_median(pairs: [(Small, Small)]) -> Int? {
+  cap = pairs.map(pair => Int(pair.1)).sorted()[pairs.size - 2]
+  total = pairs.sum(((_, reach)) => min(reach, cap))
+  pairs
+    .map(pair => Int(pair.0))
+    .filter(
+      limit => 2 * pairs.sum(((value, reach)) => if value <= limit { min(reach, cap) } else { 0 })
+        >= total
+    )
+    .min()
+}
+
+test "the median is what a plain version gives, in any unit of distance" (
+  first: [(Small, Small); 3],
+  rest: List<(Small, Small)>,
+) {
+  pairs = rest + first
+  unit = each(F32(1), F32.smallest_normal() / 4.0, F32(1).ldexp(120))
+  found = median_of(pairs.map(((value, reach)) => (F32(value), F32(reach) * unit)))
+  expect found.to_int() == plain_median(pairs)
+}

@@ -1,8 +1,19 @@
-// What follows from the value that `restore` is proved to give a channel above the noise floor.
-// These don't repeat its formula, so they'd catch a slip that's in both the code and the rule.
+// What follows from the value that `restore` is proved to give a channel above the noise floor, and
+// from the medians that `combine` is proved to give.
+// These don't repeat the formulas, so they'd catch a slip that's in both the code and the rule.
+
+part proofs/dive
 
 import ./boost { Limits }
-import ./rules { boosted_value, due_gain, rising_gain }
+import ./dive { Measurement }
+import ./dive_rules {
+  Cap, Number, cut_weight, estimates_of, exact_weight, is_median, is_second_greatest, is_settled,
+  number_of, splits_weight, unexposed_water,
+}
+import ./median { Estimate }
+import ./reefcolor { combine }
+import ./rules { boosted_value, due_gain, is_possible_water, rising_gain }
+import ./water { Water }
 
 // A channel loses nothing but its veil, and gets no more than the water took.
 pub proof fn neither_dimmed_nor_overcorrected(signal: F32, needed_gain: F32, limits: Limits) {
@@ -62,4 +73,47 @@ proof fn products_keep_order(a: F32, b: F32, gain_a: F32, gain_b: F32) {
 
   prove if 0.0 < a <= b and 1.0 <= gain_a { a * gain_a <= b * gain_a }
   prove if 0.0 < b and 1.0 <= gain_a <= gain_b { b * gain_a <= b * gain_b }
+}
+
+// Whichever water is left out, each of the dive's numbers lies within those of the others.
+pub proof fn no_one_picture_decides(measurements: [Measurement], left_out: Size, number: Number) {
+  require left_out < measurements.size
+
+  spec waters = measurements.map(each => unexposed_water(each))
+  spec others = waters.without(left_out)
+  claim if combine(measurements) returns dive and number_of(dive, number) is some(value) {
+    (any other in others { number_of(other, number) is some(own) and own <= value })
+      and (any other in others { number_of(other, number) is some(own) and own >= value })
+  }
+
+  if combine(measurements) returns dive and number_of(dive, number) is some(value) {
+    prove is_settled(value, estimates_of(waters, number))
+    prove every water in waters { is_possible_water(water) }
+    estimates_are_valid(waters, number)
+    two_on_each_side(value, estimates_of(waters, number))
+    counts_agree(waters, number, value)
+    prove others.count(water => number_of(water, number) is some(own) and own <= value) >= 1
+    prove others.count(water => number_of(water, number) is some(own) and own >= value) >= 1
+  }
+}
+
+// The order of a dive's pictures changes none of its numbers.
+pub proof fn order_changes_nothing(a: [Measurement], b: [Measurement], number: Number) {
+  require is_permutation(a, b)
+
+  claim if combine(a) returns one and combine(b) returns other {
+    number_of(one, number) == number_of(other, number)
+  }
+
+  spec waters_a = a.map(each => unexposed_water(each))
+  spec waters_b = b.map(each => unexposed_water(each))
+  if combine(a) returns one and combine(b) returns other {
+    prove is_settled(number_of(one, number), estimates_of(waters_a, number))
+    prove is_settled(number_of(other, number), estimates_of(waters_b, number))
+    prove is_permutation(waters_a, waters_b)
+    estimates_follow_order(waters_a, waters_b, number)
+    if number_of(one, number) is some(x) and number_of(other, number) is some(y) {
+      median_is_unique(estimates_of(waters_a, number), estimates_of(waters_b, number), x, y)
+    }
+  }
 }
