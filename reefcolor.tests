@@ -1190,3 +1190,39 @@ test "nor is one whose exposure makes no sense, or makes a level overflow" {
   bright = Measurement { water: lagoon_with(each(Channel.all), level: 4.0), exposure: 1e-38 }
   expect combine([bright, water_a, water_b]) fails :bad_exposure
 }
+
+// Returns the water of five reefs, which were taken at different exposures.
+fn dive_water(seed: Int) -> Water {
+  exposures = [1.0, 2.0, 0.5, 1.0, 1.5]
+  combine(List.filled_by(exposures.size, i => {
+    reef = Scene { ..garden, light: exposures[i], seed: seed + i }.photograph()
+    :restored(water) = measured(reef) else panic("a reef gave no water")
+    Measurement { water, exposure: F32(exposures[i]) }
+  }))
+}
+
+fn expect_dive_corrected(seed: Int) {
+  water = dive_water(seed)
+  reef = Scene { ..garden, seed: seed + 5 }
+  for (photo, light) in [
+    (Scene { ..reef, floor: :sand(0.1), shaded: :nowhere }.photograph(), 1.0),
+    (Scene { ..reef, nearest: 4.0, farthest: 4.0 }.photograph(), 1.0),
+    (sparse_garden(399), 1.0),
+    (Scene { ..reef, light: 0.1 }.photograph(), 0.1),
+  ] {
+    with_fish = Scene { light }.fish(4.0).followed_by(photo)
+    expect restored(with_fish).outcome is not :restored(_)
+
+    result = applied(with_fish, water, F32(light))
+    expect result.mask[0] == 0
+    for channel in Channel.all {
+      expect (F64(result.pixels[0].get(channel)) / light).is_near(scenes.orange.get(channel), 0.02)
+    }
+  }
+
+  expect_wrong_water(Scene { ..reef, light: 0.5 }.photograph(), water)
+}
+
+test "a dive's water corrects bare sand, a wall, a sparse map and a dim reef" {
+  expect_dive_corrected(each(0, 10, 20, 30, 40))
+}
