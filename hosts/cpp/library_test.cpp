@@ -37,15 +37,28 @@ struct Restored {
   }
 };
 
-Restored restore(const Photo &photo, reefcolor_Settings settings = reefcolor_default_settings()) {
+// Times one of the calls that correct a picture, on a copy of the photograph.
+template <typename Call, typename... Arguments>
+Restored correct_copy(Call call, const Photo &photo, Arguments... arguments) {
   Restored out{{}, photo.pixels, std::vector<uint8_t>(photo.pixels.size(), 0xff), 0};
   const auto start = std::chrono::steady_clock::now();
-  out.result = reefcolor_restore({out.pixels.data(), out.pixels.size()},
-                                 {photo.distances.data(), photo.distances.size()},
-                                 {out.mask.data(), out.mask.size()}, &settings);
+  out.result = call({out.pixels.data(), out.pixels.size()}, {photo.distances.data(), photo.distances.size()},
+                    {out.mask.data(), out.mask.size()}, arguments...);
   out.seconds = std::chrono::duration<double>(std::chrono::steady_clock::now() - start).count();
   return out;
 }
+
+Restored restore(const Photo &photo, reefcolor_Settings settings = reefcolor_default_settings()) {
+  return correct_copy(reefcolor_restore, photo, &settings);
+}
+
+Restored apply(const Photo &photo, const reefcolor_Water &water, float exposure = 1) {
+  const reefcolor_Settings settings = reefcolor_default_settings();
+  return correct_copy(reefcolor_apply, photo, &settings, &water, exposure);
+}
+
+constexpr reefcolor_Water lagoon = {
+    {{0.03f, 0.3f}, {true, 0.4f}}, {{0.2f, 0.15f}, {true, 0.1f}}, {{0.35f, 0.12f}, {true, 0.07f}}, 20};
 
 reefcolor_OutcomeOrBadInput measure(const Photo &photo) {
   const reefcolor_Settings settings = reefcolor_default_settings();
@@ -97,14 +110,15 @@ void unknown_pixels_keep_every_bit() {
     photo.pixels[i].green = from_bits(odd_values[i % 5]);
   }
 
-  const Restored out = restore(photo);
-  EXPECT(out.ended(reefcolor_Outcome_restored));
-  for (size_t i = 0; i < photo.pixels.size(); i++) {
-    if (photo.distances[i] > 0 && std::isfinite(photo.distances[i])) {
-      EXPECT(out.mask[i] < reefcolor_unknown_distance);
-    } else {
-      EXPECT(std::memcmp(&out.pixels[i], &photo.pixels[i], sizeof(reefcolor_Rgb)) == 0);
-      EXPECT(out.mask[i] == (reefcolor_unknown_distance | reefcolor_untouched));
+  for (const Restored &out : {restore(photo), apply(photo, lagoon)}) {
+    EXPECT(out.ended(reefcolor_Outcome_restored));
+    for (size_t i = 0; i < photo.pixels.size(); i++) {
+      if (photo.distances[i] > 0 && std::isfinite(photo.distances[i])) {
+        EXPECT(out.mask[i] < reefcolor_unknown_distance);
+      } else {
+        EXPECT(std::memcmp(&out.pixels[i], &photo.pixels[i], sizeof(reefcolor_Rgb)) == 0);
+        EXPECT(out.mask[i] == (reefcolor_unknown_distance | reefcolor_untouched));
+      }
     }
   }
 }
@@ -176,6 +190,24 @@ void measuring_changes_nothing() {
   EXPECT(same_bits(photo.pixels, photograph_reef(300, 200).pixels));
 }
 
+// A C++ caller may leave anything in the value of a fading that wasn't measured.
+void an_unmeasured_fading_is_not_read() {
+  reefcolor_Water water = lagoon;
+  water.red.fade_rate = {false, NAN};
+  const reefcolor_Measurement dive[] = {{water, 1}, {lagoon, 1}, {lagoon, 1}};
+  const reefcolor_WaterOrBadInput result = reefcolor_combine({dive, 3});
+  EXPECT(result.kind == reefcolor_WaterOrBadInput_ok && !result.ok.red.fade_rate.is_some);
+  EXPECT(apply(photograph_reef(30, 20), water).ended(reefcolor_Outcome_restored));
+}
+
+void a_very_long_dive_is_combined() {
+  std::vector<reefcolor_Measurement> dive;
+  for (int i = 100'000; i > 0; i--) dive.push_back({lagoon, float(i)});
+
+  const reefcolor_WaterOrBadInput result = reefcolor_combine({dive.data(), dive.size()});
+  EXPECT(result.kind == reefcolor_WaterOrBadInput_ok && result.ok.green.veil.level == 0.2f / 50'001);
+}
+
 void threads_get_the_same_result() {
   const Photo photo = photograph_reef(900, 600);
   const Restored alone = restore(photo);
@@ -191,6 +223,10 @@ void a_full_size_photograph_is_restored() {
   const Restored out = restore(photo);
   expect_fish_restored(photo, out);
   std::printf("24 megapixels took %.0f ms\n", out.seconds * 1000);
+
+  const Restored applied = apply(photo, measure(photo).ok.restored);
+  EXPECT(same_bits(applied.pixels, out.pixels) && applied.mask == out.mask);
+  std::printf("applying their water took %.0f ms\n", applied.seconds * 1000);
 }
 
 void a_full_size_photograph_of_bare_sand_is_left_alone() {
@@ -211,6 +247,8 @@ int main() {
   an_empty_picture_is_left_alone();
   a_mistake_in_the_call_is_returned();
   measuring_changes_nothing();
+  an_unmeasured_fading_is_not_read();
+  a_very_long_dive_is_combined();
   threads_get_the_same_result();
   a_full_size_photograph_is_restored();
   a_full_size_photograph_of_bare_sand_is_left_alone();
