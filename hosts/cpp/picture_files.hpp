@@ -63,6 +63,20 @@ Picture<Pixel> read_pfm(const std::string &path) {
   return picture;
 }
 
+struct MappedPhoto {
+  Picture<reefcolor_Rgb> photo;
+  Picture<float> distances;
+};
+
+inline MappedPhoto read_mapped_photo(const std::string &photo_path, const std::string &distances_path) {
+  MappedPhoto read{read_pfm<reefcolor_Rgb>(photo_path), read_pfm<float>(distances_path)};
+  if (read.distances.width != read.photo.width || read.distances.height != read.photo.height) {
+    throw std::runtime_error("the photograph and its distance map differ in size");
+  }
+
+  return read;
+}
+
 template <typename Pixel>
 void write_pfm(const std::string &path, const Picture<Pixel> &picture) {
   std::ofstream file(path, std::ios::binary);

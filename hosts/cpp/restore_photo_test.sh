@@ -80,6 +80,13 @@ status=0
 restore_photo reef.pfm distances.pfm refused.pfm ./refused.pfm >report 2>errors || status=$?
 expect_equal "$status $(cat errors)" "1 restore_photo: ./refused.pfm would replace refused.pfm"
 test ! -e refused.pfm
+
+ln -s refused.pfm dangling
+status=0
+restore_photo reef.pfm distances.pfm refused.pfm dangling >report 2>errors || status=$?
+expect_equal "$status $(cat errors)" "1 restore_photo: dangling would replace refused.pfm"
+test ! -e refused.pfm
+
 restore_photo reef.pfm distances.pfm /dev/null /dev/null >report
 
 # The samples follow a header of 16 bytes.
