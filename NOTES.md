@@ -70,3 +70,6 @@ govern only the calls that fit, which are `restore` and `measure`.
   its weights are cut, among just the waters that measured it, and it takes three of those.
 - `combine` refuses `too_few_pictures`, then `bad_water`, then `bad_exposure`, each for any of its
   waters. `apply` refuses what `restore` does, and then those last two.
+- The dive's caller checks every output before it measures. One that it can't write, as in a missing
+  folder, makes its line bad. So does a measured water that `combine` would refuse.
+- Its list may have empty lines and CR LF. A photograph that's listed twice counts twice.

@@ -14,3 +14,6 @@ dist/library_test
 compile make_sample
 compile restore_photo
 sh hosts/cpp/restore_photo_test.sh dist
+
+compile restore_dive
+sh hosts/cpp/restore_dive_test.sh dist
