@@ -59,7 +59,6 @@ fn second_greatest_weight(estimates: [Estimate]) -> Nat {
 
   var greatest = Nat.zero(), second = Nat.zero()
   for i, estimate in estimates {
-    invariant second.value() <= greatest.value()
     invariant every each in estimates[..i] { exact_weight(each.reach) <= greatest.value() }
     invariant estimates[..i].count(each => exact_weight(each.reach) > second.value()) <= 1
     invariant estimates[..i].count(each => exact_weight(each.reach) >= greatest.value())

@@ -108,9 +108,6 @@ pub proof fn order_changes_nothing(a: [Measurement], b: [Measurement], number: N
   spec waters_a = a.map(each => unexposed_water(each))
   spec waters_b = b.map(each => unexposed_water(each))
   if combine(a) returns one and combine(b) returns other {
-    prove is_settled(number_of(one, number), estimates_of(waters_a, number))
-    prove is_settled(number_of(other, number), estimates_of(waters_b, number))
-    prove is_permutation(waters_a, waters_b)
     estimates_follow_order(waters_a, waters_b, number)
     if number_of(one, number) is some(x) and number_of(other, number) is some(y) {
       median_is_unique(estimates_of(waters_a, number), estimates_of(waters_b, number), x, y)

@@ -179,7 +179,6 @@ export fn combine(measurements: [Measurement]) -> Water fails BadInput {
   for i, each in measurements {
     invariant identical(waters, measurements[..i].map(done => unexposed_water(done)))
     invariant every done in measurements[..i] { can_unexpose(done) }
-    invariant every water in waters { is_possible_water(water) }
 
     waters.push(each.water.without_exposure(each.exposure) else fail :bad_exposure)
   }

@@ -12,12 +12,9 @@ proof fn one_is_outweighed(estimates: [Estimate], at: Int, cap: Int) {
 
   spec others = estimates.without(at)
   prove cap > 0
-  prove others.count(each => exact_weight(each.reach) >= cap) >= 1
   if others.find_where(each => exact_weight(each.reach) >= cap) is some(heavy) {
-    sum_without(estimates, at, each => cut_weight(each, cap))
     sum_without(others, heavy, each => cut_weight(each, cap))
     prove every each in others.without(heavy) { cut_weight(each, cap) >= 1 }
-    prove others.without(heavy).sum(each => cut_weight(each, cap)) >= 1
   }
 }
 
@@ -76,8 +73,6 @@ proof fn counts_two(estimates: [Estimate], at: Int, passes: fn(Estimate) -> Bool
   require any each in estimates.without(at) { passes(each) }
 
   claim estimates.count(passes) >= 2
-
-  prove estimates.without(at).count(passes) >= 1
 }
 
 proof fn estimates_are_valid(waters: [Water], number: Number) {
@@ -107,8 +102,9 @@ proof fn median_is_unique(a: [Estimate], b: [Estimate], of_a: F32, of_b: F32) {
         of_a == of_b
       }
     } by {
-      prove is_second_greatest(other.weight, a) and splits_weight(of_b, a, other.weight)
       cap_is_unique(a, cap.weight, other.weight)
+
+      // Neither median is below the other.
       split_is_unique(a, cap.weight, of_a, of_b)
       split_is_unique(a, cap.weight, of_b, of_a)
     }
@@ -133,16 +129,9 @@ proof fn estimates_follow_order(a: [Water], b: [Water], number: Number) {
   claim is_permutation(estimates_of(a, number), estimates_of(b, number))
 
   estimates_by_filter(a, number)
-  estimates_by_filter(b, number)
-  permutation_filter(a, b, water => number_of(water, number) is not none)
-  permutation_map(
-    a.filter(water => number_of(water, number) is not none),
-    b.filter(water => number_of(water, number) is not none),
-    water => Estimate { value: number_of(water, number) else 0.0, reach: water.reach },
-  )
 }
 
-// std has lemmas on how `filter` and `map` keep a permutation, but none for `filter_map`.
+// The prover follows a permutation through `filter` and `map`, but not through `filter_map`.
 proof fn estimates_by_filter(waters: [Water], number: Number) {
   claim identical(
     estimates_of(waters, number),

@@ -12,15 +12,14 @@ proof fn splits_at(at: Int, by_value: [Estimate], cap: Int) {
   claim splits_weight(by_value[at].value, by_value, cap)
 
   spec number = by_value[at].value
+
+  // All the weight up to and including `at` is at or below the number.
   prove every each in by_value[..at + 1] { each.value <= number }
-  prove every each in by_value[at..] { each.value >= number }
-  prove by_value[..at + 1].sum(each => if each.value <= number { cut_weight(each, cap) } else { 0 })
-    == by_value[..at + 1].sum(each => cut_weight(each, cap))
   prove by_value[at + 1..].sum(each => if each.value <= number { cut_weight(each, cap) } else { 0 })
     >= 0
-  prove by_value[at..].sum(each => if each.value < number { cut_weight(each, cap) } else { 0 }) == 0
-  prove by_value[..at].sum(each => if each.value < number { cut_weight(each, cap) } else { 0 })
-    <= by_value[..at].sum(each => cut_weight(each, cap))
+
+  // None from `at` on is below it.
+  prove every each in by_value[at..] { each.value >= number }
 }
 
 // This names the cap that `is_median` says there is.
