@@ -5,8 +5,8 @@ None.
 
 ## Rules that must always hold
 Rules 1, 2, 3, 5 and 6 hold for any water that `apply` is given, as they do for one that's fitted.
-The rules on too little distance and too few shadows, pixels or signal (4, 7 to 9, and 11 to 13)
-govern only the calls that fit, which are `restore` and `measure`.
+Noise is then judged by that water's veil. The rules on too little distance and too few shadows, pixels
+or signal (4, 7 to 9, and 11 to 13) govern only the calls that fit, which are `restore` and `measure`.
 
 1. A pixel whose distance is unknown comes back exactly as it went in.
 2. A channel that has sunk below the noise floor is marked unrecoverable, and isn't amplified.
@@ -65,11 +65,6 @@ govern only the calls that fit, which are `restore` and `measure`.
 - The fading is measured from the lit floor against its shadows, so how much of a range is in shadow
   hardly sways it. Ranges that are under 20 times the noise floor have less say in it.
 - A large picture is fitted from about 200,000 of its pixels. The same input gives the same output.
-- `combine` takes a weighted median of each number, with the veil levels divided by their exposures. A
-  water's weight is its reach, but the greatest is cut to the second greatest. A fading is combined, and
-  its weights are cut, among just the waters that measured it, and it takes three of those.
-- `combine` refuses `too_few_pictures`, then `bad_water`, then `bad_exposure`, each for any of its
-  waters. `apply` refuses what `restore` does, and then those last two.
 - The dive's caller checks every output before it measures. One that it can't write, as in a missing
   folder, makes its line bad. So does a measured water that `combine` would refuse.
 - Its list may have empty lines and CR LF. A photograph that's listed twice counts twice.

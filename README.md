@@ -2,12 +2,13 @@
 
 A library, called from C++, that removes haze and color loss from reef photographs. Given a linear
 image and a distance for each pixel, it fits the veil to the darkest pixels at each range, estimates
-how each color fades, corrects the image in place, and writes a reliability mask.
+how each color fades, corrects the image in place, and writes a reliability mask. It can also
+measure one water from a dive's good frames, and correct all of the dive's frames for that.
 
 ## Try it
 
     stet release reefcolor.stet --lib c -o dist/c
-    for name in make_sample restore_photo; do
+    for name in make_sample restore_photo restore_dive; do
       c++ -std=c++17 -O2 -fvisibility=hidden -Idist/c hosts/cpp/$name.cpp dist/c/libreefcolor.a -pthread -o dist/$name
     done
     dist/make_sample dist/reef.pfm dist/distances.pfm
@@ -71,9 +72,93 @@ A 24-megapixel picture takes 0.2 to 0.4 s on one core with AVX2, and about 10 MB
 The library keeps no state, so threads can restore different pictures at once. It aborts the process
 if the buffers overlap or memory runs out.
 
+## One water for a whole dive
+
+A picture that's fitted alone gives a fish a slightly different color in each frame, and close-ups,
+bare sand, sparse maps and dim frames can't be fitted at all. With one water, they're all corrected.
+**A dive needs some long views,** since short reefs of large patches measure the water badly, and
+combining only helps if most of the weight is with good pictures.
+
+After building as above, this restores three reefs and a picture of bare sand:
+
+    for name in reef1 reef2 reef3; do dist/make_sample dist/$name.pfm dist/$name.map.pfm; done
+    dist/make_sample dist/sand.pfm dist/sand.map.pfm --bare-sand
+    for name in dist/reef1 dist/reef2 dist/reef3 dist/sand; do
+      printf '%s\t%s\t%s\t%s\t%s\n' $name.pfm $name.map.pfm 1 $name.restored.pfm $name.mask.pgm
+    done >dist/dive.txt
+    dist/restore_dive dist/dive.txt
+
+It prints what became of each picture, and the dive's water at an exposure of 1:
+
+    dist/reef1.pfm: measured
+    dist/reef2.pfm: measured
+    dist/reef3.pfm: measured
+    dist/sand.pfm: not measured: too few shadows to tell the veil from the sea floor
+    red: veil 0.030 at rate 0.33, fades at rate 0.40
+    green: veil 0.198 at rate 0.16, fades at rate 0.10
+    blue: veil 0.346 at rate 0.13, fades at rate 0.07
+    reach: 24.2
+    dist/reef1.pfm: corrected
+    dist/reef2.pfm: corrected
+    dist/reef3.pfm: corrected
+    dist/sand.pfm: corrected
+
+Each line of the list has a photograph, its map, its exposure, the restored picture and the mask,
+separated by tabs. Paths start from the folder that you run it in. An exposure of 2 doubles every pixel.
+The caller uses the default settings, and holds one picture at a time. A picture that's left alone is
+saved as it was, with its mask.
+
+It writes nothing and exits with 1 if a line or an input is bad, fewer than three pictures give a water,
+or an output would replace the list, any input or another output. If a write fails later, as on a full
+disk, it stops with 1, and what it has saved stays.
+
+The tool makes the same three calls as hosts/cpp/restore_dive.cpp:
+
+| Call, after `reefcolor_` | What it does |
+|-|-|
+| `measure(pixels, distances, &settings)` | Returns the water, reason or refusal that `restore` would, and changes nothing. The water is in `ok.restored` |
+| `combine(measurements)` | Takes a `reefcolor_Measurement{water, exposure}` for each picture that gave a water, and returns the dive's water at an exposure of 1 |
+| `apply(pixels, distances, mask, &settings, &water, exposure)` | Multiplies the veil's levels by the exposure, and corrects and marks each pixel as `restore` does for that water. The result stays on the picture's own scale, and so does the water that it returns |
+
+`combine` divides each level by its exposure. Each number, the reach included, is then a weighted median:
+the least value with at least half of the weight at or below it. A water's weight is its reach, except
+that the greatest weight is cut to the second greatest. A fading is combined, and weighted, among just
+the waters that measured it, and is unmeasured if fewer than three did.
+
+These mistakes are refused, in this order, and then nothing changes. `apply` first checks the sizes and
+the settings.
+
+| Refusal, after `reefcolor_BadInput_` | When |
+|-|-|
+| `too_few_pictures` | `combine` has fewer than three waters |
+| `bad_water` | A number is negative or not finite, or a fading or the reach is 0 |
+| `bad_exposure` | An exposure isn't positive and finite, or makes a level overflow |
+
+`apply` takes about as long as `restore`, and no memory. It fits nothing, so the rules on too little
+distance and too few shadows, pixels or signal govern only `restore` and `measure`.
+
+### The wrong water
+
+`apply` leaves a picture alone, as `reefcolor_Outcome_wrong_water`, if **over 3% of its usable pixels
+within the reach are too dark**: below three quarters of their veil, less the noise floor, in some
+channel. A usable pixel has a known distance, and a color that's finite and not exactly black.
+
+That only catches a veil that's much too bright. With any of these, colors are wrong **with no warning in
+the mask**:
+- A water with too little veil, or an exposure that's given too low. The haze that's left passes for
+  signal, so it's boosted along with its noise. With half the true veil, a fish at 4 m was off by 0.09,
+  and a black shadow at 14 m came out with a green of 0.36.
+- A veil or an exposure that's too high by up to about a third. That put the fish off by 0.05.
+- A veil that's far too bright, if the picture has few shadows. Bare sand passed with its exposure given
+  1.5 times too high, and a close-up of coral with 3 times, which put the fish off by 0.27.
+- A wrong fading, or a reach that's too long. A red fading of 0.5 for 0.4 put the fish off by 0.37.
+
+Nothing beyond the reach is checked, though it's all marked. So start a new dive when the water or the
+daylight changes.
+
 ## Too sparse or too faint
 
-Such input can't settle the true colors, so each kind has one simple rule.
+Such input can't settle the true colors, so the calls that fit have one simple rule for each kind.
 
 | The picture needs | Or else |
 |-|-|
@@ -142,15 +227,15 @@ besides.
 | The same, in a tenth to six tenths of the light | 0.5, for about 1 in 80. With just a tenth, none was corrected |
 | The first reef, with wrong distances for 1% of the pixels | About the same, but 2% were left alone, and 1 in 2,000 was off by 0.34 |
 | The first reef, in a tenth to three tenths of the light | 0.08 over sand or coral |
-| A short reef of large patches, from 1.4 to 3 m | 0.13, as the owner saw it |
+| A short reef of large patches, from 1.4 to 3 m | Typically 0.35, and at most 2.0, over the owner's 40 reefs |
 | A floor from 0.5 m on, with 98% of its pixels within 13 m | 0.08 over sand, 0.17 over coral |
 | A reef that starts at 5 to 12 m, with fish in front of it | 0.07 over sand, 0.14 over coral |
 | A map with only 10,000 known pixels | 0.04 over sand, 0.14 over coral |
 | The same, with no shadows far away | 0.06 over sand, 0.21 over coral |
 
 The aim is 0.05 over sand and 0.08 over coral, for shadows on 5% to 30% of every range. A short reef of
-large patches misses that. So can a very near floor, and one that's dim, far or sparsely mapped, though
-it clears the rules above.
+large patches misses that by far, which is why a dive needs some long views. A very near floor can miss
+it too, and so can one that's dim, far or sparsely mapped, though it clears the rules above.
 
 ## What's proved, and what's tested
 
@@ -175,7 +260,24 @@ These are proved of `restore`, for every input:
 - A call is refused exactly when a size or a setting is wrong, and then nothing changes.
 - A call ends, and doesn't panic.
 
-proved.stet shows what that gain means for a channel that's above the noise floor:
+These are proved of the calls for a dive, for every input:
+- `measure` is refused exactly when a size or a setting is wrong. Whenever `restore` isn't refused,
+  `measure` returns the same water or reason. It has no way to change the picture.
+- Each number that `combine` returns is the weighted median above, with no rounding in the weights, and a
+  fading is unmeasured exactly when fewer than three waters measured it. The weights are read from the
+  reaches' bits, and that those give the reaches' values is only tested.
+- Whichever water is left out, each combined number lies within those of the others, at an exposure of 1.
+  The waters' order changes no number.
+- `apply` gives `wrong_water` exactly when the rule above says so. The picture is then unchanged, and its
+  whole mask says so.
+- It corrects any other picture, and whatever the water is, each pixel keeps the rules for `restore`'s
+  pixels: its value, its marks, the limit, and no change if its distance is unknown. Noise is judged by the
+  veil that was given, so what's noise under a brighter veil may be boosted.
+- `combine` and `apply` are refused exactly for the mistakes above, with the first refusal in that table
+  that applies, and then nothing changes. Which refusal a wrong size or setting gets is only tested.
+- Each call ends, and doesn't panic.
+
+proved.stet shows what the gain means for a channel that's above the noise floor:
 - It's never dimmed, and never boosted by more than the fitted fading calls for.
 - Of two at the same distance, the brighter never comes out darker.
 - Within a tenth of the floor it gets at most about a tenth of the limit's extra gain, and from 2.01
@@ -202,6 +304,11 @@ synthetic scenes and not yet on real photographs:
 - Where the reach ends, and that murky open water at 30 m doesn't stretch it.
 - That the fit uses the caller's settings, on any scale, and ignores pixels that can't be corrected.
 - The other reasons for leaving a picture alone.
+- That a dive's water is close to the truth. Five reefs at different exposures give a fish at 4 m its color
+  within 0.02, over bare sand, on a wall, with a sparse map and in dim light. The errors under "The wrong
+  water" come from single trials that aren't kept as tests.
+- That applying a reef's own water gives what `restore` does, bit for bit.
 - That the veil and the gain are close to their formulas in double precision.
-- That a NaN in an unchanged pixel keeps its exact bits, and that the reasons keep their numbers.
-- The C++ caller. test/hosts.sh builds and runs the C++ tests, which are in hosts/cpp/.
+- That a NaN in an unchanged pixel keeps its exact bits, and that the reasons and refusals keep their
+  numbers.
+- The C++ callers. test/hosts.sh builds and runs the C++ tests, which are in hosts/cpp/.
