@@ -1,7 +1,10 @@
 # Notes
 
 ## Open questions
-None.
+- Should a white balance be allowed to boost noise, or to pass the limit? Its ticket multiplies every
+  channel, but doesn't name rules 2, 3, 6 and 12, so those hold where they clash, as rule 19 says. With a
+  red multiplier of 4 in the ticket's lagoon, red is then marked from 2.3 m on, and not from 5.8 m. The
+  tool can raise `max_gain`, or scale the balance so that its greatest multiplier is 1.
 
 ## Rules that must always hold
 Rules 1, 2, 3, 5 and 6 hold for any water that `apply` is given, as they do for one that's fitted.
@@ -39,9 +42,22 @@ or signal (4, 7 to 9, and 11 to 13) govern only the calls that fit, which are `r
     their veil, less the noise floor, in some channel.
 18. The dive's caller writes nothing if a line or an input is bad, too few pictures give a water, or an
     output would replace the list, any input or another output.
+19. The white balance multiplies each channel of a corrected pixel, and counts as a boost. So it may dim
+    any channel, but doesn't brighten one that's below the noise floor or has no measured fading, even
+    in a given water. It brightens any other only until its whole gain is at the limit, or its value is
+    the greatest float. A channel that's held back is marked.
+20. With the default balance of (1, 1, 1), every answer is bit for bit what it would be with no balance.
+21. A valid balance never changes the water that a call returns, whether a picture is corrected, or the
+    reason why not.
+22. A multiplier that isn't positive and finite is refused as `bad_white_balance`, after the sizes and the
+    other settings, and before the water and the exposure. A caller that's given one writes nothing.
 
 ## Other rules
-- Only the water between the camera and the reef is undone. White balance stays with the tool.
+- Only the water between the camera and the reef is measured. The tool chooses the white balance, which
+  takes out the daylight's cast.
+- The balance comes after the gain. So dimming a channel never clears its mark, and the gain's gradual
+  rise above the noise floor doesn't hold a multiplier back.
+- The callers take `--white-balance` only as their first argument. With no value after it, they exit with 1.
 - Bright results aren't clipped to 1.
 - A pixel with a NaN or an infinity in its color is left out of the fit, and stays untouched.
 - A pixel that's exactly black in all three channels is taken for padding, and left out of the fit.
