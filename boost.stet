@@ -42,6 +42,30 @@ pub inline fn boost(signal: F32, needed_gain: F32, limits: Limits) -> Boosted {
   Boosted { value, is_unrecoverable, is_undercorrected }
 }
 
+// Multiplies what `boost` made of `signal` by the channel's white balance, as far as is safe. A
+// channel that `boost` had to leave without any gain may be dimmed, but not brightened.
+pub inline fn balanced(
+  boosted: Boosted,
+  multiplier: F32,
+  signal: F32,
+  is_fade_known: Bool,
+  limits: Limits,
+) -> Boosted {
+  ceiling = if is_fade_known and not boosted.is_unrecoverable {
+    lesser(signal * limits.max_gain, F32.max_value())
+  } else {
+    boosted.value
+  }
+
+  wanted = boosted.value * multiplier
+  is_held_back = not boosted.is_unrecoverable and wanted > ceiling
+  Boosted {
+    ..boosted,
+    value: lesser(wanted, ceiling),
+    is_undercorrected: boosted.is_undercorrected or is_held_back,
+  }
+}
+
 // Rises from 1 at the noise floor to the limit at twice the floor. With a step in its place, each
 // grain of noise that just cleared the floor would become a bright speck.
 inline fn allowed_gain(signal: F32, limits: Limits) -> F32 {

@@ -39,3 +39,40 @@ test "a brighter signal never comes out darker" (a: u8, b: u8, gain: u8) {
   brighter = boost(F32(max(a, b)) / 512.0, needed_gain, limits)
   expect dimmer.value <= brighter.value
 }
+
+fn with_balance(
+  signal: F32,
+  needed_gain: F32,
+  multiplier: F32,
+  is_fade_known: Bool = true,
+) -> Boosted {
+  balanced(boost(signal, needed_gain, limits), multiplier, signal, is_fade_known, limits)
+}
+
+test "the gain and the white balance share the limit" {
+  expect with_balance(0.5, 2.0, 2.5) == reliable(2.5)
+  expect with_balance(0.5, 2.0, each(F32(2.51), F32.max_value())) == undercorrected(2.5)
+}
+
+test "dimming a channel doesn't make up for gain that it missed" {
+  expect with_balance(0.5, 8.0, 0.5) == undercorrected(1.25)
+}
+
+test "a channel that's just above the noise floor gets its whole multiplier" {
+  expect with_balance(0.1875, 2.0, 2.5) == reliable(0.1875 * 5.0)
+}
+
+test "a white balance dims noise, but doesn't brighten it" {
+  expect with_balance(0.0625, 3.0, 0.5) == unrecoverable(0.03125)
+  expect with_balance(0.0625, 3.0, 2.0) == unrecoverable(0.0625)
+  expect with_balance(-0.5, 3.0, each(F32(0.5), 2.0)) == unrecoverable(0.0)
+}
+
+test "it does the same to a channel whose fading isn't known" {
+  expect with_balance(0.5, 1.0, 0.5, is_fade_known: false).value == 0.25
+  expect with_balance(0.5, 1.0, 2.0, is_fade_known: false) == undercorrected(0.5)
+}
+
+test "a balanced value that's too large for a float stays finite" {
+  expect with_balance(3e38, 1.0, 2.0) == undercorrected(F32.max_value())
+}

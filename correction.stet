@@ -1,23 +1,25 @@
 // Takes the water out of a picture, once it's known what the water did.
 
-import ./boost { Boosted, Limits, boost }
+import ./boost { Boosted, Limits, balanced, boost }
 import ./picture { Rgb, is_usable, untouched_mark }
 import ./rules { is_handled, keeps_rules }
 import ./water { Veil, Water, WaterChannel }
+import ./white_balance { WhiteBalance }
 
 // A WaterChannel with its optional taken apart, since that would keep the loop from being
-// vectorized.
-data ChannelPlan { veil: Veil, fade_rate: F32, is_fade_known: Bool }
+// vectorized, and the channel's white balance.
+data ChannelPlan { veil: Veil, fade_rate: F32, is_fade_known: Bool, multiplier: F32 }
   where is_fade_known or fade_rate == 0.0
 
 data Plan { red: ChannelPlan, green: ChannelPlan, blue: ChannelPlan, reach: F32 }
 
 // A channel whose fading isn't known gets a gain of 1.
-fn plan_for(water: WaterChannel) -> ChannelPlan {
+fn plan_for(water: WaterChannel, multiplier: F32) -> ChannelPlan {
   ChannelPlan {
     veil: water.veil,
     fade_rate: water.fade_rate else 0.0,
     is_fade_known: water.fade_rate is not none,
+    multiplier,
   }
 }
 
@@ -32,6 +34,7 @@ pub simd fn correct(
   edit mask: [u8],
   water: Water,
   limits: Limits,
+  balance: WhiteBalance,
 ) {
   require distances.size == pixels.size, mask.size == pixels.size
 
@@ -40,9 +43,9 @@ pub simd fn correct(
   }
 
   plan = Plan {
-    red: plan_for(water.red),
-    green: plan_for(water.green),
-    blue: plan_for(water.blue),
+    red: plan_for(water.red, balance.red),
+    green: plan_for(water.green, balance.green),
+    blue: plan_for(water.blue, balance.blue),
     reach: water.reach,
   }
 
@@ -111,8 +114,9 @@ inline fn correct_channel(
 
   prove if value.is_finite() { signal <= F32.max_value() }
   boosted = boost(signal, needed_gain, limits)
+  channel = balanced(boosted, plan.multiplier, signal, plan.is_fade_known, limits)
   is_measured = plan.is_fade_known and distance <= reach
-  Boosted { ..boosted, is_undercorrected: boosted.is_undercorrected or not is_measured }
+  Boosted { ..channel, is_undercorrected: channel.is_undercorrected or not is_measured }
 }
 
 // Returns the length of water whose fading is made up for. Beyond the fit's reach the veil grows

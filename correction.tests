@@ -9,7 +9,7 @@ const sea = Water {
 
 fn corrected(color: Rgb, distance: F32, water: Water = sea) -> (Rgb, u8) {
   var pixels = [color], mask = [u8(0xff)]
-  correct(edit pixels, [distance], edit mask, water, limits)
+  correct(edit pixels, [distance], edit mask, water, limits, white_balance.neutral)
   (pixels[0], mask[0])
 }
 
@@ -74,10 +74,13 @@ test "a pixel with a channel that isn't finite is untouched" {
   expect mark == picture.untouched
 }
 
+fn plain_signal(value: F32, distance: F64, water: WaterChannel) -> F64 {
+  F64(value) - F64(water.veil.level) * (1.0 - (-F64(water.veil.rate) * distance).exp())
+}
+
 // The model and the mask as README.md gives them, in double precision.
 fn plain_channel(value: F32, distance: F64, water: WaterChannel) -> (F64, u8) {
-  veil = F64(water.veil.level) * (1.0 - (-F64(water.veil.rate) * distance).exp())
-  signal = F64(value) - veil
+  signal = plain_signal(value, distance, water)
   floor = F64(limits.noise_floor)
   if signal < floor { return (max(signal, 0.0), 1) }
 
@@ -89,7 +92,17 @@ fn plain_channel(value: F32, distance: F64, water: WaterChannel) -> (F64, u8) {
   (signal * min(needed, allowed), if needed > allowed or distance > reach { 8 } else { 0 })
 }
 
-test "a picture is corrected as a plain version would" (samples: List<(u8, u8, u8, u8)>) {
+// The same with a white balance, which multiplies the channel unless rule 2, 3 or 12 forbids it.
+fn plain_balanced(value: F32, distance: F64, water: WaterChannel, multiplier: F64) -> (F64, u8) {
+  (restored, mark) = plain_channel(value, distance, water)
+  if multiplier <= 1.0 { return (restored * multiplier, mark) }
+  if mark == 1 or water.fade_rate is none { return (restored, mark) }
+
+  most = plain_signal(value, distance, water) * F64(limits.max_gain)
+  if restored * multiplier > most { (most, 8) } else { (restored * multiplier, mark) }
+}
+
+fn expect_as_plain_version(samples: [(u8, u8, u8, u8)], water: Water, balance: WhiteBalance) {
   before = samples.map(((red, green, blue, _)) => Rgb {
     red: F32(red) / 2000.0,
     green: F32(green) / 500.0,
@@ -98,13 +111,30 @@ test "a picture is corrected as a plain version would" (samples: List<(u8, u8, u
 
   distances = samples.map(sample => 0.3 + F32(sample.3) / 8.0)
   var pixels = copy before, mask = List.filled(samples.size, u8(0xff))
-  correct(edit pixels, distances, edit mask, sea, limits)
+  correct(edit pixels, distances, edit mask, water, limits, balance)
 
   for i, color in before {
-    (red, red_mark) = plain_channel(color.red, distances[i], sea.red)
-    (green, green_mark) = plain_channel(color.green, distances[i], sea.green)
-    (blue, blue_mark) = plain_channel(color.blue, distances[i], sea.blue)
+    (red, red_mark) = plain_balanced(color.red, distances[i], water.red, balance.red)
+    (green, green_mark) = plain_balanced(color.green, distances[i], water.green, balance.green)
+    (blue, blue_mark) = plain_balanced(color.blue, distances[i], water.blue, balance.blue)
     expect pixels[i].is_near(F32(red), F32(green), F32(blue))
     expect mask[i] == red_mark | (green_mark << 1) | (blue_mark << 2)
   }
+}
+
+test "a picture is corrected as a plain version would" (samples: List<(u8, u8, u8, u8)>) {
+  expect_as_plain_version(samples, sea, white_balance.neutral)
+}
+
+test "and balanced as one would, whether or not green's fading is known" (
+  samples: List<(u8, u8, u8, u8)>,
+  steps: [u8; 3],
+  is_fade_known: Bool,
+) {
+  // These run from 1/16 to 16, which is twice the limit.
+  multipliers = steps.map(step => F32(2).pow(F32(step) / 32.0 - 4.0))
+  balance = WhiteBalance { red: multipliers[0], green: multipliers[1], blue: multipliers[2] }
+  var water = sea
+  if not is_fade_known { water.green.fade_rate = none }
+  expect_as_plain_version(samples, water, balance)
 }

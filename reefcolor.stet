@@ -19,16 +19,20 @@ import ./shadows
 import ./sight
 import ./veil
 import ./water { Water, WaterChannel }
+import ./white_balance { WhiteBalance }
 
 // Each of these has to be finite.
 pub data Settings {
   // The least signal that isn't noise, on the pixels' own scale. About three standard deviations
   // of the camera's noise is right. It has to be above 0.
   noise_floor: F32,
-  // The most that any channel may be multiplied by. It has to be at least 1.
+  // The most that any channel may be multiplied by, its white balance included. It has to be at
+  // least 1.
   max_gain: F32,
   // The least distance that a scene has to span, in the map's own unit. It has to be above 0.
   min_span: F32,
+  // Takes the daylight's cast out of a corrected picture. Each multiplier has to be above 0.
+  white_balance: WhiteBalance,
 }
 
 pub spec fn Settings.are_in_range(self) -> Bool {
@@ -71,6 +75,8 @@ pub type BadInput =
   | bad_exposure
   // There are fewer than three waters to combine.
   | too_few_pictures
+  // One of the white balance's multipliers isn't positive and finite.
+  | bad_white_balance
 
 // The model has only three numbers for each channel, so more samples would just take longer.
 const wanted_samples = 200_000
@@ -83,7 +89,12 @@ const min_bands = 3
 
 // Returns settings that suit pixels from 0 to 1, and distances in meters.
 export fn default_settings() -> Settings {
-  Settings { noise_floor: 0.004, max_gain: 10.0, min_span: 1.0 }
+  Settings {
+    noise_floor: 0.004,
+    max_gain: 10.0,
+    min_span: 1.0,
+    white_balance: white_balance.neutral,
+  }
 }
 
 // Fits the water to the picture, corrects the picture in place, and says in `mask` how reliable
@@ -133,7 +144,7 @@ export fn restore(
 
   outcome = fit_water(pixels, distances, limits.noise_floor, settings.min_span)
   if outcome is :restored(water) {
-    correction.correct(edit pixels, distances, edit mask, water, limits)
+    correction.correct(edit pixels, distances, edit mask, water, limits, settings.white_balance)
   } else {
     for i, distance in distances { mask[i] = untouched_mark(distance) }
   }
@@ -240,7 +251,7 @@ export fn apply(
     return :wrong_water
   }
 
-  correction.correct(edit pixels, distances, edit mask, exposed, limits)
+  correction.correct(edit pixels, distances, edit mask, exposed, limits, settings.white_balance)
   :restored(exposed)
 }
 
@@ -249,6 +260,7 @@ fn checked_limits(settings: Settings) -> Limits fails BadInput {
   noise_floor = NoiseFloor.of(settings.noise_floor) else fail :bad_noise_floor
   max_gain = MaxGain.of(settings.max_gain) else fail :bad_max_gain
   if not 0.0 < settings.min_span <= F32.max_value() { fail :bad_min_span }
+  if not settings.white_balance.is_valid() { fail :bad_white_balance }
 
   Limits { noise_floor, max_gain }
 }

@@ -1,6 +1,6 @@
 import ./picture { unknown_distance, untouched }
 import ./water { Veil }
-import ./scenes { Floor, Photo, Scene, Sea, Stretch, clear_water, lagoon, river_mouth }
+import ./scenes { Floor, Optics, Photo, Scene, Sea, Stretch, clear_water, lagoon, river_mouth }
 
 data Restored { outcome: Outcome, pixels: List<Rgb>, mask: List<u8> }
 
@@ -900,7 +900,12 @@ test "the pixels' scale and the unit of distance change nothing, if the settings
 }
 
 // README.md gives these.
-expect default_settings() == Settings { noise_floor: 0.004, max_gain: 10.0, min_span: 1.0 }
+expect default_settings() == Settings {
+  noise_floor: 0.004,
+  max_gain: 10.0,
+  min_span: 1.0,
+  white_balance: WhiteBalance { red: 1.0, green: 1.0, blue: 1.0 },
+}
 
 fn expect_refused(distance_count: Size, mask_size: Size, settings: Settings, problem: BadInput) {
   photo = Scene { size: 12_000 }.photograph()
@@ -909,7 +914,7 @@ fn expect_refused(distance_count: Size, mask_size: Size, settings: Settings, pro
   expect restore(edit pixels, distances, edit mask, settings) fails found and found == problem
 
   // These mistakes come before a bad water or a bad exposure.
-  (water, exposure) = each((lagoon_water, F32(1)), (Water { ..lagoon_water, reach: 0.0 }, F32(0)))
+  (water, exposure) = (each(lagoon_water, Water { ..lagoon_water, reach: 0.0 }), each(F32(1), 0.0))
   expect apply(edit pixels, distances, edit mask, settings, water, exposure) fails first
     and first == problem
   expect pixels == photo.pixels
@@ -969,7 +974,13 @@ fn Rgb.is_near(self, red: F32, green: F32, blue: F32) -> Bool {
 }
 
 test "applying a picture's own water gives what restoring it does, bit for bit" {
-  settings = each(default_settings(), Settings { noise_floor: 0.006, max_gain: 4.0, min_span: 2.0 })
+  settings = each(default_settings(), Settings {
+    ..default_settings(),
+    noise_floor: 0.006,
+    max_gain: 4.0,
+    min_span: 2.0,
+  })
+
   photo = garden.photograph()
   :restored(water) = measure(photo.pixels, photo.distances, settings) else panic("it has no water")
   (result, expected) = (applied(photo, water, settings: settings), restored(photo, settings))
@@ -1225,4 +1236,110 @@ fn expect_dive_corrected(seed: Int) {
 
 test "a dive's water corrects bare sand, a wall, a sparse map and a dim reef" {
   expect_dive_corrected(each(0, 10, 20, 30, 40))
+}
+
+fn with_balance(red: F32, green: F32, blue: F32) -> Settings {
+  Settings { ..default_settings(), white_balance: WhiteBalance { red, green, blue } }
+}
+
+test "a white balance multiplies each channel, and bright results aren't clipped" {
+  result = applied(garden.fish(2.0), settings: with_balance(2.0, 1.0, 0.5))
+  expect result.pixels[0].is_near(1.5, 0.45, 0.04) and result.mask == [0]
+}
+
+test "a white balance takes out the cast of deep daylight" {
+  sea = Sea {
+    red: Optics { ..lagoon.red, veil_level: 0.0075 },
+    green: Optics { ..lagoon.green, veil_level: 0.1 },
+    blue: Optics { ..lagoon.blue, veil_level: 0.28 },
+  }
+
+  distances: List<F32> = [1.0, 2.0]
+  pixels = distances.map(distance => Rgb {
+    red: F32(sea.red.seen(0.1875, distance)),
+    green: F32(sea.green.seen(0.225, distance)),
+    blue: F32(sea.blue.seen(0.064, distance)),
+  })
+
+  photo = Photo { pixels, distances, truth: [] }
+  var water = lagoon_water
+  water.red.veil.level = 0.0075
+  water.green.veil.level = 0.1
+  water.blue.veil.level = 0.28
+
+  olive = applied(photo, water)
+  expect olive.pixels.all(color => color.is_near(0.1875, 0.225, 0.064)) and olive.mask == [0, 0]
+
+  orange = applied(photo, water, settings: with_balance(4.0, 2.0, 1.25))
+  expect orange.pixels.all(color => color.is_near(0.75, 0.45, 0.08)) and orange.mask == [0, 0]
+}
+
+test "a balanced picture stays on the scale of its own exposure" {
+  photo = Scene { light: 2.0 }.fish(4.0)
+  result = applied(photo, exposure: 2.0, settings: with_balance(1.5, 1.0, 1.0))
+  expect result.pixels[0].is_near(2.25, 0.9, 0.16) and result.mask == [0]
+}
+
+fn Water.bits(self) -> List<u32?> {
+  var bits: List<u32?> = [@reach.bits()]
+  for channel in [@red, @green, @blue] {
+    bits.push(channel.veil.level.bits())
+    bits.push(channel.veil.rate.bits())
+    bits.push(channel.fade_rate.map(rate => rate.bits()))
+  }
+
+  bits
+}
+
+test "a fitted picture is balanced too, and its water stays the same" {
+  settings = with_balance(2.0, 1.0, 0.5)
+  photo = garden.fish(2.0).followed_by(garden.photograph())
+  result = restored(photo, settings)
+  fish = result.pixels[0]
+  expect fish.red.is_near(1.5, 0.02) and fish.green.is_near(0.45, 0.02)
+  expect fish.blue.is_near(0.04, 0.02) and result.mask[0] == 0
+
+  usual = restored(photo).water()
+  expect result.water().bits() == usual.bits()
+  expect measure(photo.pixels, photo.distances, settings) is :restored(water)
+    and water.bits() == usual.bits()
+}
+
+test "a picture that's left alone isn't balanced" {
+  settings = with_balance(2.0, 1.0, 0.5)
+  sand = bare_sand.photograph()
+  expect measure(sand.pixels, sand.distances, settings) == :too_few_shadows
+  expect restored(sand, settings) == restored(sand)
+
+  dark = dimmed_school(31, 0.06)
+  expect applied(dark, settings: settings).outcome == :wrong_water
+  expect applied(dark, settings: settings) == applied(dark)
+}
+
+test "a bad multiplier is refused, after the sizes and the other settings" {
+  bad = each(F32(0), -1.0, F32.nan(), F32.infinity())
+  settings =
+    each(with_balance(bad, 1.0, 1.0), with_balance(1.0, bad, 1.0), with_balance(1.0, 1.0, bad))
+  expect_refused(12_000, 12_000, settings, :bad_white_balance)
+  expect_refused(12_000, 12_000, Settings { ..settings, min_span: 0.0 }, :bad_min_span)
+}
+
+test "a white balance stops at the limit, and the mask says so" {
+  // At 4 m, red's fading already calls for a gain of 4.95.
+  result = applied(garden.fish(4.0), settings: with_balance(4.0, 2.0, 1.25))
+  expect result.pixels[0].is_near(0.151422 * 10.0, 0.9, 0.1)
+  expect result.mask == [picture.red_undercorrected]
+}
+
+test "a white balance doesn't brighten red that has sunk below the noise floor" {
+  result = applied(garden.fish(14.0), settings: with_balance(4.0, 2.0, 1.25))
+  expect result.pixels[0].red == applied(garden.fish(14.0)).pixels[0].red
+  expect result.pixels[0].is_near(0.003, 0.9, 0.1) and result.mask == [picture.red_unrecoverable]
+}
+
+test "nor red whose fading couldn't be measured" {
+  scene = Scene { ..garden, nearest: 10.0, farthest: 22.0 }
+  photo = scene.fish(4.0).followed_by(scene.photograph())
+  expect restored(photo).water().red.fade_rate is none
+  expect restored(photo, with_balance(4.0, 1.0, 1.0)) == restored(photo)
 }
