@@ -22,7 +22,7 @@ static_assert(reefcolor_Outcome_restored == 0 && reefcolor_Outcome_too_few_pixel
 static_assert(reefcolor_BadInput_sizes_differ == 0 && reefcolor_BadInput_bad_noise_floor == 1 &&
               reefcolor_BadInput_bad_max_gain == 2 && reefcolor_BadInput_bad_min_span == 3 &&
               reefcolor_BadInput_bad_water == 4 && reefcolor_BadInput_bad_exposure == 5 &&
-              reefcolor_BadInput_too_few_pictures == 6);
+              reefcolor_BadInput_too_few_pictures == 6 && reefcolor_BadInput_bad_white_balance == 7);
 
 namespace {
 
@@ -52,9 +52,15 @@ Restored restore(const Photo &photo, reefcolor_Settings settings = reefcolor_def
   return correct_copy(reefcolor_restore, photo, &settings);
 }
 
-Restored apply(const Photo &photo, const reefcolor_Water &water, float exposure = 1) {
-  const reefcolor_Settings settings = reefcolor_default_settings();
+Restored apply(const Photo &photo, const reefcolor_Water &water,
+               reefcolor_Settings settings = reefcolor_default_settings(), float exposure = 1) {
   return correct_copy(reefcolor_apply, photo, &settings, &water, exposure);
+}
+
+reefcolor_Settings with_balance(float red, float green, float blue) {
+  reefcolor_Settings settings = reefcolor_default_settings();
+  settings.white_balance = {red, green, blue};
+  return settings;
 }
 
 constexpr reefcolor_Water lagoon = {
@@ -110,7 +116,8 @@ void unknown_pixels_keep_every_bit() {
     photo.pixels[i].green = from_bits(odd_values[i % 5]);
   }
 
-  for (const Restored &out : {restore(photo), apply(photo, lagoon)}) {
+  const reefcolor_Settings warm = with_balance(2, 1.5f, 0.5f);
+  for (const Restored &out : {restore(photo), apply(photo, lagoon), restore(photo, warm), apply(photo, lagoon, warm)}) {
     EXPECT(out.ended(reefcolor_Outcome_restored));
     for (size_t i = 0; i < photo.pixels.size(); i++) {
       if (photo.distances[i] > 0 && std::isfinite(photo.distances[i])) {
@@ -131,7 +138,7 @@ void expect_channel_unharmed(float before, float after, bool is_unrecoverable) {
 }
 
 // Distances of every magnitude also give the fit far more ranges than a reef does.
-void random_bits_break_no_rule() {
+void random_bits_break_no_rule(const reefcolor_Settings &settings) {
   std::mt19937 rng(1);
   const auto any_float = [&] { return from_bits(uint32_t(rng())); };
   const auto positive_float = [&] { return std::abs(any_float()); };
@@ -141,7 +148,7 @@ void random_bits_break_no_rule() {
     photo.distances.push_back(any_float());
   }
 
-  const Restored out = restore(photo);
+  const Restored out = restore(photo, settings);
   EXPECT(out.ended(reefcolor_Outcome_restored));
   for (size_t i = 0; i < photo.pixels.size(); i++) {
     const reefcolor_Rgb &before = photo.pixels[i], &after = out.pixels[i];
@@ -227,6 +234,16 @@ void a_full_size_photograph_is_restored() {
   const Restored applied = apply(photo, measure(photo).ok.restored);
   EXPECT(same_bits(applied.pixels, out.pixels) && applied.mask == out.mask);
   std::printf("applying their water took %.0f ms\n", applied.seconds * 1000);
+
+  const Restored balanced = restore(photo, with_balance(2, 1, 0.5f));
+  for (size_t i = 0; i < photo.pixels.size(); i++) {
+    const reefcolor_Rgb &usual = out.pixels[i], &color = balanced.pixels[i];
+    if (balanced.mask[i] != 0) continue;
+    EXPECT(color.red == usual.red * 2 && color.green == usual.green && color.blue == usual.blue / 2);
+  }
+
+  EXPECT(size_t(std::count(balanced.mask.begin(), balanced.mask.end(), 0)) > photo.pixels.size() / 4);
+  std::printf("with a white balance they took %.0f ms\n", balanced.seconds * 1000);
 }
 
 void a_full_size_photograph_of_bare_sand_is_left_alone() {
@@ -242,7 +259,8 @@ void a_full_size_photograph_of_bare_sand_is_left_alone() {
 int main() {
   fish_have_the_same_color_at_every_distance();
   unknown_pixels_keep_every_bit();
-  random_bits_break_no_rule();
+  random_bits_break_no_rule(reefcolor_default_settings());
+  random_bits_break_no_rule(with_balance(3e38f, 4, 1e-44f));
   a_flat_scene_is_left_alone();
   an_empty_picture_is_left_alone();
   a_mistake_in_the_call_is_returned();
