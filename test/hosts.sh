@@ -17,3 +17,4 @@ sh hosts/cpp/restore_photo_test.sh dist
 
 compile restore_dive
 sh hosts/cpp/restore_dive_test.sh dist
+sh hosts/cpp/white_balance_test.sh dist

@@ -1,18 +1,18 @@
-// A small caller, which restores all of a dive's photographs for one water, with the default settings.
-// It reads each picture twice, so that it holds only one at a time, and has seen them all before it writes.
+// A small caller, which restores all of a dive's photographs for one water, with the default settings
+// and any white balance. It reads each picture twice, so that it holds only one at a time, and has seen
+// them all before it writes.
 #include <unistd.h>
 
 #include <cmath>
 #include <cstdio>
 
 #include "files_in_use.hpp"
+#include "options.hpp"
 #include "picture_files.hpp"
 #include "reefcolor.h"
 #include "reports.hpp"
 
 namespace {
-
-const reefcolor_Settings settings = reefcolor_default_settings();
 
 // One line of the list.
 struct Shot {
@@ -100,7 +100,7 @@ void check_outputs(const std::string &list_path, const std::vector<Shot> &shots)
   }
 }
 
-std::optional<reefcolor_Measurement> measure(const Shot &shot) {
+std::optional<reefcolor_Measurement> measure(const Shot &shot, const reefcolor_Settings &settings) {
   const auto [photo, distances] = read_mapped_photo(shot.photo, shot.map);
   const reefcolor_Outcome outcome = outcome_of(reefcolor_measure(
       {photo.pixels.data(), photo.pixels.size()}, {distances.pixels.data(), distances.pixels.size()}, &settings));
@@ -119,11 +119,11 @@ std::optional<reefcolor_Measurement> measure(const Shot &shot) {
   return found;
 }
 
-reefcolor_Water measure_dive(const std::vector<Shot> &shots) {
+reefcolor_Water measure_dive(const std::vector<Shot> &shots, const reefcolor_Settings &settings) {
   std::vector<reefcolor_Measurement> measurements;
   for (const Shot &shot : shots) {
     at_line(shot.line_number, [&] {
-      if (const auto found = measure(shot)) measurements.push_back(*found);
+      if (const auto found = measure(shot, settings)) measurements.push_back(*found);
     });
   }
 
@@ -137,13 +137,13 @@ reefcolor_Water measure_dive(const std::vector<Shot> &shots) {
 }
 
 // An empty picture is refused for the same exposures as a real one.
-void check_exposure(const Shot &shot, const reefcolor_Water &water) {
+void check_exposure(const Shot &shot, const reefcolor_Water &water, const reefcolor_Settings &settings) {
   if (reefcolor_apply({}, {}, {}, &settings, &water, shot.exposure).kind == reefcolor_OutcomeOrBadInput_failed) {
     throw std::runtime_error("the exposure makes the dive's veil overflow");
   }
 }
 
-void restore(const Shot &shot, const reefcolor_Water &water) {
+void restore(const Shot &shot, const reefcolor_Water &water, const reefcolor_Settings &settings) {
   auto [photo, distances] = read_mapped_photo(shot.photo, shot.map);
   Picture<uint8_t> mask{photo.width, photo.height, std::vector<uint8_t>(photo.pixels.size())};
   const reefcolor_Outcome outcome =
@@ -160,30 +160,31 @@ void restore(const Shot &shot, const reefcolor_Water &water) {
   }
 }
 
-void run(const std::string &list_path) {
+void run(const std::string &list_path, const reefcolor_Settings &settings) {
   const std::vector<Shot> shots = read_list(list_path);
   check_outputs(list_path, shots);
 
-  const reefcolor_Water water = measure_dive(shots);
-  for (const Shot &shot : shots) at_line(shot.line_number, [&] { check_exposure(shot, water); });
+  const reefcolor_Water water = measure_dive(shots, settings);
+  for (const Shot &shot : shots) at_line(shot.line_number, [&] { check_exposure(shot, water, settings); });
   print_channels(water);
   std::printf("reach: %.1f\n", water.reach);
 
-  for (const Shot &shot : shots) at_line(shot.line_number, [&] { restore(shot, water); });
+  for (const Shot &shot : shots) at_line(shot.line_number, [&] { restore(shot, water, settings); });
 }
 
 }  // namespace
 
 int main(int argc, char **argv) {
-  if (argc != 2) {
-    std::fputs("usage: restore_dive LIST\n"
-               "Each line of LIST has PHOTO.pfm, DISTANCES.pfm, EXPOSURE, RESTORED.pfm and MASK.pgm, between tabs.\n",
-               stderr);
-    return 2;
-  }
-
   try {
-    run(argv[1]);
+    const auto [settings, paths] = parse_command_line(argc, argv);
+    if (paths.size() != 1) {
+      std::fputs("usage: restore_dive [--white-balance R,G,B] LIST\n"
+                 "Each line of LIST has PHOTO.pfm, DISTANCES.pfm, EXPOSURE, RESTORED.pfm and MASK.pgm, between tabs.\n",
+                 stderr);
+      return 2;
+    }
+
+    run(paths[0], settings);
   } catch (const std::exception &error) {
     std::fprintf(stderr, "restore_dive: %s\n", error.what());
     return 1;

@@ -1,21 +1,22 @@
-// A small caller, which restores one photograph with the default settings.
+// A small caller, which restores one photograph with the default settings and any white balance.
 #include <cstdio>
 
 #include "files_in_use.hpp"
+#include "options.hpp"
 #include "picture_files.hpp"
 #include "reefcolor.h"
 #include "reports.hpp"
 
 namespace {
 
-void run(const char *photo_path, const char *distances_path, const char *restored_path, const char *mask_path) {
+void run(const std::string &photo_path, const std::string &distances_path, const std::string &restored_path,
+         const std::string &mask_path, const reefcolor_Settings &settings) {
   FilesInUse files;
-  for (const char *path : {photo_path, distances_path}) files.add_input(path);
-  for (const char *path : {restored_path, mask_path}) files.add_output(path);
+  for (const std::string &path : {photo_path, distances_path}) files.add_input(path);
+  for (const std::string &path : {restored_path, mask_path}) files.add_output(path);
 
   auto [photo, distances] = read_mapped_photo(photo_path, distances_path);
   Picture<uint8_t> mask{photo.width, photo.height, std::vector<uint8_t>(photo.pixels.size())};
-  const reefcolor_Settings settings = reefcolor_default_settings();
   const reefcolor_Outcome outcome =
       outcome_of(reefcolor_restore({photo.pixels.data(), photo.pixels.size()},
                                    {distances.pixels.data(), distances.pixels.size()},
@@ -33,13 +34,14 @@ void run(const char *photo_path, const char *distances_path, const char *restore
 }  // namespace
 
 int main(int argc, char **argv) {
-  if (argc != 5) {
-    std::fputs("usage: restore_photo PHOTO.pfm DISTANCES.pfm RESTORED.pfm MASK.pgm\n", stderr);
-    return 2;
-  }
-
   try {
-    run(argv[1], argv[2], argv[3], argv[4]);
+    const auto [settings, paths] = parse_command_line(argc, argv);
+    if (paths.size() != 4) {
+      std::fputs("usage: restore_photo [--white-balance R,G,B] PHOTO.pfm DISTANCES.pfm RESTORED.pfm MASK.pgm\n", stderr);
+      return 2;
+    }
+
+    run(paths[0], paths[1], paths[2], paths[3], settings);
   } catch (const std::exception &error) {
     std::fprintf(stderr, "restore_photo: %s\n", error.what());
     return 1;
