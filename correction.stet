@@ -7,19 +7,18 @@ import ./water { Veil, Water, WaterChannel }
 import ./white_balance { WhiteBalance }
 
 // A WaterChannel with its optional taken apart, since that would keep the loop from being
-// vectorized, and the channel's white balance.
-data ChannelPlan { veil: Veil, fade_rate: F32, is_fade_known: Bool, multiplier: F32 }
+// vectorized.
+data ChannelPlan { veil: Veil, fade_rate: F32, is_fade_known: Bool }
   where is_fade_known or fade_rate == 0.0
 
 data Plan { red: ChannelPlan, green: ChannelPlan, blue: ChannelPlan, reach: F32 }
 
 // A channel whose fading isn't known gets a gain of 1.
-fn plan_for(water: WaterChannel, multiplier: F32) -> ChannelPlan {
+fn plan_for(water: WaterChannel) -> ChannelPlan {
   ChannelPlan {
     veil: water.veil,
     fade_rate: water.fade_rate else 0.0,
     is_fade_known: water.fade_rate is not none,
-    multiplier,
   }
 }
 
@@ -43,21 +42,45 @@ pub simd fn correct(
   }
 
   plan = Plan {
-    red: plan_for(water.red, balance.red),
-    green: plan_for(water.green, balance.green),
-    blue: plan_for(water.blue, balance.blue),
+    red: plan_for(water.red),
+    green: plan_for(water.green),
+    blue: plan_for(water.blue),
     reach: water.reach,
   }
 
+  // The loop is compiled twice, since multiplying by 1 would make a call nearly a tenth slower.
+  if balance == white_balance.neutral {
+    correct_each(edit pixels, distances, edit mask, plan, limits, none)
+  } else {
+    correct_each(edit pixels, distances, edit mask, plan, limits, balance)
+  }
+}
+
+inline fn correct_each(
+  edit pixels: [Rgb],
+  distances: [F32],
+  edit mask: [u8],
+  plan: Plan,
+  limits: Limits,
+  balance: WhiteBalance?,
+) {
+  require distances.size == pixels.size, mask.size == pixels.size
+
   for i in 0..pixels.size {
-    (color, mark) = correct_pixel(pixels[i], distances[i], plan, limits)
+    (color, mark) = correct_pixel(pixels[i], distances[i], plan, limits, balance)
     pixels[i] = color
     mask[i] = mark
   }
 }
 
 // Returns the pixel's new color, and its byte of the mask.
-inline fn correct_pixel(color: Rgb, distance: F32, plan: Plan, limits: Limits) -> (Rgb, u8) {
+inline fn correct_pixel(
+  color: Rgb,
+  distance: F32,
+  plan: Plan,
+  limits: Limits,
+  balance: WhiteBalance?,
+) -> (Rgb, u8) {
   claim is_handled(
     color,
     result.0,
@@ -72,9 +95,9 @@ inline fn correct_pixel(color: Rgb, distance: F32, plan: Plan, limits: Limits) -
     limits,
   )
 
-  red = correct_channel(color.red, distance, plan.red, plan.reach, limits)
-  green = correct_channel(color.green, distance, plan.green, plan.reach, limits)
-  blue = correct_channel(color.blue, distance, plan.blue, plan.reach, limits)
+  red = correct_channel(color.red, distance, plan.red, plan.reach, limits, balance?.red)
+  green = correct_channel(color.green, distance, plan.green, plan.reach, limits, balance?.green)
+  blue = correct_channel(color.blue, distance, plan.blue, plan.reach, limits, balance?.blue)
   mark = channel_mark(red, picture.red_unrecoverable, picture.red_undercorrected)
     | channel_mark(green, picture.green_unrecoverable, picture.green_undercorrected)
     | channel_mark(blue, picture.blue_unrecoverable, picture.blue_undercorrected)
@@ -90,6 +113,7 @@ inline fn correct_channel(
   plan: ChannelPlan,
   reach: F32,
   limits: Limits,
+  multiplier: F32?,
 ) -> Boosted {
   claim if value.is_finite() and distance.is_finite() {
     keeps_rules(
@@ -113,10 +137,13 @@ inline fn correct_channel(
   }
 
   prove if value.is_finite() { signal <= F32.max_value() }
-  boosted = boost(signal, needed_gain, limits)
-  channel = balanced(boosted, plan.multiplier, signal, plan.is_fade_known, limits)
+  var boosted = boost(signal, needed_gain, limits)
+  if multiplier is some(factor) {
+    boosted = balanced(boosted, factor, signal, plan.is_fade_known, limits)
+  }
+
   is_measured = plan.is_fade_known and distance <= reach
-  Boosted { ..channel, is_undercorrected: channel.is_undercorrected or not is_measured }
+  Boosted { ..boosted, is_undercorrected: boosted.is_undercorrected or not is_measured }
 }
 
 // Returns the length of water whose fading is made up for. Beyond the fit's reach the veil grows
