@@ -1,7 +1,7 @@
 // Decides how far one channel of one pixel may be boosted. The rules about noise and the limit are
 // all here, and hold whatever the fit has come up with.
 
-import ./rules { boosted_value }
+import ./rules { balanced_value, boosted_value, is_possible_multiplier }
 
 pub type NoiseFloor = F32 where 0.0 < it <= F32.max_value()
 pub type MaxGain = F32 where 1.0 <= it <= F32.max_value()
@@ -51,6 +51,24 @@ pub inline fn balanced(
   is_fade_known: Bool,
   limits: Limits,
 ) -> Boosted {
+  // This is true of what `boost` returns for any signal but a NaN.
+  spec is_safe = 0.0 <= boosted.value <= F32.max_value()
+    and boosted.is_unrecoverable == (signal < limits.noise_floor)
+    and (boosted.is_unrecoverable or boosted.value <= signal * limits.max_gain)
+  claim if is_safe and is_possible_multiplier(multiplier) {
+    result.value == balanced_value(boosted.value, multiplier, signal, is_fade_known, limits)
+      and 0.0 <= result.value <= F32.max_value()
+      and (result.value <= boosted.value
+        or (is_fade_known
+          and not boosted.is_unrecoverable
+          and result.value <= signal * limits.max_gain))
+      and result.is_undercorrected
+        == (boosted.is_undercorrected
+          or (not boosted.is_unrecoverable and result.value != boosted.value * multiplier))
+  }
+
+  claim result.is_unrecoverable == boosted.is_unrecoverable
+
   ceiling = if is_fade_known and not boosted.is_unrecoverable {
     lesser(signal * limits.max_gain, F32.max_value())
   } else {
@@ -58,11 +76,22 @@ pub inline fn balanced(
   }
 
   wanted = boosted.value * multiplier
+  proof dims_or_brightens(boosted.value, multiplier)
   is_held_back = not boosted.is_unrecoverable and wanted > ceiling
   Boosted {
     ..boosted,
     value: lesser(wanted, ceiling),
     is_undercorrected: boosted.is_undercorrected or is_held_back,
+  }
+}
+
+proof fn dims_or_brightens(value: F32, multiplier: F32) {
+  claim if 0.0 <= value <= F32.max_value() and 0.0 < multiplier <= 1.0 {
+    0.0 <= value * multiplier <= value
+  }
+
+  claim if 0.0 <= value <= F32.max_value() and 1.0 <= multiplier <= F32.max_value() {
+    value * multiplier >= value
   }
 }
 

@@ -2,7 +2,9 @@
 
 import ./boost { Boosted, Limits, balanced, boost }
 import ./picture { Rgb, is_usable, untouched_mark }
-import ./rules { is_handled, keeps_rules }
+import ./rules {
+  due_path, due_value, is_handled, is_possible_balance, is_possible_multiplier, keeps_rules,
+}
 import ./water { Veil, Water, WaterChannel }
 import ./white_balance { WhiteBalance }
 
@@ -26,6 +28,10 @@ spec fn ChannelPlan.water(self) -> WaterChannel {
   WaterChannel { veil: @veil, fade_rate: if @is_fade_known { @fade_rate } else { none } }
 }
 
+spec fn Plan.water(self) -> Water {
+  Water { red: @red.water(), green: @green.water(), blue: @blue.water(), reach: @reach }
+}
+
 // Corrects each usable pixel in place, and writes every byte of the mask.
 pub simd fn correct(
   edit pixels: [Rgb],
@@ -37,8 +43,10 @@ pub simd fn correct(
 ) {
   require distances.size == pixels.size, mask.size == pixels.size
 
-  claim every i in 0..pixels.size {
-    is_handled((old pixels)[i], pixels[i], mask[i], distances[i], water, limits)
+  claim if is_possible_balance(balance) {
+    every i in 0..pixels.size {
+      is_handled((old pixels)[i], pixels[i], mask[i], distances[i], water, limits, balance)
+    }
   }
 
   plan = Plan {
@@ -66,6 +74,13 @@ inline fn correct_each(
 ) {
   require distances.size == pixels.size, mask.size == pixels.size
 
+  spec given = balance else white_balance.neutral
+  claim if is_possible_balance(given) {
+    every i in 0..pixels.size {
+      is_handled((old pixels)[i], pixels[i], mask[i], distances[i], plan.water(), limits, given)
+    }
+  }
+
   for i in 0..pixels.size {
     (color, mark) = correct_pixel(pixels[i], distances[i], plan, limits, balance)
     pixels[i] = color
@@ -81,19 +96,10 @@ inline fn correct_pixel(
   limits: Limits,
   balance: WhiteBalance?,
 ) -> (Rgb, u8) {
-  claim is_handled(
-    color,
-    result.0,
-    result.1,
-    distance,
-    Water {
-      red: plan.red.water(),
-      green: plan.green.water(),
-      blue: plan.blue.water(),
-      reach: plan.reach,
-    },
-    limits,
-  )
+  spec given = balance else white_balance.neutral
+  claim if is_possible_balance(given) {
+    is_handled(color, result.0, result.1, distance, plan.water(), limits, given)
+  }
 
   red = correct_channel(color.red, distance, plan.red, plan.reach, limits, balance?.red)
   green = correct_channel(color.green, distance, plan.green, plan.reach, limits, balance?.green)
@@ -115,7 +121,9 @@ inline fn correct_channel(
   limits: Limits,
   multiplier: F32?,
 ) -> Boosted {
-  claim if value.is_finite() and distance.is_finite() {
+  claim if value.is_finite()
+      and distance.is_finite()
+      and is_possible_multiplier(multiplier else 1.0) {
     keeps_rules(
       value,
       result.value,
@@ -125,6 +133,7 @@ inline fn correct_channel(
       plan.water(),
       reach,
       limits,
+      multiplier else 1.0,
     )
   }
 
@@ -138,6 +147,12 @@ inline fn correct_channel(
 
   prove if value.is_finite() { signal <= F32.max_value() }
   var boosted = boost(signal, needed_gain, limits)
+  spec unbalanced = boosted.value
+  prove if value.is_finite() and distance.is_finite() {
+    unbalanced == due_value(signal, due_path(distance, reach), plan.water().fade_rate, limits)
+  }
+
+  prove unbalanced * 1.0 == unbalanced
   if multiplier is some(factor) {
     boosted = balanced(boosted, factor, signal, plan.is_fade_known, limits)
   }

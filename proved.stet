@@ -11,9 +11,13 @@ import ./dive_rules {
   number_of, splits_weight, unexposed_water,
 }
 import ./median { Estimate }
-import ./reefcolor { combine }
-import ./rules { boosted_value, due_gain, is_possible_water, rising_gain }
+import ./picture { Rgb }
+import ./reefcolor { Settings, combine, measure }
+import ./rules {
+  balanced_value, boosted_value, due_gain, is_possible_balance, is_possible_water, rising_gain,
+}
 import ./water { Water }
+import ./white_balance { WhiteBalance }
 
 // A channel loses nothing but its veil, and gets no more than the water took.
 pub proof fn neither_dimmed_nor_overcorrected(signal: F32, needed_gain: F32, limits: Limits) {
@@ -73,6 +77,34 @@ proof fn products_keep_order(a: F32, b: F32, gain_a: F32, gain_b: F32) {
 
   prove if 0.0 < a <= b and 1.0 <= gain_a { a * gain_a <= b * gain_a }
   prove if 0.0 < b and 1.0 <= gain_a <= gain_b { b * gain_a <= b * gain_b }
+}
+
+// A multiplier of 1 changes no channel, whatever else is true of it.
+pub proof fn default_balance_changes_nothing(
+  unbalanced: F32,
+  signal: F32,
+  is_measured: Bool,
+  limits: Limits,
+) {
+  require unbalanced.is_finite()
+
+  claim balanced_value(unbalanced, 1.0, signal, is_measured, limits) == unbalanced
+}
+
+// A valid balance changes neither the water that's measured nor the reason why there's none. And
+// `restore` claims to return what `measure` does.
+pub proof fn balance_has_no_say_in_measuring(
+  pixels: [Rgb],
+  distances: [F32],
+  settings: Settings,
+  white_balance: WhiteBalance,
+) {
+  require is_possible_balance(white_balance)
+
+  claim if measure(pixels, distances, settings) returns outcome {
+    measure(pixels, distances, Settings { ..settings, white_balance }) returns other
+      and identical(other, outcome)
+  }
 }
 
 // Whichever water is left out, each of the dive's numbers lies within those of the others.

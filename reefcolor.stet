@@ -12,7 +12,8 @@ import ./median
 import ./picture { Channel, Rgb, untouched_mark }
 import ./rules {
   can_be_corrected, can_expose, exposed_water, fades_wherever_measured, is_flat, is_handled,
-  is_left_alone, is_possible_water, is_safely_corrected, is_too_dark_for, usable_count,
+  is_left_alone, is_possible_balance, is_possible_water, is_safely_corrected, is_too_dark_for,
+  usable_count,
 }
 import ./samples
 import ./shadows
@@ -36,6 +37,15 @@ pub data Settings {
 }
 
 pub spec fn Settings.are_in_range(self) -> Bool {
+  @are_others_in_range() and is_possible_balance(@white_balance)
+}
+
+spec fn Settings.is_only_balance_wrong(self) -> Bool {
+  @are_others_in_range() and not is_possible_balance(@white_balance)
+}
+
+// Whether all but the white balance are in range.
+spec fn Settings.are_others_in_range(self) -> Bool {
   @noise_floor.is_finite()
     and @noise_floor > 0.0
     and @max_gain.is_finite()
@@ -108,6 +118,10 @@ export fn restore(
   // A call is refused only for a mistake in it, and then nothing changes.
   claim succeeds
     == (distances.size == pixels.size and mask.size == pixels.size and settings.are_in_range())
+  claim (fails :bad_white_balance)
+    == (distances.size == pixels.size
+      and mask.size == pixels.size
+      and settings.is_only_balance_wrong())
   claim if fails { identical(pixels, old pixels) and mask == old mask }
 
   // A pixel is corrected, within the noise floor and the limit, only if the scene was fitted and
@@ -115,10 +129,15 @@ export fn restore(
   claim if succeeds {
     every i in 0..pixels.size {
       if result is :restored(water) and can_be_corrected((old pixels)[i], distances[i]) {
-        is_safely_corrected((old pixels)[i], pixels[i], mask[i], distances[i], water, Limits {
-          noise_floor: settings.noise_floor,
-          max_gain: settings.max_gain,
-        })
+        is_safely_corrected(
+          (old pixels)[i],
+          pixels[i],
+          mask[i],
+          distances[i],
+          water,
+          Limits { noise_floor: settings.noise_floor, max_gain: settings.max_gain },
+          settings.white_balance,
+        )
       } else {
         is_left_alone((old pixels)[i], pixels[i], mask[i], distances[i])
       }
@@ -155,6 +174,8 @@ export fn restore(
 // Returns what `restore` would, but changes nothing. So `restored` only holds the picture's water.
 export fn measure(pixels: [Rgb], distances: [F32], settings: Settings) -> Outcome fails BadInput {
   claim succeeds == (distances.size == pixels.size and settings.are_in_range())
+  claim (fails :bad_white_balance)
+    == (distances.size == pixels.size and settings.is_only_balance_wrong())
   claim never panics
   claim terminates
 
@@ -212,6 +233,10 @@ export fn apply(
   spec is_call_right =
     distances.size == pixels.size and mask.size == pixels.size and settings.are_in_range()
   claim succeeds == (is_call_right and is_possible_water(water) and can_expose(water, exposure))
+  claim (fails :bad_white_balance)
+    == (distances.size == pixels.size
+      and mask.size == pixels.size
+      and settings.is_only_balance_wrong())
   claim (fails :bad_water) == (is_call_right and not is_possible_water(water))
   claim (fails :bad_exposure)
     == (is_call_right and is_possible_water(water) and not can_expose(water, exposure))
@@ -231,10 +256,15 @@ export fn apply(
     result is :restored(used)
       and identical(used, exposed_water(water, exposure))
       and every i in 0..pixels.size {
-        is_handled((old pixels)[i], pixels[i], mask[i], distances[i], used, Limits {
-          noise_floor: settings.noise_floor,
-          max_gain: settings.max_gain,
-        })
+        is_handled(
+          (old pixels)[i],
+          pixels[i],
+          mask[i],
+          distances[i],
+          used,
+          Limits { noise_floor: settings.noise_floor, max_gain: settings.max_gain },
+          settings.white_balance,
+        )
       }
   }
 

@@ -4,6 +4,7 @@
 import ./boost { Limits }
 import ./picture { Rgb }
 import ./water { Veil, Water, WaterChannel }
+import ./white_balance { WhiteBalance }
 
 pub spec fn has_distance(distance: F32) -> Bool { distance.is_finite() and distance > 0.0 }
 
@@ -66,6 +67,7 @@ pub spec fn is_safely_corrected(
   distance: F32,
   water: Water,
   limits: Limits,
+  balance: WhiteBalance,
 ) -> Bool {
   mark < 64
     and keeps_rules(
@@ -77,6 +79,7 @@ pub spec fn is_safely_corrected(
       water.red,
       water.reach,
       limits,
+      balance.red,
     )
     and keeps_rules(
       before.green,
@@ -87,6 +90,7 @@ pub spec fn is_safely_corrected(
       water.green,
       water.reach,
       limits,
+      balance.green,
     )
     and keeps_rules(
       before.blue,
@@ -97,6 +101,7 @@ pub spec fn is_safely_corrected(
       water.blue,
       water.reach,
       limits,
+      balance.blue,
     )
 }
 
@@ -116,6 +121,7 @@ pub spec fn keeps_rules(
   water: WaterChannel,
   reach: F32,
   limits: Limits,
+  multiplier: F32,
 ) -> Bool {
   opaque
 
@@ -124,19 +130,24 @@ pub spec fn keeps_rules(
   is_within_limit = after == 0.0 or after <= before * limits.max_gain
   is_noise_marked = is_unrecoverable == (signal < limits.noise_floor)
   is_noise_not_amplified = not is_unrecoverable or after == 0.0 or after <= before
+  is_unmeasured_not_boosted = water.fade_rate is not none or after == 0.0 or after <= before
+  unbalanced = due_value(signal, due_path(distance, reach), water.fade_rate, limits)
   is_fully_corrected = distance <= reach
     and water.fade_rate is some(rate)
-    and after == signal * (rate * distance).exp()
+    and unbalanced == signal * (rate * distance).exp()
+    and after == unbalanced * multiplier
   is_mask_honest = is_unrecoverable or is_undercorrected or is_fully_corrected
 
   // The rules above could be kept by turning the channel black and marking it. These can't.
-  is_value_due = after == due_value(signal, due_path(distance, reach), water.fade_rate, limits)
+  is_value_due =
+    after == balanced_value(unbalanced, multiplier, signal, water.fade_rate is not none, limits)
   is_warning_earned = not is_undercorrected or (not is_unrecoverable and not is_fully_corrected)
 
   is_valid
     and is_within_limit
     and is_noise_marked
     and is_noise_not_amplified
+    and is_unmeasured_not_boosted
     and is_mask_honest
     and is_value_due
     and is_warning_earned
@@ -144,15 +155,15 @@ pub spec fn keeps_rules(
 
 // How much water a pixel is corrected for. Past the reach, that falls as fast as the distance
 // grows.
-spec fn due_path(distance: F32, reach: F32) -> F32 {
+pub spec fn due_path(distance: F32, reach: F32) -> F32 {
   if distance <= reach { return distance }
 
   excess = distance - reach
   if reach - excess > 0.0 { reach - excess } else { 0.0 }
 }
 
-// What a channel has to come out as, if `signal` is left of it without the veil.
-spec fn due_value(signal: F32, path: F32, fade_rate: F32?, limits: Limits) -> F32 {
+// What a channel has to be before its white balance, if `signal` is left of it without the veil.
+pub spec fn due_value(signal: F32, path: F32, fade_rate: F32?, limits: Limits) -> F32 {
   if signal <= 0.0 { return 0.0 }
   if signal < limits.noise_floor { return signal }
 
@@ -177,6 +188,30 @@ pub spec fn rising_gain(signal: F32, limits: Limits) -> F32 {
   1.0 + (limits.max_gain - 1.0) * (signal / limits.noise_floor - 1.0)
 }
 
+// A channel is multiplied by its white balance, except where that would be a forbidden boost.
+pub spec fn balanced_value(
+  unbalanced: F32,
+  multiplier: F32,
+  signal: F32,
+  is_measured: Bool,
+  limits: Limits,
+) -> F32 {
+  if multiplier <= 1.0 { return unbalanced * multiplier }
+  if signal < limits.noise_floor or not is_measured { return unbalanced }
+
+  min(unbalanced * multiplier, min(signal * limits.max_gain, F32.max_value()))
+}
+
+pub spec fn is_possible_balance(balance: WhiteBalance) -> Bool {
+  is_possible_multiplier(balance.red)
+    and is_possible_multiplier(balance.green)
+    and is_possible_multiplier(balance.blue)
+}
+
+pub spec fn is_possible_multiplier(multiplier: F32) -> Bool {
+  multiplier.is_finite() and multiplier > 0.0
+}
+
 // What a picture that was fitted has to have done with each of its pixels.
 pub spec fn is_handled(
   before: Rgb,
@@ -185,9 +220,10 @@ pub spec fn is_handled(
   distance: F32,
   water: Water,
   limits: Limits,
+  balance: WhiteBalance,
 ) -> Bool {
   if can_be_corrected(before, distance) {
-    is_safely_corrected(before, after, mark, distance, water, limits)
+    is_safely_corrected(before, after, mark, distance, water, limits, balance)
   } else {
     is_left_alone(before, after, mark, distance)
   }
