@@ -210,7 +210,6 @@ export fn combine(measurements: [Measurement]) -> Water fails BadInput {
   var waters = List<Water>()
   for i, each in measurements {
     invariant identical(waters, measurements[..i].map(done => unexposed_water(done)))
-    invariant every done in measurements[..i] { can_unexpose(done) }
 
     waters.push(each.water.without_exposure(each.exposure) else fail :bad_exposure)
   }

@@ -15,8 +15,6 @@ proof fn splits_at(at: Int, by_value: [Estimate], cap: Int) {
 
   // All the weight up to and including `at` is at or below the number.
   prove every each in by_value[..at + 1] { each.value <= number }
-  prove by_value[at + 1..].sum(each => if each.value <= number { cut_weight(each, cap) } else { 0 })
-    >= 0
 
   // None from `at` on is below it.
   prove every each in by_value[at..] { each.value >= number }
