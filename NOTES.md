@@ -56,7 +56,7 @@ or signal (4, 7 to 9, and 11 to 13) govern only the calls that fit, which are `r
 - Only the water between the camera and the reef is measured. The tool chooses the white balance, which
   takes out the daylight's cast.
 - The balance comes after the gain. So dimming a channel never clears its mark, and the gain's gradual
-  rise above the noise floor doesn't hold a multiplier back.
+  rise above the noise floor doesn't hold a multiplier back. Rule 7's errors are before the balance too.
 - The callers take `--white-balance` only as their first argument. With no value after it, they exit with 1.
 - Bright results aren't clipped to 1.
 - A pixel with a NaN or an infinity in its color is left out of the fit, and stays untouched.

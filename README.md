@@ -47,8 +47,9 @@ bool restore(std::vector<reefcolor_Rgb> &pixels, const std::vector<float> &meter
 | Setting | Default | Meaning |
 |-|-|-|
 | `noise_floor` | 0.004 | The least signal that isn't noise: about three standard deviations of the camera's noise, on the pixels' scale |
-| `max_gain` | 10 | The limit: the most that any channel is multiplied by |
+| `max_gain` | 10 | The limit: the most that any channel is multiplied by, its white balance included |
 | `min_span` | 1 | The least distance that the scene has to span, in the map's unit |
+| `white_balance` | 1, 1, 1 | What the restored `red`, `green` and `blue` are multiplied by, as "White balance" below says |
 
 A distance is unknown unless it's positive and finite. Mark open water as unknown, since the fit only
 recognizes it if the map puts it far behind the reef, at 200 m or so. The call fails if
@@ -60,7 +61,7 @@ A pixel's byte in the mask is 0 if it was fully corrected. Otherwise it has thes
 | Bits | Name, after `reefcolor_` | Meaning |
 |-|-|-|
 | 1, 2, 4 | `red_unrecoverable`, `green_…`, `blue_…` | Without its veil the channel is below the noise floor, so it wasn't boosted. Deep shadows have these too |
-| 8, 16, 32 | `red_undercorrected`, `green_…`, `blue_…` | The channel needed more gain than it could safely have, or its fading couldn't be measured, or the pixel is beyond the fit's reach |
+| 8, 16, 32 | `red_undercorrected`, `green_…`, `blue_…` | The channel needed more gain or white balance than it could safely have, or its fading couldn't be measured, or the pixel is beyond the fit's reach |
 | 64 | `unknown_distance` | The pixel has no distance |
 | 128 | `untouched` | The pixel is exactly as it was |
 
@@ -71,6 +72,33 @@ reach, since the veil there is only a guess.
 A 24-megapixel picture takes 0.2 to 0.4 s on one core with AVX2, and about 10 MB besides your buffers.
 The library keeps no state, so threads can restore different pictures at once. It aborts the process
 if the buffers overlap or memory runs out.
+
+## White balance
+
+Daylight loses much of its red on the way down, so a deep reef is still blue-green once it's restored.
+To take that cast out, set `settings.white_balance = {2, 1, 0.5f}`, or give either caller this option
+before its other arguments:
+
+    dist/restore_photo --white-balance 2,1,0.5 dist/reef.pfm dist/distances.pfm dist/restored.pfm dist/mask.pgm
+
+To get the numbers, photograph a gray slate close up at the reef's depth, restore that picture with the
+default balance, and read the slate's color (r, g, b) where its mask is 0. The balance is then g/r, 1, g/b.
+
+Each channel of a corrected pixel is multiplied by its number, and bright results aren't clipped. Pixels
+that are untouched keep their cast. One below 1 dims its channel. **One above 1 is a boost, and the rules
+on boosts hold:**
+- A channel that's below the noise floor, or has no measured fading, isn't brightened.
+- Any other stops where its gain times its multiplier reaches `max_gain`, and is then marked
+  undercorrected. If red fades at a rate of 0.4, a multiplier of 4 has it marked from 2.3 m on, where it
+  would have been from 5.8 m.
+
+To have nothing held back, divide all three numbers by the greatest, which gives the same hues in a darker
+picture. A multiplier scales its channel's noise and error too, and the errors below are without one.
+
+A multiplier that isn't positive and finite is refused as `reefcolor_BadInput_bad_white_balance`, after the
+sizes and the other settings. So start from `reefcolor_default_settings()`, since settings that leave the
+balance out have zeros there. If the option's value isn't three such numbers between commas, a caller says
+so, writes nothing and exits with 1.
 
 ## One water for a whole dive
 
@@ -106,7 +134,8 @@ It prints what became of each picture, and the dive's water at an exposure of 1:
 Each line of the list has a photograph, its map, its exposure, the restored picture and the mask,
 separated by tabs. Paths start from the folder that you run it in. An exposure of 2 doubles every pixel.
 The caller uses the default settings, and holds one picture at a time. A picture that's left alone is
-saved as it was, with its mask.
+saved as it was, with its mask. `dist/restore_dive --white-balance 2,1,0.5 dist/dive.txt` uses that balance
+for every picture.
 
 It writes nothing and exits with 1 if a line or an input is bad, fewer than three pictures give a water,
 or an output would replace the list, any input or another output. If a write fails later, as on a full
@@ -241,23 +270,31 @@ it too, and so can one that's dim, far or sparsely mapped, though it clears the 
 
 These are proved of `restore`, for every input:
 - A pixel of unknown distance is unchanged, and is marked so unless the call is refused.
-- Each corrected channel has exactly this value. It loses the veil that the formula above gives for
-  the fitted water, and stops at black. If it's then at or above the noise floor, and its fading was
-  measured, it gets the gain that the fading calls for, up to what's allowed. That rises evenly from
-  1 at the noise floor to `max_gain` at twice the floor. Beyond the reach, the gain is that of a pixel
-  as far short of the reach, down to a distance of 0.
+- Before its white balance, each corrected channel has exactly this value. It loses the veil that the
+  formula above gives for the fitted water, and stops at black. If it's then at or above the noise floor,
+  and its fading was measured, it gets the gain that the fading calls for, up to what's allowed. That
+  rises evenly from 1 at the noise floor to `max_gain` at twice the floor. Beyond the reach, the gain is
+  that of a pixel as far short of the reach, down to a distance of 0.
+- That value is then multiplied by the channel's white balance, so a multiplier of 1 leaves it as it is.
+  One above 1 is left out if the channel is below the noise floor or its fading wasn't measured. Otherwise
+  it stops at `max_gain` times the channel without its veil, or at the greatest float.
 - A channel is marked unrecoverable exactly when it's below the noise floor without that veil, and
   then it comes out no brighter than it went in, or black.
 - Any other is marked undercorrected exactly when its fading wasn't measured, it's beyond the reach,
-  or it didn't get the gain that the fading calls for.
-- A fading never counts as measured unless its rate is above 0.
+  or it didn't get the gain that the fading calls for, or its whole multiplier.
+- A fading never counts as measured unless its rate is above 0. A channel whose fading wasn't measured
+  comes out no brighter than it went in, or black.
 - A corrected channel is finite, isn't negative, and is black or at most `max_gain` times what it was.
 - If no two known distances are apart by both `min_span` and a quarter of the farther one, the picture
   is left alone. One far or near pixel voids that, so a flat wall among other things is only tested.
 - The reason is `too_few_pixels` exactly when fewer than 10,000 pixels have a known distance and a color
   that's finite and not exactly black.
 - A picture that's left alone, for any reason, is unchanged, and its whole mask says so.
-- A call is refused exactly when a size or a setting is wrong, and then nothing changes.
+- A call is refused exactly when a size or a setting is wrong, and then nothing changes. The refusal is
+  `bad_white_balance` exactly when only the balance is wrong, and so is `measure`'s. So is `apply`'s,
+  whatever its water and exposure are.
+- A valid balance never changes the water that's returned, whether the picture is corrected, or the reason
+  why not. That's proved of `measure` and `apply` too.
 - A call ends, and doesn't panic.
 
 These are proved of the calls for a dive, for every input:
@@ -274,10 +311,11 @@ These are proved of the calls for a dive, for every input:
   pixels: its value, its marks, the limit, and no change if its distance is unknown. Noise is judged by the
   veil that was given, so what's noise under a brighter veil may be boosted.
 - `combine` and `apply` are refused exactly for the mistakes above, with the first refusal in that table
-  that applies, and then nothing changes. Which refusal a wrong size or setting gets is only tested.
+  that applies, and then nothing changes. Which refusal a wrong size, `noise_floor`, `max_gain` or
+  `min_span` gets is only tested.
 - Each call ends, and doesn't panic.
 
-proved.stet shows what the gain means for a channel that's above the noise floor:
+proved.stet shows what the gain means for a channel that's above the noise floor, before its white balance:
 - It's never dimmed, and never boosted by more than the fitted fading calls for.
 - Of two at the same distance, the brighter never comes out darker.
 - Within a tenth of the floor it gets at most about a tenth of the limit's extra gain, and from 2.01
@@ -308,7 +346,7 @@ synthetic scenes and not yet on real photographs:
   within 0.02, over bare sand, on a wall, with a sparse map and in dim light. The errors under "The wrong
   water" come from single trials that aren't kept as tests.
 - That applying a reef's own water gives what `restore` does, bit for bit.
-- That the veil and the gain are close to their formulas in double precision.
+- That the veil, the gain and the white balance are close to their formulas in double precision.
 - That a NaN in an unchanged pixel keeps its exact bits, and that the reasons and refusals keep their
   numbers.
 - The C++ callers. test/hosts.sh builds and runs the C++ tests, which are in hosts/cpp/.

@@ -1,5 +1,5 @@
-// What follows from the value that `restore` is proved to give a channel above the noise floor, and
-// from the medians that `combine` is proved to give.
+// What follows from the value that `restore` is proved to give a channel above the noise floor,
+// before its white balance, and from the medians that `combine` is proved to give.
 // These don't repeat the formulas, so they'd catch a slip that's in both the code and the rule.
 
 part proofs/dive
