@@ -268,31 +268,40 @@ it too, and so can one that's dim, far or sparsely mapped, though it clears the 
 
 ## What's proved, and what's tested
 
+**It isn't proved that the colors are right, even where the mask is 0.** The proofs say that a picture is
+corrected for the water that was fitted or given, and would hold if that water or its reach were wrong.
+Noise is judged by that water's veil too. If the veil is too faint, the haze and noise that are left pass for
+signal, and can be boosted and called reliable. REVIEWS.md has pictures where the fit goes wrong.
+
 These are proved of `restore`, for every input:
-- A pixel of unknown distance is unchanged, and is marked so unless the call is refused.
-- Before its white balance, each corrected channel has exactly this value. It loses the veil that the
-  formula above gives for the fitted water, and stops at black. If it's then at or above the noise floor,
-  and its fading was measured, it gets the gain that the fading calls for, up to what's allowed. That
-  rises evenly from 1 at the noise floor to `max_gain` at twice the floor. Beyond the reach, the gain is
-  that of a pixel as far short of the reach, down to a distance of 0.
-- That value is then multiplied by the channel's white balance, so a multiplier of 1 leaves it as it is.
-  One above 1 is left out if the channel is below the noise floor or its fading wasn't measured. Otherwise
-  it stops at `max_gain` times the channel without its veil, or at the greatest float.
-- A channel is marked unrecoverable exactly when it's below the noise floor without that veil, and
-  then it comes out no brighter than it went in, or black.
+- A pixel whose distance is unknown, or whose color isn't finite, is unchanged. Unless the call is refused,
+  it's marked untouched, and the mask says whether its distance is known. In a corrected picture, every other
+  pixel is corrected.
+- Each channel of a corrected pixel has exactly the value that these steps give:
+  1. It loses the veil that the formula above gives, and stops at black.
+  2. If it's still at or above the noise floor, and its fading was measured, it gets the gain that the
+     fading calls for, up to a cap. The cap rises evenly from 1 at the noise floor to `max_gain` at twice
+     the floor. A pixel that's 2 m beyond the reach gets the gain of one that's 2 m short of it, and so on
+     down to no gain.
+  3. It's multiplied by its white balance, so a multiplier of 1 leaves it as it is. One above 1 is skipped
+     if the channel is below the noise floor or its fading wasn't measured. Otherwise it stops where the
+     gain times the multiplier is `max_gain`, or at the greatest float.
+- Such a channel is marked unrecoverable exactly when it's below the noise floor without its veil.
 - Any other is marked undercorrected exactly when its fading wasn't measured, it's beyond the reach,
-  or it didn't get the gain that the fading calls for, or its whole multiplier.
-- A fading never counts as measured unless its rate is above 0. A channel whose fading wasn't measured
-  comes out no brighter than it went in, or black.
+  or it didn't get all of its gain or all of its multiplier.
+- A channel that's unrecoverable, or whose fading wasn't measured, comes out no brighter than it went in,
+  or black.
 - A corrected channel is finite, isn't negative, and is black or at most `max_gain` times what it was.
-- If no two known distances are apart by both `min_span` and a quarter of the farther one, the picture
-  is left alone. One far or near pixel voids that, so a flat wall among other things is only tested.
+- A fading never counts as measured unless its rate is above 0.
+- A flat scene is left alone. That's proved only if the whole map is flat: no two known distances are apart
+  by both `min_span` and a quarter of the farther one. A wall with anything in front or behind is only
+  tested, and a fish with dark markings can get one corrected.
 - The reason is `too_few_pixels` exactly when fewer than 10,000 pixels have a known distance and a color
   that's finite and not exactly black.
 - A picture that's left alone, for any reason, is unchanged, and its whole mask says so.
-- A call is refused exactly when a size or a setting is wrong, and then nothing changes. The refusal is
-  `bad_white_balance` exactly when only the balance is wrong, and so is `measure`'s. So is `apply`'s,
-  whatever its water and exposure are.
+- A call is refused exactly when a size or a setting is wrong, and then nothing changes.
+- The refusal is `bad_white_balance` exactly when the balance is wrong, and the sizes and the other settings
+  are right. That's proved of `measure` and `apply` too.
 - A valid balance never changes the water that's returned, whether the picture is corrected, or the reason
   why not. That's proved of `measure` and `apply` too.
 - A call ends, and doesn't panic.
@@ -301,44 +310,45 @@ These are proved of the calls for a dive, for every input:
 - `measure` is refused exactly when a size or a setting is wrong. Whenever `restore` isn't refused,
   `measure` returns the same water or reason. It has no way to change the picture.
 - Each number that `combine` returns is the weighted median above, with no rounding in the weights, and a
-  fading is unmeasured exactly when fewer than three waters measured it. The weights are read from the
-  reaches' bits, and that those give the reaches' values is only tested.
+  fading is unmeasured exactly when fewer than three waters measured it. Turning a reach into its weight
+  is only tested.
 - Whichever water is left out, each combined number lies within those of the others, at an exposure of 1.
-  The waters' order changes no number.
+  The waters' order changes no number. A water that's given twice counts as two, and so can decide a dive.
 - `apply` gives `wrong_water` exactly when the rule above says so. The picture is then unchanged, and its
   whole mask says so.
 - It corrects any other picture, and whatever the water is, each pixel keeps the rules for `restore`'s
-  pixels: its value, its marks, the limit, and no change if its distance is unknown. Noise is judged by the
-  veil that was given, so what's noise under a brighter veil may be boosted.
+  pixels: its value, its marks, the limit, and no change if its distance is unknown.
 - `combine` and `apply` are refused exactly for the mistakes above, with the first refusal in that table
   that applies, and then nothing changes. Which refusal a wrong size, `noise_floor`, `max_gain` or
   `min_span` gets is only tested.
 - Each call ends, and doesn't panic.
 
-proved.stet shows what the gain means for a channel that's above the noise floor, before its white balance:
-- It's never dimmed, and never boosted by more than the fitted fading calls for.
-- Of two at the same distance, the brighter never comes out darker.
-- Within a tenth of the floor it gets at most about a tenth of the limit's extra gain, and from 2.01
-  times the floor only the limit holds it back. These two are proved for a floor from 1e-12 to 1e12,
-  values up to 1e12, and a limit up to a million.
+These are proved of the gain in step 2, for a channel that's above the noise floor and within the reach, and
+whose fading was measured. The white balance comes afterward, and may dim or brighten it further.
+- The gain is at least 1, and never more than the fading calls for.
+- Of two pixels at the same distance, the brighter never comes out darker.
+- Noise that only just clears the floor gets little gain. Up to 1.1 times the floor, the gain goes at most
+  about a tenth of the way from 1 to `max_gain`.
+- From 2.01 times the floor, only `max_gain` holds the gain back.
 
-The proofs stop at the fit. They say that the picture is corrected for the water that `restore`
-returns, and would hold if that water or its reach were wrong, or if every picture were left alone. They
-also take Stet's `exp` as it is. Noise is judged by the fitted veil, so beyond the reach a channel that
-holds only noise may be marked undercorrected, and not unrecoverable. These are only tested, on
-synthetic scenes and not yet on real photographs:
+The last two are proved for a floor from 1e-12 to 1e12, values up to 1e12, and a `max_gain` up to a million.
+
+The proofs take Stet's `exp` as it is, and would hold if `restore` left every picture alone. These are only
+tested, on synthetic scenes and not yet on real photographs:
 - That a scene with enough distance and shadows is corrected at all, that the fitted veil and fading
   are close to the truth, and so that the colors are right. Tests draw the water, the floor, the seed
   and shadows that reflect up to 0.05. They check the color and the mask of fish at 25 distances, for
   the first and the fourth row of the table above, and allow 0.05 over sand. The other rows come from
   trials that aren't kept as tests.
 - That a fish up to 30 m behind a floor of sand is right or marked, and that its noise isn't boosted.
-- That open water from 200 m on, and black padding, don't spoil the fit.
+- That open water from 200 m on, and padding that's exactly black, don't spoil the fit. Padding that's only
+  nearly black can spoil it, even on 1% of the pixels.
 - Finding that there are too few shadows. A test draws sand and coral with shadows at any stretch of
   distance, and expects each picture to be left alone or to get its colors back, as far as that table
   says.
 - Finding that a picture or a channel is too faint. What then happens to it is proved above. Tests draw
-  sand on each side of both limits, with each channel as the weakest, and a fish of any size in front.
+  sand on each side of both limits, with each channel as the weakest, and a plain fish of any size in front.
+  One with dark markings can get a faint picture or channel through.
 - Where the reach ends, and that murky open water at 30 m doesn't stretch it.
 - That the fit uses the caller's settings, on any scale, and ignores pixels that can't be corrected.
 - The other reasons for leaving a picture alone.
