@@ -1343,3 +1343,79 @@ test "nor red whose fading couldn't be measured" {
   expect restored(photo).water().red.fade_rate is none
   expect restored(photo, with_balance(4.0, 1.0, 1.0)) == restored(photo)
 }
+
+// Returns an orange fish at each meter from 1 to 12 m, and then the photograph.
+fn Scene.with_orange_fish(self, photo: Photo) -> Photo {
+  var all = @fish(1.0)
+  for meters in 2..=12 { all = all.followed_by(@fish(F64(meters))) }
+  all.followed_by(photo)
+}
+
+// `result` is of `Scene.with_orange_fish`. Each fish is right or marked, and that at 2 m is
+// unmarked.
+fn expect_right(result: Restored) {
+  expect result.mask[1] == 0
+  for i in 0..12 {
+    for channel in Channel.all {
+      if result.is_reliable(i, channel) {
+        expect result.pixels[i].get(channel).is_near(scenes.orange.get(channel), 0.08)
+      }
+    }
+  }
+}
+
+fn Scene.sunlit_water(self, dimmest: F64, brightest: F64) -> Photo {
+  @open_water(200.0, 200.0, brightest - dimmest, dimmest)
+}
+
+fn Scene.water_with_diver(self) -> Photo { @with_diver(@sunlit_water(1.0, 1.0), percent: 3) }
+
+const garden_wall = Scene { ..garden, nearest: 4.7, farthest: 5.3 }
+
+test "a wall is left alone, though the open water behind it is uneven or holds a diver" {
+  scene = Scene { ..garden_wall, sea: each(lagoon, clear_water), seed: each(0..10) }
+  for water in [
+    scene.sunlit_water(0.8, 1.2),
+    scene.sunlit_water(1.0, 1.5),
+    scene.water_with_diver(),
+  ] {
+    photo = scene.photograph().followed_by(water)
+    expect_left_alone(photo, :too_little_distance)
+    expect measured(photo) == :too_little_distance
+  }
+}
+
+test "so two such pictures don't spoil a dive of 20 good ones" {
+  seed = 100 * each(0..10)
+  var outcomes = List.filled_by(20, i => measured(Scene { ..garden, seed: seed + i }.photograph()))
+  for i in 20..22 {
+    scene = Scene { ..garden_wall, seed: seed + i }
+    outcomes.push(measured(scene.photograph().followed_by(scene.sunlit_water(1.0, 1.5))))
+  }
+
+  dive = outcomes.filter_map(outcome => {
+    if outcome is :restored(water) { Measurement { water, exposure: 1.0 } } else { none }
+  })
+
+  result = applied(garden.fish(4.0), combine(dive))
+  expect result.mask == [0]
+  for channel in Channel.all {
+    expect result.pixels[0].get(channel).is_near(scenes.orange.get(channel), 0.02)
+  }
+}
+
+test "a reef is corrected, though the open water behind it is uneven" {
+  scene = Scene { ..garden, sea: each(lagoon, clear_water), seed: each(0..10) }
+  photo = scene.photograph().followed_by(scene.sunlit_water(0.78, 1.22))
+  result = restored(scene.with_orange_fish(photo))
+  expect_right(result)
+  expect result.water().reach < 25.0
+}
+
+test "a diver in the open water doesn't stretch the reach" {
+  scene = Scene { ..garden, farthest: 8.0, seed: each(0..10) }
+  photo = scene.photograph().followed_by(scene.water_with_diver())
+  result = restored(scene.fish(20.0).followed_by(photo))
+  expect result.water().reach < 15.0
+  expect not Channel.all.any(channel => result.is_reliable(0, channel))
+}

@@ -207,6 +207,26 @@ pub fn Scene.open_water(
   photo
 }
 
+// Puts a dark diver, who is truly at 10 m, in this many of each 100 pixels. The map misses them.
+pub fn Scene.with_diver(self, take photo: Photo, percent: Size) -> Photo {
+  diver = @surface(0.02, 10.0, photo.pixels.size)
+  for i, edit color in photo.pixels {
+    if i % 100 < percent { color = diver[i] }
+  }
+
+  photo
+}
+
+// Returns `count` pixels of a gray surface at this distance.
+pub fn Scene.surface(self, gray: F64, distance: F64, count: Size) -> List<Rgb> {
+  var rng = random.new(@seed + 2)
+  List.filled_by(count, _ => Rgb {
+    red: F32(@light * @sea.red.seen(gray, distance) + @noise * rng.normal()),
+    green: F32(@light * @sea.green.seen(gray, distance) + @noise * rng.normal()),
+    blue: F32(@light * @sea.blue.seen(gray, distance) + @noise * rng.normal()),
+  })
+}
+
 // Returns how much of the light of typical sand reaches the camera from this distance.
 pub fn Scene.sand_signal(self, channel: Channel, distance: F64) -> F64 {
   color = [sand_color.0, sand_color.1, sand_color.2][Int(channel)]
