@@ -1419,3 +1419,40 @@ test "a diver in the open water doesn't stretch the reach" {
   expect result.water().reach < 15.0
   expect not Channel.all.any(channel => result.is_reliable(0, channel))
 }
+
+// Open water whose brightness varies by up to a half, and of which up to a tenth is a diver.
+data Blue { backdrop: Backdrop, sunlight: Tenths, is_centered: Bool, diver_percent: Tenths }
+
+fn Blue.behind(self, scene: Scene) -> Photo {
+  sunlight = F64(@sunlight) / 20.0
+  dimmest = if @is_centered { 1.0 - sunlight / 2.0 } else { 1.0 }
+  water = scene.open_water(@backdrop.nearest, @backdrop.farthest, sunlight, dimmest)
+  scene.with_diver(water, @diver_percent)
+}
+
+test "no open water makes a wall deep enough, or a dim reef bright enough" (
+  patch: Patch,
+  blue: Blue,
+  start: Tenths,
+) {
+  nearest = 2.0 + F64(start)
+  scene = each(patch.scene(nearest, nearest + 0.6), Scene {
+    ..patch.scene(nearest, nearest + 6.0),
+    light: 0.05,
+  })
+
+  expect measured(scene.photograph().followed_by(blue.behind(scene))) is not :restored(_)
+}
+
+test "no open water changes a reef's colors or its reach" (
+  patch: Patch,
+  blue: Blue,
+  start: Tenths,
+  depth: Tenths,
+) {
+  nearest = 1.0 + F64(start) / 2.0
+  scene = patch.scene(nearest, nearest + 2.5 + F64(depth))
+  result = restored(scene.photograph_with_fish().followed_by(blue.behind(scene)))
+  expect_fish_restored(scene, result)
+  expect scene.farthest < F64(result.water().reach) < 2.0 * scene.farthest
+}
