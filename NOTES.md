@@ -63,8 +63,8 @@ or signal (4, 7 to 9, and 11 to 13) govern only the calls that fit, which are `r
 - A pixel that's exactly black in all three channels is taken for padding, and left out of the fit.
 - The nearest and the farthest 2% of the pixels don't count toward the span or the fit, but they
   are corrected, as far as the fit reaches.
-- Open water that the map gives a distance is left out of the fit. That's whatever lies behind a gap, at
-  least twice as far as the range before it, if it has little contrast and the veil there is complete.
+- Open water that the map gives a distance is left out of the fit, by the rule in README.md. If what's in
+  front of it spans too little, the reason is `too_little_distance`.
 - The picture is also left alone if it spans less than a quarter of its farthest distance, has fewer
   than three ranges, or has no channel above the noise floor at two ranges half of `min_span` apart.
   A range holds at least 100 sampled pixels, and is at least 3% deep.

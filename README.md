@@ -185,6 +185,20 @@ the mask**:
 Nothing beyond the reach is checked, though it's all marked. So start a new dive when the water or the
 daylight changes.
 
+## What counts as reef
+
+The input can't always settle that, so the calls that fit have one simple rule for each thing that isn't reef.
+
+### Open water
+
+**Whatever is at least twice as far as the range before it is open water, if the shadows in front show that the
+veil is complete there.** It's left out of the fit, the span and the reach. If it has contrast, from uneven
+light or a diver, it also has to be four times as far, and have the same hue at its nearest and its farthest.
+
+The rule misses open water that the map puts too near for the veil to be complete, such as at 60 m in clear
+water, or that has no shadows in front of it. If that's uneven, it can stretch the reach, or get a picture
+corrected **with no warning in the mask**. So give open water an unknown distance if you can.
+
 ## Too sparse or too faint
 
 Such input can't settle the true colors, so the calls that fit have one simple rule for each kind.

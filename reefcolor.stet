@@ -17,7 +17,7 @@ import ./rules {
 }
 import ./samples
 import ./shadows
-import ./sight
+import ./sight { spans_enough }
 import ./veil
 import ./water { Water, WaterChannel }
 import ./white_balance { WhiteBalance }
@@ -312,7 +312,7 @@ fn fit_water(pixels: [Rgb], distances: [F32], noise_floor: F32, min_span: F32) -
 
   all_ranges = bands.split(kept, noise_floor)
   ranges = sight.before_open_water(all_ranges)
-  if ranges.size < min_bands { return :too_little_distance }
+  if ranges.size < min_bands or not sight.are_deep(ranges, min_span) { return :too_little_distance }
 
   first_fit = fit_bands(ranges, noise_floor, min_span) else return :too_little_signal
   shaded = shadows.shaded_bands(kept, ranges, first_fit, noise_floor) else return :too_few_shadows
@@ -330,13 +330,6 @@ fn fit_water(pixels: [Rgb], distances: [F32], noise_floor: F32, min_span: F32) -
   }
 
   if shaded.size < ranges.size { :too_few_shadows } else { :too_little_distance }
-}
-
-// The fading that's seen across the scene has to be carried all the way back to the camera, which
-// multiplies its error. So a far scene needs a longer span than a near one.
-fn spans_enough(nearest: F32, farthest: F32, min_span: F32) -> Bool {
-  span = farthest - nearest
-  span >= min_span and span >= farthest / 4.0
 }
 
 // Returns none if no channel's fading can be measured. The water isn't yet trusted at any distance.

@@ -1,13 +1,20 @@
 // Decides over which distances the reef itself was seen.
 
 import ./bands { Band, brightness }
+import ./picture { Channel }
 import ./samples { Sample }
 
 // Open water lies behind a gap, at least this many times as far as the range before it.
 const min_gap_ratio: F32 = 2.0
 
-// Open water's typical pixel is at most this many times as bright as its darkest.
-const max_open_water_contrast: F32 = 1.2
+// If it has contrast, it has to be this many times as far.
+const min_uneven_gap_ratio: F32 = 4.0
+
+// A range has contrast if its typical pixel is over this many times as bright as its darkest.
+const max_even_contrast: F32 = 1.2
+
+// From open water's nearest range to its farthest, no channel's share of the light changes by more.
+const max_hue_change: F32 = 0.01
 
 // A shadow is at most this many times as bright as open water, if it's pale with haze.
 const max_shadow_brightness: F32 = 1.05
@@ -16,17 +23,39 @@ const max_shadow_brightness: F32 = 1.05
 // light fades about as quickly as the veil grows, so next to none of it is left.
 const complete_veil: F32 = 8.0
 
+// The fading that's seen across the scene has to be carried all the way back to the camera, which
+// multiplies its error. So a far scene needs a longer span than a near one.
+pub fn spans_enough(nearest: F32, farthest: F32, min_span: F32) -> Bool {
+  span = farthest - nearest
+  span >= min_span and span >= farthest / 4.0
+}
+
+// Whether the bands span enough. Their distances are medians, so they go on a little past them.
+pub fn are_deep(nearest_first: [Band], min_span: F32) -> Bool {
+  require nearest_first.size > 0
+
+  spans_enough(
+    nearest_first[0].typical.distance / bands.min_depth,
+    nearest_first[nearest_first.size - 1].typical.distance * bands.min_depth,
+    min_span,
+  )
+}
+
 // Returns the bands that are nearer than open water. Sunlight gives that lighter and darker pixels,
 // which would pass for a reef that never fades.
 pub fn before_open_water(nearest_first: [Band]) -> [Band] {
   for i in 1..nearest_first.size {
-    gap_end = min_gap_ratio * nearest_first[i - 1].typical.distance
-    if nearest_first[i].typical.distance < gap_end { continue }
+    (before, after) = (nearest_first[i - 1].typical.distance, nearest_first[i].typical.distance)
+    if after < min_gap_ratio * before { continue }
 
     // The first band behind a gap may also hold the last few samples before it. So it's judged only
-    // if there's no other, and if those aren't its darkest.
+    // if there's no other.
     behind = nearest_first[min(i + 1, nearest_first.size - 1)..]
-    if behind.any(band => band.darkest.distance >= gap_end and has_contrast(band)) { continue }
+
+    // A dim fish can pass for pale shadows, so the veil alone can't tell. Nor can contrast, which
+    // sunlight or a diver gives to open water too.
+    may_be_reef = after < min_uneven_gap_ratio * before or changes_hue(behind)
+    if may_be_reef and behind.any(has_contrast) { continue }
     if is_veil_complete_at(behind[0].typical, nearest_first[..i]) { return nearest_first[..i] }
   }
 
@@ -34,7 +63,18 @@ pub fn before_open_water(nearest_first: [Band]) -> [Band] {
 }
 
 fn has_contrast(band: Band) -> Bool {
-  brightness(band.typical) > max_open_water_contrast * brightness(band.darkest)
+  brightness(band.typical) > max_even_contrast * brightness(band.darkest)
+}
+
+// A reef loses one color before another, while open water is only lighter or darker.
+fn changes_hue(nearest_first: [Band]) -> Bool {
+  require nearest_first.size > 0
+
+  (near, far) = (nearest_first[0].typical, nearest_first[nearest_first.size - 1].typical)
+  Channel.all.any(channel => {
+    change = near.color.get(channel) / brightness(near) - far.color.get(channel) / brightness(far)
+    change.abs() > max_hue_change
+  })
 }
 
 // Whether most shadows in front are as pale as they'd be under a veil that's complete at `far`.

@@ -21,3 +21,20 @@ test "open water is left out if it's at least twice as far as the range before i
   all = reef + [Band { sample_count: 500, typical: haze, darkest: haze }]
   expect before_open_water(all).size == kept_count
 }
+
+fn range_at(distance: F32, typical: F32 = 0.5, darkest: F32 = 0.25) -> Band {
+  Band { sample_count: 500, typical: gray(typical, distance), darkest: gray(darkest, distance) }
+}
+
+test "what has contrast is open water too, unless its hue changes with distance" {
+  (red, kept_count) = each((F32(0.25), 1), (F32(0.24), 1), (F32(0.23), 4))
+  var farthest = range_at(400.0, 0.25, 0.1)
+  farthest.typical.color.red = red
+  all = [range_at(5.0), range_at(200.0, 0.3, 0.1), range_at(300.0, 0.3, 0.1), farthest]
+  expect before_open_water(all).size == kept_count
+}
+
+test "or it's less than four times as far as the range before it" {
+  (distance, kept_count) = each((F32(19.9), 2), (F32(20), 1))
+  expect before_open_water([range_at(5.0), range_at(distance, 0.25, 0.1)]).size == kept_count
+}
