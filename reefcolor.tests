@@ -1456,3 +1456,37 @@ test "no open water changes a reef's colors or its reach" (
   expect_fish_restored(scene, result)
   expect scene.farthest < F64(result.water().reach) < 2.0 * scene.farthest
 }
+
+// Puts the same pixel of `others` in place of one in every `step`. The map stays as it was.
+fn Photo.mixed_with(self, others: [Rgb], step: Int) -> Photo {
+  var photo = copy self
+  for i in 0..photo.pixels.size by step { photo.pixels[i] = others[i] }
+  photo
+}
+
+fn Scene.with_near_black(self, step: Int) -> Photo {
+  @photograph().mixed_with(@surface(0.0, 0.3, @size), step)
+}
+
+fn Scene.with_border(self, value: F32, step: Int) -> Photo {
+  @photograph().mixed_with(List.filled(@size, Rgb { red: value, green: value, blue: value }), step)
+}
+
+test "a few nearly black pixels get a picture left alone, and not corrected with its haze left in" {
+  scene = Scene { ..garden, sea: each(lagoon, clear_water, river_mouth), seed: each(0..10) }
+  for photo in [
+    scene.with_near_black(100),
+    scene.with_border(0.001, 100),
+    scene.with_border(0.001, 20),
+  ] {
+    expect_left_alone(photo, :too_few_shadows)
+    expect measured(photo) == :too_few_shadows
+  }
+}
+
+test "fewer of them, or ones that are exactly black, do no harm" {
+  scene = Scene { ..garden, sea: each(lagoon, clear_water, river_mouth), seed: each(0..10) }
+  for photo in [scene.with_near_black(150), scene.with_border(0.0, 20)] {
+    expect_right(restored(scene.with_orange_fish(photo)))
+  }
+}

@@ -174,6 +174,18 @@ void a_flat_scene_is_left_alone() {
   for (uint8_t mark : out.mask) EXPECT(mark == reefcolor_untouched);
 }
 
+void a_nearly_black_border_is_not_taken_for_shadows() {
+  Photo photo = photograph_reef(900, 600);
+  for (size_t i = 0; i < photo.pixels.size(); i++) {
+    if (i % 900 < 9) photo.pixels[i] = {0.001f, 0.001f, 0.001f};
+  }
+
+  const Restored out = restore(photo);
+  EXPECT(out.ended(reefcolor_Outcome_too_few_shadows));
+  EXPECT(same_bits(out.pixels, photo.pixels));
+  for (uint8_t mark : out.mask) EXPECT(mark & reefcolor_untouched);
+}
+
 void an_empty_picture_is_left_alone() { EXPECT(restore(Photo{}).ended(reefcolor_Outcome_too_few_pixels)); }
 
 void a_mistake_in_the_call_is_returned() {
@@ -262,6 +274,7 @@ int main() {
   random_bits_break_no_rule(reefcolor_default_settings());
   random_bits_break_no_rule(with_balance(3e38f, 4, 1e-44f));
   a_flat_scene_is_left_alone();
+  a_nearly_black_border_is_not_taken_for_shadows();
   an_empty_picture_is_left_alone();
   a_mistake_in_the_call_is_returned();
   measuring_changes_nothing();
