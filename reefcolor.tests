@@ -1490,3 +1490,26 @@ test "fewer of them, or ones that are exactly black, do no harm" {
     expect_right(restored(scene.with_orange_fish(photo)))
   }
 }
+
+// A border with a black level of up to 0.02, or a black surface up to half a meter from the camera.
+type Blot = border(Tenths) | surface(Tenths)
+
+type BlotStep = Int where 3 <= it <= 200
+
+test "however many pixels are nearly black, a picture is corrected properly or left alone" (
+  survey: Survey,
+  blot: Blot,
+  step: BlotStep,
+) {
+  scene = survey.scene(:everywhere)
+  blots = match blot {
+    :border(tenths) => {
+      value = F32(tenths) / 500.0
+      List.filled(scene.size, Rgb { red: value, green: value, blue: value })
+    }
+    :surface(tenths) => scene.surface(0.0, F64(tenths) / 20.0, scene.size)
+  }
+
+  result = restored(scene.school().followed_by(scene.photograph().mixed_with(blots, step)))
+  if result.outcome != :too_few_shadows { expect_fish_restored(scene, result, 0.08) }
+}
