@@ -75,7 +75,7 @@ or signal (4, 7 to 9, and 11 to 13) govern only the calls that fit, which are `r
   and nor does bright, bare sand.
 - Too few shadows is the reason only if no other applies, apart from rule 11. It's also given if the
   ranges that are left, without those that lack shadows, are fewer than three, span too little, or are
-  too faint to show any fading.
+  too faint to show any fading, and if the darkest pixels are nearly black by the rule in README.md.
 - If only some channels are too faint to fit, they lose their veil, get no gain, and are marked. So
   does any channel that doesn't seem to fade, because the floor is paler far away.
 - The fading is measured from the lit floor against its shadows, so how much of a range is in shadow

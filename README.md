@@ -199,6 +199,17 @@ The rule misses open water that the map puts too near for the veil to be complet
 water, or that has no shadows in front of it. If that's uneven, it can stretch the reach, or get a picture
 corrected **with no warning in the mask**. So give open water an unknown distance if you can.
 
+### Nearly black pixels
+
+**Shadows get paler with distance.** From half the distance of the farthest lit floor to all of it, the fitted
+veil has to grow by a 150th of that floor's own light, unless it's already as bright as that light. Otherwise
+the darkest pixels aren't shadows, and the picture is left alone as `reefcolor_Outcome_too_few_shadows`. That
+happens once about 1% of the pixels are nearly black, as in a border with a black level. To get such a picture
+corrected, give them an unknown distance, or make them exactly 0.
+
+The rule also leaves alone water that has next to no veil. It misses dark pixels that happen to be paler at
+far ranges, as some mixtures of wrong distances are. Then the haze stays in, **with no warning in the mask**.
+
 ## Too sparse or too faint
 
 Such input can't settle the true colors, so the calls that fit have one simple rule for each kind.

@@ -67,7 +67,8 @@ pub type Outcome =
   // applies, but the lit floor without its veil is nowhere ten times the noise floor.
   | too_little_signal
   // Over a fifth of the visible distance has no shadows that match the fitted veil, so the veil
-  // can't be told from the sea floor. Only the test for ten times the noise floor comes later.
+  // can't be told from the sea floor. Or else the darkest pixels are nearly black at every range,
+  // so they aren't shadows. Only the test for ten times the noise floor comes later.
   | too_few_shadows
   // Over 3% of the usable pixels within the reach are below three quarters of their veil, less the
   // noise floor, in some channel. Only `apply` gives this reason, and it gives no other.
@@ -323,6 +324,7 @@ fn fit_water(pixels: [Rgb], distances: [F32], noise_floor: F32, min_span: F32) -
   water = fit_bands(shaded, noise_floor, min_span) else return :too_few_shadows
   if sight.reef_extent(shaded) is some(reef)
       and spans_enough(reef.nearest, reef.farthest, min_span) {
+    if not shadows.pale_with_distance(shaded, water) { return :too_few_shadows }
     if not faintness.is_bright_enough(shaded, water, noise_floor) { return :too_little_signal }
 
     measured = faintness.without_faint_fading(shaded, water, noise_floor)

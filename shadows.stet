@@ -4,7 +4,7 @@
 // show nothing but the veil. Bare sand loses red with distance while a veil only grows, so no veil
 // runs through it in all three channels. Being pale says nothing, since murky shadows are pale too.
 
-import ./bands { Band }
+import ./bands { Band, brightness }
 import ./picture { Channel, Rgb }
 import ./samples { Sample }
 import ./water { Water }
@@ -17,6 +17,10 @@ const samples_per_shadow = 200
 
 // The share of the visible distance that has to have shadows.
 const min_share = 0.8
+
+// Over the far half of the distance, a faint veil grows by at least one part in this many of the
+// lit floor's light. That's several times what noise does to a level that's really flat.
+const light_per_growth: F32 = 150.0
 
 // Returns the bands without those that lack shadows, or none if too much of the scene does. Those
 // that have shadows are measured again, apart from them.
@@ -60,6 +64,21 @@ pub fn shaded_bands(
   }
 
   if shaded >= min_share * visible { kept } else { none }
+}
+
+// Whether the shadows get paler with distance. Pixels that are nearly black at every range, as in a
+// border, fit a faint veil that's complete at once. A bright veil may really be complete.
+// `shaded` is what `shaded_bands` returned, and `water` was fitted to those.
+pub fn pale_with_distance(shaded: [Band], water: Water) -> Bool {
+  farthest = shaded.last_where(band => band.is_darkest_shadow) else return false
+  haze = veil_brightness(water, farthest.typical.distance)
+  growth = haze - veil_brightness(water, farthest.typical.distance / 2.0)
+  floor_light = brightness(farthest.typical) - haze
+  haze >= floor_light or growth >= floor_light / light_per_growth
+}
+
+fn veil_brightness(water: Water, distance: F32) -> F32 {
+  water.red.veil.at(distance) + water.green.veil.at(distance) + water.blue.veil.at(distance)
 }
 
 // Returns a band's depth as a share of its distance, with the least that a band has as 1. It's more

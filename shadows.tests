@@ -104,3 +104,25 @@ test "ranges that show only haze are kept, and count neither way" {
 test "a range that's darker than the veil isn't haze" {
   expect kept_of([shaded, Range { dark_count: 0, rest: gray(0.1) }]) is none
 }
+
+// The lit floor's own light is 0.75 at 10 m, and the veil there is `level * (1 - exp(-10 * rate))`.
+fn pales(level: F32, rate: F32) -> Bool {
+  channel = WaterChannel { ..haze, veil: Veil { level, rate } }
+  darkest = Sample { color: gray(channel.veil.at(10.0)), distance: 10.0 }
+  typical = Sample { ..darkest, color: gray(darkest.color.red + 0.75) }
+  pale_with_distance(
+    [Band { sample_count: 400, typical, darkest, is_darkest_shadow: true }],
+    Water { ..sea, red: channel, green: channel, blue: channel },
+  )
+}
+
+test "over the far half of the distance, a veil has to grow by a 150th of the floor's light" {
+  // At this rate it grows by a quarter of its level, from 5 m to 10 m.
+  expect pales(0.0201, 0.138629)
+  expect not pales(0.0199, 0.138629)
+}
+
+test "unless it's as bright as that light" {
+  expect pales(0.75, 100.0)
+  expect not pales(each(F32(0), 0.74), 100.0)
+}

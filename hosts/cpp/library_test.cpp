@@ -148,7 +148,15 @@ void random_bits_break_no_rule(const reefcolor_Settings &settings) {
     photo.distances.push_back(any_float());
   }
 
-  const Restored out = restore(photo, settings);
+  // The darkest of them are nearly black at every range.
+  const Restored fitted = restore(photo, settings);
+  EXPECT(fitted.ended(reefcolor_Outcome_too_few_shadows) && same_bits(fitted.pixels, photo.pixels));
+  std::printf("random bits took %.0f ms\n", fitted.seconds * 1000);
+
+  // Among enough bright pixels, a given water corrects them.
+  photo.pixels.resize(5'000'000, fish_color);
+  photo.distances.resize(photo.pixels.size(), 1);
+  const Restored out = apply(photo, lagoon, settings);
   EXPECT(out.ended(reefcolor_Outcome_restored));
   for (size_t i = 0; i < photo.pixels.size(); i++) {
     const reefcolor_Rgb &before = photo.pixels[i], &after = out.pixels[i];
@@ -160,8 +168,6 @@ void random_bits_break_no_rule(const reefcolor_Settings &settings) {
       expect_channel_unharmed(before.blue, after.blue, out.mask[i] & reefcolor_blue_unrecoverable);
     }
   }
-
-  std::printf("random bits took %.0f ms\n", out.seconds * 1000);
 }
 
 void a_flat_scene_is_left_alone() {
