@@ -1513,3 +1513,42 @@ test "however many pixels are nearly black, a picture is corrected properly or l
   result = restored(scene.school().followed_by(scene.photograph().mixed_with(blots, step)))
   if result.outcome != :too_few_shadows { expect_fish_restored(scene, result, 0.08) }
 }
+
+// One pixel of a big fish in this many is dark.
+const plain: Int? = none
+const spotted: Int? = 100
+const striped: Int? = 4
+
+test "a flat wall is left alone, though the fish in front of it has dark markings" {
+  sea = each(lagoon, clear_water, river_mouth)
+  scene = Scene { ..garden, sea, nearest: 5.0, farthest: 5.0, seed: each(0..10) }
+  for markings in [plain, spotted, 50, striped] {
+    photo = scene.photograph().followed_by(scene.big_fish(markings))
+    expect_left_alone(photo, :too_few_shadows)
+    expect measured(photo) == :too_few_shadows
+  }
+}
+
+test "such a fish doesn't get a faint red measured" {
+  scene = Scene { ..garden, nearest: 10.0, farthest: 22.0, seed: each(0..10) }
+  photo = scene.photograph().followed_by(scene.big_fish(each(spotted, striped)))
+  result = restored(scene.fish(4.0).followed_by(photo))
+  expect result.water().red.fade_rate is none
+  expect every i in 0..result.mask.size { not result.is_reliable(i, :red) }
+  expect_orange(result, [:green, :blue])
+}
+
+test "or a dim reef corrected" {
+  scene = Scene { ..garden, sea: clear_water, light: 0.1, nearest: 4.0, seed: each(0..10) }
+  photo = scene.photograph().followed_by(scene.big_fish(each(spotted, striped)))
+  expect_left_alone(photo, :too_little_signal)
+}
+
+test "a reef in full light is corrected properly, whatever markings a big fish has" {
+  sea = each(lagoon, clear_water, river_mouth)
+  scene = Scene { ..garden, sea, nearest: each(1.0, 4.0), seed: each(0..10) }
+  reef = scene.with_orange_fish(scene.photograph())
+  for markings in [plain, spotted, striped] {
+    expect_right(restored(reef.followed_by(scene.big_fish(markings))))
+  }
+}

@@ -164,6 +164,26 @@ pub fn Scene.fish(self, distance: F64, size: Size = 1) -> Photo {
   }
 }
 
+// An orange fish with no noise, which is a tenth as deep as it's far. If `dark_step` is given, one
+// pixel in that many is an eye, a spot or a stripe, which reflects 0.01.
+pub fn Scene.big_fish(self, dark_step: Int?, distance: F64 = 2.0, size: Size = 6000) -> Photo {
+  var photo = Photo { pixels: [], distances: [], truth: [] }
+  for i in 0..size {
+    own_distance = distance * (0.95 + 0.1 * F64(i) / F64(size))
+    is_dark = dark_step is some(step) and i % step == 0
+    color = if is_dark { Rgb { red: 0.01, green: 0.01, blue: 0.01 } } else { orange }
+    photo.truth.push(color)
+    photo.distances.push(F32(own_distance))
+    photo.pixels.push(Rgb {
+      red: F32(@light * @sea.red.seen(color.red, own_distance)),
+      green: F32(@light * @sea.green.seen(color.green, own_distance)),
+      blue: F32(@light * @sea.blue.seen(color.blue, own_distance)),
+    })
+  }
+
+  photo
+}
+
 // One large fish with no shadows on it, and as many pixels as a tenth of the reef.
 pub fn Scene.grouper(self, distance: F64) -> Photo {
   (red, green, blue) = species[0]
