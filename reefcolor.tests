@@ -1552,3 +1552,47 @@ test "a reef in full light is corrected properly, whatever markings a big fish h
     expect_right(restored(reef.followed_by(scene.big_fish(markings))))
   }
 }
+
+type DarkStep = Int where 2 <= it <= 150
+
+// A fish of any size in front of a reef, which may have another like it halfway to the camera.
+data Visitor { dark_step: DarkStep?, along: Tenths, bulk: Tenths, has_mate: Bool }
+
+fn Visitor.before(self, scene: Scene) -> Photo {
+  distance = scene.nearest * (0.2 + F64(@along) / 20.0)
+
+  // Of the smallest, under 100 pixels are left without the strays.
+  size = 500 + 10 * @bulk * @bulk * @bulk
+  fish = scene.big_fish(@dark_step, distance, size)
+  if @has_mate {
+    fish.followed_by(scene.big_fish(@dark_step, distance / 2.0, size))
+  } else {
+    fish
+  }
+}
+
+test "no fish in front makes a wall deep enough, or a dim reef bright enough" (
+  patch: Patch,
+  visitor: Visitor,
+  start: Tenths,
+) {
+  nearest = 3.0 + F64(start)
+  scene = each(patch.scene(nearest, nearest + 0.6), Scene {
+    ..patch.scene(nearest, nearest + 6.0),
+    light: 0.07,
+  })
+
+  expect measured(scene.photograph().followed_by(visitor.before(scene))) is not :restored(_)
+}
+
+test "no fish in front changes a reef's colors, or gets a faint channel measured" (
+  gloom: Gloom,
+  visitor: Visitor,
+) {
+  (times, is_measured) = each((2.5, false), (8.0, true))
+  scene = gloom.faded_to(times)
+  result =
+    restored(scene.fish(2.0).followed_by(scene.photograph()).followed_by(visitor.before(scene)))
+  expect (result.water().get(gloom.weakest).fade_rate is not none) == is_measured
+  expect_orange(result, Channel.all.filter(channel => is_measured or channel != gloom.weakest))
+}
