@@ -69,10 +69,11 @@ or signal (4, 7 to 9, and 11 to 13) govern only the calls that fit, which are `r
   than three ranges, or has no channel above the noise floor at two ranges half of `min_span` apart.
   A range holds at least 100 sampled pixels, and is at least 3% deep.
 - The ranges that show both lit reef and shadows have to span enough by themselves. So haze behind a
-  flat wall, or a fish in front of it, doesn't make it deep.
+  flat wall doesn't make it deep.
+- A fish in front, by the rule in README.md, counts neither for nor against the share of the distance that
+  has shadows. A wall behind one is usually left alone as `too_few_shadows`.
 - For rules 11 and 12, only a range that has shadows shows lit floor, and not if it reaches across a gap
-  of over a tenth of its distance. So a fish in front of a faint reef doesn't make it bright enough,
-  and nor does bright, bare sand.
+  of over a tenth of its distance. So bright, bare sand doesn't make a faint reef bright enough.
 - Too few shadows is the reason only if no other applies, apart from rule 11. It's also given if the
   ranges that are left, without those that lack shadows, are fewer than three, span too little, or are
   too faint to show any fading, and if the darkest pixels are nearly black by the rule in README.md.

@@ -199,6 +199,20 @@ The rule misses open water that the map puts too near for the veil to be complet
 water, or that has no shadows in front of it. If that's uneven, it can stretch the reach, or get a picture
 corrected **with no warning in the mask**. So give open water an unknown distance if you can.
 
+### A fish in front
+
+**Whatever is in front of a gap is taken for fish, unless it's deep enough by itself,** or something nearer
+is. There's a gap where a range is farther than the one before it by over a tenth, and by over half of
+`min_span`. Deep enough is `min_span`, and a quarter of its farthest distance. A fish is corrected, but whatever
+its markings are, it's left out of the final fit, and adds no depth or brightness.
+
+So a picture whose only depth lies across gaps is left alone, and a near rock may be left out. That includes a
+map with coarse steps, for which `min_span` has to be at least twice a step.
+
+The rule misses a fish that's close to the reef or behind it, one that the map joins to the reef with
+distances in between, and a school that's deep by itself. If those have dark markings, they can get a wall or a
+faint reef corrected, **with no warning in the mask**. Give them an unknown distance when you measure the water.
+
 ### Nearly black pixels
 
 **Shadows get paler with distance.** From half the distance of the farthest lit floor to all of it, the fitted
@@ -220,8 +234,8 @@ Such input can't settle the true colors, so the calls that fit have one simple r
 | A lit floor that's ten times the noise floor, at some range and in some channel | It's left alone, as `reefcolor_Outcome_too_little_signal`. This is judged last, so any other reason comes first |
 | For each channel, a lit floor that's three times the noise floor at some range | That channel has no `fade_rate`. It loses its veil, gets no gain, and is marked in every pixel |
 
-The lit floor is a range's typical color, without its shadows or its veil. A range doesn't count if it
-has no shadows, or reaches across a gap of over a tenth of its distance, since it may be a fish.
+The lit floor is a range's typical color, without its shadows or its veil. A range doesn't count if it's
+taken for fish, has no shadows, or reaches across a gap of over a tenth of its distance.
 
 These rules have limits:
 - They leave alone some dim reefs that would have come out well. In a tenth of the light, that's nearly

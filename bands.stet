@@ -11,7 +11,7 @@ pub const min_samples = 100
 pub const min_depth: F32 = 1.03
 
 // There's a gap wherever a sample is over this many times as far as the one before it.
-const max_step: F32 = 1.1
+pub const max_step: F32 = 1.1
 
 // The darkest fiftieth of a band is taken to be black.
 const samples_per_dark_one = 50

@@ -316,7 +316,9 @@ fn fit_water(pixels: [Rgb], distances: [F32], noise_floor: F32, min_span: F32) -
   if ranges.size < min_bands or not sight.are_deep(ranges, min_span) { return :too_little_distance }
 
   first_fit = fit_bands(ranges, noise_floor, min_span) else return :too_little_signal
-  shaded = shadows.shaded_bands(kept, ranges, first_fit, noise_floor) else return :too_few_shadows
+  fish_count = sight.fish_count(ranges, min_span)
+  shaded = shadows.shaded_bands(kept, ranges, fish_count, first_fit, noise_floor)
+    else return :too_few_shadows
   if shaded.size < min_bands { return :too_few_shadows }
 
   // The first fit only served to find the shadows. A range with none is paler than the rest, and

@@ -1596,3 +1596,18 @@ test "no fish in front changes a reef's colors, or gets a faint channel measured
   expect (result.water().get(gloom.weakest).fade_rate is not none) == is_measured
   expect_orange(result, Channel.all.filter(channel => is_measured or channel != gloom.weakest))
 }
+
+test "a map in steps of half a meter doesn't make the near reef pass for fish" {
+  scene = Scene { ..garden, sea: each(lagoon, clear_water, river_mouth) }
+  var photo = scene.photograph()
+  for edit distance in photo.distances { distance = (2.0 * distance).round() / 2.0 }
+  expect_right(restored(scene.with_orange_fish(photo)))
+}
+
+test "a reef that's deep in front of a gap is fitted on both sides of it" {
+  far = Scene { ..garden, nearest: 9.0, farthest: each(9.5, 12.0) }.photograph()
+  photo = Scene { ..garden, farthest: 4.0 }.photograph().followed_by(far)
+  result = restored(garden.with_orange_fish(photo))
+  expect_right(result)
+  expect result.is_reliable(11, :green)
+}

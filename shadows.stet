@@ -25,18 +25,21 @@ const light_per_growth: F32 = 150.0
 // Returns the bands without those that lack shadows, or none if too much of the scene does. Those
 // that have shadows are measured again, apart from them.
 // `ranges` is what `bands.split` made of `nearest_first`, and `water` was fitted to all of them.
+// The first `fish_count` of them aren't reef, so they're left out, and count neither way.
 pub fn shaded_bands(
   nearest_first: [Sample],
   ranges: [Band],
+  fish_count: Size,
   water: Water,
   noise_floor: F32,
 ) -> List<Band>? {
   require ranges.size > 0, ranges.sum(band => band.sample_count) <= nearest_first.size
 
   var kept = List<Band>(), start = 0, visible = 0.0, shaded = 0.0
-  for band in ranges {
+  for i, band in ranges {
     own_samples = nearest_first[start..start + band.sample_count]
     start += band.sample_count
+    if i < fish_count { continue }
 
     // Where only haze is left, sand and shadow look alike, so the band counts neither way.
     typical = without_veil(band.typical, water)

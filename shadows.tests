@@ -14,7 +14,7 @@ const bare = Range { dark_count: 0 }
 const hazy = Range { dark_count: 0, rest: gray(0.253) }
 
 // The ranges are at 1 m, 2 m and so on.
-fn bands_of(ranges: [Range]) -> List<Band>? {
+fn bands_of(ranges: [Range], fish_count: Size = 0) -> List<Band>? {
   var all = List<Sample>()
   for i, range in ranges {
     for n in 0..400 {
@@ -23,12 +23,12 @@ fn bands_of(ranges: [Range]) -> List<Band>? {
     }
   }
 
-  shaded_bands(all, bands.split(all, 0.004), sea, noise_floor: 0.004)
+  shaded_bands(all, bands.split(all, 0.004), fish_count, sea, noise_floor: 0.004)
 }
 
 // Returns the distances of the bands that are kept.
-fn kept_of(ranges: [Range]) -> List<F32>? {
-  (try bands_of(ranges)).map(band => band.typical.distance)
+fn kept_of(ranges: [Range], fish_count: Size = 0) -> List<F32>? {
+  (try bands_of(ranges, fish_count)).map(band => band.typical.distance)
 }
 
 fn has_shadows(range: Range) -> Bool { kept_of([range]) is not none }
@@ -92,13 +92,19 @@ test "the share that has shadows is one of distance, however the samples are spr
     Sample { color: gray(if is_dark { 0.25 } else { 1.0 }), distance }
   })
 
-  kept = shaded_bands(all, bands.split(all, 0.004), sea, noise_floor: 0.004)
+  kept = shaded_bands(all, bands.split(all, 0.004), fish_count: 0, sea, noise_floor: 0.004)
   expect (kept is not none) == (shaded_share > 0.8)
 }
 
 test "ranges that show only haze are kept, and count neither way" {
   expect kept_of([shaded, hazy, hazy]) == [1.0, 2.0, 3.0]
   expect kept_of([bare, hazy, hazy, hazy, hazy]) is none
+}
+
+test "a fish is left out whatever its markings are, and counts neither way" {
+  fish = each(bare, shaded)
+  expect kept_of([fish, fish, shaded], fish_count: 2) == [3.0]
+  expect kept_of([fish, shaded, bare, shaded, shaded], fish_count: 1) is none
 }
 
 test "a range that's darker than the veil isn't haze" {

@@ -91,6 +91,30 @@ fn is_veil_complete_at(far: Sample, front: [Band]) -> Bool {
   pale > shadows.size / 2
 }
 
+// Returns how many of the nearest bands are taken for fish. Dark markings look just like shadows,
+// so only depth can tell: gaps cut the scene into layers, and the reef begins with the first that's
+// deep by itself, or else with the last.
+pub fn fish_count(nearest_first: [Band], min_span: F32) -> Size {
+  require nearest_first.size > 0
+
+  var start = 0
+  for i in 1..nearest_first.size {
+    if not are_apart(nearest_first[i - 1], nearest_first[i], min_span) { continue }
+    if are_deep(nearest_first[start..i], min_span) { break }
+    start = i
+  }
+
+  // The reef's first band may also hold the last of a fish.
+  if nearest_first[start].has_gap { start + 1 } else { start }
+}
+
+// Bands are compared, and not samples, which a few wrong distances would join up. The least gap
+// keeps the steps of a coarse map from cutting up the near reef.
+fn are_apart(near: Band, far: Band, min_span: F32) -> Bool {
+  far.typical.distance > bands.max_step * near.typical.distance
+    and far.typical.distance - near.typical.distance > min_span / 2.0
+}
+
 pub data Extent { nearest: F32, farthest: F32 }
 
 // Returns the distances between which lit reef was seen beside its shadows, or none if it never

@@ -38,3 +38,26 @@ test "or it's less than four times as far as the range before it" {
   (distance, kept_count) = each((F32(19.9), 2), (F32(20), 1))
   expect before_open_water([range_at(5.0), range_at(distance, 0.25, 0.1)]).size == kept_count
 }
+
+fn fish_among(distances: [F32]) -> Size {
+  fish_count(distances.map(distance => range_at(distance)), min_span: 1.0)
+}
+
+test "a fish is in front of a gap of over a tenth of its distance, and over half of the least span" {
+  expect fish_among([2.0, 2.5, 2.6]) == 0
+  expect fish_among([2.0, 2.51, 2.6]) == 1
+  expect fish_among([10.0, 10.99, 11.5]) == 0
+  expect fish_among([10.0, 11.01, 11.5]) == 1
+}
+
+test "the reef begins with the first layer that's deep by itself, or else with the last" {
+  expect fish_among([1.0, 1.5, 2.0, 4.0, 8.0]) == 0
+  expect fish_among([1.0, 1.4, 1.8, 4.0, 8.0]) == 4
+  expect fish_among([1.0, 2.0, 2.1, 3.0, 3.5, 4.0, 8.0]) == 3
+}
+
+test "its first range is left out too if that reaches across a gap" {
+  ranges = [range_at(2.0), Band { ..range_at(5.0), has_gap: true }, range_at(5.2)]
+  expect fish_count(ranges, min_span: 1.0) == 2
+  expect fish_count(ranges[1..], min_span: 1.0) == 1
+}
