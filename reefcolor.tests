@@ -1611,3 +1611,17 @@ test "a reef that's deep in front of a gap is fitted on both sides of it" {
   expect_right(result)
   expect result.is_reliable(11, :green)
 }
+
+test "white sand with dark coral is corrected properly, though its share of shadow changes" {
+  (shadow_share, far_share) = each((0.05, 0.3), (0.3, 0.05), (0.15, 0.15))
+  scene = Scene {
+    ..garden,
+    sea: each(lagoon, clear_water),
+    floor: :mixed(0.55),
+    shadow_share,
+    far_shadow_share: far_share,
+    seed: each(0..10),
+  }
+
+  expect_right(restored(scene.with_orange_fish(scene.photograph())))
+}

@@ -50,6 +50,8 @@ pub type Floor =
   | garden
   // White sand, whose brightness varies by up to this share.
   | sand(F64)
+  // This share is white sand, and the rest is dark coral.
+  | mixed(F64)
 
 const sand_color = (0.6, 0.57, 0.48)
 
@@ -80,6 +82,8 @@ pub data Scene {
   // Where the shadows are, and how much of the floor they cover there.
   shaded: Stretch = :everywhere,
   shadow_share: F64 = 0.1,
+  // If this is given, their share changes evenly, to this at the farthest distance.
+  far_shadow_share: F64? = none,
   // Whether most pixels are near, as on a sea floor. Otherwise each distance has as many.
   has_perspective: Bool = false,
   // Picks the floor's colors, the shadows' places and the noise.
@@ -103,7 +107,7 @@ pub fn Scene.photograph(self) -> Photo {
   var rng = random.new(@seed), photo = Photo { pixels: [], distances: [], truth: [] }
   for i in 0..@size {
     distance = @distance_at(F64(i) / F64(@size))
-    is_shadow = rng.chance(@shadow_share) and @shaded.has(distance)
+    is_shadow = rng.chance(@shadow_share_at(distance)) and @shaded.has(distance)
     (red, green, blue) = if is_shadow {
       (@shadow, @shadow, @shadow)
     } else {
@@ -274,7 +278,17 @@ fn Floor.color(self, edit rng: random.Rng) -> (F64, F64, F64) {
       brightness = 1.0 + variation * (2.0 * rng.float() - 1.0)
       (sand_color.0 * brightness, sand_color.1 * brightness, sand_color.2 * brightness)
     }
+    :mixed(sand_share) => {
+      if rng.chance(sand_share) { return Floor.sand(0.1).color(edit rng) }
+      brightness = 0.7 + 0.6 * rng.float()
+      (0.14 * brightness, 0.12 * brightness, 0.08 * brightness)
+    }
   }
+}
+
+fn Scene.shadow_share_at(self, distance: F64) -> F64 {
+  far_share = @far_shadow_share else return @shadow_share
+  @shadow_share + (far_share - @shadow_share) * (distance - @nearest) / (@farthest - @nearest)
 }
 
 fn Scene.distance_at(self, share: F64) -> F64 {
