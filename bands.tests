@@ -54,6 +54,22 @@ test "apart from its shadows, a band's typical color is the floor's, however man
   expect split(samples, 0.001)[0].apart_from(shadows[0], samples, 0.001).typical == gray(0.75, 4.0)
 }
 
+// The floor has up to 200 kinds of surface, from well above the noise floor to white.
+test "whatever the floor is, more shadows don't change its typical color" (
+  kinds: List<u8>,
+  count: u8,
+) {
+  surfaces = [u8(255)] + kinds
+  floor = List.filled_by(200, i => gray(0.26 + F32(surfaces[i % surfaces.size]) / 256.0, 4.0))
+  shadow = gray(0.25, 4.0)
+  typicals = [4, 4 + Int(count)].map(shadow_count => {
+    samples = List.filled(shadow_count, shadow) + floor
+    split(samples, 0.004)[0].apart_from(shadow, samples, 0.004).typical
+  })
+
+  expect typicals[0] == typicals[1]
+}
+
 type Tenths = Int where 0 <= it <= 10
 
 test "noise doesn't make shadows pass for lit floor, however many there are, and however faint it is" (

@@ -1625,3 +1625,24 @@ test "white sand with dark coral is corrected properly, though its share of shad
 
   expect_right(restored(scene.with_orange_fish(scene.photograph())))
 }
+
+test "any mix of sand and dark coral is corrected properly, however its shadows are spread" (
+  waters: Waters,
+  sand: Tenths,
+  near: Shade,
+  far: Shade,
+  seed: u32,
+) {
+  scene = Scene {
+    ..garden,
+    sea: waters.sea,
+    floor: :mixed(F64(sand) / 10.0),
+    shadow_share: near.share,
+    far_shadow_share: far.share,
+    // With a third of it sand, a smaller reef's random mix can put a fish off by 0.09.
+    size: 150_000,
+    seed,
+  }
+
+  expect_right(restored(scene.with_orange_fish(scene.photograph())))
+}
