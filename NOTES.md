@@ -80,7 +80,8 @@ or signal (4, 7 to 9, and 11 to 13) govern only the calls that fit, which are `r
 - If only some channels are too faint to fit, they lose their veil, get no gain, and are marked. So
   does any channel that doesn't seem to fade, because the floor is paler far away.
 - The fading is measured from the lit floor against its shadows, so how much of a range is in shadow
-  hardly sways it. Ranges that are under 20 times the noise floor have less say in it.
+  hardly sways it. What has under a fifth of the floor's typical light counts as shadow.
+- Ranges that are under 20 times the noise floor have less say in the fading.
 - A large picture is fitted from about 200,000 of its pixels. The same input gives the same output.
 - The dive's caller checks every output before it measures. One that it can't write, as in a missing
   folder, makes its line bad. So does a measured water that `combine` would refuse.

@@ -55,9 +55,14 @@ pub fn split(nearest_first: [Sample], noise_floor: F32) -> List<Band> {
 // Returns the band with `shadow` as its darkest color, and the typical color of its lit samples
 // alone. Otherwise a range with more shadows than the next would seem to have faded more.
 pub fn Band.apart_from(self, shadow: Sample, own_samples: [Sample], noise_floor: F32) -> Band {
-  // A third of the way up takes in shadows that are paler than this one, but little dark coral.
-  // If most samples are shadows, so is the typical color, and their noise would clear that third.
-  edge = brightness(shadow) + max((brightness(@typical) - brightness(shadow)) / 3.0, noise_floor)
+  lights = own_samples
+    .map(sample => brightness(sample) - brightness(shadow))
+    .filter(light => light > noise_floor)
+  if lights.size < min_typical_samples { return self }
+
+  // A fifth of the way up takes in shadows that are paler than this one, but little dark coral. If
+  // it went by `@typical`, the number of shadows would decide how much of that coral counts as lit.
+  edge = brightness(shadow) + max(middle_mean(lights) / 5.0, noise_floor)
   lit = own_samples.filter(sample => brightness(sample) > edge)
   if lit.size < min_typical_samples { return self }
 
@@ -122,9 +127,9 @@ fn typical(nearest_first: [Sample]) -> Sample {
   require nearest_first.size >= min_typical_samples
 
   color = Rgb {
-    red: middle_mean(nearest_first, :red),
-    green: middle_mean(nearest_first, :green),
-    blue: middle_mean(nearest_first, :blue),
+    red: middle_mean(nearest_first.map(sample => sample.color.red)),
+    green: middle_mean(nearest_first.map(sample => sample.color.green)),
+    blue: middle_mean(nearest_first.map(sample => sample.color.blue)),
   }
 
   Sample { color, distance: nearest_first[nearest_first.size / 2].distance }
@@ -132,11 +137,11 @@ fn typical(nearest_first: [Sample]) -> Sample {
 
 // Leaves out the brightest and the darkest quarter. Otherwise a glint, or a few near pixels with
 // the wrong distance, would outweigh all the red that's left at a far range.
-fn middle_mean(samples: [Sample], channel: Channel) -> F32 {
-  require samples.size >= min_typical_samples
+fn middle_mean(take values: List<F32>) -> F32 {
+  require values.size >= min_typical_samples
 
-  quarter = samples.size / 4
-  var values = samples.map(sample => sample.color.get(channel)), total = 0.0
+  quarter = values.size / 4
+  var total = 0.0
   sorted.select_nth(edit values, quarter, (a, b) => a < b)
   sorted.select_nth(edit values[quarter..], 2 * quarter, (a, b) => a < b)
   for value in values[quarter..3 * quarter] { total += value }

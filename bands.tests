@@ -54,7 +54,7 @@ test "apart from its shadows, a band's typical color is the floor's, however man
   expect split(samples, 0.001)[0].apart_from(shadows[0], samples, 0.001).typical == gray(0.75, 4.0)
 }
 
-// The floor has up to 200 kinds of surface, from well above the noise floor to white.
+// The floor has any kinds of surface, from just above the noise floor to white.
 test "whatever the floor is, more shadows don't change its typical color" (
   kinds: List<u8>,
   count: u8,
