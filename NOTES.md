@@ -1,15 +1,13 @@
 # Notes
 
 ## Open questions
-- Should a white balance be allowed to boost noise, or to pass the limit? Its ticket multiplies every
-  channel, but doesn't name rules 2, 3, 6 and 12, so those hold where they clash, as rule 19 says. With a
-  red multiplier of 4 in the ticket's lagoon, red is then marked from 2.3 m on, and not from 5.8 m. The
-  tool can raise `max_gain`, or scale the balance so that its greatest multiplier is 1.
+None.
 
 ## Rules that must always hold
 Rules 1, 2, 3, 5 and 6 hold for any water that `apply` is given, as they do for one that's fitted.
 Noise is then judged by that water's veil. The rules on too little distance and too few shadows, pixels
-or signal (4, 7 to 9, and 11 to 13) govern only the calls that fit, which are `restore` and `measure`.
+or signal (4, 7 to 9, 11 to 13, 23 and 24) govern only the calls that fit, which are `restore` and `measure`.
+The noise floor is the one in the settings. README.md's known limits say where that, or the fit, can be wrong.
 
 1. A pixel whose distance is unknown comes back exactly as it went in.
 2. A channel that has sunk below the noise floor is marked unrecoverable, and isn't amplified.
@@ -20,7 +18,7 @@ or signal (4, 7 to 9, and 11 to 13) govern only the calls that fit, which are `r
 7. A reef with shadows at every range is corrected, in murky water too, and a fish has about the
    same color far away as it has close up, or else is marked. With shadows on 5% to 30% of every range,
    that's within 0.05 over sand and 0.08 over coral, besides what the shadows reflect. This gives way
-   to rules 11, 12 and 13. README.md lists the reefs that are known to miss it.
+   to rules 11, 12, 13, 23 and 24. README.md lists the reefs that are known to miss it.
 8. A picture with too few shadows, by the rule in README.md, comes back exactly as it went in, and
    the call says why.
 9. A picture with shadows at only some ranges is corrected properly, or left alone for that reason.
@@ -35,8 +33,8 @@ or signal (4, 7 to 9, and 11 to 13) govern only the calls that fit, which are `r
     `too_few_pixels`. A usable pixel has a known distance, and a color that's finite and not exactly black.
 14. A refused call changes nothing.
 15. `measure` returns the water, reason or refusal that `restore` would, and changes nothing.
-16. No one picture decides a dive. Each combined number lies within those of the other waters,
-    whichever one is left out, and their order changes nothing.
+16. No one picture decides a dive, unless it's given twice. Each combined number lies within those of the
+    other waters, whichever one is left out, and their order changes nothing.
 17. A picture that's darker than its water allows comes back from `apply` exactly as it went in, as
     `wrong_water`. That's when over 3% of its usable pixels within the reach are below three quarters of
     their veil, less the noise floor, in some channel.
@@ -51,6 +49,10 @@ or signal (4, 7 to 9, and 11 to 13) govern only the calls that fit, which are `r
     reason why not.
 22. A multiplier that isn't positive and finite is refused as `bad_white_balance`, after the sizes and the
     other settings, and before the water and the exposure. A caller that's given one writes nothing.
+23. Open water far behind the reef, or a fish in front of it, never makes a scene deep enough or bright
+    enough to correct, as far as the rules in README.md can tell.
+24. A picture with nearly black pixels that aren't shadows gets its usual colors, or is left alone, as far as
+    the rule in README.md can tell.
 
 ## Other rules
 - Only the water between the camera and the reef is measured. The tool chooses the white balance, which

@@ -36,7 +36,7 @@ bool restore(std::vector<reefcolor_Rgb> &pixels, const std::vector<float> &meter
              std::vector<uint8_t> &mask) {
   mask.assign(pixels.size(), reefcolor_untouched);
   reefcolor_Settings settings = reefcolor_default_settings();
-  settings.noise_floor = 0.003f;  // Measure this for your camera and its ISO.
+  settings.noise_floor = 0.003f;  // Measure this on open water, for your camera and its ISO.
 
   auto result = reefcolor_restore({pixels.data(), pixels.size()}, {meters.data(), meters.size()},
                                   {mask.data(), mask.size()}, &settings);
@@ -46,15 +46,17 @@ bool restore(std::vector<reefcolor_Rgb> &pixels, const std::vector<float> &meter
 
 | Setting | Default | Meaning |
 |-|-|-|
-| `noise_floor` | 0.004 | The least signal that isn't noise: about three standard deviations of the camera's noise, on the pixels' scale |
+| `noise_floor` | 0.004 | The least signal that isn't noise: about three standard deviations of the camera's noise on open water, on the pixels' scale |
 | `max_gain` | 10 | The limit: the most that any channel is multiplied by, its white balance included |
 | `min_span` | 1 | The least distance that the scene has to span, in the map's unit |
 | `white_balance` | 1, 1, 1 | What the restored `red`, `green` and `blue` are multiplied by, as "White balance" below says |
 
 A distance is unknown unless it's positive and finite. Mark open water as unknown, since the fit only
-recognizes it if the map puts it far behind the reef, at 200 m or so. The call fails if
-the buffers' sizes differ or a setting is out of range. Otherwise it returns the fitted water, or the
-reason why it left the picture alone. dist/c/reefcolor.h describes each case.
+recognizes it if the map puts it far behind the reef, at 200 m or so. Mark clipped pixels as unknown too, take
+out lens shading first, and restore a picture only once. "Known limits" below says why.
+
+The call fails if the buffers' sizes differ or a setting is out of range. Otherwise it returns the fitted water,
+or the reason why it left the picture alone. dist/c/reefcolor.h describes each case.
 
 A pixel's byte in the mask is 0 if it was fully corrected. Otherwise it has these bits:
 
@@ -105,7 +107,8 @@ so, writes nothing and exits with 1.
 A picture that's fitted alone gives a fish a slightly different color in each frame, and close-ups,
 bare sand, sparse maps and dim frames can't be fitted at all. With one water, they're all corrected.
 **A dive needs some long views,** since short reefs of large patches measure the water badly, and
-combining only helps if most of the weight is with good pictures.
+combining only helps if most of the weight is with good pictures. Long views of patchy coral can still be
+off, as "Known limits" says.
 
 After building as above, this restores three reefs and a picture of bare sand:
 
@@ -274,10 +277,9 @@ the floor, or are pale and cover most of it.
 ## What it assumes
 
 At a distance z, each channel is `color * exp(-fade_rate * z) + level * (1 - exp(-rate * z))`. That
-needs even daylight with no strobe, a reef of about the same typical color near and far, and wrong
-distances for under 2% of the pixels. If a scene breaks those, its colors can be wrong **with no
-warning in the mask**, though the proved rules hold. A floor that's half as bright far away put a fish
-off by 1.0.
+needs even daylight with no strobe, no lens shading or clipping, a reef of about the same typical color near
+and far, and wrong distances for under 2% of the pixels at each range. If a scene breaks those, its colors can be
+wrong **with no warning in the mask**, though the proved rules hold.
 
 These errors were seen on synthetic reefs that reach out to 25 m, in the pictures that were corrected and
 the channels that the mask calls reliable. Each is the worst for any fish, near or far, whose channels run from 0.05 to 0.8. **Light
@@ -287,30 +289,59 @@ besides.
 | The reef | Worst error |
 |-|-|
 | Shadows on 5% to 30% of every range, from about 1 m on | 0.03 over sand, 0.08 over coral |
-| Shadows on only 1% or 2% of it | 0.04 over sand, 0.12 over coral |
+| The same over white sand and dark coral, though the share of shadow changes with distance | 0.06. With a third of it sand, 1 in 300 was off by 0.09 |
+| The same, if the coral reflects under 0.1 and covers about half to three quarters of the floor | 0.45, since it can't be told from shadow |
+| Shadows on only 1% or 2% of every range | 0.04 over sand, 0.12 over coral |
 | Shadows on 70% of it | 0.04 over sand, 0.3 over coral |
 | A stretch with no shadows | 0.05 over sand, 0.36 over coral |
 | The same, in a tenth to three tenths of the light | 0.12 over sand, 0.5 over coral |
-| Coral with no shadows, in full light | 0.16. About 1 in 13 was corrected, and shouldn't have been |
+| Coral with no shadows, in full light | 0.23. Up to 1 in 7 was corrected, and shouldn't have been |
 | The same, in a tenth to six tenths of the light | 0.5, for about 1 in 80. With just a tenth, none was corrected |
-| The first reef, with wrong distances for 1% of the pixels | About the same, but 2% were left alone, and 1 in 2,000 was off by 0.34 |
+| The first reef, with wrong distances for 1% of the pixels, if each distance has as many pixels | About the same, but 2% were left alone, and 1 in 2,000 was off by 0.34 |
 | The first reef, in a tenth to three tenths of the light | 0.08 over sand or coral |
 | A short reef of large patches, from 1.4 to 3 m | Typically 0.35, and at most 2.0, over the owner's 40 reefs |
+| A level floor from 1 to 12 m, in patches of half a meter | 0.46 |
+| A wall, with a twentieth of the pixels on a floor from 1 to 12 m | Typically 0.17, and at most 0.64 |
 | A floor from 0.5 m on, with 98% of its pixels within 13 m | 0.08 over sand, 0.17 over coral |
 | A reef that starts at 5 to 12 m, with fish in front of it | 0.07 over sand, 0.14 over coral |
 | A map with only 10,000 known pixels | 0.04 over sand, 0.14 over coral |
 | The same, with no shadows far away | 0.06 over sand, 0.21 over coral |
 
-The aim is 0.05 over sand and 0.08 over coral, for shadows on 5% to 30% of every range. A short reef of
-large patches misses that by far, which is why a dive needs some long views. A very near floor can miss
-it too, and so can one that's dim, far or sparsely mapped, though it clears the rules above.
+The aim is 0.05 over sand and 0.08 over coral, for shadows on 5% to 30% of every range. A reef of large
+patches misses that by far, especially if it's short, and so can a wall with a little floor, or very dark coral
+among sand. A very near floor can miss it too, and so can one that's dim, far or sparsely mapped, though it clears
+the rules above.
+
+## Known limits
+
+Unless it says that a picture is left alone, each of these gives wrong colors or boosted noise **with no warning
+in the mask**. REVIEWS.md has the inputs.
+
+| Limit | What the tool can do |
+|-|-|
+| Patchy coral gives the wrong fading, even in a long view. A dive of five such views was off by 0.17 | Measure the water on many different views, of a floor that's finely mixed |
+| So does a wall with a little floor | Leave it out of the measuring, and apply the dive's water |
+| On a level floor, wrong distances for 1% to 2% of the pixels crowd the far ranges. Most such pictures are left alone, but some may be corrected wrongly | Give doubtful pixels an unknown distance |
+| A floor that's darker far away passes for fading. At half as bright, a fish was off by 1.0 | Measure the water over a floor that's the same near and far |
+| Lens shading passes for water. With corners 30% darker, a fish was off by up to 0.7 | Take it out first |
+| Clipped highlights are taken for true values | Give clipped pixels an unknown distance |
+| A camera's noise grows with the light, so a noise floor that's measured in the dark is too low | Measure it on open water |
+| A restored picture is usually left alone, but may be corrected again | Restore a picture only once |
+| A white balance brightens the odd pixel of noise that just clears the floor | Raise `noise_floor`, or scale the balance so that its greatest multiplier is 1 |
+| `apply` doesn't notice an exposure that's given too low, or a little too high | Take each exposure from the camera's settings |
+| A picture with darker shadows than the rest of its dive can be left alone as `wrong_water` | Measure the dive on views that reach 12 m or so, or `restore` that picture by itself |
+| A photograph that's listed twice counts twice, and so can decide a dive | List each one once |
+| `restore_dive` has one noise floor for all exposures, which is too low for a picture that a higher ISO brightened | Call `apply` with each picture's own `noise_floor` |
+| `restore_dive` takes no account of a PFM file's scale | Save all of a dive's photographs on one scale, and its maps in meters |
+| Nor does `restore_photo`, so its noise floor is too low if the samples run to 255 | Save samples from 0 to 1, or call the library with a `noise_floor` on their scale |
+| A picture that `restore_photo` saves to standard output is spoiled by the report | Save it to a file |
 
 ## What's proved, and what's tested
 
 **It isn't proved that the colors are right, even where the mask is 0.** The proofs say that a picture is
 corrected for the water that was fitted or given, and would hold if that water or its reach were wrong.
 Noise is judged by that water's veil too. If the veil is too faint, the haze and noise that are left pass for
-signal, and can be boosted and called reliable. REVIEWS.md has pictures where the fit goes wrong.
+signal, and can be boosted and called reliable. "Known limits" has pictures where the fit goes wrong.
 
 These are proved of `restore`, for every input:
 - A pixel whose distance is unknown, or whose color isn't finite, is unchanged. Unless the call is refused,
@@ -334,7 +365,7 @@ These are proved of `restore`, for every input:
 - A fading never counts as measured unless its rate is above 0.
 - A flat scene is left alone. That's proved only if the whole map is flat: no two known distances are apart
   by both `min_span` and a quarter of the farther one. A wall with anything in front or behind is only
-  tested, and a fish with dark markings can get one corrected.
+  tested.
 - The reason is `too_few_pixels` exactly when fewer than 10,000 pixels have a known distance and a color
   that's finite and not exactly black.
 - A picture that's left alone, for any reason, is unchanged, and its whole mask says so.
@@ -377,17 +408,20 @@ tested, on synthetic scenes and not yet on real photographs:
 - That a scene with enough distance and shadows is corrected at all, that the fitted veil and fading
   are close to the truth, and so that the colors are right. Tests draw the water, the floor, the seed
   and shadows that reflect up to 0.05. They check the color and the mask of fish at 25 distances, for
-  the first and the fourth row of the table above, and allow 0.05 over sand. The other rows come from
-  trials that aren't kept as tests.
+  the first row of the table of errors and for a stretch with no shadows, and allow 0.05 over sand. They check
+  the second row with fish at 12 distances, and allow 0.08. The other rows come from trials that aren't kept as tests.
 - That a fish up to 30 m behind a floor of sand is right or marked, and that its noise isn't boosted.
-- That open water from 200 m on, and padding that's exactly black, don't spoil the fit. Padding that's only
-  nearly black can spoil it, even on 1% of the pixels.
+- That open water from 200 m on changes neither a reef's colors nor its reach, and gets no wall or dim reef
+  corrected. Tests draw water whose brightness varies by up to a half, with a diver in up to a tenth of it.
+- That one fish in front, or two, of any size and with any markings, gets no wall, dim reef or faint channel
+  through.
+- That padding that's exactly black doesn't spoil the fit, and that a picture with any number of nearly black
+  pixels of one shade gets its colors back or is left alone.
 - Finding that there are too few shadows. A test draws sand and coral with shadows at any stretch of
   distance, and expects each picture to be left alone or to get its colors back, as far as that table
   says.
 - Finding that a picture or a channel is too faint. What then happens to it is proved above. Tests draw
-  sand on each side of both limits, with each channel as the weakest, and a plain fish of any size in front.
-  One with dark markings can get a faint picture or channel through.
+  sand on each side of both limits, with each channel as the weakest.
 - Where the reach ends, and that murky open water at 30 m doesn't stretch it.
 - That the fit uses the caller's settings, on any scale, and ignores pixels that can't be corrected.
 - The other reasons for leaving a picture alone.

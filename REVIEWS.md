@@ -1,5 +1,7 @@
 # Reviews
 
+Bugs 1, 2, 3, 7 and 8 have been fixed. The others, and the points for the owner, are README.md's known limits.
+
 ## 2027-01-09, of 94dbcf6
 
 I called the released library from C++ on drawn reefs with known colors, in the tests' three waters:

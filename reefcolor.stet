@@ -25,7 +25,7 @@ import ./white_balance { WhiteBalance }
 // Each of these has to be finite.
 pub data Settings {
   // The least signal that isn't noise, on the pixels' own scale. About three standard deviations
-  // of the camera's noise is right. It has to be above 0.
+  // of the camera's noise on open water is right. It has to be above 0.
   noise_floor: F32,
   // The most that any channel may be multiplied by, its white balance included. It has to be at
   // least 1.
