@@ -785,7 +785,8 @@ test "a channel that's brighter than that is measured, for a fish in front of th
   gloom: Gloom,
   margin: Tenths,
 ) {
-  times = 3.5 + F64(margin)
+  // The fit doesn't see the very nearest of the floor, which in murky water is an eighth brighter.
+  times = 3.7 + F64(margin)
   scene = gloom.faded_to(times)
   result = restored(scene.fish(2.0).followed_by(gloom.photograph(scene)))
   expect result.mask[0] == 0
