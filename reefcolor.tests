@@ -724,7 +724,6 @@ fn Gloom.scene(self, nearest: F64) -> Scene {
 fn Gloom.photograph(self, scene: Scene) -> Photo {
   (share_of_distance, size) = match @fish {
     :absent => (1.0, 0)
-    // If it's nearer, see the test of open water below.
     :middling(tenths) => (0.6, 495 + 9 * tenths)
     :large => (0.25, 2400)
   }
@@ -749,12 +748,12 @@ test "a picture is corrected exactly if its floor is somewhere ten times the noi
   expect restored(gloom.photograph(bright)).outcome is :restored(_)
 }
 
-test "a faint reef that passes for open water behind a fish is left alone for that reason" {
+test "a faint reef is left alone for that reason, though a small fish is far in front of it" {
   gloom = Gloom { waters: :murky, weakest: :green, shade: :usual, fish: :absent, seed: 0 }
   scene = Scene { ..gloom.scene(8.0), light: 0.5 }
   photo = gloom.photograph(scene)
   expect_left_alone(photo, :too_little_signal)
-  expect_left_alone(photo.followed_by(scene.fish(2.0, size: 585)), :too_little_distance)
+  expect_left_alone(photo.followed_by(scene.fish(2.0, size: 585)), :too_little_signal)
 }
 
 // Returns the scene that begins where its weakest channel is this many times the noise floor.
@@ -1646,4 +1645,12 @@ test "any mix of sand and dark coral is corrected properly, however its shadows 
   }
 
   expect_right(restored(scene.with_orange_fish(scene.photograph())))
+}
+
+// The fish shares its one range with the first of the reef, whose shadows are that range's darkest.
+test "a small fish doesn't make a murky reef pass for open water" {
+  gloom = Gloom { waters: :murky, weakest: :blue, shade: :heavy, fish: :absent, seed: 1 }
+  scene = gloom.faded_to(each(1.0, 2.5))
+  fish = scene.big_fish(each(plain, spotted), scene.nearest / 5.0, size: 580)
+  expect measured(scene.photograph().followed_by(fish)) is :restored(_)
 }

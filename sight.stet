@@ -78,11 +78,13 @@ fn changes_hue(nearest_first: [Band]) -> Bool {
 }
 
 // Whether most shadows in front are as pale as they'd be under a veil that's complete at `far`.
-// A fit can't say, since open water would outvote them.
+// A fit can't say, since open water would outvote them. The last band in front may reach across the
+// gap, and its darkest tell nothing if they lie behind that.
 fn is_veil_complete_at(far: Sample, front: [Band]) -> Bool {
   level = brightness(far)
   shadows = front
     .map(band => band.darkest)
+    .filter(dark => min_gap_ratio * dark.distance <= far.distance)
     .filter(dark => brightness(dark) <= max_shadow_brightness * level)
   pale = shadows.count(dark => {
     brightness(dark) >= level * (1.0 - (-complete_veil * (dark.distance / far.distance)).exp())
