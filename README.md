@@ -219,13 +219,14 @@ faint reef corrected, **with no warning in the mask**. Give them an unknown dist
 ### Nearly black pixels
 
 **Shadows get paler with distance.** From half the distance of the farthest lit floor to all of it, the fitted
-veil has to grow by a 150th of that floor's own light, unless it's already as bright as that light. Otherwise
+veil has to grow by a hundredth of that floor's own light, unless it's already as bright as that light. Otherwise
 the darkest pixels aren't shadows, and the picture is left alone as `reefcolor_Outcome_too_few_shadows`. That
 happens once about 1% of the pixels are nearly black, as in a border with a black level. To get such a picture
 corrected, give them an unknown distance, or make them exactly 0.
 
-The rule also leaves alone water that has next to no veil. It misses dark pixels that happen to be paler at
-far ranges, as some mixtures of wrong distances are. Then the haze stays in, **with no warning in the mask**.
+The rule also leaves alone water that has next to no veil. It can miss dark pixels that happen to be paler at
+far ranges, as some mixtures of wrong distances are, and a gray border that's paler than the nearest shadows,
+from about 0.02 on. Then the haze stays in, **with no warning in the mask**.
 
 ## Too sparse or too faint
 
@@ -416,7 +417,7 @@ tested, on synthetic scenes and not yet on real photographs:
 - That one fish in front, or two, of any size and with any markings, gets no wall, dim reef or faint channel
   through.
 - That padding that's exactly black doesn't spoil the fit, and that a picture with any number of nearly black
-  pixels of one shade gets its colors back or is left alone.
+  pixels of one shade, up to 0.01, gets its colors back or is left alone.
 - Finding that there are too few shadows. A test draws sand and coral with shadows at any stretch of
   distance, and expects each picture to be left alone or to get its colors back, as far as that table
   says.

@@ -1491,7 +1491,8 @@ test "fewer of them, or ones that are exactly black, do no harm" {
   }
 }
 
-// A border with a black level of up to 0.02, or a black surface up to half a meter from the camera.
+// A border with a black level of up to 0.01, or a black surface up to half a meter from the camera.
+// A border that's paler than the nearest shadows can't be told from a weak veil, as README.md says.
 type Blot = border(Tenths) | surface(Tenths)
 
 type BlotStep = Int where 3 <= it <= 200
@@ -1504,7 +1505,7 @@ test "however many pixels are nearly black, a picture is corrected properly or l
   scene = survey.scene(:everywhere)
   blots = match blot {
     :border(tenths) => {
-      value = F32(tenths) / 500.0
+      value = F32(tenths) / 1000.0
       List.filled(scene.size, Rgb { red: value, green: value, blue: value })
     }
     :surface(tenths) => scene.surface(0.0, F64(tenths) / 20.0, scene.size)

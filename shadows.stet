@@ -20,7 +20,7 @@ const min_share = 0.8
 
 // Over the far half of the distance, a faint veil grows by at least one part in this many of the
 // lit floor's light. That's several times what noise does to a level that's really flat.
-const light_per_growth: F32 = 150.0
+const light_per_growth: F32 = 100.0
 
 // Returns the bands without those that lack shadows, or none if too much of the scene does. Those
 // that have shadows are measured again, apart from them.

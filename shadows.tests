@@ -122,10 +122,10 @@ fn pales(level: F32, rate: F32) -> Bool {
   )
 }
 
-test "over the far half of the distance, a veil has to grow by a 150th of the floor's light" {
+test "over the far half of the distance, a veil has to grow by a hundredth of the floor's light" {
   // At this rate it grows by a quarter of its level, from 5 m to 10 m.
-  expect pales(0.0201, 0.138629)
-  expect not pales(0.0199, 0.138629)
+  expect pales(0.0301, 0.138629)
+  expect not pales(0.0299, 0.138629)
 }
 
 test "unless it's as bright as that light" {
