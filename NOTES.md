@@ -82,7 +82,7 @@ The noise floor is the one in the settings. README.md's known limits say where t
 - If only some channels are too faint to fit, they lose their veil, get no gain, and are marked. So
   does any channel that doesn't seem to fade, because the floor is paler far away.
 - The fading is measured from the lit floor against its shadows, so how much of a range is in shadow
-  hardly sways it. What has under a fifth of the floor's typical light counts as shadow.
+  hardly sways it. What has up to 18% of the floor's typical light counts as shadow.
 - Ranges that are under 20 times the noise floor have less say in the fading.
 - A large picture is fitted from about 200,000 of its pixels. The same input gives the same output.
 - The dive's caller checks every output before it measures. One that it can't write, as in a missing

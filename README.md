@@ -224,9 +224,9 @@ the darkest pixels aren't shadows, and the picture is left alone as `reefcolor_O
 happens once about 1% of the pixels are nearly black, as in a border with a black level. To get such a picture
 corrected, give them an unknown distance, or make them exactly 0.
 
-The rule also leaves alone water that has next to no veil. It can miss dark pixels that happen to be paler at
-far ranges, as some mixtures of wrong distances are, and a gray border that's paler than the nearest shadows,
-from about 0.02 on. Then the haze stays in, **with no warning in the mask**.
+The rule also leaves alone water that has next to no veil, or a weak one over shadows that aren't black. It can
+miss dark pixels that happen to be paler at far ranges, as some mixtures of wrong distances are, and a gray border
+that's paler than the nearest shadows, from about 0.02 on. Then the haze stays in, **with no warning in the mask**.
 
 ## Too sparse or too faint
 
@@ -290,8 +290,8 @@ besides.
 | The reef | Worst error |
 |-|-|
 | Shadows on 5% to 30% of every range, from about 1 m on | 0.03 over sand, 0.08 over coral |
-| The same over white sand and dark coral, though the share of shadow changes with distance | 0.06. With a third of it sand, 1 in 300 was off by 0.09 |
-| The same, if the coral reflects under 0.1 and covers about half to three quarters of the floor | 0.45, since it can't be told from shadow |
+| The same over white sand and dark coral, though the share of shadow changes with distance | 0.08, or 0.13 if only about a third of it is sand |
+| The same, if the coral reflects under 0.1 and covers about half to three quarters of the floor | 0.8, since it can't be told from shadow |
 | Shadows on only 1% or 2% of every range | 0.04 over sand, 0.12 over coral |
 | Shadows on 70% of it | 0.04 over sand, 0.3 over coral |
 | A stretch with no shadows | 0.05 over sand, 0.36 over coral |
@@ -301,7 +301,7 @@ besides.
 | The first reef, with wrong distances for 1% of the pixels, if each distance has as many pixels | About the same, but 2% were left alone, and 1 in 2,000 was off by 0.34 |
 | The first reef, in a tenth to three tenths of the light | 0.08 over sand or coral |
 | A short reef of large patches, from 1.4 to 3 m | Typically 0.35, and at most 2.0, over the owner's 40 reefs |
-| A level floor from 1 to 12 m, in patches of half a meter | 0.46 |
+| A level floor from 1 to 12 m, in patches of half a meter | Typically 0.26, and at most 1.1 |
 | A wall, with a twentieth of the pixels on a floor from 1 to 12 m | Typically 0.17, and at most 0.64 |
 | A floor from 0.5 m on, with 98% of its pixels within 13 m | 0.08 over sand, 0.17 over coral |
 | A reef that starts at 5 to 12 m, with fish in front of it | 0.07 over sand, 0.14 over coral |
@@ -309,7 +309,7 @@ besides.
 | The same, with no shadows far away | 0.06 over sand, 0.21 over coral |
 
 The aim is 0.05 over sand and 0.08 over coral, for shadows on 5% to 30% of every range. A reef of large
-patches misses that by far, especially if it's short, and so can a wall with a little floor, or very dark coral
+patches misses that by far, especially if it's short, and so can a wall with a little floor, or much dark coral
 among sand. A very near floor can miss it too, and so can one that's dim, far or sparsely mapped, though it clears
 the rules above.
 

@@ -19,6 +19,11 @@ const samples_per_dark_one = 50
 // A small band takes this many, or two near shadows with a wrong distance could pass for its veil.
 const min_dark_samples = 4
 
+// What has no more than this share of the floor's typical light is shadow. A lower share would
+// count pale shadows among coral as lit, and a higher one would count dark coral among sand as
+// shadow.
+const max_shadow_light: F32 = 0.18
+
 // A typical color is the mean of the two middle quarters of its samples.
 const min_typical_samples = 4
 
@@ -60,9 +65,8 @@ pub fn Band.apart_from(self, shadow: Sample, own_samples: [Sample], noise_floor:
     .filter(light => light > noise_floor)
   if lights.size < min_typical_samples { return self }
 
-  // A fifth of the way up takes in shadows that are paler than this one, but little dark coral. If
-  // it went by `@typical`, the number of shadows would decide how much of that coral counts as lit.
-  edge = brightness(shadow) + max(middle_mean(lights) / 5.0, noise_floor)
+  // If this went by `@typical`, the number of shadows would decide how much dark coral is lit.
+  edge = brightness(shadow) + max(max_shadow_light * middle_mean(lights), noise_floor)
   lit = own_samples.filter(sample => brightness(sample) > edge)
   if lit.size < min_typical_samples { return self }
 
