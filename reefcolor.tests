@@ -914,9 +914,13 @@ fn expect_refused(distance_count: Size, mask_size: Size, settings: Settings, pro
   expect restore(edit pixels, distances, edit mask, settings) fails found and found == problem
 
   // These mistakes come before a bad water or a bad exposure.
-  (water, exposure) = (each(lagoon_water, Water { ..lagoon_water, reach: 0.0 }), each(F32(1), 0.0))
-  expect apply(edit pixels, distances, edit mask, settings, water, exposure) fails first
-    and first == problem
+  for water in [lagoon_water, Water { ..lagoon_water, reach: 0.0 }] {
+    for exposure in [F32(1), 0.0] {
+      expect apply(edit pixels, distances, edit mask, settings, water, exposure) fails first
+        and first == problem
+    }
+  }
+
   expect pixels == photo.pixels
   expect mask.all(mark => mark == 0xff)
 
@@ -937,6 +941,28 @@ test "a setting that's out of range is refused" {
   expect_refused(12_000, 12_000, Settings { ..good, max_gain: bad }, :bad_max_gain)
   expect_refused(12_000, 12_000, Settings { ..good, max_gain: 0.99 }, :bad_max_gain)
   expect_refused(12_000, 12_000, Settings { ..good, min_span: bad }, :bad_min_span)
+}
+
+test "of several mistakes, the sizes are refused first, and then each setting in its order" {
+  good = default_settings()
+  var settings = Settings {
+    ..with_balance(0.0, 1.0, 1.0),
+    noise_floor: 0.0,
+    max_gain: 0.5,
+    min_span: 0.0,
+  }
+
+  expect_refused(11_999, 12_000, settings, :sizes_differ)
+  expect_refused(12_000, 12_000, settings, :bad_noise_floor)
+
+  settings.noise_floor = good.noise_floor
+  expect_refused(12_000, 12_000, settings, :bad_max_gain)
+
+  settings.max_gain = good.max_gain
+  expect_refused(12_000, 12_000, settings, :bad_min_span)
+
+  settings.min_span = good.min_span
+  expect_refused(12_000, 12_000, settings, :bad_white_balance)
 }
 
 fn measured(photo: Photo) -> Outcome { measure(photo.pixels, photo.distances, default_settings()) }
@@ -996,6 +1022,11 @@ test "a given water corrects and marks just four pixels" {
   expect result.pixels[0].is_near(0.75, 0.45, 0.08)
   expect result.pixels[1].is_near(0.003, 0.45, 0.08)
   expect result.pixels[3] == photo.pixels[3]
+}
+
+test "with a limit of exactly 1, a fish only loses its veil" {
+  result = applied(garden.fish(4.0), settings: Settings { ..default_settings(), max_gain: 1.0 })
+  expect result.pixels[0].is_near(0.151, 0.302, 0.06) and result.mask == [56]
 }
 
 test "a corrected picture stays on the scale of its own exposure" {
@@ -1331,6 +1362,11 @@ test "a white balance stops at the limit, and the mask says so" {
   expect result.mask == [picture.red_undercorrected]
 }
 
+test "a white balance that's divided by its greatest multiplier has nothing held back" {
+  result = applied(garden.fish(4.0), settings: with_balance(1.0, 0.5, 0.3125))
+  expect result.pixels[0].is_near(0.75, 0.225, 0.025) and result.mask == [0]
+}
+
 test "a white balance doesn't brighten red that has sunk below the noise floor" {
   result = applied(garden.fish(14.0), settings: with_balance(4.0, 2.0, 1.25))
   expect result.pixels[0].red == applied(garden.fish(14.0)).pixels[0].red
@@ -1491,6 +1527,39 @@ test "fewer of them, or ones that are exactly black, do no harm" {
   }
 }
 
+test "nearly black pixels of unknown distance are unchanged, and do no harm" {
+  var reef = garden.with_border(0.001, 20)
+  for i in 0..garden.size by 20 { reef.distances[i] = 0.0 }
+  photo = garden.fish(4.0).followed_by(reef)
+  result = restored(photo)
+  expect result.outcome is :restored(_)
+  for i in 1..photo.pixels.size by 20 {
+    expect result.pixels[i] == photo.pixels[i] and result.mask[i] == 192
+  }
+
+  expect result.mask[0] == 0
+  for channel in Channel.all {
+    expect result.pixels[0].get(channel).is_near(scenes.orange.get(channel), 0.02)
+  }
+}
+
+test "a reef in water with no veil is left alone, but applying that water corrects it" {
+  var scene = garden, water = lagoon_water
+  scene.sea.red.veil_level = 0.0
+  scene.sea.green.veil_level = 0.0
+  scene.sea.blue.veil_level = 0.0
+  water.red.veil.level = 0.0
+  water.green.veil.level = 0.0
+  water.blue.veil.level = 0.0
+
+  photo = scene.fish(4.0).followed_by(scene.photograph())
+  expect_left_alone(photo, :too_few_shadows)
+
+  result = applied(photo, water)
+  expect result.outcome == :restored(water)
+  expect result.pixels[0].is_near(0.75, 0.45, 0.08) and result.mask[0] == 0
+}
+
 // A border with a black level of up to 0.01, or a black surface up to half a meter from the camera.
 // A border that's paler than the nearest shadows can't be told from a weak veil, as README.md says.
 type Blot = border(Tenths) | surface(Tenths)
@@ -1603,6 +1672,18 @@ test "a map in steps of half a meter doesn't make the near reef pass for fish" {
   var photo = scene.photograph()
   for edit distance in photo.distances { distance = (2.0 * distance).round() / 2.0 }
   expect_right(restored(scene.with_orange_fish(photo)))
+}
+
+test "a map in whole meters is left alone, unless the least span is twice that step" {
+  var photo = garden.fish(4.0).followed_by(garden.photograph())
+  for edit distance in photo.distances { distance = distance.round() }
+  expect_left_alone(photo, :too_few_shadows)
+
+  result = restored(photo, Settings { ..default_settings(), min_span: 2.0 })
+  expect result.mask[0] == 0
+  for channel in Channel.all {
+    expect result.pixels[0].get(channel).is_near(scenes.orange.get(channel), 0.03)
+  }
 }
 
 test "a reef that's deep in front of a gap is fitted on both sides of it" {

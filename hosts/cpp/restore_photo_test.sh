@@ -48,6 +48,21 @@ expect_equal "$(cat report)" "left alone: too few shadows to tell the veil from 
 expect_equal "$(mark_at 0 0) $(mark_at 180 432)" "192 128"
 cmp sand.pfm restored.pfm
 
+# Prints 101 pixels from every fourth of a sample's lowest rows, which have no open water. It takes
+# the file, its type and the bytes in a pixel.
+crop_to_101_by_99() {
+  printf '%s\n101 99\n-1.0\n' "$2"
+  for row in $(seq 0 4 392); do tail -c +$((17 + row * 900 * $3)) "$1" | head -c $((101 * $3)); done
+}
+
+# That's one pixel too few.
+crop_to_101_by_99 reef.pfm PF 12 >small.pfm
+crop_to_101_by_99 distances.pfm Pf 4 >small_distances.pfm
+restore_photo small.pfm small_distances.pfm restored.pfm mask.pgm >report
+expect_equal "$(cat report)" "left alone: too few pixels have a known distance"
+cmp small.pfm restored.pfm
+{ printf 'P5\n101 99\n255\n'; head -c 9999 /dev/zero | tr '\0' '\200'; } | cmp - mask.pgm
+
 printf 'Pf\n1 1\n-1.0\n@@@@' >tiny.pfm
 printf 'PF\n4000000000 4000000000\n-1.0\n@@@@' >huge.pfm
 expect_refused reef.pfm tiny.pfm "the photograph and its distance map differ in size"
