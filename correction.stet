@@ -1,7 +1,7 @@
 // Takes the water out of a picture, once it's known what the water did.
 
 import ./boost { Boosted, Limits, balanced, boost }
-import ./picture { Rgb, is_usable, untouched_mark }
+import ./picture { Rgb, is_correctable, untouched_mark }
 import ./rules {
   due_path, due_value, is_handled, is_possible_balance, is_possible_multiplier, keeps_rules,
 }
@@ -32,7 +32,7 @@ spec fn Plan.water(self) -> Water {
   Water { red: @red.water(), green: @green.water(), blue: @blue.water(), reach: @reach }
 }
 
-// Corrects each usable pixel in place, and writes every byte of the mask.
+// Corrects in place each pixel that can be, and writes every byte of the mask.
 pub simd fn correct(
   edit pixels: [Rgb],
   distances: [F32],
@@ -110,7 +110,11 @@ inline fn correct_pixel(
 
   // An early return would skip work, but then the loop couldn't be vectorized.
   corrected = Rgb { red: red.value, green: green.value, blue: blue.value }
-  if is_usable(color, distance) { (corrected, mark) } else { (color, untouched_mark(distance)) }
+  if is_correctable(color, distance) {
+    (corrected, mark)
+  } else {
+    (color, untouched_mark(distance))
+  }
 }
 
 inline fn correct_channel(
@@ -138,7 +142,7 @@ inline fn correct_channel(
   }
 
   signal = value - plan.veil.at(distance)
-  proof products_keep_order(signal, value, limits.max_gain)
+  proof same_gain_keeps_order(signal, value, limits.max_gain)
   path = path_to_undo(distance, reach)
   needed_gain = (plan.fade_rate * path).exp()
   prove if distance.is_finite() and not plan.is_fade_known { needed_gain == 1.0 } by {
@@ -169,7 +173,7 @@ inline fn path_to_undo(distance: F32, reach: F32) -> F32 {
   if distance <= reach { distance } else if falling > 0.0 { falling } else { 0.0 }
 }
 
-proof fn products_keep_order(smaller: F32, larger: F32, gain: F32) {
+proof fn same_gain_keeps_order(smaller: F32, larger: F32, gain: F32) {
   claim if 0.0 < smaller <= larger <= F32.max_value() and 1.0 <= gain <= F32.max_value() {
     smaller * gain <= larger * gain
   }

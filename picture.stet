@@ -36,14 +36,14 @@ pub inline fn Rgb.is_finite(self) -> Bool {
   @red.is_finite() and @green.is_finite() and @blue.is_finite()
 }
 
-// Whether a pixel can be corrected.
-pub inline fn is_usable(color: Rgb, distance: F32) -> Bool {
+pub inline fn is_correctable(color: Rgb, distance: F32) -> Bool {
   is_known(distance) and color.is_finite()
 }
 
-// Even a shadow has a veil over it, so a pixel that's exactly black is padding, or dead.
-pub inline fn shows_water(color: Rgb, distance: F32) -> Bool {
-  is_usable(color, distance) and (color.red != 0.0 or color.green != 0.0 or color.blue != 0.0)
+// Whether a pixel tells anything of the water. Even a shadow has a veil over it, so one that's
+// exactly black is padding, or dead.
+pub inline fn is_usable(color: Rgb, distance: F32) -> Bool {
+  is_correctable(color, distance) and (color.red != 0.0 or color.green != 0.0 or color.blue != 0.0)
 }
 
 // Returns the mask's byte for a pixel that isn't corrected.

@@ -3,7 +3,6 @@
 import ./bands { Band }
 import ./boost { Limits, MaxGain, NoiseFloor }
 import ./correction
-import ./darkness
 import ./dive { Measurement }
 import ./dive_rules { can_unexpose, is_combined, unexposed_water }
 import ./fading
@@ -21,6 +20,7 @@ import ./sight { spans_enough }
 import ./veil
 import ./water { Water, WaterChannel }
 import ./white_balance { WhiteBalance }
+import ./wrong_water
 
 // Each of these has to be finite.
 pub data Settings {
@@ -276,7 +276,7 @@ export fn apply(
   if not water.is_valid() { fail :bad_water }
   exposed = water.at_exposure(exposure) else fail :bad_exposure
 
-  if darkness.is_too_dark(pixels, distances, exposed, limits.noise_floor) {
+  if wrong_water.is_too_dark(pixels, distances, exposed, limits.noise_floor) {
     for i, distance in distances { mask[i] = untouched_mark(distance) }
     return :wrong_water
   }

@@ -1,13 +1,13 @@
 // Picks the pixels that the water is fitted to.
 
 import random
-import ./picture { Rgb, is_known, shows_water }
+import ./picture { Rgb, is_known, is_usable }
 import ./rules { usable_before, usable_count }
 
 pub data Sample { color: Rgb, distance: F32 }
 
-// Returns about `wanted` of the pixels that show the water, or all of them if there are no more,
-// nearest first. No others count, so a sparse distance map gives as many samples as a dense one.
+// Returns about `wanted` of the usable pixels, or all of them if there are no more, nearest first.
+// No others count, so a sparse distance map gives as many samples as a dense one.
 pub fn pick(pixels: [Rgb], distances: [F32], wanted: Int) -> List<Sample> {
   require distances.size == pixels.size, wanted > 0
 
@@ -19,7 +19,7 @@ pub fn pick(pixels: [Rgb], distances: [F32], wanted: Int) -> List<Sample> {
   claim result.size <= usable_count(pixels, distances)
   claim result.size == usable_count(pixels, distances) or 3 * result.size >= wanted
 
-  mean_gap = max(count_showing_water(pixels, distances).ceil_div(wanted) - 1, 0)
+  mean_gap = max(count_usable(pixels, distances).ceil_div(wanted) - 1, 0)
 
   // Even gaps could line up with the rows, and see only a few columns. The seed is fixed so that
   // the same picture always gets the same correction.
@@ -29,7 +29,7 @@ pub fn pick(pixels: [Rgb], distances: [F32], wanted: Int) -> List<Sample> {
     invariant 0 <= to_skip <= 2 * mean_gap
     invariant usable_before(i, pixels, distances) + to_skip <= samples.size * (2 * mean_gap + 1)
 
-    if not shows_water(pixels[i], distance) { continue }
+    if not is_usable(pixels[i], distance) { continue }
     if to_skip > 0 {
       to_skip -= 1
     } else {
@@ -42,14 +42,14 @@ pub fn pick(pixels: [Rgb], distances: [F32], wanted: Int) -> List<Sample> {
   samples
 }
 
-simd fn count_showing_water(pixels: [Rgb], distances: [F32]) -> Size {
+simd fn count_usable(pixels: [Rgb], distances: [F32]) -> Size {
   require distances.size == pixels.size
 
   claim result == usable_count(pixels, distances)
 
   var count = 0
   for i in 0..pixels.size {
-    count += if shows_water(pixels[i], distances[i]) { 1 } else { 0 }
+    count += if is_usable(pixels[i], distances[i]) { 1 } else { 0 }
   }
 
   count

@@ -1,7 +1,7 @@
 // Checks a picture against a water that wasn't fitted to it. Even a black shadow has the whole veil
 // over it, so a picture that's darker than that was taken in other water, or at another exposure.
 
-import ./picture { Rgb, shows_water }
+import ./picture { Rgb, is_usable }
 import ./rules { dark_before, is_too_dark_for, judged_before }
 import ./water { Veil, Water }
 
@@ -26,7 +26,7 @@ pub simd fn is_too_dark(pixels: [Rgb], distances: [F32], water: Water, noise_flo
     red = is_below_veil(color.red, distance, water.red.veil, noise_floor)
     green = is_below_veil(color.green, distance, water.green.veil, noise_floor)
     blue = is_below_veil(color.blue, distance, water.blue.veil, noise_floor)
-    is_judged = shows_water(color, distance) and distance <= water.reach
+    is_judged = is_usable(color, distance) and distance <= water.reach
     judged += if is_judged { 1 } else { 0 }
     dark += if is_judged and (red or green or blue) { 1 } else { 0 }
   }
