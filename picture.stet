@@ -1,5 +1,7 @@
 // What the caller passes in and gets back: pixels, their distances and the reliability mask.
 
+import ./numbers { is_positive_and_finite }
+
 // A pixel in linear light, on any scale on which 0 is black.
 pub data Rgb { red: F32, green: F32, blue: F32 }
 
@@ -30,7 +32,7 @@ export const unknown_distance: u8 = 64
 export const untouched: u8 = 128
 
 // Range finders report a miss as 0, a negative number, an infinity or a NaN.
-pub inline fn is_known(distance: F32) -> Bool { 0.0 < distance <= F32.max_value() }
+pub inline fn is_known(distance: F32) -> Bool { is_positive_and_finite(distance) }
 
 pub inline fn Rgb.is_finite(self) -> Bool {
   @red.is_finite() and @green.is_finite() and @blue.is_finite()

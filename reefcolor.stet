@@ -8,6 +8,7 @@ import ./dive_rules { can_unexpose, is_combined, unexposed_water }
 import ./fading
 import ./faintness
 import ./median
+import ./numbers { is_positive_and_finite }
 import ./picture { Channel, Rgb, untouched_mark }
 import ./rules {
   can_be_corrected, can_expose, exposed_water, fades_wherever_measured, is_flat, is_handled,
@@ -289,7 +290,7 @@ export fn apply(
 fn checked_limits(settings: Settings) -> Limits fails BadInput {
   noise_floor = NoiseFloor.of(settings.noise_floor) else fail :bad_noise_floor
   max_gain = MaxGain.of(settings.max_gain) else fail :bad_max_gain
-  if not 0.0 < settings.min_span <= F32.max_value() { fail :bad_min_span }
+  if not is_positive_and_finite(settings.min_span) { fail :bad_min_span }
   if not settings.white_balance.is_valid() { fail :bad_white_balance }
 
   Limits { noise_floor, max_gain }

@@ -5,6 +5,7 @@
 // The first term is the fading light of the reef, and the second is the veil. They have separate
 // rates, as Akkaynak and Treibitz showed that they do in the sea (CVPR 2018).
 
+import ./numbers { is_positive_and_finite }
 import ./picture { Channel }
 import ./rules { fades_wherever_measured, veil_light }
 
@@ -53,8 +54,6 @@ fn WaterChannel.is_valid(self) -> Bool {
   if @fade_rate is some(rate) and not is_positive_and_finite(rate) { return false }
   0.0 <= @veil.level <= F32.max_value() and 0.0 <= @veil.rate <= F32.max_value()
 }
-
-fn is_positive_and_finite(number: F32) -> Bool { 0.0 < number <= F32.max_value() }
 
 // Returns how this water, which is at an exposure of 1, looks at another. Returns none if the
 // exposure isn't positive and finite, or makes a level overflow.
