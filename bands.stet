@@ -10,8 +10,8 @@ pub const min_samples = 100
 // A band reaches at least 3% past its nearest sample. The veil hardly changes over that distance.
 pub const min_depth: F32 = 1.03
 
-// There's a gap wherever a sample is over this many times as far as the one before it.
-pub const max_step: F32 = 1.1
+// The distance jumps wherever it's over this many times the one before it.
+const max_step: F32 = 1.1
 
 // The darkest fiftieth of a band is taken to be black.
 const samples_per_dark_one = 50
@@ -38,8 +38,8 @@ pub data Band {
   darkest: Sample,
   // Whether `darkest` has been found to be a shadow, and left out of `typical`.
   is_darkest_shadow: Bool = false,
-  // Whether it reaches across a gap, as from the last of a fish to the reef behind it.
-  has_gap: Bool = false,
+  // Whether the distance jumps between two of its samples, as from the last of a fish to the reef.
+  has_jump: Bool = false,
 }
 
 // Returns the bands, nearest first. Samples at the same distance are always in the same band.
@@ -115,17 +115,19 @@ fn measure(samples: [Sample], noise_floor: F32) -> Band {
     sample_count: samples.size,
     typical: typical(samples),
     darkest: darkest(samples, noise_floor),
-    has_gap: has_gap(samples),
+    has_jump: has_jump(samples),
   }
 }
 
-fn has_gap(nearest_first: [Sample]) -> Bool {
+fn has_jump(nearest_first: [Sample]) -> Bool {
   for i in 1..nearest_first.size {
-    if nearest_first[i].distance > max_step * nearest_first[i - 1].distance { return true }
+    if is_jump(nearest_first[i - 1], nearest_first[i]) { return true }
   }
 
   false
 }
+
+pub fn is_jump(near: Sample, far: Sample) -> Bool { far.distance > max_step * near.distance }
 
 fn typical(nearest_first: [Sample]) -> Sample {
   require nearest_first.size >= min_typical_samples

@@ -18,11 +18,11 @@ test "a band has at least 100 samples, and is at least 3% deep" {
   expect band_sizes(repeated(100, 2.0) + repeated(100, 3.0) + repeated(99, 4.0)) == [100, 199]
 }
 
-test "a band has a gap if any sample is over a tenth farther than the one before" {
+test "a band has a jump if any sample is over a tenth farther than the one before" {
   near_count = each(1, 50, 99)
-  (far, is_gap) = each((F32(2.19), false), (F32(2.21), true))
+  (far, is_jump) = each((F32(2.19), false), (F32(2.21), true))
   samples = List.filled(near_count, gray(0.5, 2.0)) + List.filled(100, gray(0.5, far))
-  expect split(samples, 0.01).map(band => band.has_gap) == [is_gap]
+  expect split(samples, 0.01).map(band => band.has_jump) == [is_jump]
 }
 
 test "every sample is in one band" (runs: List<(u8, u8)>) {

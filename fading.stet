@@ -15,7 +15,7 @@ const clear_signal = 20.0
 data Point { distance: F64, log_signal: F64, weight: F64 }
 
 // Returns the rate per unit of distance, or none unless the channel is above the noise floor in two
-// bands that are at least `min_gap` apart.
+// bands that are at least `min_separation` apart.
 //
 // Each such pair of bands gives a rate, and the answer is their median (the Theil-Sen estimator),
 // so a patch of white sand or a dark cave at one range doesn't tilt it.
@@ -24,9 +24,9 @@ pub fn fit(
   channel: Channel,
   veil: Veil,
   noise_floor: F32,
-  min_gap: F64,
+  min_separation: F64,
 ) -> F32? {
-  require nearest_first.size > 0, min_gap > 0.0
+  require nearest_first.size > 0, min_separation > 0.0
 
   weights = bands.weights(nearest_first, distance_power: 1)
   var points = List<Point>()
@@ -44,10 +44,10 @@ pub fn fit(
   var rates = List<Vote>()
   for i, near in points {
     for far in points[i + 1..] {
-      gap = far.distance - near.distance
-      if gap < min_gap { continue }
+      separation = far.distance - near.distance
+      if separation < min_separation { continue }
       rates.push(Vote {
-        value: (near.log_signal - far.log_signal) / gap,
+        value: (near.log_signal - far.log_signal) / separation,
         weight: near.weight * far.weight,
       })
     }

@@ -12,7 +12,7 @@ fn rate_of(signal: fn(F32) -> F32) -> F32? {
     Band { sample_count: 500, typical, darkest: typical }
   })
 
-  fit(bands, :red, sea, noise_floor: 0.004, min_gap: 1.0)
+  fit(bands, :red, sea, noise_floor: 0.004, min_separation: 1.0)
 }
 
 fn faded(rate: F32, distance: F32) -> F32 { 0.4 * (-rate * distance).exp() }
@@ -58,11 +58,11 @@ test "where the shadows are known, a veil that's a little off doesn't tilt it" {
   })
 
   veil = Veil { ..sea, level: each(F32(0.045), 0.055) }
-  found = fit(bands, :red, veil, noise_floor: 0.004, min_gap: 1.0)
+  found = fit(bands, :red, veil, noise_floor: 0.004, min_separation: 1.0)
   expect found is some(rate) and rate.is_near(0.3, 1e-4)
 }
 
-test "there's no rate unless the channel clears the noise over the least gap" {
+test "there's no rate unless the channel clears the noise in bands that are far enough apart" {
   expect rate_of(_ => 0.003) is none
   expect rate_of(distance => if distance <= 1.5 { 0.1 } else { 0.0 }) is none
   expect rate_of(distance => if distance <= 2.0 { 0.1 } else { 0.0 }) is not none

@@ -36,12 +36,12 @@ fn as_measured(ranges: [Band], channel: Channel, water: Water, noise_floor: F32)
 }
 
 // Whether, at some range, the lit floor's typical color without its veil is at least `signal`. Only
-// a range with shadows and no gap counts. What's lit in any other may be a fish.
+// a range with shadows and no jump counts. What's lit in any other may be a fish.
 fn lit_floor_reaches(signal: F32, ranges: [Band], channel: Channel, water: Water) -> Bool {
   veil = water.get(channel).veil
   ranges.any(band => {
     band.is_darkest_shadow
-      and not band.has_gap
+      and not band.has_jump
       and band.typical.color.get(channel) - veil.at(band.typical.distance) >= signal
   })
 }

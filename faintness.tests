@@ -48,10 +48,10 @@ test "three times is enough for a channel's fading, and a fainter channel keeps 
   }
 }
 
-test "a range with no shadows, or with a gap, doesn't count, however bright it is" {
+test "a range with no shadows, or with a jump, doesn't count, however bright it is" {
   bright = range_with(:red, 100.0)
   ranges = [
-    each(Band { ..bright, is_darkest_shadow: false }, Band { ..bright, has_gap: true }),
+    each(Band { ..bright, is_darkest_shadow: false }, Band { ..bright, has_jump: true }),
     faint,
   ]
   expect not is_bright_enough(ranges, sea, noise_floor)

@@ -354,9 +354,10 @@ fn fit_channel(ranges: [Band], channel: Channel, noise_floor: F32, min_span: F32
 
   fitted_veil = veil.fit(ranges, channel, noise_floor)
 
-  // With the whole span as the gap, a scene that barely passed would have one pair of ranges at
+  // If bands had to be the whole span apart, a scene that barely passed would have one pair at
   // most.
   prove F64(min_span) >= 1e-45  // So half of it is still above 0.
-  fade_rate = fading.fit(ranges, channel, fitted_veil, noise_floor, min_gap: F64(min_span) / 2.0)
+  fade_rate =
+    fading.fit(ranges, channel, fitted_veil, noise_floor, min_separation: F64(min_span) / 2.0)
   WaterChannel { veil: fitted_veil, fade_rate }
 }

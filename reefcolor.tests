@@ -571,7 +571,7 @@ data Tolerances { floor: F32 = 0.05, fish: F64 = 0.05 }
 
 // Coral's random colors don't quite average out at each range. And where it has no shadows, far
 // dark coral fades until it looks just like them, so the shadow rule can't tell.
-table tolerances(ground: Ground, has_gaps: Bool, reach: Reach) -> Tolerances {
+table tolerances(ground: Ground, is_partly_bare: Bool, reach: Reach) -> Tolerances {
   :coral | false | _     => Tolerances { fish: 0.08 }
   :coral | true  | :long => Tolerances { fish: 0.3 }
   :coral | true  | _     => Tolerances { fish: 0.1 }
@@ -595,10 +595,10 @@ test "wherever its shadows are, a picture is corrected properly or left alone" (
   survey: Survey,
   a: Tenths,
   b: Tenths,
-  is_gap: Bool,
+  is_bare_between: Bool,
 ) {
   (near, far) = (survey.reach.at(min(a, b)), survey.reach.at(max(a, b)))
-  scene = survey.scene(if is_gap { :outside(near, far) } else { :between(near, far) })
+  scene = survey.scene(if is_bare_between { :outside(near, far) } else { :between(near, far) })
   photo = scene.photograph_with_fish()
   result = restored(photo)
   if result.outcome != :too_few_shadows { survey.expect_restored(scene, photo, result) }

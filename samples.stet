@@ -19,22 +19,22 @@ pub fn pick(pixels: [Rgb], distances: [F32], wanted: Int) -> List<Sample> {
   claim result.size <= usable_count(pixels, distances)
   claim result.size == usable_count(pixels, distances) or 3 * result.size >= wanted
 
-  mean_gap = max(count_usable(pixels, distances).ceil_div(wanted) - 1, 0)
+  mean_skip = max(count_usable(pixels, distances).ceil_div(wanted) - 1, 0)
 
-  // Even gaps could line up with the rows, and see only a few columns. The seed is fixed so that
+  // Even skips could line up with the rows, and see only a few columns. The seed is fixed so that
   // the same picture always gets the same correction.
-  var gaps = random.new(0), to_skip = 0, samples = List<Sample>()
+  var skips = random.new(0), to_skip = 0, samples = List<Sample>()
   for i, distance in distances {
-    // Each sample stands for itself and one gap.
-    invariant 0 <= to_skip <= 2 * mean_gap
-    invariant usable_before(i, pixels, distances) + to_skip <= samples.size * (2 * mean_gap + 1)
+    // Each sample stands for itself and the pixels that are skipped after it.
+    invariant 0 <= to_skip <= 2 * mean_skip
+    invariant usable_before(i, pixels, distances) + to_skip <= samples.size * (2 * mean_skip + 1)
 
     if not is_usable(pixels[i], distance) { continue }
     if to_skip > 0 {
       to_skip -= 1
     } else {
       samples.push(Sample { color: pixels[i], distance })
-      to_skip = gaps.between(0, 2 * mean_gap)
+      to_skip = skips.between(0, 2 * mean_skip)
     }
   }
 

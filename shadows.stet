@@ -85,8 +85,8 @@ fn veil_brightness(water: Water, distance: F32) -> F32 {
 }
 
 // Returns a band's depth as a share of its distance, with the least that a band has as 1. It's more
-// where samples are scarce. The shallower of its two middle quarters tells, since a band may reach
-// across a gap, and there's no scene in that.
+// where samples are scarce. The shallower of its two middle quarters tells, since a band may have a
+// jump in it, and there's no scene in that.
 fn relative_depth(nearest_first: [Sample]) -> F64 {
   require nearest_first.size >= bands.min_samples
 

@@ -4,11 +4,11 @@ import ./bands { Band, brightness }
 import ./picture { Channel }
 import ./samples { Sample }
 
-// Open water lies behind a gap, at least this many times as far as the range before it.
-const min_gap_ratio: F32 = 2.0
+// Open water is at least this many times as far as the range before it.
+const min_open_water_ratio: F32 = 2.0
 
 // If it has contrast, it has to be this many times as far.
-const min_uneven_gap_ratio: F32 = 4.0
+const min_uneven_water_ratio: F32 = 4.0
 
 // A range has contrast if its typical pixel is over this many times as bright as its darkest.
 const max_even_contrast: F32 = 1.2
@@ -46,15 +46,15 @@ pub fn are_deep(nearest_first: [Band], min_span: F32) -> Bool {
 pub fn before_open_water(nearest_first: [Band]) -> [Band] {
   for i in 1..nearest_first.size {
     (before, after) = (nearest_first[i - 1].typical.distance, nearest_first[i].typical.distance)
-    if after < min_gap_ratio * before { continue }
+    if after < min_open_water_ratio * before { continue }
 
-    // The first band behind a gap may also hold the last few samples before it. So it's judged only
-    // if there's no other.
+    // The first far band may also hold the last few near samples. So it's judged only if there's no
+    // other.
     behind = nearest_first[min(i + 1, nearest_first.size - 1)..]
 
     // A dim fish can pass for pale shadows, so the veil alone can't tell. Nor can contrast, which
     // sunlight or a diver gives to open water too.
-    may_be_reef = after < min_uneven_gap_ratio * before or changes_hue(behind)
+    may_be_reef = after < min_uneven_water_ratio * before or changes_hue(behind)
     if may_be_reef and behind.any(has_contrast) { continue }
     if is_veil_complete_at(behind[0].typical, nearest_first[..i]) { return nearest_first[..i] }
   }
@@ -78,13 +78,13 @@ fn changes_hue(nearest_first: [Band]) -> Bool {
 }
 
 // Whether most shadows in front are as pale as they'd be under a veil that's complete at `far`.
-// A fit can't say, since open water would outvote them. The last band in front may reach across the
-// gap, and its darkest tell nothing if they lie behind that.
+// A fit can't say, since open water would outvote them. The last band in front may hold some far
+// samples too, and its darkest tell nothing if they're among those.
 fn is_veil_complete_at(far: Sample, front: [Band]) -> Bool {
   level = brightness(far)
   shadows = front
     .map(band => band.darkest)
-    .filter(dark => min_gap_ratio * dark.distance <= far.distance)
+    .filter(dark => min_open_water_ratio * dark.distance <= far.distance)
     .filter(dark => brightness(dark) <= max_shadow_brightness * level)
   pale = shadows.count(dark => {
     brightness(dark) >= level * (1.0 - (-complete_veil * (dark.distance / far.distance)).exp())
@@ -101,19 +101,20 @@ pub fn fish_count(nearest_first: [Band], min_span: F32) -> Size {
 
   var start = 0
   for i in 1..nearest_first.size {
-    if not are_apart(nearest_first[i - 1], nearest_first[i], min_span) { continue }
+    if not is_gap(nearest_first[i - 1], nearest_first[i], min_span) { continue }
     if are_deep(nearest_first[start..i], min_span) { break }
     start = i
   }
 
   // The reef's first band may also hold the last of a fish.
-  if nearest_first[start].has_gap { start + 1 } else { start }
+  if nearest_first[start].has_jump { start + 1 } else { start }
 }
 
-// Bands are compared, and not samples, which a few wrong distances would join up. The least gap
-// keeps the steps of a coarse map from cutting up the near reef.
-fn are_apart(near: Band, far: Band, min_span: F32) -> Bool {
-  far.typical.distance > bands.max_step * near.typical.distance
+// A gap is a jump from one band to the next, of over half of `min_span`. That keeps the steps of a
+// coarse map from cutting up the near reef. Bands are compared, and not samples, which a few wrong
+// distances would join up.
+fn is_gap(near: Band, far: Band, min_span: F32) -> Bool {
+  bands.is_jump(near.typical, far.typical)
     and far.typical.distance - near.typical.distance > min_span / 2.0
 }
 
@@ -125,7 +126,7 @@ pub fn reef_extent(nearest_first: [Band]) -> Extent? {
   near = try nearest_first.first_where(band => band.is_darkest_shadow)
   far = try nearest_first.last_where(band => band.is_darkest_shadow)
 
-  // A band that reaches across a gap can have its shadows on one side, and the rest on the other.
+  // A band with a jump in it can have its shadows on one side, and the rest on the other.
   // Both distances are medians, so the band goes on a little past them.
   Extent {
     nearest: max(near.typical.distance, near.darkest.distance) / bands.min_depth,

@@ -11,7 +11,7 @@ fn gray(value: F32, distance: F32) -> Sample {
 }
 
 test "open water is left out if it's at least twice as far as the range before it" {
-  // The veil is complete at every distance here, so only the gap decides.
+  // The veil is complete at every distance here, so only the distance decides.
   reef = List.filled_by(4, i => {
     Band { sample_count: 500, typical: gray(0.5, F32(i + 1)), darkest: gray(0.25, F32(i + 1)) }
   })
@@ -56,8 +56,8 @@ test "the reef begins with the first layer that's deep by itself, or else with t
   expect fish_among([1.0, 2.0, 2.1, 3.0, 3.5, 4.0, 8.0]) == 3
 }
 
-test "its first range is left out too if that reaches across a gap" {
-  ranges = [range_at(2.0), Band { ..range_at(5.0), has_gap: true }, range_at(5.2)]
+test "its first range is left out too if that has a jump in it" {
+  ranges = [range_at(2.0), Band { ..range_at(5.0), has_jump: true }, range_at(5.2)]
   expect fish_count(ranges, min_span: 1.0) == 2
   expect fish_count(ranges[1..], min_span: 1.0) == 1
 }
