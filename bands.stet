@@ -29,15 +29,16 @@ const min_typical_samples = 4
 
 pub type SampleCount = Size where it >= min_samples
 
-// What was seen at one range.
+// What was seen at one range, which is a thin slice of distance.
 pub data Band {
   sample_count: SampleCount,
   // The mean color without its extremes, at the median distance.
   typical: Sample,
   // The color and the distance of the darkest pixels, which show nothing but the veil.
   darkest: Sample,
-  // Whether `darkest` has been found to be a shadow, and left out of `typical`.
-  is_darkest_shadow: Bool = false,
+  // Whether its lit floor has been told from its shadows. Then `typical` is of the lit floor alone,
+  // and `darkest` is a shadow.
+  shows_lit_floor: Bool = false,
   // Whether the distance jumps between two of its samples, as from the last of a fish to the reef.
   has_jump: Bool = false,
 }
@@ -58,7 +59,7 @@ pub fn split(nearest_first: [Sample], noise_floor: F32) -> List<Band> {
 }
 
 // Returns the band with `shadow` as its darkest color, and the typical color of its lit samples
-// alone. Otherwise a range with more shadows than the next would seem to have faded more.
+// alone. Otherwise a band with more shadows than the next would seem to have faded more.
 pub fn Band.apart_from(self, shadow: Sample, own_samples: [Sample], noise_floor: F32) -> Band {
   lights = own_samples
     .map(sample => brightness(sample) - brightness(shadow))
@@ -70,7 +71,7 @@ pub fn Band.apart_from(self, shadow: Sample, own_samples: [Sample], noise_floor:
   lit = own_samples.filter(sample => brightness(sample) > edge)
   if lit.size < min_typical_samples { return self }
 
-  Band { ..self, typical: typical(lit), darkest: shadow, is_darkest_shadow: true }
+  Band { ..self, typical: typical(lit), darkest: shadow, shows_lit_floor: true }
 }
 
 // Returns how much say each band has in a fit. That grows as this power of its distance, because a
@@ -78,7 +79,7 @@ pub fn Band.apart_from(self, shadow: Sample, own_samples: [Sample], noise_floor:
 //
 // Size and distance count only up to a point. Otherwise a wall, or open water that the map puts a
 // kilometer away, would outvote all the other bands together.
-pub fn weights(bands: [Band], distance_power: Int) -> List<F64> {
+pub fn weights_of(bands: [Band], distance_power: Int) -> List<F64> {
   require bands.size > 0
 
   max_count = median(bands.map(band => F32(band.sample_count)))

@@ -3,12 +3,12 @@
 // It assumes that the reef has about the same typical color at every range, so that what's left of
 // that color once the veil is removed shows the fading.
 
-import ./bands { Band }
+import ./bands { Band, weights_of }
 import ./picture { Channel }
 import ./votes { Vote }
 import ./water { Veil }
 
-// A range has less say if its signal is under this many times the noise floor. There dark reef
+// A band has less say if its signal is under this many times the noise floor. There dark reef
 // passes for shadow, and any error in the veil is a large share of what's left.
 const clear_signal = 20.0
 
@@ -28,7 +28,7 @@ pub fn fit(
 ) -> F32? {
   require nearest_first.size > 0, min_separation > 0.0
 
-  weights = bands.weights(nearest_first, distance_power: 1)
+  weights = weights_of(nearest_first, distance_power: 1)
   var points = List<Point>()
   for i, band in nearest_first {
     signal = signal_of(band, channel, veil)
@@ -64,7 +64,7 @@ pub fn fit(
 // reef and its shadows fades at the true rate, wherever the veil lies.
 fn signal_of(band: Band, channel: Channel, veil: Veil) -> F32 {
   above_veil = band.typical.color.get(channel) - veil.at(band.typical.distance)
-  if not band.is_darkest_shadow { return above_veil }
+  if not band.shows_lit_floor { return above_veil }
 
   above_veil - (band.darkest.color.get(channel) - veil.at(band.darkest.distance))
 }

@@ -27,14 +27,14 @@ test "bright sand in the foreground doesn't tilt it" {
   expect found is some(rate) and rate.is_near(0.3, 1e-4)
 }
 
-test "ranges that hold only noise don't flatten it" {
+test "bands that hold only noise don't flatten it" {
   found = rate_of(distance => max(faded(1.0, distance), 0.003))
   expect found is some(rate) and rate.is_near(1.0, 1e-4)
 }
 
 type Tenths = Int where 0 <= it <= 10
 
-test "an error of up to half the noise floor in every range hardly tilts it" (
+test "an error of up to half the noise floor in every band hardly tilts it" (
   speed: Tenths,
   size: Tenths,
 ) {
@@ -53,7 +53,7 @@ test "where the shadows are known, a veil that's a little off doesn't tilt it" {
       sample_count: 500,
       typical: Sample { color: lit, distance },
       darkest: Sample { color: shadow, distance },
-      is_darkest_shadow: true,
+      shows_lit_floor: true,
     }
   })
 

@@ -11,9 +11,9 @@ fn hazy(level: F32) -> WaterChannel {
 
 const sea = Water { red: hazy(0.125), green: hazy(0.25), blue: hazy(0.5), reach: 100.0 }
 
-// Returns a range whose lit floor has this many times the noise floor in one channel, and twice the
+// Returns a band whose lit floor has this many times the noise floor in one channel, and twice the
 // floor in the others. Its shadows aren't quite black, which takes nothing from that.
-fn range_with(channel: Channel, times: F32) -> Band {
+fn band_with(channel: Channel, times: F32) -> Band {
   levels = Channel.all.map(other => {
     sea.get(other).veil.level + noise_floor * if other == channel { times } else { 2.0 }
   })
@@ -23,24 +23,24 @@ fn range_with(channel: Channel, times: F32) -> Band {
     sample_count: 500,
     typical: Sample { color, distance: 4.0 },
     darkest: Sample { color: Rgb { red: 0.127, green: 0.252, blue: 0.502 }, distance: 4.0 },
-    is_darkest_shadow: true,
+    shows_lit_floor: true,
   }
 }
 
-const faint = range_with(:red, 2.0)
+const faint = band_with(:red, 2.0)
 
 test "ten times the noise floor is enough for a picture, at any one range and in any one channel" {
   channel = each(Channel.all)
   (times, is_enough) = each((F32(9.99), false), (F32(10), true))
-  var ranges = List.filled(3, faint)
-  ranges[each(0..3)] = range_with(channel, times)
-  expect is_bright_enough(ranges, sea, noise_floor) == is_enough
+  var bands = List.filled(3, faint)
+  bands[each(0..3)] = band_with(channel, times)
+  expect is_bright_enough(bands, sea, noise_floor) == is_enough
 }
 
 test "three times is enough for a channel's fading, and a fainter channel keeps only its veil" {
   bright = each(Channel.all)
   (times, is_enough) = each((F32(2.99), false), (F32(3), true))
-  water = without_faint_fading([faint, range_with(bright, times), faint], sea, noise_floor)
+  water = without_faint_fading([faint, band_with(bright, times), faint], sea, noise_floor)
   for channel in Channel.all {
     expect water.get(channel).veil == sea.get(channel).veil
     expect water.get(channel).fade_rate
@@ -48,12 +48,12 @@ test "three times is enough for a channel's fading, and a fainter channel keeps 
   }
 }
 
-test "a range with no shadows, or with a jump, doesn't count, however bright it is" {
-  bright = range_with(:red, 100.0)
-  ranges = [
-    each(Band { ..bright, is_darkest_shadow: false }, Band { ..bright, has_jump: true }),
+test "a band with no shadows, or with a jump, doesn't count, however bright it is" {
+  bright = band_with(:red, 100.0)
+  bands = [
+    each(Band { ..bright, shows_lit_floor: false }, Band { ..bright, has_jump: true }),
     faint,
   ]
-  expect not is_bright_enough(ranges, sea, noise_floor)
-  expect without_faint_fading(ranges, sea, noise_floor).red.fade_rate is none
+  expect not is_bright_enough(bands, sea, noise_floor)
+  expect without_faint_fading(bands, sea, noise_floor).red.fade_rate is none
 }

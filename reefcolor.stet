@@ -1,6 +1,6 @@
 // Removes haze and color loss from a reef photograph, given the distance to each pixel.
 
-import ./bands { Band }
+import ./bands { Band, split }
 import ./boost { Limits, MaxGain, NoiseFloor }
 import ./correction
 import ./dive { Measurement }
@@ -96,7 +96,7 @@ const wanted_samples = 200_000
 // With fewer usable pixels, the reef's own colors don't average out at each range.
 const min_pixels = 10_000
 
-// Any two ranges fit some veil, so it takes a third to tell anything.
+// Any two bands fit some veil, so it takes a third to tell anything.
 const min_bands = 3
 
 // Returns settings that suit pixels from 0 to 1, and distances in meters.
@@ -312,17 +312,17 @@ fn fit_water(pixels: [Rgb], distances: [F32], noise_floor: F32, min_span: F32) -
     return :too_little_distance
   }
 
-  all_ranges = bands.split(kept, noise_floor)
-  ranges = sight.before_open_water(all_ranges)
-  if ranges.size < min_bands or not sight.are_deep(ranges, min_span) { return :too_little_distance }
+  all_bands = split(kept, noise_floor)
+  bands = sight.before_open_water(all_bands)
+  if bands.size < min_bands or not sight.are_deep(bands, min_span) { return :too_little_distance }
 
-  first_fit = fit_bands(ranges, noise_floor, min_span) else return :too_little_signal
-  fish_count = sight.fish_count(ranges, min_span)
-  shaded = shadows.shaded_bands(kept, ranges, fish_count, first_fit, noise_floor)
+  first_fit = fit_bands(bands, noise_floor, min_span) else return :too_little_signal
+  fish_count = sight.fish_count(bands, min_span)
+  shaded = shadows.shaded_bands(kept, bands, fish_count, first_fit, noise_floor)
     else return :too_few_shadows
   if shaded.size < min_bands { return :too_few_shadows }
 
-  // The first fit only served to find the shadows. A range with none is paler than the rest, and
+  // The first fit only served to find the shadows. A band with none is paler than the rest, and
   // one with many is darker, and either would have tilted it.
   water = fit_bands(shaded, noise_floor, min_span) else return :too_few_shadows
   if sight.reef_extent(shaded) is some(reef)
@@ -334,30 +334,30 @@ fn fit_water(pixels: [Rgb], distances: [F32], noise_floor: F32, min_span: F32) -
     return :restored(measured.trusted_to(reef.reach()))
   }
 
-  if shaded.size < ranges.size { :too_few_shadows } else { :too_little_distance }
+  if shaded.size < bands.size { :too_few_shadows } else { :too_little_distance }
 }
 
 // Returns none if no channel's fading can be measured. The water isn't yet trusted at any distance.
-fn fit_bands(ranges: [Band], noise_floor: F32, min_span: F32) -> Water? {
-  require ranges.size > 0, min_span > 0.0
+fn fit_bands(bands: [Band], noise_floor: F32, min_span: F32) -> Water? {
+  require bands.size > 0, min_span > 0.0
 
-  red = fit_channel(ranges, :red, noise_floor, min_span)
-  green = fit_channel(ranges, :green, noise_floor, min_span)
-  blue = fit_channel(ranges, :blue, noise_floor, min_span)
+  red = fit_channel(bands, :red, noise_floor, min_span)
+  green = fit_channel(bands, :green, noise_floor, min_span)
+  blue = fit_channel(bands, :blue, noise_floor, min_span)
   if [red, green, blue].all(channel => channel.fade_rate is none) { return none }
 
   Water { red, green, blue, reach: 0.0 }
 }
 
-fn fit_channel(ranges: [Band], channel: Channel, noise_floor: F32, min_span: F32) -> WaterChannel {
-  require ranges.size > 0, min_span > 0.0
+fn fit_channel(bands: [Band], channel: Channel, noise_floor: F32, min_span: F32) -> WaterChannel {
+  require bands.size > 0, min_span > 0.0
 
-  fitted_veil = veil.fit(ranges, channel, noise_floor)
+  fitted_veil = veil.fit(bands, channel, noise_floor)
 
   // If bands had to be the whole span apart, a scene that barely passed would have one pair at
   // most.
   prove F64(min_span) >= 1e-45  // So half of it is still above 0.
   fade_rate =
-    fading.fit(ranges, channel, fitted_veil, noise_floor, min_separation: F64(min_span) / 2.0)
+    fading.fit(bands, channel, fitted_veil, noise_floor, min_separation: F64(min_span) / 2.0)
   WaterChannel { veil: fitted_veil, fade_rate }
 }

@@ -4,7 +4,7 @@
 // show nothing but the veil. Bare sand loses red with distance while a veil only grows, so no veil
 // runs through it in all three channels. Being pale says nothing, since murky shadows are pale too.
 
-import ./bands { Band, brightness }
+import ./bands { Band, brightness, capped_distance, median_sample, min_depth, min_samples }
 import ./picture { Channel, Rgb }
 import ./samples { Sample }
 import ./water { Water }
@@ -24,19 +24,19 @@ const light_per_growth: F32 = 100.0
 
 // Returns the bands without those that lack shadows, or none if too much of the scene does. Those
 // that have shadows are measured again, apart from them.
-// `ranges` is what `bands.split` made of `nearest_first`, and `water` was fitted to all of them.
+// `bands` is what `bands.split` made of `nearest_first`, and `water` was fitted to all of them.
 // The first `fish_count` of them aren't reef, so they're left out, and count neither way.
 pub fn shaded_bands(
   nearest_first: [Sample],
-  ranges: [Band],
+  bands: [Band],
   fish_count: Size,
   water: Water,
   noise_floor: F32,
 ) -> List<Band>? {
-  require ranges.size > 0, ranges.sum(band => band.sample_count) <= nearest_first.size
+  require bands.size > 0, bands.sum(band => band.sample_count) <= nearest_first.size
 
   var kept = List<Band>(), start = 0, visible = 0.0, shaded = 0.0
-  for i, band in ranges {
+  for i, band in bands {
     own_samples = nearest_first[start..start + band.sample_count]
     start += band.sample_count
     if i < fish_count { continue }
@@ -48,7 +48,7 @@ pub fn shaded_bands(
       continue
     }
 
-    depth = relative_depth(own_samples) * bands.capped_distance(band, ranges)
+    depth = relative_depth(own_samples) * capped_distance(band, bands)
     visible += depth
     shadows =
       own_samples.filter(sample => is_shadow(without_veil(sample, water), typical, noise_floor))
@@ -58,7 +58,7 @@ pub fn shaded_bands(
       shadow = if is_shadow(without_veil(band.darkest, water), typical, noise_floor) {
         band.darkest
       } else {
-        bands.median_sample(shadows)
+        median_sample(shadows)
       }
 
       kept.push(band.apart_from(shadow, own_samples, noise_floor))
@@ -73,7 +73,7 @@ pub fn shaded_bands(
 // border, fit a faint veil that's complete at once. A bright veil may really be complete.
 // `shaded` is what `shaded_bands` returned, and `water` was fitted to those.
 pub fn pale_with_distance(shaded: [Band], water: Water) -> Bool {
-  farthest = shaded.last_where(band => band.is_darkest_shadow) else return false
+  farthest = shaded.last_where(band => band.shows_lit_floor) else return false
   haze = veil_brightness(water, farthest.typical.distance)
   growth = haze - veil_brightness(water, farthest.typical.distance / 2.0)
   floor_light = brightness(farthest.typical) - haze
@@ -88,13 +88,13 @@ fn veil_brightness(water: Water, distance: F32) -> F32 {
 // where samples are scarce. The shallower of its two middle quarters tells, since a band may have a
 // jump in it, and there's no scene in that.
 fn relative_depth(nearest_first: [Sample]) -> F64 {
-  require nearest_first.size >= bands.min_samples
+  require nearest_first.size >= min_samples
 
   quarter = nearest_first.size / 4
   near = nearest_first[quarter].distance
   middle = nearest_first[2 * quarter].distance
   far = nearest_first[3 * quarter].distance
-  max(4.0 * F64(min(middle - near, far - middle) / middle) / F64(bands.min_depth - 1.0), 1.0)
+  max(4.0 * F64(min(middle - near, far - middle) / middle) / F64(min_depth - 1.0), 1.0)
 }
 
 // Both colors are without their veil. One that's well below 0 isn't a shadow that fits, but a sign

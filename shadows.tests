@@ -1,3 +1,4 @@
+import ./bands { split }
 import ./water { Veil, WaterChannel }
 
 // The veil is 0.25 at every distance here.
@@ -6,58 +7,58 @@ const sea = Water { red: haze, green: haze, blue: haze, reach: 100.0 }
 
 fn gray(value: F32) -> Rgb { Rgb { red: value, green: value, blue: value } }
 
-// A band of 400 samples, some of which are dark.
-data Range { dark: Rgb = gray(0.25), dark_count: Size = 40, rest: Rgb = gray(1.0) }
+// 400 samples at one distance, some of which are dark.
+data Strip { dark: Rgb = gray(0.25), dark_count: Size = 40, rest: Rgb = gray(1.0) }
 
-const shaded = Range {}
-const bare = Range { dark_count: 0 }
-const hazy = Range { dark_count: 0, rest: gray(0.253) }
+const shaded = Strip {}
+const bare = Strip { dark_count: 0 }
+const hazy = Strip { dark_count: 0, rest: gray(0.253) }
 
-// The ranges are at 1 m, 2 m and so on.
-fn bands_of(ranges: [Range], fish_count: Size = 0) -> List<Band>? {
+// The strips are at 1 m, 2 m and so on.
+fn bands_of(strips: [Strip], fish_count: Size = 0) -> List<Band>? {
   var all = List<Sample>()
-  for i, range in ranges {
+  for i, strip in strips {
     for n in 0..400 {
-      color = if n < range.dark_count { range.dark } else { range.rest }
+      color = if n < strip.dark_count { strip.dark } else { strip.rest }
       all.push(Sample { color, distance: F32(i + 1) })
     }
   }
 
-  shaded_bands(all, bands.split(all, 0.004), fish_count, sea, noise_floor: 0.004)
+  shaded_bands(all, split(all, 0.004), fish_count, sea, noise_floor: 0.004)
 }
 
 // Returns the distances of the bands that are kept.
-fn kept_of(ranges: [Range], fish_count: Size = 0) -> List<F32>? {
-  (try bands_of(ranges, fish_count)).map(band => band.typical.distance)
+fn kept_of(strips: [Strip], fish_count: Size = 0) -> List<F32>? {
+  (try bands_of(strips, fish_count)).map(band => band.typical.distance)
 }
 
-fn has_shadows(range: Range) -> Bool { kept_of([range]) is not none }
+fn has_shadows(strip: Strip) -> Bool { kept_of([strip]) is not none }
 
 test "a shadow is within a sixth of the way from the veil to the typical color, on either side" {
-  expect has_shadows(Range { dark: gray(each(F32(0.13), 0.25, 0.37)) })
-  expect not has_shadows(Range { dark: gray(each(F32(0.12), 0.38)) })
+  expect has_shadows(Strip { dark: gray(each(F32(0.13), 0.25, 0.37)) })
+  expect not has_shadows(Strip { dark: gray(each(F32(0.12), 0.38)) })
 }
 
 test "a shadow matches the veil in every channel" {
   veil = gray(0.25)
   dark = each(Rgb { ..veil, red: 0.5 }, Rgb { ..veil, green: 0.5 }, Rgb { ..veil, blue: 0.5 })
-  expect not has_shadows(Range { dark })
+  expect not has_shadows(Strip { dark })
 }
 
-test "a faint range's shadows may be off by the noise floor" {
-  expect has_shadows(Range { dark: gray(0.253), rest: gray(0.26) })
-  expect not has_shadows(Range { dark: gray(0.255), rest: gray(0.26) })
+test "a faint band's shadows may be off by the noise floor" {
+  expect has_shadows(Strip { dark: gray(0.253), rest: gray(0.26) })
+  expect not has_shadows(Strip { dark: gray(0.255), rest: gray(0.26) })
 }
 
-test "a range needs one shadow in 200 samples" {
-  expect has_shadows(Range { dark_count: 2 })
-  expect not has_shadows(Range { dark_count: 1 })
+test "a band needs one shadow in 200 samples" {
+  expect has_shadows(Strip { dark_count: 2 })
+  expect not has_shadows(Strip { dark_count: 1 })
 }
 
-test "a range's shadows become its darkest color, however rare they are" {
-  expect bands_of([Range { dark_count: each(2, 40) }]) is some([band])
+test "a band's shadows become its darkest color, however rare they are" {
+  expect bands_of([Strip { dark_count: each(2, 40) }]) is some([band])
     and band.darkest.color == gray(0.25)
-    and band.is_darkest_shadow
+    and band.shows_lit_floor
 }
 
 test "up to a fifth of the distance may lack shadows, and is left out" {
@@ -83,7 +84,7 @@ test "the share that has shadows is one of distance, however the samples are spr
   count = 3000 + 30 * size * size
   even = F32(evenness) / 10.0
 
-  // A range counts whole if any part of it has shadows, so these stay well clear of four fifths.
+  // A band counts whole if any part of it has shadows, so these stay well clear of four fifths.
   shaded_share = each(F32(0.5), 0.68, 0.85)
   all = List.filled_by(count, i => {
     along = F32(i) / F32(count)
@@ -92,11 +93,11 @@ test "the share that has shadows is one of distance, however the samples are spr
     Sample { color: gray(if is_dark { 0.25 } else { 1.0 }), distance }
   })
 
-  kept = shaded_bands(all, bands.split(all, 0.004), fish_count: 0, sea, noise_floor: 0.004)
+  kept = shaded_bands(all, split(all, 0.004), fish_count: 0, sea, noise_floor: 0.004)
   expect (kept is not none) == (shaded_share > 0.8)
 }
 
-test "ranges that show only haze are kept, and count neither way" {
+test "bands that show only haze are kept, and count neither way" {
   expect kept_of([shaded, hazy, hazy]) == [1.0, 2.0, 3.0]
   expect kept_of([bare, hazy, hazy, hazy, hazy]) is none
 }
@@ -107,8 +108,8 @@ test "a fish is left out whatever its markings are, and counts neither way" {
   expect kept_of([fish, shaded, bare, shaded, shaded], fish_count: 1) is none
 }
 
-test "a range that's darker than the veil isn't haze" {
-  expect kept_of([shaded, Range { dark_count: 0, rest: gray(0.1) }]) is none
+test "a band that's darker than the veil isn't haze" {
+  expect kept_of([shaded, Strip { dark_count: 0, rest: gray(0.1) }]) is none
 }
 
 // The lit floor's own light is 0.75 at 10 m, and the veil there is `level * (1 - exp(-10 * rate))`.
@@ -116,10 +117,12 @@ fn pales(level: F32, rate: F32) -> Bool {
   channel = WaterChannel { ..haze, veil: Veil { level, rate } }
   darkest = Sample { color: gray(channel.veil.at(10.0)), distance: 10.0 }
   typical = Sample { ..darkest, color: gray(darkest.color.red + 0.75) }
-  pale_with_distance(
-    [Band { sample_count: 400, typical, darkest, is_darkest_shadow: true }],
-    Water { ..sea, red: channel, green: channel, blue: channel },
-  )
+  pale_with_distance([Band { sample_count: 400, typical, darkest, shows_lit_floor: true }], Water {
+    ..sea,
+    red: channel,
+    green: channel,
+    blue: channel,
+  })
 }
 
 test "over the far half of the distance, a veil has to grow by a hundredth of the floor's light" {

@@ -4,16 +4,16 @@ import ./bands { Band, brightness }
 import ./picture { Channel }
 import ./samples { Sample }
 
-// Open water is at least this many times as far as the range before it.
+// Open water is at least this many times as far as the band before it.
 const min_open_water_ratio: F32 = 2.0
 
 // If it has contrast, it has to be this many times as far.
 const min_uneven_water_ratio: F32 = 4.0
 
-// A range has contrast if its typical pixel is over this many times as bright as its darkest.
+// A band has contrast if its typical pixel is over this many times as bright as its darkest.
 const max_even_contrast: F32 = 1.2
 
-// From open water's nearest range to its farthest, no channel's share of the light changes by more.
+// From open water's nearest band to its farthest, no channel's share of the light changes by more.
 const max_hue_change: F32 = 0.01
 
 // A shadow is at most this many times as bright as open water, if it's pale with haze.
@@ -121,10 +121,10 @@ fn is_gap(near: Band, far: Band, min_span: F32) -> Bool {
 pub data Extent { nearest: F32, farthest: F32 }
 
 // Returns the distances between which lit reef was seen beside its shadows, or none if it never
-// was. A range of haze, or a fish in midwater, tells nothing of how the reef's light fades.
+// was. A band of haze, or a fish in midwater, tells nothing of how the reef's light fades.
 pub fn reef_extent(nearest_first: [Band]) -> Extent? {
-  near = try nearest_first.first_where(band => band.is_darkest_shadow)
-  far = try nearest_first.last_where(band => band.is_darkest_shadow)
+  near = try nearest_first.first_where(band => band.shows_lit_floor)
+  far = try nearest_first.last_where(band => band.shows_lit_floor)
 
   // A band with a jump in it can have its shadows on one side, and the rest on the other.
   // Both distances are medians, so the band goes on a little past them.

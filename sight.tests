@@ -10,7 +10,7 @@ fn gray(value: F32, distance: F32) -> Sample {
   Sample { color: Rgb { red: value, green: value, blue: value }, distance }
 }
 
-test "open water is left out if it's at least twice as far as the range before it" {
+test "open water is left out if it's at least twice as far as the band before it" {
   // The veil is complete at every distance here, so only the distance decides.
   reef = List.filled_by(4, i => {
     Band { sample_count: 500, typical: gray(0.5, F32(i + 1)), darkest: gray(0.25, F32(i + 1)) }
@@ -22,25 +22,25 @@ test "open water is left out if it's at least twice as far as the range before i
   expect before_open_water(all).size == kept_count
 }
 
-fn range_at(distance: F32, typical: F32 = 0.5, darkest: F32 = 0.25) -> Band {
+fn band_at(distance: F32, typical: F32 = 0.5, darkest: F32 = 0.25) -> Band {
   Band { sample_count: 500, typical: gray(typical, distance), darkest: gray(darkest, distance) }
 }
 
 test "what has contrast is open water too, unless its hue changes with distance" {
   (red, kept_count) = each((F32(0.25), 1), (F32(0.24), 1), (F32(0.23), 4))
-  var farthest = range_at(400.0, 0.25, 0.1)
+  var farthest = band_at(400.0, 0.25, 0.1)
   farthest.typical.color.red = red
-  all = [range_at(5.0), range_at(200.0, 0.3, 0.1), range_at(300.0, 0.3, 0.1), farthest]
+  all = [band_at(5.0), band_at(200.0, 0.3, 0.1), band_at(300.0, 0.3, 0.1), farthest]
   expect before_open_water(all).size == kept_count
 }
 
-test "or it's less than four times as far as the range before it" {
+test "or it's less than four times as far as the band before it" {
   (distance, kept_count) = each((F32(19.9), 2), (F32(20), 1))
-  expect before_open_water([range_at(5.0), range_at(distance, 0.25, 0.1)]).size == kept_count
+  expect before_open_water([band_at(5.0), band_at(distance, 0.25, 0.1)]).size == kept_count
 }
 
 fn fish_among(distances: [F32]) -> Size {
-  fish_count(distances.map(distance => range_at(distance)), min_span: 1.0)
+  fish_count(distances.map(distance => band_at(distance)), min_span: 1.0)
 }
 
 test "a fish is in front of a gap of over a tenth of its distance, and over half of the least span" {
@@ -56,8 +56,8 @@ test "the reef begins with the first layer that's deep by itself, or else with t
   expect fish_among([1.0, 2.0, 2.1, 3.0, 3.5, 4.0, 8.0]) == 3
 }
 
-test "its first range is left out too if that has a jump in it" {
-  ranges = [range_at(2.0), Band { ..range_at(5.0), has_jump: true }, range_at(5.2)]
-  expect fish_count(ranges, min_span: 1.0) == 2
-  expect fish_count(ranges[1..], min_span: 1.0) == 1
+test "its first band is left out too if that has a jump in it" {
+  bands = [band_at(2.0), Band { ..band_at(5.0), has_jump: true }, band_at(5.2)]
+  expect fish_count(bands, min_span: 1.0) == 2
+  expect fish_count(bands[1..], min_span: 1.0) == 1
 }

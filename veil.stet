@@ -1,9 +1,9 @@
 // Fits the veil to the darkest pixels at each range.
 //
-// A range with no shadow in it looks brighter than the veil, but no range looks much darker. So the
+// A band with no shadow in it looks brighter than the veil, but no band looks much darker. So the
 // curve is fitted along the bottom of the points, and not through their middle.
 
-import ./bands { Band }
+import ./bands { Band, weights_of }
 import ./picture { Channel }
 import ./votes { Vote }
 import ./water { Veil }
@@ -22,15 +22,15 @@ const search_reach = 100.0
 data Point { distance: F64, value: F64, weight: F64 }
 data Curve { level: F64, rate: F64, error: F64 }
 
-pub fn fit(ranges: [Band], channel: Channel, noise_floor: F32) -> Veil {
-  require ranges.size > 0
+pub fn fit(bands: [Band], channel: Channel, noise_floor: F32) -> Veil {
+  require bands.size > 0
 
-  // The far ranges count most. Their shadows are nearest to black, and there a small error in the
+  // The far bands count most. Their shadows are nearest to black, and there a small error in the
   // veil is enough to pass noise off as signal.
-  weights = bands.weights(ranges, distance_power: 2)
-  points = List.filled_by(ranges.size, i => Point {
-    distance: ranges[i].darkest.distance,
-    value: ranges[i].darkest.color.get(channel),
+  weights = weights_of(bands, distance_power: 2)
+  points = List.filled_by(bands.size, i => Point {
+    distance: bands[i].darkest.distance,
+    value: bands[i].darkest.color.get(channel),
     weight: weights[i],
   })
 

@@ -23,13 +23,13 @@ test "the veil is found in clear and in murky water, in any unit of distance" {
     .is_near(truth)
 }
 
-test "ranges with no shadows don't lift the veil" {
+test "bands with no shadows don't lift the veil" {
   bands =
     bands_with(1.0, distance => sea.at(distance) + if 3.0 < distance < 9.0 { 0.2 } else { 0.0 })
   expect fit(bands, :blue, noise_floor: 0.004).is_near(sea)
 }
 
-test "a range that's too dark doesn't lower it" {
+test "a band that's too dark doesn't lower it" {
   bands = bands_with(1.0, distance => if distance == 7.0 { 0.0 } else { sea.at(distance) })
   expect fit(bands, :blue, noise_floor: 0.004).is_near(sea)
 }
