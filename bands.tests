@@ -1,11 +1,8 @@
 import random
-
-fn gray(value: F32, distance: F32) -> Sample {
-  Sample { color: Rgb { red: value, green: value, blue: value }, distance }
-}
+import ./tests/helpers { Tenths, gray, gray_at }
 
 fn band_sizes(distances: [F32]) -> List<Int> {
-  split(distances.map(distance => gray(0.5, distance)), 0.01).map(band => band.sample_count)
+  split(distances.map(distance => gray_at(0.5, distance)), 0.01).map(band => band.sample_count)
 }
 
 fn repeated(count: Size, distance: F32) -> List<F32> { List.filled(count, distance) }
@@ -21,7 +18,7 @@ test "a band has at least 100 samples, and is at least 3% deep" {
 test "a band has a jump if any sample is over a tenth farther than the one before" {
   near_count = each(1, 50, 99)
   (far, is_jump) = each((F32(2.19), false), (F32(2.21), true))
-  samples = List.filled(near_count, gray(0.5, 2.0)) + List.filled(100, gray(0.5, far))
+  samples = List.filled(near_count, gray_at(0.5, 2.0)) + List.filled(100, gray_at(0.5, far))
   expect split(samples, 0.01).map(band => band.has_jump) == [is_jump]
 }
 
@@ -33,25 +30,26 @@ test "every sample is in one band" (runs: List<(u8, u8)>) {
 }
 
 test "a band's typical and darkest colors aren't moved by a dead pixel or a glint" {
-  shadows = List.filled(99, gray(0.25, 4.0))
-  sand = List.filled(99, gray(0.5, 4.1))
-  samples = [gray(0.0, 4.0)] + shadows + sand + [gray(90.0, 4.1)]
+  shadows = List.filled(99, gray_at(0.25, 4.0))
+  sand = List.filled(99, gray_at(0.5, 4.1))
+  samples = [gray_at(0.0, 4.0)] + shadows + sand + [gray_at(90.0, 4.1)]
   expect split(samples, 0.01)
-    == [Band { sample_count: 200, typical: gray(0.375, 4.1), darkest: gray(0.25, 4.0) }]
+    == [Band { sample_count: 200, typical: gray_at(0.375, 4.1), darkest: gray_at(0.25, 4.0) }]
 }
 
 test "two pixels that are too dark don't move a small band's darkest color" {
-  samples = List.filled(2, gray(0.0, 4.0))
-    + List.filled(10, gray(0.25, 4.0))
-    + List.filled(88, gray(0.5, 4.0))
-  expect split(samples, 0.01)[0].darkest == gray(0.25, 4.0)
+  samples = List.filled(2, gray_at(0.0, 4.0))
+    + List.filled(10, gray_at(0.25, 4.0))
+    + List.filled(88, gray_at(0.5, 4.0))
+  expect split(samples, 0.01)[0].darkest == gray_at(0.25, 4.0)
 }
 
 test "apart from its shadows, a band's typical color is the floor's, however many there are" {
   count = each(10, 40, 70)
-  shadows = List.filled_by(count, i => gray(0.25 + F32(i % 2) / 256.0, 4.0))
-  samples = shadows + List.filled(100 - count, gray(0.75, 4.0))
-  expect split(samples, 0.001)[0].apart_from(shadows[0], samples, 0.001).typical == gray(0.75, 4.0)
+  shadows = List.filled_by(count, i => gray_at(0.25 + F32(i % 2) / 256.0, 4.0))
+  samples = shadows + List.filled(100 - count, gray_at(0.75, 4.0))
+  expect split(samples, 0.001)[0].apart_from(shadows[0], samples, 0.001).typical
+    == gray_at(0.75, 4.0)
 }
 
 // The floor has any kinds of surface, from just above the noise floor to white.
@@ -60,8 +58,8 @@ test "whatever the floor is, more shadows don't change its typical color" (
   count: u8,
 ) {
   surfaces = [u8(255)] + kinds
-  floor = List.filled_by(200, i => gray(0.26 + F32(surfaces[i % surfaces.size]) / 256.0, 4.0))
-  shadow = gray(0.25, 4.0)
+  floor = List.filled_by(200, i => gray_at(0.26 + F32(surfaces[i % surfaces.size]) / 256.0, 4.0))
+  shadow = gray_at(0.25, 4.0)
   typicals = [4, 4 + Int(count)].map(shadow_count => {
     samples = List.filled(shadow_count, shadow) + floor
     split(samples, 0.004)[0].apart_from(shadow, samples, 0.004).typical
@@ -69,8 +67,6 @@ test "whatever the floor is, more shadows don't change its typical color" (
 
   expect typicals[0] == typicals[1]
 }
-
-type Tenths = Int where 0 <= it <= 10
 
 test "noise doesn't make shadows pass for lit floor, however many there are, and however faint it is" (
   share: Tenths,
@@ -92,13 +88,13 @@ test "noise doesn't make shadows pass for lit floor, however many there are, and
     Sample { color, distance: 4.0 }
   })
 
-  lit = split(samples, 0.004)[0].apart_from(gray(0.25, 4.0), samples, 0.004).typical
-  expect are_alike(lit.color, gray(floor, 4.0).color, 0.001)
+  lit = split(samples, 0.004)[0].apart_from(gray_at(0.25, 4.0), samples, 0.004).typical
+  expect are_alike(lit.color, gray(floor), 0.001)
 }
 
 test "a band that's all shadow keeps its typical color" {
-  samples = List.filled(100, gray(0.25, 4.0))
-  expect split(samples, 0.01)[0].apart_from(samples[0], samples, 0.01).typical == gray(0.25, 4.0)
+  samples = List.filled(100, gray_at(0.25, 4.0))
+  expect split(samples, 0.01)[0].apart_from(samples[0], samples, 0.01).typical == gray_at(0.25, 4.0)
 }
 
 test "noise doesn't make the darkest color too dark" {

@@ -1,65 +1,56 @@
+import ./tests/helpers { bits_of, is_near }
+import ./tests/scenes { lagoon_water }
+
 const limits = Limits { noise_floor: 0.004, max_gain: 8.0 }
 
-const sea = Water {
-  red: WaterChannel { veil: Veil { level: 0.03, rate: 0.3 }, fade_rate: 0.4 },
-  green: WaterChannel { veil: Veil { level: 0.2, rate: 0.15 }, fade_rate: 0.1 },
-  blue: WaterChannel { veil: Veil { level: 0.35, rate: 0.12 }, fade_rate: 0.07 },
-  reach: 20.0,
-}
-
-fn corrected(color: Rgb, distance: F32, water: Water = sea) -> (Rgb, u8) {
+fn corrected(color: Rgb, distance: F32, water: Water = lagoon_water) -> (Rgb, u8) {
   var pixels = [color], mask = [u8(0xff)]
   correct(edit pixels, [distance], edit mask, water, limits, white_balance.neutral)
   (pixels[0], mask[0])
 }
 
-fn Rgb.is_near(self, red: F32, green: F32, blue: F32) -> Bool {
-  @red.is_near(red, 1e-4) and @green.is_near(green, 1e-4) and @blue.is_near(blue, 1e-4)
-}
-
-fn Rgb.bits(self) -> [u32; 3] { [@red.bits(), @green.bits(), @blue.bits()] }
-
-// These are a color of (0.6, 0.4, 0.2) as it's seen through `sea`, worked out by hand.
+// These are a color of (0.6, 0.4, 0.2) as it's seen through the lagoon, worked out by hand.
 const at_3_m = Rgb { red: 0.198519, green: 0.368802, blue: 0.267930 }
 const at_8_m = Rgb { red: 0.051736, green: 0.319493, blue: 0.330229 }
 const at_15_m = Rgb { red: 0.031154, green: 0.268172, blue: 0.362133 }
 
 test "a near pixel gets its color back" {
   (color, mark) = corrected(at_3_m, 3.0)
-  expect color.is_near(0.6, 0.4, 0.2)
+  expect is_near(color, (0.6, 0.4, 0.2), 1e-4)
   expect mark == 0
 }
 
 test "red that needs more than the limit gets the limit" {
   (color, mark) = corrected(at_8_m, 8.0)
-  expect color.is_near(0.024457 * 8.0, 0.4, 0.2)
+  expect is_near(color, (0.024457 * 8.0, 0.4, 0.2), 1e-4)
   expect mark == picture.red_undercorrected
 }
 
 test "red that has sunk below the noise floor only loses its veil" {
   (color, mark) = corrected(at_15_m, 15.0)
-  expect color.is_near(0.001487, 0.4, 0.2)
+  expect is_near(color, (0.001487, 0.4, 0.2), 1e-4)
   expect mark == picture.red_unrecoverable
 }
 
 test "a channel whose fading isn't known only loses its veil, and is marked" {
-  water = Water { ..sea, green: WaterChannel { ..sea.green, fade_rate: none } }
+  water = Water { ..lagoon_water, green: WaterChannel { ..lagoon_water.green, fade_rate: none } }
   (color, mark) = corrected(at_3_m, 3.0, water)
-  expect color.is_near(0.6, 0.296327, 0.2)
+  expect is_near(color, (0.6, 0.296327, 0.2), 1e-4)
   expect mark == picture.green_undercorrected
 }
 
 test "beyond the fit's reach the gain falls back to 1, and the pixel is marked" {
   all_undercorrected =
     picture.red_undercorrected | picture.green_undercorrected | picture.blue_undercorrected
-  expect corrected(at_3_m, 3.0, Water { ..sea, reach: 3.0 }).1 == 0
+  expect corrected(at_3_m, 3.0, Water { ..lagoon_water, reach: 3.0 }).1 == 0
 
   // A meter past a reach of 2, it gets the gain for 1 m.
-  (color, mark) = corrected(at_3_m, 3.0, Water { ..sea, reach: 2.0 })
-  expect color.is_near(0.269597, 0.327492, 0.173872) and mark == all_undercorrected
+  (color, mark) = corrected(at_3_m, 3.0, Water { ..lagoon_water, reach: 2.0 })
+  expect is_near(color, (0.269597, 0.327492, 0.173872), 1e-4) and mark == all_undercorrected
 
-  (far_color, far_mark) = corrected(at_3_m, 3.0, Water { ..sea, reach: each(F32(1.5), 0.5) })
-  expect far_color.is_near(0.180717, 0.296327, 0.162117) and far_mark == all_undercorrected
+  (far_color, far_mark) =
+    corrected(at_3_m, 3.0, Water { ..lagoon_water, reach: each(F32(1.5), 0.5) })
+  expect is_near(far_color, (0.180717, 0.296327, 0.162117), 1e-4) and far_mark == all_undercorrected
 }
 
 test "a pixel of unknown distance is untouched" {
@@ -70,7 +61,7 @@ test "a pixel of unknown distance is untouched" {
 test "a pixel with a channel that isn't finite is untouched" {
   broken = Rgb { ..at_3_m, green: each(F32.nan(), F32.infinity(), -F32.infinity()) }
   (color, mark) = corrected(broken, 3.0)
-  expect color.bits() == broken.bits()
+  expect bits_of(color) == bits_of(broken)
   expect mark == picture.untouched
 }
 
@@ -85,7 +76,7 @@ fn plain_channel(value: F32, distance: F64, water: WaterChannel) -> (F64, u8) {
   if signal < floor { return (max(signal, 0.0), 1) }
 
   fade_rate = water.fade_rate else return (signal, 8)
-  reach = F64(sea.reach)
+  reach = F64(lagoon_water.reach)
   path = if distance <= reach { distance } else { max(2.0 * reach - distance, 0.0) }
   needed = (F64(fade_rate) * path).exp()
   allowed = 1.0 + (F64(limits.max_gain) - 1.0) * min(signal / floor - 1.0, 1.0)
@@ -117,13 +108,13 @@ fn expect_as_plain_version(samples: [(u8, u8, u8, u8)], water: Water, balance: W
     (red, red_mark) = plain_balanced(color.red, distances[i], water.red, balance.red)
     (green, green_mark) = plain_balanced(color.green, distances[i], water.green, balance.green)
     (blue, blue_mark) = plain_balanced(color.blue, distances[i], water.blue, balance.blue)
-    expect pixels[i].is_near(F32(red), F32(green), F32(blue))
+    expect is_near(pixels[i], (F32(red), F32(green), F32(blue)), 1e-4)
     expect mask[i] == red_mark | (green_mark << 1) | (blue_mark << 2)
   }
 }
 
 test "a picture is corrected as a plain version would" (samples: List<(u8, u8, u8, u8)>) {
-  expect_as_plain_version(samples, sea, white_balance.neutral)
+  expect_as_plain_version(samples, lagoon_water, white_balance.neutral)
 }
 
 test "and balanced as one would, whether or not green's fading is known" (
@@ -134,7 +125,7 @@ test "and balanced as one would, whether or not green's fading is known" (
   // These run from 1/16 to 16, which is twice the limit.
   multipliers = steps.map(step => F32(2).pow(F32(step) / 32.0 - 4.0))
   balance = WhiteBalance { red: multipliers[0], green: multipliers[1], blue: multipliers[2] }
-  var water = sea
+  var water = lagoon_water
   if not is_fade_known { water.green.fade_rate = none }
   expect_as_plain_version(samples, water, balance)
 }

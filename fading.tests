@@ -1,5 +1,6 @@
 import ./picture { Rgb }
 import ./samples { Sample }
+import ./tests/helpers { Tenths }
 
 const sea = Veil { level: 0.05, rate: 0.2 }
 
@@ -31,8 +32,6 @@ test "bands that hold only noise don't flatten it" {
   found = rate_of(distance => max(faded(1.0, distance), 0.003))
   expect found is some(rate) and rate.is_near(1.0, 1e-4)
 }
-
-type Tenths = Int where 0 <= it <= 10
 
 test "an error of up to half the noise floor in every band hardly tilts it" (
   speed: Tenths,

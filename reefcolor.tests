@@ -1,6 +1,9 @@
 import ./picture { unknown_distance, untouched }
 import ./water { Veil }
-import ./scenes { Floor, Optics, Photo, Scene, Sea, Stretch, clear_water, lagoon, river_mouth }
+import ./tests/helpers { Tenths, bits_of, gray, is_near }
+import ./tests/scenes {
+  Floor, Optics, Photo, Scene, Sea, Stretch, clear_water, lagoon, lagoon_water, river_mouth,
+}
 
 data Restored { outcome: Outcome, pixels: List<Rgb>, mask: List<u8> }
 
@@ -225,7 +228,7 @@ test "exactly 10,000 are enough, unless one of them has a NaN or is exactly blac
   expect restored(photo).outcome is :restored(_)
 
   edit last = photo.pixels[garden.size - 1]
-  last = each(Rgb { ..last, green: F32.nan() }, Rgb { red: 0.0, green: 0.0, blue: 0.0 })
+  last = each(Rgb { ..last, green: F32.nan() }, gray(0.0))
   expect restored(photo).outcome == :too_few_pixels
 }
 
@@ -538,8 +541,6 @@ table Darkness | reflected: F64 {
   gray         | 0.05
 }
 
-type Tenths = Int where 0 <= it <= 10
-
 // A scene for a test to draw.
 data Survey {
   waters: Waters,
@@ -808,7 +809,7 @@ test "filler in a picture doesn't change the water that's found, wherever the ma
   depth: Tenths,
 ) {
   photo = patch.scene(1.5, 12.0).photograph()
-  color = Rgb { red: filler.value, green: filler.value, blue: filler.value }
+  color = gray(filler.value)
   count = 200 * amount * amount
   border = Photo {
     pixels: List.filled(count, color),
@@ -863,13 +864,13 @@ test "a pixel with a color that isn't finite is marked, and has no say in the fi
 test "a black border down the side of a picture isn't taken for its shadows" {
   scene = Scene { ..sand_flat, sea: each(lagoon, river_mouth) }
   var photo = scene.photograph()
-  for i in 0..photo.pixels.size by 60 { photo.pixels[i] = Rgb { red: 0.0, green: 0.0, blue: 0.0 } }
+  for i in 0..photo.pixels.size by 60 { photo.pixels[i] = gray(0.0) }
   expect_fish_restored(scene, restored(scene.school().followed_by(photo)))
 }
 
 test "a small reef in a large picture of NaNs has enough pixels" {
   photo = Scene { size: 10_000 }.photograph()
-  cut_out = List.filled(1_000_000, Rgb { red: F32.nan(), green: F32.nan(), blue: F32.nan() })
+  cut_out = List.filled(1_000_000, gray(F32.nan()))
   surroundings = Photo { pixels: cut_out, distances: List.filled(cut_out.size, F32(5)), truth: [] }
   expect restored(photo).outcome is :restored(_)
   expect restored(photo.followed_by(surroundings)).outcome == restored(photo).outcome
@@ -975,13 +976,6 @@ test "measuring a picture gives the water or the reason that restoring it does" 
   expect measured(scene.photograph()) == restored(scene.photograph()).outcome
 }
 
-const lagoon_water = Water {
-  red: WaterChannel { veil: Veil { level: 0.03, rate: 0.3 }, fade_rate: 0.4 },
-  green: WaterChannel { veil: Veil { level: 0.2, rate: 0.15 }, fade_rate: 0.1 },
-  blue: WaterChannel { veil: Veil { level: 0.35, rate: 0.12 }, fade_rate: 0.07 },
-  reach: 20.0,
-}
-
 fn applied(
   photo: Photo,
   water: Water = lagoon_water,
@@ -991,12 +985,6 @@ fn applied(
   var pixels = copy photo.pixels, mask = List.filled(pixels.size, u8(0xff))
   outcome = apply(edit pixels, photo.distances, edit mask, settings, water, exposure)
   Restored { outcome, pixels, mask }
-}
-
-fn Rgb.bits(self) -> [u32; 3] { [@red.bits(), @green.bits(), @blue.bits()] }
-
-fn Rgb.is_near(self, red: F32, green: F32, blue: F32) -> Bool {
-  @red.is_near(red, 0.001) and @green.is_near(green, 0.001) and @blue.is_near(blue, 0.001)
 }
 
 test "applying a picture's own water gives what restoring it does, bit for bit" {
@@ -1011,7 +999,7 @@ test "applying a picture's own water gives what restoring it does, bit for bit" 
   :restored(water) = measure(photo.pixels, photo.distances, settings) else panic("it has no water")
   (result, expected) = (applied(photo, water, settings: settings), restored(photo, settings))
   expect result.outcome == expected.outcome and result.mask == expected.mask
-  expect result.pixels.map(color => color.bits()) == expected.pixels.map(color => color.bits())
+  expect result.pixels.map(color => bits_of(color)) == expected.pixels.map(color => bits_of(color))
 }
 
 test "a given water corrects and marks just four pixels" {
@@ -1019,19 +1007,19 @@ test "a given water corrects and marks just four pixels" {
   photo = photo.followed_by(Photo { ..garden.fish(4.0), distances: [0.0] })
   result = applied(photo)
   expect result.mask == [0, 1, 49, 192]
-  expect result.pixels[0].is_near(0.75, 0.45, 0.08)
-  expect result.pixels[1].is_near(0.003, 0.45, 0.08)
+  expect is_near(result.pixels[0], (0.75, 0.45, 0.08), 0.001)
+  expect is_near(result.pixels[1], (0.003, 0.45, 0.08), 0.001)
   expect result.pixels[3] == photo.pixels[3]
 }
 
 test "with a limit of exactly 1, a fish only loses its veil" {
   result = applied(garden.fish(4.0), settings: Settings { ..default_settings(), max_gain: 1.0 })
-  expect result.pixels[0].is_near(0.151, 0.302, 0.06) and result.mask == [56]
+  expect is_near(result.pixels[0], (0.151, 0.302, 0.06), 0.001) and result.mask == [56]
 }
 
 test "a corrected picture stays on the scale of its own exposure" {
   result = applied(Scene { light: 2.0 }.fish(4.0), exposure: 2.0)
-  expect result.pixels[0].is_near(1.5, 0.9, 0.16) and result.mask == [0]
+  expect is_near(result.pixels[0], (1.5, 0.9, 0.16), 0.001) and result.mask == [0]
   expect result.water().green
     == WaterChannel { ..lagoon_water.green, veil: Veil { level: 0.4, rate: 0.15 } }
 }
@@ -1119,7 +1107,7 @@ fn dimmed_school(count: Size, value: F32, channel: Channel = :green) -> Photo {
 fn expect_wrong_water(photo: Photo, water: Water = lagoon_water) {
   result = applied(photo, water)
   expect result.outcome == :wrong_water
-  expect result.pixels.map(color => color.bits()) == photo.pixels.map(color => color.bits())
+  expect result.pixels.map(color => bits_of(color)) == photo.pixels.map(color => bits_of(color))
   expect result.mask == photo.distances.map(distance => u8(if distance > 0.0 { 128 } else { 192 }))
 }
 
@@ -1141,7 +1129,7 @@ test "pixels that are beyond the reach or aren't usable don't make up for dark o
   others = each(
     garden.fish(25.0, size: 1000),
     Photo { ..fish, distances: List.filled(1000, F32(0)) },
-    Photo { ..fish, pixels: List.filled(1000, Rgb { red: 0.0, green: 0.0, blue: 0.0 }) },
+    Photo { ..fish, pixels: List.filled(1000, gray(0.0)) },
     dimmed_school(1000, F32.nan()),
   )
 
@@ -1153,7 +1141,7 @@ test "nor do they count as dark" {
   (color, distance) = each(
     (photo.pixels[0], F32(25)),
     (photo.pixels[0], F32.infinity()),
-    (Rgb { red: 0.0, green: 0.0, blue: 0.0 }, F32(4)),
+    (gray(0.0), F32(4)),
     (Rgb { ..photo.pixels[0], red: -F32.infinity() }, F32(4)),
   )
 
@@ -1275,7 +1263,7 @@ fn with_balance(red: F32, green: F32, blue: F32) -> Settings {
 
 test "a white balance multiplies each channel, and bright results aren't clipped" {
   result = applied(garden.fish(2.0), settings: with_balance(2.0, 1.0, 0.5))
-  expect result.pixels[0].is_near(1.5, 0.45, 0.04) and result.mask == [0]
+  expect is_near(result.pixels[0], (1.5, 0.45, 0.04), 0.001) and result.mask == [0]
 }
 
 test "a white balance takes out the cast of deep daylight" {
@@ -1293,22 +1281,21 @@ test "a white balance takes out the cast of deep daylight" {
   })
 
   photo = Photo { pixels, distances, truth: [] }
-  var water = lagoon_water
-  water.red.veil.level = 0.0075
-  water.green.veil.level = 0.1
-  water.blue.veil.level = 0.28
+  water = sea.given()
 
   olive = applied(photo, water)
-  expect olive.pixels.all(color => color.is_near(0.1875, 0.225, 0.064)) and olive.mask == [0, 0]
+  expect olive.pixels.all(color => is_near(color, (0.1875, 0.225, 0.064), 0.001))
+    and olive.mask == [0, 0]
 
   orange = applied(photo, water, settings: with_balance(4.0, 2.0, 1.25))
-  expect orange.pixels.all(color => color.is_near(0.75, 0.45, 0.08)) and orange.mask == [0, 0]
+  expect orange.pixels.all(color => is_near(color, (0.75, 0.45, 0.08), 0.001))
+    and orange.mask == [0, 0]
 }
 
 test "a balanced picture stays on the scale of its own exposure" {
   photo = Scene { light: 2.0 }.fish(4.0)
   result = applied(photo, exposure: 2.0, settings: with_balance(1.5, 1.0, 1.0))
-  expect result.pixels[0].is_near(2.25, 0.9, 0.16) and result.mask == [0]
+  expect is_near(result.pixels[0], (2.25, 0.9, 0.16), 0.001) and result.mask == [0]
 }
 
 fn Water.bits(self) -> List<u32?> {
@@ -1326,9 +1313,7 @@ test "a fitted picture is balanced too, and its water stays the same" {
   settings = with_balance(2.0, 1.0, 0.5)
   photo = garden.fish(2.0).followed_by(garden.photograph())
   result = restored(photo, settings)
-  fish = result.pixels[0]
-  expect fish.red.is_near(1.5, 0.02) and fish.green.is_near(0.45, 0.02)
-  expect fish.blue.is_near(0.04, 0.02) and result.mask[0] == 0
+  expect is_near(result.pixels[0], (1.5, 0.45, 0.04), 0.02) and result.mask[0] == 0
 
   usual = restored(photo).water()
   expect result.water().bits() == usual.bits()
@@ -1358,19 +1343,20 @@ test "a bad multiplier is refused, after the sizes and the other settings" {
 test "a white balance stops at the limit, and the mask says so" {
   // At 4 m, red's fading already calls for a gain of 4.95.
   result = applied(garden.fish(4.0), settings: with_balance(4.0, 2.0, 1.25))
-  expect result.pixels[0].is_near(0.151422 * 10.0, 0.9, 0.1)
+  expect is_near(result.pixels[0], (0.151422 * 10.0, 0.9, 0.1), 0.001)
   expect result.mask == [picture.red_undercorrected]
 }
 
 test "a white balance that's divided by its greatest multiplier has nothing held back" {
   result = applied(garden.fish(4.0), settings: with_balance(1.0, 0.5, 0.3125))
-  expect result.pixels[0].is_near(0.75, 0.225, 0.025) and result.mask == [0]
+  expect is_near(result.pixels[0], (0.75, 0.225, 0.025), 0.001) and result.mask == [0]
 }
 
 test "a white balance doesn't brighten red that has sunk below the noise floor" {
   result = applied(garden.fish(14.0), settings: with_balance(4.0, 2.0, 1.25))
   expect result.pixels[0].red == applied(garden.fish(14.0)).pixels[0].red
-  expect result.pixels[0].is_near(0.003, 0.9, 0.1) and result.mask == [picture.red_unrecoverable]
+  expect is_near(result.pixels[0], (0.003, 0.9, 0.1), 0.001)
+    and result.mask == [picture.red_unrecoverable]
 }
 
 test "nor red whose fading couldn't be measured" {
@@ -1505,7 +1491,7 @@ fn Scene.with_near_black(self, step: Int) -> Photo {
 }
 
 fn Scene.with_border(self, value: F32, step: Int) -> Photo {
-  @photograph().mixed_with(List.filled(@size, Rgb { red: value, green: value, blue: value }), step)
+  @photograph().mixed_with(List.filled(@size, gray(value)), step)
 }
 
 test "a few nearly black pixels get a picture left alone, and not corrected with its haze left in" {
@@ -1544,20 +1530,18 @@ test "nearly black pixels of unknown distance are unchanged, and do no harm" {
 }
 
 test "a reef in water with no veil is left alone, but applying that water corrects it" {
-  var scene = garden, water = lagoon_water
+  var scene = garden
   scene.sea.red.veil_level = 0.0
   scene.sea.green.veil_level = 0.0
   scene.sea.blue.veil_level = 0.0
-  water.red.veil.level = 0.0
-  water.green.veil.level = 0.0
-  water.blue.veil.level = 0.0
+  water = scene.sea.given()
 
   photo = scene.fish(4.0).followed_by(scene.photograph())
   expect_left_alone(photo, :too_few_shadows)
 
   result = applied(photo, water)
   expect result.outcome == :restored(water)
-  expect result.pixels[0].is_near(0.75, 0.45, 0.08) and result.mask[0] == 0
+  expect is_near(result.pixels[0], (0.75, 0.45, 0.08), 0.001) and result.mask[0] == 0
 }
 
 // A border with a black level of up to 0.01, or a black surface up to half a meter from the camera.
@@ -1575,7 +1559,7 @@ test "however many pixels are nearly black, a picture is corrected properly or l
   blots = match blot {
     :border(tenths) => {
       value = F32(tenths) / 1000.0
-      List.filled(scene.size, Rgb { red: value, green: value, blue: value })
+      List.filled(scene.size, gray(value))
     }
     :surface(tenths) => scene.surface(0.0, F64(tenths) / 20.0, scene.size)
   }

@@ -1,32 +1,34 @@
-const gray = Rgb { red: 0.5, green: 0.5, blue: 0.5 }
+import ./tests/helpers
 
-fn pick_gray(distances: [F32], wanted: Int) -> List<Sample> {
-  pick(List.filled(distances.size, gray), distances, wanted)
+const plain = helpers.gray(0.5)
+
+fn pick_plain(distances: [F32], wanted: Int) -> List<Sample> {
+  pick(List.filled(distances.size, plain), distances, wanted)
 }
 
 test "a small picture gives all of its usable pixels, nearest first" {
-  pixels = [gray, gray, Rgb { ..gray, red: F32.nan() }, gray, gray, gray]
+  pixels = [plain, plain, Rgb { ..plain, red: F32.nan() }, plain, plain, plain]
   samples = pick(pixels, [7.0, 0.0, 3.0, F32.nan(), 2.0, 4.5], 10)
   expect samples.map(sample => sample.distance) == [2.0, 4.5, 7.0]
 }
 
 test "a large picture is sampled in every column, even if its width is the mean step" {
   width = 20
-  samples = pick_gray(List.filled_by(width * 500, i => F32(1 + i % width)), 500)
+  samples = pick_plain(List.filled_by(width * 500, i => F32(1 + i % width)), 500)
   expect 450 <= samples.size <= 550
   expect Set.of(samples.map(sample => sample.distance.bits())).size == width
 }
 
 test "a sparse distance map gives every pixel that it knows" {
   distances = List.filled_by(10_000, i => if i % 100 == 7 { F32(i) } else { 0.0 })
-  expect pick_gray(distances, 100).size == 100
+  expect pick_plain(distances, 100).size == 100
 }
 
 // Pixels that tell nothing of the water.
-table Dud     | color: Rgb                           | distance: F32 {
-  no_distance | gray                                 | 0.0
-  no_color    | Rgb { ..gray, red: F32.nan() }       | 3.0
-  overflowed  | Rgb { ..gray, blue: F32.infinity() } | 3.0
+table Dud     | color: Rgb                            | distance: F32 {
+  no_distance | plain                                 | 0.0
+  no_color    | Rgb { ..plain, red: F32.nan() }       | 3.0
+  overflowed  | Rgb { ..plain, blue: F32.infinity() } | 3.0
 }
 
 test "pixels that can't be sampled don't change which are, however many there are" (
@@ -39,19 +41,19 @@ test "pixels that can't be sampled don't change which are, however many there ar
       distance = F32(good_distances.size + 1)
       good_distances.push(distance)
       distances.push(distance)
-      pixels.push(gray)
+      pixels.push(plain)
     }
 
     pixels.grow_by(dud_count, dud.color)
     distances.grow_by(dud_count, dud.distance)
   }
 
-  expect pick(pixels, distances, Int(wanted) + 1) == pick_gray(good_distances, Int(wanted) + 1)
+  expect pick(pixels, distances, Int(wanted) + 1) == pick_plain(good_distances, Int(wanted) + 1)
 }
 
 test "2% of the samples are left out at each end" {
   distances = List.filled_by(100, i => F32(i + 1))
-  kept = without_strays(pick_gray(distances, 100)).map(sample => sample.distance)
+  kept = without_strays(pick_plain(distances, 100)).map(sample => sample.distance)
   expect kept == distances[2..98]
 }
 

@@ -1,11 +1,10 @@
 import ./bands { split }
+import ./tests/helpers { Tenths, gray }
 import ./water { Veil, WaterChannel }
 
 // The veil is 0.25 at every distance here.
 const haze = WaterChannel { veil: Veil { level: 0.25, rate: 100.0 }, fade_rate: 0.0 }
 const sea = Water { red: haze, green: haze, blue: haze, reach: 100.0 }
-
-fn gray(value: F32) -> Rgb { Rgb { red: value, green: value, blue: value } }
 
 // 400 samples at one distance, some of which are dark.
 data Strip { dark: Rgb = gray(0.25), dark_count: Size = 40, rest: Rgb = gray(1.0) }
@@ -73,8 +72,6 @@ test "exactly a fifth may lack them, and no more" {
   expect kept_of(List.filled(8, shaded) + [bare]) is not none
   expect kept_of([bare] + List.filled(7, shaded) + [bare]) is none
 }
-
-type Tenths = Int where 0 <= it <= 10
 
 // The scene goes from 2 to 12 m, and the lower `evenness` is, the more of its samples are near.
 test "the share that has shadows is one of distance, however the samples are spread" (

@@ -1,4 +1,4 @@
-import ./picture { Rgb }
+import ./tests/helpers { gray_at }
 
 test "the reach is behind the reef by three quarters of its span" (start: u8, quarter_span: u8) {
   nearest = 1.0 + F32(start)
@@ -6,24 +6,28 @@ test "the reach is behind the reef by three quarters of its span" (start: u8, qu
   expect reef.reach() == reef.farthest + 3.0 * F32(quarter_span)
 }
 
-fn gray(value: F32, distance: F32) -> Sample {
-  Sample { color: Rgb { red: value, green: value, blue: value }, distance }
-}
-
 test "open water is left out if it's at least twice as far as the band before it" {
   // The veil is complete at every distance here, so only the distance decides.
   reef = List.filled_by(4, i => {
-    Band { sample_count: 500, typical: gray(0.5, F32(i + 1)), darkest: gray(0.25, F32(i + 1)) }
+    Band {
+      sample_count: 500,
+      typical: gray_at(0.5, F32(i + 1)),
+      darkest: gray_at(0.25, F32(i + 1)),
+    }
   })
 
   (distance, kept_count) = each((F32(7.99), 5), (F32(8), 4), (F32(30), 4))
-  haze = gray(0.25, distance)
+  haze = gray_at(0.25, distance)
   all = reef + [Band { sample_count: 500, typical: haze, darkest: haze }]
   expect before_open_water(all).size == kept_count
 }
 
 fn band_at(distance: F32, typical: F32 = 0.5, darkest: F32 = 0.25) -> Band {
-  Band { sample_count: 500, typical: gray(typical, distance), darkest: gray(darkest, distance) }
+  Band {
+    sample_count: 500,
+    typical: gray_at(typical, distance),
+    darkest: gray_at(darkest, distance),
+  }
 }
 
 test "what has contrast is open water too, unless its hue changes with distance" {

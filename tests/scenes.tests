@@ -1,7 +1,8 @@
 // Makes photographs whose true colors are known. It shares no arithmetic with the library.
 
 import random
-import ./picture { Channel, Rgb }
+import ../picture { Channel, Rgb }
+import ../water { Veil, Water, WaterChannel }
 
 // What the water really does to one channel.
 pub data Optics { veil_level: F64, veil_rate: F64, fade_rate: F64 }
@@ -25,11 +26,25 @@ pub fn Sea.hardest_on(self, channel: Channel) -> Sea {
   }
 }
 
+// Returns this water as a caller would give it to `apply`, with a reach of 20 m.
+pub fn Sea.given(self) -> Water {
+  Water { red: @red.given(), green: @green.given(), blue: @blue.given(), reach: 20.0 }
+}
+
+fn Optics.given(self) -> WaterChannel {
+  WaterChannel {
+    veil: Veil { level: F32(@veil_level), rate: F32(@veil_rate) },
+    fade_rate: F32(@fade_rate),
+  }
+}
+
 pub const lagoon = Sea {
   red: Optics { veil_level: 0.03, veil_rate: 0.3, fade_rate: 0.4 },
   green: Optics { veil_level: 0.2, veil_rate: 0.15, fade_rate: 0.1 },
   blue: Optics { veil_level: 0.35, veil_rate: 0.12, fade_rate: 0.07 },
 }
+
+pub const lagoon_water = lagoon.given()
 
 pub const clear_water = Sea {
   red: Optics { veil_level: 0.02, veil_rate: 0.25, fade_rate: 0.3 },
