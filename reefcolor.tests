@@ -2,7 +2,7 @@ import ./picture { unknown_distance, untouched }
 import ./water { Veil }
 import ./tests/helpers { Tenths, bits_of, gray, is_near }
 import ./tests/scenes {
-  Floor, Optics, Photo, Scene, Sea, Stretch, clear_water, lagoon, lagoon_water, river_mouth,
+  Color, Floor, Optics, Photo, Scene, Sea, Stretch, clear_water, lagoon, lagoon_water, river_mouth,
 }
 
 data Restored { outcome: Outcome, pixels: List<Rgb>, mask: List<u8> }
@@ -175,7 +175,10 @@ test "bare sand in a tenth of the light is still left alone for its lack of shad
 fn expect_orange(result: Restored, channels: [Channel], light: F64 = 1.0) {
   for channel in channels {
     expect result.is_reliable(0, channel)
-    expect (F64(result.pixels[0].get(channel)) / light).is_near(scenes.orange.get(channel), 0.05)
+    expect (F64(result.pixels[0].get(channel)) / light).is_near(
+      scenes.orange.rounded().get(channel),
+      0.05,
+    )
   }
 }
 
@@ -1246,7 +1249,10 @@ fn expect_dive_corrected(seed: Int) {
     result = applied(with_fish, water, F32(light))
     expect result.mask[0] == 0
     for channel in Channel.all {
-      expect (F64(result.pixels[0].get(channel)) / light).is_near(scenes.orange.get(channel), 0.02)
+      expect (F64(result.pixels[0].get(channel)) / light).is_near(
+        scenes.orange.rounded().get(channel),
+        0.02,
+      )
     }
   }
 
@@ -1273,22 +1279,17 @@ test "a white balance takes out the cast of deep daylight" {
     blue: Optics { ..lagoon.blue, veil_level: 0.28 },
   }
 
-  distances: List<F32> = [1.0, 2.0]
-  pixels = distances.map(distance => Rgb {
-    red: F32(sea.red.seen(0.1875, distance)),
-    green: F32(sea.green.seen(0.225, distance)),
-    blue: F32(sea.blue.seen(0.064, distance)),
-  })
-
-  photo = Photo { pixels, distances, truth: [] }
+  // The orange fish, in a quarter of the red daylight, half of the green and 0.8 of the blue.
+  (scene, color) = (Scene { sea }, Color(0.1875, 0.225, 0.064))
+  photo = scene.fish(1.0, color: color).followed_by(scene.fish(2.0, color: color))
   water = sea.given()
 
   olive = applied(photo, water)
-  expect olive.pixels.all(color => is_near(color, (0.1875, 0.225, 0.064), 0.001))
+  expect olive.pixels.all(pixel => is_near(pixel, (0.1875, 0.225, 0.064), 0.001))
     and olive.mask == [0, 0]
 
   orange = applied(photo, water, settings: with_balance(4.0, 2.0, 1.25))
-  expect orange.pixels.all(color => is_near(color, (0.75, 0.45, 0.08), 0.001))
+  expect orange.pixels.all(pixel => is_near(pixel, (0.75, 0.45, 0.08), 0.001))
     and orange.mask == [0, 0]
 }
 
@@ -1380,7 +1381,7 @@ fn expect_right(result: Restored) {
   for i in 0..12 {
     for channel in Channel.all {
       if result.is_reliable(i, channel) {
-        expect result.pixels[i].get(channel).is_near(scenes.orange.get(channel), 0.08)
+        expect result.pixels[i].get(channel).is_near(scenes.orange.rounded().get(channel), 0.08)
       }
     }
   }
@@ -1422,7 +1423,7 @@ test "so two such pictures don't spoil a dive of 20 good ones" {
   result = applied(garden.fish(4.0), combine(dive))
   expect result.mask == [0]
   for channel in Channel.all {
-    expect result.pixels[0].get(channel).is_near(scenes.orange.get(channel), 0.02)
+    expect result.pixels[0].get(channel).is_near(scenes.orange.rounded().get(channel), 0.02)
   }
 }
 
@@ -1525,7 +1526,7 @@ test "nearly black pixels of unknown distance are unchanged, and do no harm" {
 
   expect result.mask[0] == 0
   for channel in Channel.all {
-    expect result.pixels[0].get(channel).is_near(scenes.orange.get(channel), 0.02)
+    expect result.pixels[0].get(channel).is_near(scenes.orange.rounded().get(channel), 0.02)
   }
 }
 
@@ -1666,7 +1667,7 @@ test "a map in whole meters is left alone, unless the least span is twice that s
   result = restored(photo, Settings { ..default_settings(), min_span: 2.0 })
   expect result.mask[0] == 0
   for channel in Channel.all {
-    expect result.pixels[0].get(channel).is_near(scenes.orange.get(channel), 0.03)
+    expect result.pixels[0].get(channel).is_near(scenes.orange.rounded().get(channel), 0.03)
   }
 }
 

@@ -4,6 +4,17 @@ import random
 import ../picture { Channel, Rgb }
 import ../water { Veil, Water, WaterChannel }
 
+// Light in double precision, before the camera rounds it.
+pub data Color { red: F64, green: F64, blue: F64 }
+
+pub fn Color.new(red: F64, green: F64, blue: F64) -> Color { Color { red, green, blue } }
+
+fn Color.gray(value: F64) -> Color { Color(value, value, value) }
+
+fn Color.times(self, factor: F64) -> Color { Color(@red * factor, @green * factor, @blue * factor) }
+
+pub fn Color.rounded(self) -> Rgb { Rgb { red: F32(@red), green: F32(@green), blue: F32(@blue) } }
+
 // What the water really does to one channel.
 pub data Optics { veil_level: F64, veil_rate: F64, fade_rate: F64 }
 
@@ -68,15 +79,16 @@ pub type Floor =
   // This share is white sand, and the rest is dark coral.
   | mixed(F64)
 
-const sand_color = (0.6, 0.57, 0.48)
+const sand_color = Color(0.6, 0.57, 0.48)
+const dark_coral = Color(0.14, 0.12, 0.08)
 
 const garden_colors = [
-  (0.45, 0.3, 0.18),
-  (0.4, 0.38, 0.12),
-  (0.3, 0.15, 0.3),
-  (0.15, 0.3, 0.16),
-  (0.5, 0.25, 0.25),
-  (0.25, 0.2, 0.12),
+  Color(0.45, 0.3, 0.18),
+  Color(0.4, 0.38, 0.12),
+  Color(0.3, 0.15, 0.3),
+  Color(0.15, 0.3, 0.16),
+  Color(0.5, 0.25, 0.25),
+  Color(0.25, 0.2, 0.12),
 ]
 
 // The distances at which there are shadows.
@@ -109,6 +121,14 @@ pub data Scene {
 
 pub data Photo { pixels: List<Rgb>, distances: List<F32>, truth: List<Rgb> }
 
+fn Photo.empty() -> Photo { Photo { pixels: [], distances: [], truth: [] } }
+
+fn Photo.add(edit self, seen: Color, distance: F64, truth: Color) {
+  @pixels.push(seen.rounded())
+  @distances.push(F32(distance))
+  @truth.push(truth.rounded())
+}
+
 pub fn Photo.followed_by(self, other: Photo) -> Photo {
   Photo {
     pixels: @pixels + other.pixels,
@@ -117,25 +137,35 @@ pub fn Photo.followed_by(self, other: Photo) -> Photo {
   }
 }
 
+// Returns the light that reaches the camera from a surface of this color.
+fn Scene.seen(self, color: Color, distance: F64) -> Color {
+  Color {
+    red: @sea.red.seen(color.red, distance),
+    green: @sea.green.seen(color.green, distance),
+    blue: @sea.blue.seen(color.blue, distance),
+  }.times(@light)
+}
+
+fn Optics.seen(self, color: F64, distance: F64) -> F64 {
+  color * (-@fade_rate * distance).exp() + @veil_level * (1.0 - (-@veil_rate * distance).exp())
+}
+
+fn Scene.with_noise(self, seen: Color, edit rng: random.Rng) -> Color {
+  Color {
+    red: seen.red + @noise * rng.normal(),
+    green: seen.green + @noise * rng.normal(),
+    blue: seen.blue + @noise * rng.normal(),
+  }
+}
+
 // The pixels go from the nearest distance to the farthest.
 pub fn Scene.photograph(self) -> Photo {
-  var rng = random.new(@seed), photo = Photo { pixels: [], distances: [], truth: [] }
+  var rng = random.new(@seed), photo = Photo.empty()
   for i in 0..@size {
     distance = @distance_at(F64(i) / F64(@size))
     is_shadow = rng.chance(@shadow_share_at(distance)) and @shaded.has(distance)
-    (red, green, blue) = if is_shadow {
-      (@shadow, @shadow, @shadow)
-    } else {
-      @floor.color(edit rng)
-    }
-
-    photo.truth.push(Rgb { red: F32(red), green: F32(green), blue: F32(blue) })
-    photo.distances.push(F32(distance))
-    photo.pixels.push(Rgb {
-      red: F32(@light * @sea.red.seen(red, distance) + @noise * rng.normal()),
-      green: F32(@light * @sea.green.seen(green, distance) + @noise * rng.normal()),
-      blue: F32(@light * @sea.blue.seen(blue, distance) + @noise * rng.normal()),
-    })
+    color = if is_shadow { Color.gray(@shadow) } else { @floor.color(edit rng) }
+    photo.add(@with_noise(@seen(color, distance), edit rng), distance, color)
   }
 
   photo
@@ -144,80 +174,45 @@ pub fn Scene.photograph(self) -> Photo {
 // A fit evens out the floor's own color even if it's wrong, since too much gain can make up for too
 // much veil. So each channel of a fish is brighter than the floor in one species, and darker in
 // one.
-const species = [(0.8, 0.3, 0.05), (0.05, 0.8, 0.3), (0.3, 0.05, 0.8)]
+const species = [Color(0.8, 0.3, 0.05), Color(0.05, 0.8, 0.3), Color(0.3, 0.05, 0.8)]
 
 // A fish of each species at each of 25 distances, from the nearest to the farthest. Each is one
 // pixel with no noise, so all of its error is the fit's.
 pub fn Scene.school(self) -> Photo {
-  var photo = Photo { pixels: [], distances: [], truth: [] }
+  var photo = Photo.empty()
   for step in 0..=24 {
     distance = @nearest + (@farthest + @fish_beyond - @nearest) * F64(step) / 24.0
-    for (red, green, blue) in species {
-      photo.truth.push(Rgb { red: F32(red), green: F32(green), blue: F32(blue) })
-      photo.distances.push(F32(distance))
-      photo.pixels.push(Rgb {
-        red: F32(@light * @sea.red.seen(red, distance)),
-        green: F32(@light * @sea.green.seen(green, distance)),
-        blue: F32(@light * @sea.blue.seen(blue, distance)),
-      })
-    }
+    for color in species { photo.add(@seen(color, distance), distance, color) }
   }
 
   photo
 }
 
-pub const orange = Rgb { red: 0.75, green: 0.45, blue: 0.08 }
+pub const orange = Color(0.75, 0.45, 0.08)
 
-// One orange fish of `size` pixels, with no noise.
-pub fn Scene.fish(self, distance: F64, size: Size = 1) -> Photo {
-  color = Rgb {
-    red: F32(@light * @sea.red.seen(orange.red, distance)),
-    green: F32(@light * @sea.green.seen(orange.green, distance)),
-    blue: F32(@light * @sea.blue.seen(orange.blue, distance)),
-  }
-
-  Photo {
-    pixels: List.filled(size, color),
-    distances: List.filled(size, F32(distance)),
-    truth: List.filled(size, orange),
-  }
+// One fish of `size` pixels, with no noise.
+pub fn Scene.fish(self, distance: F64, size: Size = 1, color: Color = orange) -> Photo {
+  var photo = Photo.empty()
+  for _ in 0..size { photo.add(@seen(color, distance), distance, color) }
+  photo
 }
 
 // An orange fish with no noise, which is a tenth as deep as it's far. If `dark_step` is given, one
 // pixel in that many is an eye, a spot or a stripe, which reflects 0.01.
 pub fn Scene.big_fish(self, dark_step: Int?, distance: F64 = 2.0, size: Size = 6000) -> Photo {
-  var photo = Photo { pixels: [], distances: [], truth: [] }
+  var photo = Photo.empty()
   for i in 0..size {
     own_distance = distance * (0.95 + 0.1 * F64(i) / F64(size))
     is_dark = dark_step is some(step) and i % step == 0
-    color = if is_dark { Rgb { red: 0.01, green: 0.01, blue: 0.01 } } else { orange }
-    photo.truth.push(color)
-    photo.distances.push(F32(own_distance))
-    photo.pixels.push(Rgb {
-      red: F32(@light * @sea.red.seen(color.red, own_distance)),
-      green: F32(@light * @sea.green.seen(color.green, own_distance)),
-      blue: F32(@light * @sea.blue.seen(color.blue, own_distance)),
-    })
+    color = if is_dark { Color.gray(0.01) } else { orange }
+    photo.add(@seen(color, own_distance), own_distance, color)
   }
 
   photo
 }
 
 // One large fish with no shadows on it, and as many pixels as a tenth of the reef.
-pub fn Scene.grouper(self, distance: F64) -> Photo {
-  (red, green, blue) = species[0]
-  color = Rgb {
-    red: F32(@light * @sea.red.seen(red, distance)),
-    green: F32(@light * @sea.green.seen(green, distance)),
-    blue: F32(@light * @sea.blue.seen(blue, distance)),
-  }
-
-  Photo {
-    pixels: List.filled(@size / 10, color),
-    distances: List.filled(@size / 10, F32(distance)),
-    truth: List.filled(@size / 10, Rgb { red: F32(red), green: F32(green), blue: F32(blue) }),
-  }
-}
+pub fn Scene.grouper(self, distance: F64) -> Photo { @fish(distance, @size / 10, species[0]) }
 
 // The school's pixels come first.
 pub fn Scene.photograph_with_fish(self) -> Photo { @school().followed_by(@photograph()) }
@@ -231,16 +226,12 @@ pub fn Scene.open_water(
   sunlight: F64,
   dimmest: F64 = 1.0,
 ) -> Photo {
-  var rng = random.new(@seed + 1), photo = Photo { pixels: [], distances: [], truth: [] }
+  veil = Color(@sea.red.veil_level, @sea.green.veil_level, @sea.blue.veil_level).times(@light)
+  var rng = random.new(@seed + 1), photo = Photo.empty()
   for _ in 0..@size / 3 {
     sheen = dimmest + sunlight * rng.float()
-    photo.truth.push(Rgb { red: 0.0, green: 0.0, blue: 0.0 })
-    photo.distances.push(F32(nearest + (farthest - nearest) * rng.float()))
-    photo.pixels.push(Rgb {
-      red: F32(@light * @sea.red.veil_level * sheen + @noise * rng.normal()),
-      green: F32(@light * @sea.green.veil_level * sheen + @noise * rng.normal()),
-      blue: F32(@light * @sea.blue.veil_level * sheen + @noise * rng.normal()),
-    })
+    distance = nearest + (farthest - nearest) * rng.float()
+    photo.add(@with_noise(veil.times(sheen), edit rng), distance, Color.gray(0.0))
   }
 
   photo
@@ -259,16 +250,12 @@ pub fn Scene.with_diver(self, take photo: Photo, percent: Size) -> Photo {
 // Returns `count` pixels of a gray surface at this distance.
 pub fn Scene.surface(self, gray: F64, distance: F64, count: Size) -> List<Rgb> {
   var rng = random.new(@seed + 2)
-  List.filled_by(count, _ => Rgb {
-    red: F32(@light * @sea.red.seen(gray, distance) + @noise * rng.normal()),
-    green: F32(@light * @sea.green.seen(gray, distance) + @noise * rng.normal()),
-    blue: F32(@light * @sea.blue.seen(gray, distance) + @noise * rng.normal()),
-  })
+  List.filled_by(count, _ => @with_noise(@seen(Color.gray(gray), distance), edit rng).rounded())
 }
 
 // Returns how much of the light of typical sand reaches the camera from this distance.
 pub fn Scene.sand_signal(self, channel: Channel, distance: F64) -> F64 {
-  color = [sand_color.0, sand_color.1, sand_color.2][Int(channel)]
+  color = [sand_color.red, sand_color.green, sand_color.blue][Int(channel)]
   @light * color * (-@sea.get(channel).fade_rate * distance).exp()
 }
 
@@ -281,22 +268,17 @@ fn Stretch.has(self, distance: F64) -> Bool {
   }
 }
 
-fn Floor.color(self, edit rng: random.Rng) -> (F64, F64, F64) {
+fn Floor.color(self, edit rng: random.Rng) -> Color {
   match self {
-    :coral => (0.1 + 0.6 * rng.float(), 0.1 + 0.6 * rng.float(), 0.1 + 0.6 * rng.float())
+    :coral => Color(0.1 + 0.6 * rng.float(), 0.1 + 0.6 * rng.float(), 0.1 + 0.6 * rng.float())
     :garden => {
-      (red, green, blue) = garden_colors[rng.below(garden_colors.size)]
-      brightness = 0.6 + 0.8 * rng.float()
-      (red * brightness, green * brightness, blue * brightness)
+      color = garden_colors[rng.below(garden_colors.size)]
+      color.times(0.6 + 0.8 * rng.float())
     }
-    :sand(variation) => {
-      brightness = 1.0 + variation * (2.0 * rng.float() - 1.0)
-      (sand_color.0 * brightness, sand_color.1 * brightness, sand_color.2 * brightness)
-    }
+    :sand(variation) => sand_color.times(1.0 + variation * (2.0 * rng.float() - 1.0))
     :mixed(sand_share) => {
       if rng.chance(sand_share) { return Floor.sand(0.1).color(edit rng) }
-      brightness = 0.7 + 0.6 * rng.float()
-      (0.14 * brightness, 0.12 * brightness, 0.08 * brightness)
+      dark_coral.times(0.7 + 0.6 * rng.float())
     }
   }
 }
@@ -309,8 +291,4 @@ fn Scene.shadow_share_at(self, distance: F64) -> F64 {
 fn Scene.distance_at(self, share: F64) -> F64 {
   if @has_perspective { return 1.0 / ((1.0 - share) / @nearest + share / @farthest) }
   @nearest + (@farthest - @nearest) * share
-}
-
-pub fn Optics.seen(self, color: F64, distance: F64) -> F64 {
-  color * (-@fade_rate * distance).exp() + @veil_level * (1.0 - (-@veil_rate * distance).exp())
 }
