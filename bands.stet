@@ -27,11 +27,10 @@ const max_shadow_light: F32 = 0.18
 // A typical color is the mean of the two middle quarters of its samples.
 const min_typical_samples = 4
 
-pub type SampleCount = Size where it >= min_samples
-
 // What was seen at one range, which is a thin slice of distance.
 pub data Band {
-  sample_count: SampleCount,
+  // These are nearest first.
+  samples: [Sample],
   // The mean color without its extremes, at the median distance.
   typical: Sample,
   // The color and the distance of the darkest pixels, which show nothing but the veil.
@@ -41,11 +40,11 @@ pub data Band {
   shows_lit_floor: Bool = false,
   // Whether the distance jumps between two of its samples, as from the last of a fish to the reef.
   has_jump: Bool = false,
-}
+} where samples.size >= min_samples
 
 // Returns the bands, nearest first. Samples at the same distance are always in the same band.
 pub fn split(nearest_first: [Sample], noise_floor: F32) -> List<Band> {
-  claim result.sum(band => band.sample_count) <= nearest_first.size
+  claim result.sum(band => band.samples.size) <= nearest_first.size
 
   var bands = List<Band>(), start = 0
   while nearest_first.size - start >= min_samples {
@@ -60,15 +59,15 @@ pub fn split(nearest_first: [Sample], noise_floor: F32) -> List<Band> {
 
 // Returns the band with `shadow` as its darkest color, and the typical color of its lit samples
 // alone. Otherwise a band with more shadows than the next would seem to have faded more.
-pub fn Band.apart_from(self, shadow: Sample, own_samples: [Sample], noise_floor: F32) -> Band {
-  lights = own_samples
+pub fn Band.apart_from(self, shadow: Sample, noise_floor: F32) -> Band {
+  lights = @samples
     .map(sample => brightness(sample) - brightness(shadow))
     .filter(light => light > noise_floor)
   if lights.size < min_typical_samples { return self }
 
   // If this went by `@typical`, the number of shadows would decide how much dark coral is lit.
   edge = brightness(shadow) + max(max_shadow_light * middle_mean(lights), noise_floor)
-  lit = own_samples.filter(sample => brightness(sample) > edge)
+  lit = @samples.filter(sample => brightness(sample) > edge)
   if lit.size < min_typical_samples { return self }
 
   Band { ..self, typical: typical(lit), darkest: shadow, shows_lit_floor: true }
@@ -82,19 +81,22 @@ pub fn Band.apart_from(self, shadow: Sample, own_samples: [Sample], noise_floor:
 pub fn weights_of(bands: [Band], distance_power: Int) -> List<F64> {
   require bands.size > 0
 
-  max_count = median(bands.map(band => F32(band.sample_count)))
+  max_count = median(bands.map(band => F32(band.samples.size)))
+  cap = distance_cap(bands)
   bands.map(band => {
-    count = min(F32(band.sample_count), max_count)
-    F64(count) * capped_distance(band, bands).powi(distance_power)
+    count = min(F32(band.samples.size), max_count)
+    F64(count) * band.distance_up_to(cap).powi(distance_power)
   })
 }
 
-// Returns the band's distance, up to five times that of the middle one of `bands`.
-pub fn capped_distance(band: Band, bands: [Band]) -> F64 {
+// Returns the greatest distance that a band counts for, which is five times that of the middle one.
+pub fn distance_cap(bands: [Band]) -> F64 {
   require bands.size > 0
 
-  min(F64(band.typical.distance), 5.0 * F64(bands[bands.size / 2].typical.distance))
+  5.0 * F64(bands[bands.size / 2].typical.distance)
 }
+
+pub fn Band.distance_up_to(self, cap: F64) -> F64 { min(F64(@typical.distance), cap) }
 
 fn first_band_size(samples: [Sample]) -> Size {
   require samples.size >= min_samples
@@ -113,7 +115,7 @@ fn measure(samples: [Sample], noise_floor: F32) -> Band {
   require samples.size >= min_samples
 
   Band {
-    sample_count: samples.size,
+    samples,
     typical: typical(samples),
     darkest: darkest(samples, noise_floor),
     has_jump: has_jump(samples),

@@ -2,7 +2,7 @@ import random
 import ./tests/helpers { Tenths, gray, gray_at }
 
 fn band_sizes(distances: [F32]) -> List<Int> {
-  split(distances.map(distance => gray_at(0.5, distance)), 0.01).map(band => band.sample_count)
+  split(distances.map(distance => gray_at(0.5, distance)), 0.01).map(band => band.samples.size)
 }
 
 fn repeated(count: Size, distance: F32) -> List<F32> { List.filled(count, distance) }
@@ -34,7 +34,7 @@ test "a band's typical and darkest colors aren't moved by a dead pixel or a glin
   sand = List.filled(99, gray_at(0.5, 4.1))
   samples = [gray_at(0.0, 4.0)] + shadows + sand + [gray_at(90.0, 4.1)]
   expect split(samples, 0.01)
-    == [Band { sample_count: 200, typical: gray_at(0.375, 4.1), darkest: gray_at(0.25, 4.0) }]
+    == [Band { samples, typical: gray_at(0.375, 4.1), darkest: gray_at(0.25, 4.0) }]
 }
 
 test "two pixels that are too dark don't move a small band's darkest color" {
@@ -48,8 +48,7 @@ test "apart from its shadows, a band's typical color is the floor's, however man
   count = each(10, 40, 70)
   shadows = List.filled_by(count, i => gray_at(0.25 + F32(i % 2) / 256.0, 4.0))
   samples = shadows + List.filled(100 - count, gray_at(0.75, 4.0))
-  expect split(samples, 0.001)[0].apart_from(shadows[0], samples, 0.001).typical
-    == gray_at(0.75, 4.0)
+  expect split(samples, 0.001)[0].apart_from(shadows[0], 0.001).typical == gray_at(0.75, 4.0)
 }
 
 // The floor has any kinds of surface, from just above the noise floor to white.
@@ -62,7 +61,7 @@ test "whatever the floor is, more shadows don't change its typical color" (
   shadow = gray_at(0.25, 4.0)
   typicals = [4, 4 + Int(count)].map(shadow_count => {
     samples = List.filled(shadow_count, shadow) + floor
-    split(samples, 0.004)[0].apart_from(shadow, samples, 0.004).typical
+    split(samples, 0.004)[0].apart_from(shadow, 0.004).typical
   })
 
   expect typicals[0] == typicals[1]
@@ -88,13 +87,13 @@ test "noise doesn't make shadows pass for lit floor, however many there are, and
     Sample { color, distance: 4.0 }
   })
 
-  lit = split(samples, 0.004)[0].apart_from(gray_at(0.25, 4.0), samples, 0.004).typical
+  lit = split(samples, 0.004)[0].apart_from(gray_at(0.25, 4.0), 0.004).typical
   expect are_alike(lit.color, gray(floor), 0.001)
 }
 
 test "a band that's all shadow keeps its typical color" {
   samples = List.filled(100, gray_at(0.25, 4.0))
-  expect split(samples, 0.01)[0].apart_from(samples[0], samples, 0.01).typical == gray_at(0.25, 4.0)
+  expect split(samples, 0.01)[0].apart_from(samples[0], 0.01).typical == gray_at(0.25, 4.0)
 }
 
 test "noise doesn't make the darkest color too dark" {

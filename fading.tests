@@ -1,6 +1,6 @@
 import ./picture { Rgb }
 import ./samples { Sample }
-import ./tests/helpers { Tenths }
+import ./tests/helpers { Tenths, band_of }
 
 const sea = Veil { level: 0.05, rate: 0.2 }
 
@@ -10,7 +10,7 @@ fn rate_of(signal: fn(F32) -> F32) -> F32? {
     distance = 1.0 + F32(i) / 2.0
     color = Rgb { red: sea.at(distance) + signal(distance), green: 0.0, blue: 0.0 }
     typical = Sample { color, distance }
-    Band { sample_count: 500, typical, darkest: typical }
+    band_of(typical, typical)
   })
 
   fit(bands, :red, sea, noise_floor: 0.004, min_separation: 1.0)
@@ -49,9 +49,7 @@ test "where the shadows are known, a veil that's a little off doesn't tilt it" {
     shadow = Rgb { red: sea.at(distance) + faded(0.3, distance) / 10.0, green: 0.0, blue: 0.0 }
     lit = Rgb { ..shadow, red: sea.at(distance) + faded(0.3, distance) }
     Band {
-      sample_count: 500,
-      typical: Sample { color: lit, distance },
-      darkest: Sample { color: shadow, distance },
+      ..band_of(Sample { color: lit, distance }, Sample { color: shadow, distance }),
       shows_lit_floor: true,
     }
   })

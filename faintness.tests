@@ -1,5 +1,6 @@
 import ./picture { Rgb }
 import ./samples { Sample }
+import ./tests/helpers { band_of }
 import ./water { Veil, WaterChannel }
 
 // These are powers of two, so that nothing rounds. The veil is complete at every distance here.
@@ -18,13 +19,9 @@ fn band_with(channel: Channel, times: F32) -> Band {
     sea.get(other).veil.level + noise_floor * if other == channel { times } else { 2.0 }
   })
 
-  color = Rgb { red: levels[0], green: levels[1], blue: levels[2] }
-  Band {
-    sample_count: 500,
-    typical: Sample { color, distance: 4.0 },
-    darkest: Sample { color: Rgb { red: 0.127, green: 0.252, blue: 0.502 }, distance: 4.0 },
-    shows_lit_floor: true,
-  }
+  lit = Sample { color: Rgb { red: levels[0], green: levels[1], blue: levels[2] }, distance: 4.0 }
+  shadow = Sample { ..lit, color: Rgb { red: 0.127, green: 0.252, blue: 0.502 } }
+  Band { ..band_of(lit, shadow), shows_lit_floor: true }
 }
 
 const faint = band_with(:red, 2.0)

@@ -1,6 +1,6 @@
 // Removes haze and color loss from a reef photograph, given the distance to each pixel.
 
-import ./bands { Band, split }
+import ./bands { Band, distance_cap, split }
 import ./boost { Limits, MaxGain, NoiseFloor }
 import ./correction
 import ./dive { Measurement }
@@ -317,8 +317,8 @@ fn fit_water(pixels: [Rgb], distances: [F32], noise_floor: F32, min_span: F32) -
   if bands.size < min_bands or not sight.are_deep(bands, min_span) { return :too_little_distance }
 
   first_fit = fit_bands(bands, noise_floor, min_span) else return :too_little_signal
-  fish_count = sight.fish_count(bands, min_span)
-  shaded = shadows.shaded_bands(kept, bands, fish_count, first_fit, noise_floor)
+  reef_bands = sight.behind_fish(bands, min_span)
+  shaded = shadows.shaded_bands(reef_bands, distance_cap(bands), first_fit, noise_floor)
     else return :too_few_shadows
   if shaded.size < min_bands { return :too_few_shadows }
 

@@ -4,7 +4,7 @@
 // show nothing but the veil. Bare sand loses red with distance while a veil only grows, so no veil
 // runs through it in all three channels. Being pale says nothing, since murky shadows are pale too.
 
-import ./bands { Band, brightness, capped_distance, median_sample, min_depth, min_samples }
+import ./bands { Band, brightness, median_sample, min_depth, min_samples }
 import ./picture { Channel, Rgb }
 import ./samples { Sample }
 import ./water { Water }
@@ -24,23 +24,15 @@ const light_per_growth: F32 = 100.0
 
 // Returns the bands without those that lack shadows, or none if too much of the scene does. Those
 // that have shadows are measured again, apart from them.
-// `bands` is what `bands.split` made of `nearest_first`, and `water` was fitted to all of them.
-// The first `fish_count` of them aren't reef, so they're left out, and count neither way.
+// `water` was fitted to the whole scene, and `distance_cap` is that of the whole scene too.
 pub fn shaded_bands(
-  nearest_first: [Sample],
   bands: [Band],
-  fish_count: Size,
+  distance_cap: F64,
   water: Water,
   noise_floor: F32,
 ) -> List<Band>? {
-  require bands.size > 0, bands.sum(band => band.sample_count) <= nearest_first.size
-
-  var kept = List<Band>(), start = 0, visible = 0.0, shaded = 0.0
-  for i, band in bands {
-    own_samples = nearest_first[start..start + band.sample_count]
-    start += band.sample_count
-    if i < fish_count { continue }
-
+  var kept = List<Band>(), visible = 0.0, shaded = 0.0
+  for band in bands {
     // Where only haze is left, sand and shadow look alike, so the band counts neither way.
     typical = without_veil(band.typical, water)
     if Channel.all.all(channel => typical.get(channel).abs() < noise_floor) {
@@ -48,11 +40,11 @@ pub fn shaded_bands(
       continue
     }
 
-    depth = relative_depth(own_samples) * capped_distance(band, bands)
+    depth = relative_depth(band.samples) * band.distance_up_to(distance_cap)
     visible += depth
     shadows =
-      own_samples.filter(sample => is_shadow(without_veil(sample, water), typical, noise_floor))
-    if shadows.size >= own_samples.size.ceil_div(samples_per_shadow) {
+      band.samples.filter(sample => is_shadow(without_veil(sample, water), typical, noise_floor))
+    if shadows.size >= band.samples.size.ceil_div(samples_per_shadow) {
       // The darkest samples may be floor, if shadows are rare, or nearer ones with a wrong
       // distance.
       shadow = if is_shadow(without_veil(band.darkest, water), typical, noise_floor) {
@@ -61,7 +53,7 @@ pub fn shaded_bands(
         median_sample(shadows)
       }
 
-      kept.push(band.apart_from(shadow, own_samples, noise_floor))
+      kept.push(band.apart_from(shadow, noise_floor))
       shaded += depth
     }
   }

@@ -1,5 +1,5 @@
-import ./bands { split }
-import ./tests/helpers { Tenths, gray }
+import ./bands { distance_cap, split }
+import ./tests/helpers { Tenths, band_of, gray }
 import ./water { Veil, WaterChannel }
 
 // The veil is 0.25 at every distance here.
@@ -14,7 +14,7 @@ const bare = Strip { dark_count: 0 }
 const hazy = Strip { dark_count: 0, rest: gray(0.253) }
 
 // The strips are at 1 m, 2 m and so on.
-fn bands_of(strips: [Strip], fish_count: Size = 0) -> List<Band>? {
+fn samples_of(strips: [Strip]) -> List<Sample> {
   var all = List<Sample>()
   for i, strip in strips {
     for n in 0..400 {
@@ -23,12 +23,19 @@ fn bands_of(strips: [Strip], fish_count: Size = 0) -> List<Band>? {
     }
   }
 
-  shaded_bands(all, split(all, 0.004), fish_count, sea, noise_floor: 0.004)
+  all
+}
+
+// The first `fish_count` bands are left out beforehand, as those of a fish are.
+fn shaded_among(all: [Band], fish_count: Size = 0) -> List<Band>? {
+  shaded_bands(all[fish_count..], distance_cap(all), sea, noise_floor: 0.004)
 }
 
 // Returns the distances of the bands that are kept.
 fn kept_of(strips: [Strip], fish_count: Size = 0) -> List<F32>? {
-  (try bands_of(strips, fish_count)).map(band => band.typical.distance)
+  (try shaded_among(split(samples_of(strips), 0.004), fish_count)).map(
+    band => band.typical.distance
+  )
 }
 
 fn has_shadows(strip: Strip) -> Bool { kept_of([strip]) is not none }
@@ -55,7 +62,8 @@ test "a band needs one shadow in 200 samples" {
 }
 
 test "a band's shadows become its darkest color, however rare they are" {
-  expect bands_of([Strip { dark_count: each(2, 40) }]) is some([band])
+  samples = samples_of([Strip { dark_count: each(2, 40) }])
+  expect shaded_among(split(samples, 0.004)) is some([band])
     and band.darkest.color == gray(0.25)
     and band.shows_lit_floor
 }
@@ -90,8 +98,7 @@ test "the share that has shadows is one of distance, however the samples are spr
     Sample { color: gray(if is_dark { 0.25 } else { 1.0 }), distance }
   })
 
-  kept = shaded_bands(all, split(all, 0.004), fish_count: 0, sea, noise_floor: 0.004)
-  expect (kept is not none) == (shaded_share > 0.8)
+  expect (shaded_among(split(all, 0.004)) is not none) == (shaded_share > 0.8)
 }
 
 test "bands that show only haze are kept, and count neither way" {
@@ -114,7 +121,7 @@ fn pales(level: F32, rate: F32) -> Bool {
   channel = WaterChannel { ..haze, veil: Veil { level, rate } }
   darkest = Sample { color: gray(channel.veil.at(10.0)), distance: 10.0 }
   typical = Sample { ..darkest, color: gray(darkest.color.red + 0.75) }
-  pale_with_distance([Band { sample_count: 400, typical, darkest, shows_lit_floor: true }], Water {
+  pale_with_distance([Band { ..band_of(typical, darkest), shows_lit_floor: true }], Water {
     ..sea,
     red: channel,
     green: channel,

@@ -93,10 +93,10 @@ fn is_veil_complete_at(far: Sample, front: [Band]) -> Bool {
   pale > shadows.size / 2
 }
 
-// Returns how many of the nearest bands are taken for fish. Dark markings look just like shadows,
-// so only depth can tell: gaps cut the scene into layers, and the reef begins with the first that's
-// deep by itself, or else with the last.
-pub fn fish_count(nearest_first: [Band], min_span: F32) -> Size {
+// Returns the bands without the nearest, which are taken for fish. Dark markings look just like
+// shadows, so only depth can tell: gaps cut the scene into layers, and the reef begins with the
+// first that's deep by itself, or else with the last.
+pub fn behind_fish(nearest_first: [Band], min_span: F32) -> [Band] {
   require nearest_first.size > 0
 
   var start = 0
@@ -107,7 +107,8 @@ pub fn fish_count(nearest_first: [Band], min_span: F32) -> Size {
   }
 
   // The reef's first band may also hold the last of a fish.
-  if nearest_first[start].has_jump { start + 1 } else { start }
+  if nearest_first[start].has_jump { start += 1 }
+  nearest_first[start..]
 }
 
 // A gap is a jump from one band to the next, of over half of `min_span`. That keeps the steps of a

@@ -1,4 +1,4 @@
-import ./tests/helpers { gray_at }
+import ./tests/helpers { band_of, gray_at }
 
 test "the reach is behind the reef by three quarters of its span" (start: u8, quarter_span: u8) {
   nearest = 1.0 + F32(start)
@@ -6,28 +6,15 @@ test "the reach is behind the reef by three quarters of its span" (start: u8, qu
   expect reef.reach() == reef.farthest + 3.0 * F32(quarter_span)
 }
 
-test "open water is left out if it's at least twice as far as the band before it" {
-  // The veil is complete at every distance here, so only the distance decides.
-  reef = List.filled_by(4, i => {
-    Band {
-      sample_count: 500,
-      typical: gray_at(0.5, F32(i + 1)),
-      darkest: gray_at(0.25, F32(i + 1)),
-    }
-  })
-
-  (distance, kept_count) = each((F32(7.99), 5), (F32(8), 4), (F32(30), 4))
-  haze = gray_at(0.25, distance)
-  all = reef + [Band { sample_count: 500, typical: haze, darkest: haze }]
-  expect before_open_water(all).size == kept_count
+fn band_at(distance: F32, typical: F32 = 0.5, darkest: F32 = 0.25) -> Band {
+  band_of(gray_at(typical, distance), gray_at(darkest, distance))
 }
 
-fn band_at(distance: F32, typical: F32 = 0.5, darkest: F32 = 0.25) -> Band {
-  Band {
-    sample_count: 500,
-    typical: gray_at(typical, distance),
-    darkest: gray_at(darkest, distance),
-  }
+test "open water is left out if it's at least twice as far as the band before it" {
+  // The veil is complete at every distance here, so only the distance decides.
+  reef = List.filled_by(4, i => band_at(F32(i + 1)))
+  (distance, kept_count) = each((F32(7.99), 5), (F32(8), 4), (F32(30), 4))
+  expect before_open_water(reef + [band_at(distance, 0.25, 0.25)]).size == kept_count
 }
 
 test "what has contrast is open water too, unless its hue changes with distance" {
@@ -43,8 +30,9 @@ test "or it's less than four times as far as the band before it" {
   expect before_open_water([band_at(5.0), band_at(distance, 0.25, 0.1)]).size == kept_count
 }
 
-fn fish_among(distances: [F32]) -> Size {
-  fish_count(distances.map(distance => band_at(distance)), min_span: 1.0)
+// Returns how many of the bands at these distances are taken for fish.
+fn fish_among(distances: [F32]) -> Int {
+  distances.size - behind_fish(distances.map(distance => band_at(distance)), min_span: 1.0).size
 }
 
 test "a fish is in front of a gap of over a tenth of its distance, and over half of the least span" {
@@ -62,6 +50,6 @@ test "the reef begins with the first layer that's deep by itself, or else with t
 
 test "its first band is left out too if that has a jump in it" {
   bands = [band_at(2.0), Band { ..band_at(5.0), has_jump: true }, band_at(5.2)]
-  expect fish_count(bands, min_span: 1.0) == 2
-  expect fish_count(bands[1..], min_span: 1.0) == 1
+  expect behind_fish(bands, min_span: 1.0) == bands[2..]
+  expect behind_fish(bands[1..], min_span: 1.0) == bands[2..]
 }

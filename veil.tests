@@ -1,12 +1,13 @@
 import ./picture { Rgb }
 import ./samples { Sample }
+import ./tests/helpers { band_of }
 
 // Returns 24 bands, from 1 to 12.5 units of distance away, whose darkest blue is given by `blue`.
 fn bands_with(unit: F32, blue: fn(F32) -> F32) -> List<Band> {
   List.filled_by(24, i => {
     distance = (1.0 + F32(i) / 2.0) * unit
     darkest = Sample { color: Rgb { red: 0.0, green: 0.0, blue: blue(distance) }, distance }
-    Band { sample_count: 500, typical: darkest, darkest }
+    band_of(darkest, darkest)
   })
 }
 
