@@ -1,5 +1,5 @@
-import ./picture { unknown_distance, untouched }
-import ./water { Veil }
+import ./picture { Channel, unknown_distance, untouched }
+import ./water { Veil, WaterChannel }
 import ./tests/helpers { Tenths, bits_of, gray, is_near }
 import ./tests/scenes {
   Color, Floor, Optics, Photo, Scene, Sea, Stretch, clear_water, lagoon, lagoon_water, river_mouth,
