@@ -1,3 +1,4 @@
+import ./fitting { trusted_water }
 import ./picture { Rgb }
 import ./samples { Sample }
 import ./tests/helpers { band_of }
@@ -10,7 +11,7 @@ fn hazy(level: F32) -> WaterChannel {
   WaterChannel { veil: Veil { level, rate: 100.0 }, fade_rate: 0.1 }
 }
 
-const sea = Water { red: hazy(0.125), green: hazy(0.25), blue: hazy(0.5), reach: 100.0 }
+const sea = Fit { red: hazy(0.125), green: hazy(0.25), blue: hazy(0.5) }
 
 // Returns a band whose lit floor has this many times the noise floor in one channel, and twice the
 // floor in the others. Its shadows aren't quite black, which takes nothing from that.
@@ -37,7 +38,7 @@ test "ten times the noise floor is enough for a picture, at any one range and in
 test "three times is enough for a channel's fading, and a fainter channel keeps only its veil" {
   bright = each(Channel.all)
   (times, is_enough) = each((F32(2.99), false), (F32(3), true))
-  water = without_faint_fading([faint, band_with(bright, times), faint], sea, noise_floor)
+  water = trusted_water(sea, [faint, band_with(bright, times), faint], reach: 100.0, noise_floor)
   for channel in Channel.all {
     expect water.get(channel).veil == sea.get(channel).veil
     expect water.get(channel).fade_rate
@@ -52,5 +53,5 @@ test "a band with no shadows, or with a jump, doesn't count, however bright it i
     faint,
   ]
   expect not is_bright_enough(bands, sea, noise_floor)
-  expect without_faint_fading(bands, sea, noise_floor).red.fade_rate is none
+  expect trusted_water(sea, bands, reach: 100.0, noise_floor).red.fade_rate is none
 }

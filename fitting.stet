@@ -10,7 +10,7 @@ import ./samples
 import ./shadows
 import ./sight { spans_enough }
 import ./veil
-import ./water { Water, WaterChannel }
+import ./water { Fit, Water, WaterChannel }
 
 // The model has only three numbers for each channel, so more samples would just take longer.
 const wanted_samples = 200_000
@@ -49,21 +49,20 @@ pub fn fit_water(pixels: [Rgb], distances: [F32], noise_floor: F32, min_span: F3
 
   // The first fit only served to find the shadows. A band with none is paler than the rest, and
   // one with many is darker, and either would have tilted it.
-  water = fit_bands(shaded, noise_floor, min_span) else return :too_few_shadows
+  fit = fit_bands(shaded, noise_floor, min_span) else return :too_few_shadows
   if sight.reef_extent(shaded) is some(reef)
       and spans_enough(reef.nearest, reef.farthest, min_span) {
-    if not shadows.pale_with_distance(shaded, water) { return :too_few_shadows }
-    if not faintness.is_bright_enough(shaded, water, noise_floor) { return :too_little_signal }
+    if not shadows.pale_with_distance(shaded, fit) { return :too_few_shadows }
+    if not faintness.is_bright_enough(shaded, fit, noise_floor) { return :too_little_signal }
 
-    measured = faintness.without_faint_fading(shaded, water, noise_floor)
-    return :restored(measured.trusted_to(reef.reach()))
+    return :restored(trusted_water(fit, shaded, reef.reach(), noise_floor))
   }
 
   if shaded.size < bands.size { :too_few_shadows } else { :too_little_distance }
 }
 
-// Returns none if no channel's fading can be measured. The water isn't yet trusted at any distance.
-fn fit_bands(bands: [Band], noise_floor: F32, min_span: F32) -> Water? {
+// Returns none if no channel is above the noise floor in bands that are far enough apart.
+fn fit_bands(bands: [Band], noise_floor: F32, min_span: F32) -> Fit? {
   require bands.size > 0, min_span > 0.0
 
   red = fit_channel(bands, :red, noise_floor, min_span)
@@ -71,7 +70,7 @@ fn fit_bands(bands: [Band], noise_floor: F32, min_span: F32) -> Water? {
   blue = fit_channel(bands, :blue, noise_floor, min_span)
   if [red, green, blue].all(channel => channel.fade_rate is none) { return none }
 
-  Water { red, green, blue, reach: 0.0 }
+  Fit { red, green, blue }
 }
 
 fn fit_channel(bands: [Band], channel: Channel, noise_floor: F32, min_span: F32) -> WaterChannel {
@@ -85,4 +84,29 @@ fn fit_channel(bands: [Band], channel: Channel, noise_floor: F32, min_span: F32)
   fade_rate =
     fading.fit(bands, channel, fitted_veil, noise_floor, min_separation: F64(min_span) / 2.0)
   WaterChannel { veil: fitted_veil, fade_rate }
+}
+
+// Returns what can be trusted of a fit to these bands, which holds out to `reach`.
+pub fn trusted_water(fit: Fit, bands: [Band], reach: F32, noise_floor: F32) -> Water {
+  claim fades_wherever_measured(result)
+
+  Water {
+    red: trusted_channel(fit, bands, :red, noise_floor),
+    green: trusted_channel(fit, bands, :green, noise_floor),
+    blue: trusted_channel(fit, bands, :blue, noise_floor),
+    reach,
+  }
+}
+
+// A channel always keeps its veil, but its fading only if that was really measured.
+fn trusted_channel(fit: Fit, bands: [Band], channel: Channel, noise_floor: F32) -> WaterChannel {
+  found = fit.get(channel)
+
+  // All water takes some light. If none seems to be lost, the reef is paler far away, and hides it.
+  fades = found.fade_rate is some(rate) and rate > 0.0
+  if fades and faintness.is_channel_bright_enough(bands, channel, fit, noise_floor) {
+    found
+  } else {
+    WaterChannel { ..found, fade_rate: none }
+  }
 }

@@ -7,7 +7,7 @@
 import ./bands { Band, brightness, median_sample, min_depth, min_samples }
 import ./picture { Channel, Rgb }
 import ./samples { Sample }
-import ./water { Water }
+import ./water { Fit }
 
 // A shadow is at least this many times nearer to the veil than the typical color at its range is.
 const min_contrast: F32 = 6.0
@@ -24,17 +24,12 @@ const light_per_growth: F32 = 100.0
 
 // Returns the bands without those that lack shadows, or none if too much of the scene does. Those
 // that have shadows are measured again, apart from them.
-// `water` was fitted to the whole scene, and `distance_cap` is that of the whole scene too.
-pub fn shaded_bands(
-  bands: [Band],
-  distance_cap: F64,
-  water: Water,
-  noise_floor: F32,
-) -> List<Band>? {
+// `fit` and `distance_cap` are those of the whole scene, with any fish that are in front of these.
+pub fn shaded_bands(bands: [Band], distance_cap: F64, fit: Fit, noise_floor: F32) -> List<Band>? {
   var kept = List<Band>(), visible = 0.0, shaded = 0.0
   for band in bands {
     // Where only haze is left, sand and shadow look alike, so the band counts neither way.
-    typical = without_veil(band.typical, water)
+    typical = without_veil(band.typical, fit)
     if Channel.all.all(channel => typical.get(channel).abs() < noise_floor) {
       kept.push(band)
       continue
@@ -43,11 +38,11 @@ pub fn shaded_bands(
     depth = relative_depth(band.samples) * band.distance_up_to(distance_cap)
     visible += depth
     shadows =
-      band.samples.filter(sample => is_shadow(without_veil(sample, water), typical, noise_floor))
+      band.samples.filter(sample => is_shadow(without_veil(sample, fit), typical, noise_floor))
     if shadows.size >= band.samples.size.ceil_div(samples_per_shadow) {
       // The darkest samples may be floor, if shadows are rare, or nearer ones with a wrong
       // distance.
-      shadow = if is_shadow(without_veil(band.darkest, water), typical, noise_floor) {
+      shadow = if is_shadow(without_veil(band.darkest, fit), typical, noise_floor) {
         band.darkest
       } else {
         median_sample(shadows)
@@ -63,17 +58,17 @@ pub fn shaded_bands(
 
 // Whether the shadows get paler with distance. Pixels that are nearly black at every range, as in a
 // border, fit a faint veil that's complete at once. A bright veil may really be complete.
-// `shaded` is what `shaded_bands` returned, and `water` was fitted to those.
-pub fn pale_with_distance(shaded: [Band], water: Water) -> Bool {
+// `shaded` is what `shaded_bands` returned, and `fit` is of those.
+pub fn pale_with_distance(shaded: [Band], fit: Fit) -> Bool {
   farthest = shaded.last_where(band => band.shows_lit_floor) else return false
-  haze = veil_brightness(water, farthest.typical.distance)
-  growth = haze - veil_brightness(water, farthest.typical.distance / 2.0)
+  haze = veil_brightness(fit, farthest.typical.distance)
+  growth = haze - veil_brightness(fit, farthest.typical.distance / 2.0)
   floor_light = brightness(farthest.typical) - haze
   haze >= floor_light or growth >= floor_light / light_per_growth
 }
 
-fn veil_brightness(water: Water, distance: F32) -> F32 {
-  water.red.veil.at(distance) + water.green.veil.at(distance) + water.blue.veil.at(distance)
+fn veil_brightness(fit: Fit, distance: F32) -> F32 {
+  fit.red.veil.at(distance) + fit.green.veil.at(distance) + fit.blue.veil.at(distance)
 }
 
 // Returns a band's depth as a share of its distance, with the least that a band has as 1. It's more
@@ -97,10 +92,10 @@ fn is_shadow(color: Rgb, typical: Rgb, noise_floor: F32) -> Bool {
   })
 }
 
-fn without_veil(sample: Sample, water: Water) -> Rgb {
+fn without_veil(sample: Sample, fit: Fit) -> Rgb {
   Rgb {
-    red: sample.color.red - water.red.veil.at(sample.distance),
-    green: sample.color.green - water.green.veil.at(sample.distance),
-    blue: sample.color.blue - water.blue.veil.at(sample.distance),
+    red: sample.color.red - fit.red.veil.at(sample.distance),
+    green: sample.color.green - fit.green.veil.at(sample.distance),
+    blue: sample.color.blue - fit.blue.veil.at(sample.distance),
   }
 }

@@ -4,7 +4,7 @@ import ./water { Veil, WaterChannel }
 
 // The veil is 0.25 at every distance here.
 const haze = WaterChannel { veil: Veil { level: 0.25, rate: 100.0 }, fade_rate: 0.0 }
-const sea = Water { red: haze, green: haze, blue: haze, reach: 100.0 }
+const sea = Fit { red: haze, green: haze, blue: haze }
 
 // 400 samples at one distance, some of which are dark.
 data Strip { dark: Rgb = gray(0.25), dark_count: Size = 40, rest: Rgb = gray(1.0) }
@@ -121,8 +121,7 @@ fn pales(level: F32, rate: F32) -> Bool {
   channel = WaterChannel { ..haze, veil: Veil { level, rate } }
   darkest = Sample { color: gray(channel.veil.at(10.0)), distance: 10.0 }
   typical = Sample { ..darkest, color: gray(darkest.color.red + 0.75) }
-  pale_with_distance([Band { ..band_of(typical, darkest), shows_lit_floor: true }], Water {
-    ..sea,
+  pale_with_distance([Band { ..band_of(typical, darkest), shows_lit_floor: true }], Fit {
     red: channel,
     green: channel,
     blue: channel,

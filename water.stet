@@ -7,7 +7,7 @@
 
 import ./numbers { is_positive_and_finite }
 import ./picture { Channel }
-import ./rules { fades_wherever_measured, veil_light }
+import ./rules { veil_light }
 
 // Light that the water scatters toward the camera.
 pub data Veil {
@@ -43,6 +43,12 @@ pub fn Water.get(self, channel: Channel) -> WaterChannel {
     :blue => @blue
   }
 }
+
+// What a fit found for each channel. It becomes a Water once it's known what can be trusted of it,
+// and how far.
+pub data Fit { red: WaterChannel, green: WaterChannel, blue: WaterChannel }
+
+pub fn Fit.get(self, channel: Channel) -> WaterChannel { [@red, @green, @blue][Int(channel)] }
 
 // Whether a water that a caller gave makes sense. Clear water has no veil, but all water takes some
 // light.
@@ -80,22 +86,6 @@ fn Water.with_levels(self, new_level: fn(F32) -> F32) -> Water? {
 
 fn WaterChannel.with_level(self, level: F32) -> WaterChannel? {
   if level.is_finite() { WaterChannel { ..self, veil: Veil { ..@veil, level } } } else { none }
-}
-
-// Returns what can be trusted of a fit that holds out to `reach`.
-pub fn Water.trusted_to(self, reach: F32) -> Water {
-  claim fades_wherever_measured(result)
-
-  Water { red: @red.trusted(), green: @green.trusted(), blue: @blue.trusted(), reach }
-}
-
-// All water takes some light. If none seems to be lost, the reef is paler far away, and hides it.
-fn WaterChannel.trusted(self) -> WaterChannel {
-  if @fade_rate is some(rate) and rate > 0.0 {
-    self
-  } else {
-    WaterChannel { ..self, fade_rate: none }
-  }
 }
 
 // Returns the light that the veil adds to a pixel at this distance. The clamp changes nothing for
