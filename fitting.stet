@@ -6,9 +6,9 @@ import ./faintness
 import ./picture { Channel, Rgb }
 import ./reefcolor { Outcome }
 import ./rules { fades_wherever_measured, is_flat, usable_count }
-import ./samples
+import ./samples { Sample }
 import ./shadows
-import ./sight { spans_enough }
+import ./sight
 import ./veil
 import ./water { Fit, Water, WaterChannel }
 
@@ -21,6 +21,7 @@ const min_pixels = 10_000
 // Any two bands fit some veil, so it takes a third to tell anything.
 const min_bands = 3
 
+// The first step that fails gives the reason.
 pub fn fit_water(pixels: [Rgb], distances: [F32], noise_floor: F32, min_span: F32) -> Outcome {
   require distances.size == pixels.size, min_span > 0.0
 
@@ -32,33 +33,54 @@ pub fn fit_water(pixels: [Rgb], distances: [F32], noise_floor: F32, min_span: F3
   picked = samples.pick(pixels, distances, wanted_samples)
   if picked.size < min_pixels { return :too_few_pixels }
 
-  kept = samples.without_strays(picked)
-  if not spans_enough(kept[0].distance, kept[kept.size - 1].distance, min_span) {
-    return :too_little_distance
-  }
+  scene = deep_scene(samples.without_strays(picked), noise_floor, min_span)
+    else return :too_little_distance
 
-  all_bands = split(kept, noise_floor)
-  bands = sight.before_open_water(all_bands)
-  if bands.size < min_bands or not sight.are_deep(bands, min_span) { return :too_little_distance }
+  // The first fit only serves to find the shadows. A band with none is paler than the rest, and one
+  // with many is darker, and either would tilt it.
+  first_fit = fit_bands(scene, noise_floor, min_span) else return :too_little_signal
+  reef = shaded_reef(scene, first_fit, noise_floor, min_span) else return :too_few_shadows
 
-  first_fit = fit_bands(bands, noise_floor, min_span) else return :too_little_signal
-  reef_bands = sight.behind_fish(bands, min_span)
-  shaded = shadows.shaded_bands(reef_bands, distance_cap(bands), first_fit, noise_floor)
-    else return :too_few_shadows
-  if shaded.size < min_bands { return :too_few_shadows }
+  // The scene as a whole had enough signal, so what's lacking here is signal among shadows.
+  fit = fit_bands(reef, noise_floor, min_span) else return :too_few_shadows
 
-  // The first fit only served to find the shadows. A band with none is paler than the rest, and
-  // one with many is darker, and either would have tilted it.
-  fit = fit_bands(shaded, noise_floor, min_span) else return :too_few_shadows
-  if sight.reef_extent(shaded) is some(reef)
-      and spans_enough(reef.nearest, reef.farthest, min_span) {
-    if not shadows.pale_with_distance(shaded, fit) { return :too_few_shadows }
-    if not faintness.is_bright_enough(shaded, fit, noise_floor) { return :too_little_signal }
+  floor = sight.deep_lit_floor(reef, min_span) else return reason_for_shallow_floor(scene, reef)
+  if not shadows.pale_with_distance(reef, fit) { return :too_few_shadows }
+  if not faintness.is_bright_enough(reef, fit, noise_floor) { return :too_little_signal }
 
-    return :restored(trusted_water(fit, shaded, reef.reach(), noise_floor))
-  }
+  :restored(trusted_water(fit, reef, floor.reach(), noise_floor))
+}
 
-  if shaded.size < bands.size { :too_few_shadows } else { :too_little_distance }
+// Returns the bands in front of any open water, or none if they're too few or span too little.
+fn deep_scene(nearest_first: [Sample], noise_floor: F32, min_span: F32) -> List<Band>? {
+  require nearest_first.size > 0
+
+  // Bands are taken to go on a little past their medians, so only the samples show exactly whether
+  // the whole map is flat.
+  (nearest, farthest) = (nearest_first[0], nearest_first[nearest_first.size - 1])
+  if not sight.spans_enough(nearest.distance, farthest.distance, min_span) { return none }
+
+  var bands = split(nearest_first, noise_floor)
+  bands.truncate(sight.before_open_water(bands).size)
+  if bands.size >= min_bands and sight.are_deep(bands, min_span) { bands } else { none }
+}
+
+// Returns the scene without any fish in front, and without the bands that lack shadows. Returns
+// none if too much of it lacks them, or too few bands are left.
+fn shaded_reef(scene: [Band], first_fit: Fit, noise_floor: F32, min_span: F32) -> List<Band>? {
+  require scene.size > 0
+
+  behind_fish = sight.behind_fish(scene, min_span)
+  reef = try shadows.shaded_bands(behind_fish, distance_cap(scene), first_fit, noise_floor)
+  if reef.size >= min_bands { reef } else { none }
+}
+
+// Says why a scene that was deep enough has a lit floor that isn't. If bands were left out, as fish
+// or as bare floor, the missing depth may lie where no shadows were found. If none was, the rest of
+// the scene shows no lit floor, as haze doesn't, so there's just too little reef to see.
+fn reason_for_shallow_floor(scene: [Band], reef: [Band]) -> Outcome {
+  were_bands_left_out = reef.size < scene.size
+  if were_bands_left_out { :too_few_shadows } else { :too_little_distance }
 }
 
 // Returns none if no channel is above the noise floor in bands that are far enough apart.

@@ -121,18 +121,17 @@ fn is_gap(near: Band, far: Band, min_span: F32) -> Bool {
 
 pub data Extent { nearest: F32, farthest: F32 }
 
-// Returns the distances between which lit reef was seen beside its shadows, or none if it never
-// was. A band of haze, or a fish in midwater, tells nothing of how the reef's light fades.
-pub fn reef_extent(nearest_first: [Band]) -> Extent? {
+// Returns the distances between which lit floor was seen beside its shadows, or none unless they
+// span enough. A band of haze, or a fish in midwater, tells nothing of how the reef's light fades.
+pub fn deep_lit_floor(nearest_first: [Band], min_span: F32) -> Extent? {
   near = try nearest_first.first_where(band => band.shows_lit_floor)
   far = try nearest_first.last_where(band => band.shows_lit_floor)
 
   // A band with a jump in it can have its shadows on one side, and the rest on the other.
   // Both distances are medians, so the band goes on a little past them.
-  Extent {
-    nearest: max(near.typical.distance, near.darkest.distance) / bands.min_depth,
-    farthest: min(far.typical.distance, far.darkest.distance) * bands.min_depth,
-  }
+  nearest = max(near.typical.distance, near.darkest.distance) / bands.min_depth
+  farthest = min(far.typical.distance, far.darkest.distance) * bands.min_depth
+  if spans_enough(nearest, farthest, min_span) { Extent { nearest, farthest } } else { none }
 }
 
 // Returns the farthest distance that a fit to this much reef holds for. Over a short span, a high,
