@@ -1,42 +1,15 @@
 import ./picture { Channel, unknown_distance, untouched }
 import ./water { Veil, WaterChannel }
+import ./tests/calls {
+  Restored, applied, expect_left_alone, expect_wrong_water, measured, restored, with_balance,
+}
 import ./tests/helpers { Tenths, bits_of, gray, is_near }
+import ./tests/judging {
+  expect_colors_back, expect_fish_right, expect_floor_restored, expect_row_restored,
+  expect_school_restored, mean_error,
+}
 import ./tests/scenes {
   Color, Floor, Optics, Photo, Scene, Sea, Stretch, clear_water, lagoon, lagoon_water, river_mouth,
-}
-
-data Restored { outcome: Outcome, pixels: List<Rgb>, mask: List<u8> }
-
-fn restored(photo: Photo, settings: Settings = default_settings()) -> Restored {
-  var pixels = copy photo.pixels, mask = List.filled(pixels.size, u8(0xff))
-  outcome = restore(edit pixels, photo.distances, edit mask, settings)
-  Restored { outcome, pixels, mask }
-}
-
-// Returns the mean error in a channel, over the pixels that the mask doesn't warn about.
-fn mean_error(photo: Photo, result: Restored, channel: Channel) -> F32 {
-  warnings = (u8(0b1001) << Int(channel)) | untouched
-  var total = F32(0), count = 0
-  for i, color in result.pixels {
-    if (result.mask[i] & warnings) != 0 { continue }
-    total += (color.get(channel) - photo.truth[i].get(channel)).abs()
-    count += 1
-  }
-
-  expect count >= photo.pixels.size / 10
-  total / F32(count)
-}
-
-fn expect_colors_back(photo: Photo, tolerance: F32) {
-  result = restored(photo)
-  for channel in Channel.all { expect mean_error(photo, result, channel) < tolerance }
-}
-
-fn expect_left_alone(photo: Photo, outcome: Outcome) {
-  result = restored(photo)
-  expect result.outcome == outcome
-  expect result.pixels == photo.pixels
-  expect result.mask.all(mark => mark == untouched)
 }
 
 test "a reef gets its colors back, in blue water and in green" {
@@ -72,7 +45,7 @@ test "far red that holds only noise isn't boosted, however many pixels are near"
   photo = Scene { ..sea_floor, sea: each(lagoon, river_mouth), seed }.photograph()
   result = restored(photo)
   far = List.filled_by(photo.pixels.size, i => i).filter(i => photo.distances[i] > 17.0)
-  marked = far.count(i => (result.mask[i] & picture.red_unrecoverable) != 0)
+  marked = far.count(i => result.is_unrecoverable(i, :red))
   expect far.size > 200 and marked >= far.size * 95 / 100
 }
 
@@ -171,22 +144,15 @@ test "bare sand in a tenth of the light is still left alone for its lack of shad
   expect_left_alone(scene.photograph(), :too_few_shadows)
 }
 
-// The picture's first pixel has to be a `Scene.fish`.
-fn expect_orange(result: Restored, channels: [Channel], light: F64 = 1.0) {
-  for channel in channels {
-    expect result.is_reliable(0, channel)
-    expect (F64(result.pixels[0].get(channel)) / light).is_near(
-      scenes.orange.rounded().get(channel),
-      0.05,
-    )
-  }
-}
-
 test "a dim picture is corrected if it's well above its own noise" {
   (light, noise, noise_floor) = each((0.3, 0.001, F32(0.004)), (0.1, 0.0001, F32(0.0004)))
   scene = Scene { ..garden, light, noise }
   photo = scene.fish(4.0).followed_by(scene.photograph())
-  expect_orange(restored(photo, Settings { ..default_settings(), noise_floor }), Channel.all, light)
+  expect_fish_right(
+    restored(photo, Settings { ..default_settings(), noise_floor }),
+    0.05,
+    light: light,
+  )
 }
 
 test "red isn't boosted or trusted on a fish in front of a reef that shows too little of it" {
@@ -198,12 +164,12 @@ test "red isn't boosted or trusted on a fish in front of a reef that shows too l
   expect result.water().red.fade_rate is none
   expect result.mask[0] == picture.red_undercorrected
   expect result.pixels[0].red.is_near(0.15, 0.01)
-  expect_orange(result, [:green, :blue])
+  expect_fish_right(result, 0.05, [:green, :blue])
 }
 
 test "a fish in front of a nearer reef gets all of its colors back" {
   scene = Scene { ..garden, nearest: 5.0, farthest: 17.0 }
-  expect_orange(restored(scene.fish(4.0).followed_by(scene.photograph())), Channel.all)
+  expect_fish_right(restored(scene.fish(4.0).followed_by(scene.photograph())), 0.05)
 }
 
 // Only `count` of the pixels have a distance. They're spread evenly, and include the last.
@@ -219,11 +185,8 @@ fn sparse_garden(count: Size) -> Photo {
 test "a map with fewer than 10,000 known pixels is left alone" {
   count = each(400, 9999)
   photo = sparse_garden(count)
-  result = restored(photo)
-  expect result.outcome == :too_few_pixels
-  expect result.pixels == photo.pixels
-  expect result.mask == photo.distances.map(distance => u8(if distance > 0.0 { 128 } else { 192 }))
-  expect result.mask.count(mark => mark == 128) == count
+  expect photo.distances.count(distance => distance > 0.0) == count
+  expect_left_alone(photo, :too_few_pixels)
 }
 
 test "exactly 10,000 are enough, unless one of them has a NaN or is exactly black" {
@@ -238,57 +201,6 @@ test "exactly 10,000 are enough, unless one of them has a NaN or is exactly blac
 const sand_flat = Scene { floor: :sand(0.1), nearest: 1.5, size: 60_000, shadow: 0.01 }
 const bare_sand = Scene { ..sand_flat, shaded: :nowhere }
 
-// Around 2 m and around 3 m, the mean color of what isn't in shadow has to be near the truth,
-// whatever the mask says. Light that the shadows reflect is taken for veil, so if they're paler
-// than `sand_flat`'s by `extra_shadow`, the floor may be darker by that much more.
-fn expect_corrected_properly(
-  photo: Photo,
-  result: Restored,
-  tolerance: F32 = 0.05,
-  extra_shadow: F32 = 0.0,
-) {
-  expect result.outcome is :restored(_)
-  for distance in [F32(2), 3.0] {
-    lit = List
-      .filled_by(photo.pixels.size, i => i)
-      .filter(i => photo.distances[i].is_near(distance, 0.25) and photo.truth[i].red > 0.05)
-    for channel in Channel.all {
-      var total = F32(0)
-      for i in lit {
-        total += result.pixels[i].get(channel) - photo.truth[i].get(channel)
-      }
-
-      expect -tolerance - extra_shadow < total / F32(lit.size) < tolerance
-    }
-  }
-}
-
-// Judges each channel of each fish, at every distance, by the water that was really there. `result`
-// is of `scene.photograph_with_fish()`.
-fn expect_fish_restored(scene: Scene, result: Restored, tolerance: F64 = 0.05) {
-  expect result.outcome is :restored(_)
-  school = scene.school()
-  for i, distance in school.distances {
-    for channel in Channel.all {
-      truth = F64(school.truth[i].get(channel))
-      error = F64(result.pixels[i].get(channel)) - truth
-      is_reliable = (result.mask[i] & (u8(0b1001) << Int(channel))) == 0
-      is_unrecoverable = (result.mask[i] & (u8(1) << Int(channel))) != 0
-
-      // The light that shadows reflect is taken for veil, so a fish may lose that much.
-      expect error < tolerance
-      if is_reliable { expect error > -scene.shadow - tolerance }
-
-      // These leave room on each side of the noise floor of 0.004, and under the limit of 10.
-      share_left = (-scene.sea.get(channel).fade_rate * F64(distance)).exp()
-      if truth * share_left < 0.001 { expect is_unrecoverable }
-      if (truth - scene.shadow) * share_left > 0.016 and share_left > 1.0 / 7.0 {
-        expect is_reliable
-      }
-    }
-  }
-}
-
 test "a fish has its own color at every distance, or else the mask warns of it" {
   scene = Scene {
     ..sand_flat,
@@ -297,28 +209,12 @@ test "a fish has its own color at every distance, or else the mask warns of it" 
     farthest: 25.0,
   }
 
-  expect_fish_restored(scene, restored(scene.photograph_with_fish()))
+  expect_school_restored(scene, restored(scene.photograph_with_fish()))
 }
 
 test "a fish far behind a short reef isn't called reliable with the wrong color" {
   scene = Scene { ..sand_flat, nearest: 1.0, farthest: 4.0, fish_beyond: 12.0 }
-  result = restored(scene.photograph_with_fish())
-  expect result.outcome is :restored(_)
-
-  // This one is at 16 m, and its green is 0.8.
-  fish = scene.school().pixels.size - 2
-  is_marked =
-    (result.mask[fish] & (picture.green_unrecoverable | picture.green_undercorrected)) != 0
-  expect is_marked or result.pixels[fish].green.is_near(0.8, 0.05)
-}
-
-fn Restored.water(self) -> Water {
-  :restored(water) = @outcome else panic("it was left alone")
-  water
-}
-
-fn Restored.is_reliable(self, pixel: Size, channel: Channel) -> Bool {
-  (@mask[pixel] & ((u8(0b1001) << Int(channel)) | untouched)) == 0
+  expect_school_restored(scene, restored(scene.photograph_with_fish()))
 }
 
 const shaded_sand = Scene { floor: :sand(0.1), size: 60_000, shadow_share: 0.15 }
@@ -349,7 +245,7 @@ test "shadows that cover half of the floor don't change a far fish's color" {
     shadow_share: 0.5,
   }
 
-  expect_fish_restored(scene, restored(scene.photograph_with_fish()))
+  expect_school_restored(scene, restored(scene.photograph_with_fish()))
 }
 
 test "murky coral with very few shadows doesn't make a fish too bright" {
@@ -362,12 +258,12 @@ test "murky coral with very few shadows doesn't make a fish too bright" {
     seed: each(0..5),
   }
 
-  expect_fish_restored(scene, restored(scene.photograph_with_fish()), 0.08)
+  expect_school_restored(scene, restored(scene.photograph_with_fish()), 0.08)
 }
 
 test "coral that's mostly in shadow doesn't make a far fish too bright" {
   scene = Scene { ..sand_flat, sea: clear_water, floor: :coral, farthest: 25.0, shadow_share: 0.7 }
-  expect_fish_restored(scene, restored(scene.photograph_with_fish()), 0.08)
+  expect_school_restored(scene, restored(scene.photograph_with_fish()), 0.08)
 }
 
 test "shadows that aren't black don't make a far fish too bright" {
@@ -380,19 +276,19 @@ test "shadows that aren't black don't make a far fish too bright" {
     has_perspective: true,
   }
 
-  expect_fish_restored(scene, restored(scene.photograph_with_fish()))
+  expect_school_restored(scene, restored(scene.photograph_with_fish()))
 }
 
 test "sunlit open water behind a short reef doesn't hide the fading" {
   scene = Scene { ..sand_flat, sea: each(lagoon, river_mouth), nearest: 5.0, farthest: 7.0 }
   photo = scene.photograph_with_fish().followed_by(scene.open_water(1000.0, 1000.0, sunlight: 0.2))
-  expect_fish_restored(scene, restored(photo))
+  expect_school_restored(scene, restored(photo))
 }
 
 test "a reef behind a large, close fish isn't taken for open water" {
   scene = Scene { ..sand_flat, sea: each(lagoon, clear_water, river_mouth), nearest: 6.0 }
   photo = scene.photograph_with_fish().followed_by(scene.grouper(0.5))
-  expect_fish_restored(scene, restored(photo))
+  expect_school_restored(scene, restored(photo))
 }
 
 test "green isn't called reliable if pale sand behind the coral hides its fading" {
@@ -401,19 +297,18 @@ test "green isn't called reliable if pale sand behind the coral hides its fading
   result = restored(coral.photograph().followed_by(sand.photograph()))
   expect result.outcome is :restored(_)
 
-  warnings = picture.green_unrecoverable | picture.green_undercorrected
-  expect result.mask.all(mark => (mark & warnings) != 0)
+  expect every i in 0..result.mask.size { not result.is_reliable(i, :green) }
 }
 
 test "sand with a few shadows at every distance is corrected" {
   sea = each(lagoon, clear_water, river_mouth)
   photo = Scene { ..sand_flat, sea, shadow_share: each(0.01, 0.05) }.photograph()
-  expect_corrected_properly(photo, restored(photo))
+  expect_floor_restored(photo, restored(photo))
 }
 
 test "sand with no shadows in the foreground is corrected" {
   photo = Scene { ..sand_flat, shaded: :outside(0.0, 3.0) }.photograph()
-  expect_corrected_properly(photo, restored(photo))
+  expect_floor_restored(photo, restored(photo))
 }
 
 test "a few near ranges don't decide red's fading alone, where the next have no shadows" {
@@ -427,17 +322,17 @@ test "a few near ranges don't decide red's fading alone, where the next have no 
   }
 
   photo = scene.photograph_with_fish()
-  expect_corrected_properly(photo, restored(photo))
+  expect_floor_restored(photo, restored(photo))
 }
 
 test "murky water is corrected, though its shadows are pale with haze" {
   photo = Scene { ..sand_flat, floor: :coral, sea: river_mouth, farthest: 25.0 }.photograph()
-  expect_corrected_properly(photo, restored(photo))
+  expect_floor_restored(photo, restored(photo))
 }
 
 test "murky water is corrected even if no shadow is near enough to look dark" {
   photo = Scene { sea: river_mouth, nearest: 6.0, farthest: 20.0 }.photograph()
-  expect mean_error(photo, restored(photo), :green) < 0.05
+  expect mean_error(restored(photo), :green) < 0.05
 }
 
 test "bare sand is left alone" {
@@ -456,11 +351,7 @@ test "bare sand is left alone" {
 test "bare sand's pixels of unknown distance are still marked so" {
   var photo = bare_sand.photograph()
   for i in 0..photo.distances.size by 7 { photo.distances[i] = F32.nan() }
-  result = restored(photo)
-  expect result.outcome == :too_few_shadows
-  expect result.pixels == photo.pixels
-  expect result.mask
-    == List.filled_by(photo.pixels.size, i => u8(if i % 7 == 0 { 192 } else { 128 }))
+  expect_left_alone(photo, :too_few_shadows)
 }
 
 test "two ranges with shadows aren't enough" {
@@ -488,7 +379,7 @@ test "a short stretch of bare sand doesn't tilt the fit" {
   }
 
   photo = scene.photograph()
-  expect_corrected_properly(photo, restored(photo))
+  expect_floor_restored(photo, restored(photo))
 }
 
 test "a sparse map of sand whose shadows end at 7.5 m of 12 is left alone, as a dense one is" {
@@ -509,7 +400,7 @@ test "sand whose shadows end at 5 m doesn't turn orange" {
   photo = Scene { ..sand_flat, shaded: :between(0.0, 5.0) }.photograph()
   result = restored(photo)
   expect result.outcome is :too_few_shadows | :restored(_)
-  if result.outcome is :restored(_) { expect_corrected_properly(photo, result) }
+  if result.outcome is :restored(_) { expect_floor_restored(photo, result) }
 }
 
 table Waters | sea: Sea {
@@ -570,27 +461,19 @@ fn Survey.scene(self, shaded: Stretch) -> Scene {
   }
 }
 
-// How far off the floor may be at 2 m and 3 m, and how far off any fish may be.
-data Tolerances { floor: F32 = 0.05, fish: F64 = 0.05 }
-
-// Coral's random colors don't quite average out at each range. And where it has no shadows, far
-// dark coral fades until it looks just like them, so the shadow rule can't tell.
-table tolerances(ground: Ground, is_partly_bare: Bool, reach: Reach) -> Tolerances {
-  :coral | false | _     => Tolerances { fish: 0.08 }
-  :coral | true  | :long => Tolerances { fish: 0.3 }
-  :coral | true  | _     => Tolerances { fish: 0.1 }
-  _      | _     | _     => Tolerances {}
+// How far off any fish may be. Coral's random colors don't quite average out at each range. And
+// where it has no shadows, far dark coral fades until it looks just like them, so the shadow rule
+// can't tell.
+table tolerance(ground: Ground, is_partly_bare: Bool, reach: Reach) -> F64 {
+  :coral | false | _     => 0.08
+  :coral | true  | :long => 0.3
+  :coral | true  | _     => 0.1
+  _      | _     | _     => 0.05
 }
 
 fn Survey.expect_restored(self, scene: Scene, photo: Photo, result: Restored) {
-  allowed = tolerances(@ground, scene.shaded != :everywhere, @reach)
-  expect_corrected_properly(
-    photo,
-    result,
-    allowed.floor,
-    extra_shadow: F32(max(scene.shadow - sand_flat.shadow, 0.0)),
-  )
-  expect_fish_restored(scene, result, allowed.fish)
+  expect_floor_restored(photo, result, scene.shadow)
+  expect_school_restored(scene, result, tolerance(@ground, scene.shaded != :everywhere, @reach))
 }
 
 fn Reach.at(self, tenths: Tenths) -> F64 { @nearest + (@farthest - @nearest) * F64(tenths) / 10.0 }
@@ -683,27 +566,7 @@ test "however far behind the reef a fish is, it's right or it's marked, and its 
     fish_beyond: 3.0 * F64(beyond),
   }
 
-  result = restored(scene.photograph_with_fish())
-  expect result.outcome is :restored(_)
-
-  school = scene.school()
-  for i, distance in school.distances {
-    for channel in Channel.all {
-      truth = F64(school.truth[i].get(channel))
-      found = result.pixels[i].get(channel)
-      is_reliable = (result.mask[i] & (u8(0b1001) << Int(channel))) == 0
-      if is_reliable { expect -scene.shadow - 0.05 < F64(found) - truth < 0.05 }
-
-      share_left = (-scene.sea.get(channel).fade_rate * F64(distance)).exp()
-      if truth * share_left < 0.001 { expect found <= school.pixels[i].get(channel) }
-
-      // Marking every fish wouldn't do. One that's a little way behind the reef is still restored.
-      is_close = F64(distance) < scene.farthest + (scene.farthest - scene.nearest) / 3.0
-      if is_close and (truth - scene.shadow) * share_left > 0.016 and share_left > 1.0 / 7.0 {
-        expect is_reliable
-      }
-    }
-  }
+  expect_school_restored(scene, restored(scene.photograph_with_fish()))
 }
 
 // How large a fish is. Of one that's middling, under 100 pixels are left without the strays.
@@ -795,7 +658,7 @@ test "a channel that's brighter than that is measured, for a fish in front of th
   expect result.mask[0] == 0
 
   // A channel that only just counts as measured can be off by more, as README.md says.
-  if times > 6.0 { expect_orange(result, Channel.all) }
+  if times > 6.0 { expect_fish_right(result, 0.05) }
 }
 
 table Filler | value: F32 {
@@ -833,7 +696,7 @@ test "open water behind a reef doesn't change a fish's color, however it's lit" 
   nearest = 1.0 + F64(start) / 2.0
   scene = patch.scene(nearest, nearest + 2.5 + F64(depth))
   photo = scene.photograph_with_fish().followed_by(backdrop.behind(scene, sunlight))
-  expect_fish_restored(scene, restored(photo))
+  expect_school_restored(scene, restored(photo))
 }
 
 test "bare sand that spans too little distance is left alone for that reason" {
@@ -868,7 +731,7 @@ test "a black border down the side of a picture isn't taken for its shadows" {
   scene = Scene { ..sand_flat, sea: each(lagoon, river_mouth) }
   var photo = scene.photograph()
   for i in 0..photo.pixels.size by 60 { photo.pixels[i] = gray(0.0) }
-  expect_fish_restored(scene, restored(scene.school().followed_by(photo)))
+  expect_school_restored(scene, restored(scene.school().followed_by(photo)))
 }
 
 test "a small reef in a large picture of NaNs has enough pixels" {
@@ -969,25 +832,12 @@ test "of several mistakes, the sizes are refused first, and then each setting in
   expect_refused(12_000, 12_000, settings, :bad_white_balance)
 }
 
-fn measured(photo: Photo) -> Outcome { measure(photo.pixels, photo.distances, default_settings()) }
-
 test "measuring a picture gives the water or the reason that restoring it does" {
   expect measured(garden.photograph()) is :restored(_)
   expect measured(bare_sand.photograph()) == :too_few_shadows
 
   scene = each(garden, bare_sand, wall, Scene { ..garden, light: 0.1 }, Scene { size: 400 })
   expect measured(scene.photograph()) == restored(scene.photograph()).outcome
-}
-
-fn applied(
-  photo: Photo,
-  water: Water = lagoon_water,
-  exposure: F32 = 1.0,
-  settings: Settings = default_settings(),
-) -> Restored {
-  var pixels = copy photo.pixels, mask = List.filled(pixels.size, u8(0xff))
-  outcome = apply(edit pixels, photo.distances, edit mask, settings, water, exposure)
-  Restored { outcome, pixels, mask }
 }
 
 test "applying a picture's own water gives what restoring it does, bit for bit" {
@@ -999,7 +849,7 @@ test "applying a picture's own water gives what restoring it does, bit for bit" 
   })
 
   photo = garden.photograph()
-  :restored(water) = measure(photo.pixels, photo.distances, settings) else panic("it has no water")
+  :restored(water) = measured(photo, settings) else panic("it has no water")
   (result, expected) = (applied(photo, water, settings: settings), restored(photo, settings))
   expect result.outcome == expected.outcome and result.mask == expected.mask
   expect result.pixels.map(color => bits_of(color)) == expected.pixels.map(color => bits_of(color))
@@ -1105,13 +955,6 @@ fn dimmed_school(count: Size, value: F32, channel: Channel = :green) -> Photo {
   }
 
   photo
-}
-
-fn expect_wrong_water(photo: Photo, water: Water = lagoon_water) {
-  result = applied(photo, water)
-  expect result.outcome == :wrong_water
-  expect result.pixels.map(color => bits_of(color)) == photo.pixels.map(color => bits_of(color))
-  expect result.mask == photo.distances.map(distance => u8(if distance > 0.0 { 128 } else { 192 }))
 }
 
 test "a picture is left alone if over 3% of it is too dark for the water, in any channel" {
@@ -1246,14 +1089,7 @@ fn expect_dive_corrected(seed: Int) {
     with_fish = Scene { light }.fish(4.0).followed_by(photo)
     expect restored(with_fish).outcome is not :restored(_)
 
-    result = applied(with_fish, water, F32(light))
-    expect result.mask[0] == 0
-    for channel in Channel.all {
-      expect (F64(result.pixels[0].get(channel)) / light).is_near(
-        scenes.orange.rounded().get(channel),
-        0.02,
-      )
-    }
+    expect_fish_right(applied(with_fish, water, F32(light)), 0.02, light: light)
   }
 
   expect_wrong_water(Scene { ..reef, light: 0.5 }.photograph(), water)
@@ -1261,10 +1097,6 @@ fn expect_dive_corrected(seed: Int) {
 
 test "a dive's water corrects bare sand, a wall, a sparse map and a dim reef" {
   expect_dive_corrected(each(0, 10, 20, 30, 40))
-}
-
-fn with_balance(red: F32, green: F32, blue: F32) -> Settings {
-  Settings { ..default_settings(), white_balance: WhiteBalance { red, green, blue } }
 }
 
 test "a white balance multiplies each channel, and bright results aren't clipped" {
@@ -1318,14 +1150,13 @@ test "a fitted picture is balanced too, and its water stays the same" {
 
   usual = restored(photo).water()
   expect result.water().bits() == usual.bits()
-  expect measure(photo.pixels, photo.distances, settings) is :restored(water)
-    and water.bits() == usual.bits()
+  expect measured(photo, settings) is :restored(water) and water.bits() == usual.bits()
 }
 
 test "a picture that's left alone isn't balanced" {
   settings = with_balance(2.0, 1.0, 0.5)
   sand = bare_sand.photograph()
-  expect measure(sand.pixels, sand.distances, settings) == :too_few_shadows
+  expect measured(sand, settings) == :too_few_shadows
   expect restored(sand, settings) == restored(sand)
 
   dark = dimmed_school(31, 0.06)
@@ -1367,26 +1198,6 @@ test "nor red whose fading couldn't be measured" {
   expect restored(photo, with_balance(4.0, 1.0, 1.0)) == restored(photo)
 }
 
-// Returns an orange fish at each meter from 1 to 12 m, and then the photograph.
-fn Scene.with_orange_fish(self, photo: Photo) -> Photo {
-  var all = @fish(1.0)
-  for meters in 2..=12 { all = all.followed_by(@fish(F64(meters))) }
-  all.followed_by(photo)
-}
-
-// `result` is of `Scene.with_orange_fish`. Each fish is right or marked, and that at 2 m is
-// unmarked.
-fn expect_right(result: Restored) {
-  expect result.mask[1] == 0
-  for i in 0..12 {
-    for channel in Channel.all {
-      if result.is_reliable(i, channel) {
-        expect result.pixels[i].get(channel).is_near(scenes.orange.rounded().get(channel), 0.08)
-      }
-    }
-  }
-}
-
 fn Scene.sunlit_water(self, dimmest: F64, brightest: F64) -> Photo {
   @open_water(200.0, 200.0, brightest - dimmest, dimmest)
 }
@@ -1404,7 +1215,6 @@ test "a wall is left alone, though the open water behind it is uneven or holds a
   ] {
     photo = scene.photograph().followed_by(water)
     expect_left_alone(photo, :too_little_distance)
-    expect measured(photo) == :too_little_distance
   }
 }
 
@@ -1421,17 +1231,14 @@ test "so two such pictures don't spoil a dive of 20 good ones" {
   })
 
   result = applied(garden.fish(4.0), combine(dive))
-  expect result.mask == [0]
-  for channel in Channel.all {
-    expect result.pixels[0].get(channel).is_near(scenes.orange.rounded().get(channel), 0.02)
-  }
+  expect_fish_right(result, 0.02)
 }
 
 test "a reef is corrected, though the open water behind it is uneven" {
   scene = Scene { ..garden, sea: each(lagoon, clear_water), seed: each(0..10) }
   photo = scene.photograph().followed_by(scene.sunlit_water(0.78, 1.22))
-  result = restored(scene.with_orange_fish(photo))
-  expect_right(result)
+  result = restored(scene.orange_row().followed_by(photo))
+  expect_row_restored(result)
   expect result.water().reach < 25.0
 }
 
@@ -1476,7 +1283,7 @@ test "no open water changes a reef's colors or its reach" (
   nearest = 1.0 + F64(start) / 2.0
   scene = patch.scene(nearest, nearest + 2.5 + F64(depth))
   result = restored(scene.photograph_with_fish().followed_by(blue.behind(scene)))
-  expect_fish_restored(scene, result)
+  expect_school_restored(scene, result)
   expect scene.farthest < F64(result.water().reach) < 2.0 * scene.farthest
 }
 
@@ -1503,14 +1310,13 @@ test "a few nearly black pixels get a picture left alone, and not corrected with
     scene.with_border(0.001, 20),
   ] {
     expect_left_alone(photo, :too_few_shadows)
-    expect measured(photo) == :too_few_shadows
   }
 }
 
 test "fewer of them, or ones that are exactly black, do no harm" {
   scene = Scene { ..garden, sea: each(lagoon, clear_water, river_mouth), seed: each(0..10) }
   for photo in [scene.with_near_black(150), scene.with_border(0.0, 20)] {
-    expect_right(restored(scene.with_orange_fish(photo)))
+    expect_row_restored(restored(scene.orange_row().followed_by(photo)))
   }
 }
 
@@ -1524,10 +1330,7 @@ test "nearly black pixels of unknown distance are unchanged, and do no harm" {
     expect result.pixels[i] == photo.pixels[i] and result.mask[i] == 192
   }
 
-  expect result.mask[0] == 0
-  for channel in Channel.all {
-    expect result.pixels[0].get(channel).is_near(scenes.orange.rounded().get(channel), 0.02)
-  }
+  expect_fish_right(result, 0.02)
 }
 
 test "a reef in water with no veil is left alone, but applying that water corrects it" {
@@ -1566,7 +1369,7 @@ test "however many pixels are nearly black, a picture is corrected properly or l
   }
 
   result = restored(scene.school().followed_by(scene.photograph().mixed_with(blots, step)))
-  if result.outcome != :too_few_shadows { expect_fish_restored(scene, result, 0.08) }
+  if result.outcome != :too_few_shadows { expect_school_restored(scene, result, 0.08) }
 }
 
 // One pixel of a big fish in this many is dark.
@@ -1580,7 +1383,6 @@ test "a flat wall is left alone, though the fish in front of it has dark marking
   for markings in [plain, spotted, 50, striped] {
     photo = scene.photograph().followed_by(scene.big_fish(markings))
     expect_left_alone(photo, :too_few_shadows)
-    expect measured(photo) == :too_few_shadows
   }
 }
 
@@ -1590,7 +1392,7 @@ test "such a fish doesn't get a faint red measured" {
   result = restored(scene.fish(4.0).followed_by(photo))
   expect result.water().red.fade_rate is none
   expect every i in 0..result.mask.size { not result.is_reliable(i, :red) }
-  expect_orange(result, [:green, :blue])
+  expect_fish_right(result, 0.05, [:green, :blue])
 }
 
 test "or a dim reef corrected" {
@@ -1602,9 +1404,9 @@ test "or a dim reef corrected" {
 test "a reef in full light is corrected properly, whatever markings a big fish has" {
   sea = each(lagoon, clear_water, river_mouth)
   scene = Scene { ..garden, sea, nearest: each(1.0, 4.0), seed: each(0..10) }
-  reef = scene.with_orange_fish(scene.photograph())
+  reef = scene.orange_row().followed_by(scene.photograph())
   for markings in [plain, spotted, striped] {
-    expect_right(restored(reef.followed_by(scene.big_fish(markings))))
+    expect_row_restored(restored(reef.followed_by(scene.big_fish(markings))))
   }
 }
 
@@ -1649,14 +1451,18 @@ test "no fish in front changes a reef's colors, or gets a faint channel measured
   result =
     restored(scene.fish(2.0).followed_by(scene.photograph()).followed_by(visitor.before(scene)))
   expect (result.water().get(gloom.weakest).fade_rate is not none) == is_measured
-  expect_orange(result, Channel.all.filter(channel => is_measured or channel != gloom.weakest))
+  expect_fish_right(
+    result,
+    0.05,
+    Channel.all.filter(channel => is_measured or channel != gloom.weakest),
+  )
 }
 
 test "a map in steps of half a meter doesn't make the near reef pass for fish" {
   scene = Scene { ..garden, sea: each(lagoon, clear_water, river_mouth) }
   var photo = scene.photograph()
   for edit distance in photo.distances { distance = (2.0 * distance).round() / 2.0 }
-  expect_right(restored(scene.with_orange_fish(photo)))
+  expect_row_restored(restored(scene.orange_row().followed_by(photo)))
 }
 
 test "a map in whole meters is left alone, unless the least span is twice that step" {
@@ -1665,17 +1471,14 @@ test "a map in whole meters is left alone, unless the least span is twice that s
   expect_left_alone(photo, :too_few_shadows)
 
   result = restored(photo, Settings { ..default_settings(), min_span: 2.0 })
-  expect result.mask[0] == 0
-  for channel in Channel.all {
-    expect result.pixels[0].get(channel).is_near(scenes.orange.rounded().get(channel), 0.03)
-  }
+  expect_fish_right(result, 0.03)
 }
 
 test "a reef that's deep in front of a gap is fitted on both sides of it" {
   far = Scene { ..garden, nearest: 9.0, farthest: each(9.5, 12.0) }.photograph()
   photo = Scene { ..garden, farthest: 4.0 }.photograph().followed_by(far)
-  result = restored(garden.with_orange_fish(photo))
-  expect_right(result)
+  result = restored(garden.orange_row().followed_by(photo))
+  expect_row_restored(result)
   expect result.is_reliable(11, :green)
 }
 
@@ -1690,7 +1493,7 @@ test "white sand with dark coral is corrected properly, though its share of shad
     seed: each(0..10),
   }
 
-  expect_right(restored(scene.with_orange_fish(scene.photograph())))
+  expect_row_restored(restored(scene.orange_row().followed_by(scene.photograph())))
 }
 
 test "any mix of sand and dark coral is corrected properly, however its shadows are spread" (
@@ -1711,7 +1514,7 @@ test "any mix of sand and dark coral is corrected properly, however its shadows 
     seed,
   }
 
-  expect_right(restored(scene.with_orange_fish(scene.photograph())))
+  expect_row_restored(restored(scene.orange_row().followed_by(scene.photograph())))
 }
 
 // The fish shares its one range with the first of the reef, whose shadows are that range's darkest.

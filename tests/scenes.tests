@@ -13,7 +13,7 @@ fn Color.gray(value: F64) -> Color { Color(value, value, value) }
 
 fn Color.times(self, factor: F64) -> Color { Color(@red * factor, @green * factor, @blue * factor) }
 
-pub fn Color.rounded(self) -> Rgb { Rgb { red: F32(@red), green: F32(@green), blue: F32(@blue) } }
+fn Color.rounded(self) -> Rgb { Rgb { red: F32(@red), green: F32(@green), blue: F32(@blue) } }
 
 // What the water really does to one channel.
 pub data Optics { veil_level: F64, veil_rate: F64, fade_rate: F64 }
@@ -188,12 +188,19 @@ pub fn Scene.school(self) -> Photo {
   photo
 }
 
-pub const orange = Color(0.75, 0.45, 0.08)
+const orange = Color(0.75, 0.45, 0.08)
 
 // One fish of `size` pixels, with no noise.
 pub fn Scene.fish(self, distance: F64, size: Size = 1, color: Color = orange) -> Photo {
   var photo = Photo.empty()
   for _ in 0..size { photo.add(@seen(color, distance), distance, color) }
+  photo
+}
+
+// An orange fish at each meter from 1 to 12 m.
+pub fn Scene.orange_row(self) -> Photo {
+  var photo = Photo.empty()
+  for meters in 1..=12 { photo.add(@seen(orange, F64(meters)), F64(meters), orange) }
   photo
 }
 
