@@ -106,7 +106,7 @@ test "a few wrong distances don't make a flat wall look deep" {
 const wall = Scene { nearest: 10.0, farthest: 10.8, size: 60_000 }
 
 test "open water behind a flat wall doesn't make it look deep" {
-  photo = wall.photograph().followed_by(wall.open_water(1000.0, 1000.0, sunlight: 0.0))
+  photo = wall.photograph().followed_by(wall.open_water(1000.0))
   expect_left_alone(photo, :too_little_distance)
 }
 
@@ -229,7 +229,7 @@ test "the reach behind a far, short reef goes by its span, and not by its distan
 
 test "murky open water at only 30 m doesn't stretch the reach" {
   scene = Scene { ..shaded_sand, sea: river_mouth, nearest: 1.0, farthest: 4.0 }
-  open_water = scene.open_water(30.0, 30.0, sunlight: 0.14, dimmest: 0.93)
+  open_water = scene.open_water(30.0, dimmest: 0.93, brightest: 1.07)
   result = restored(scene.fish(9.0).followed_by(scene.photograph()).followed_by(open_water))
   expect 6.0 <= result.water().reach <= 7.0
   expect not Channel.all.any(channel => result.is_reliable(0, channel))
@@ -281,7 +281,7 @@ test "shadows that aren't black don't make a far fish too bright" {
 
 test "sunlit open water behind a short reef doesn't hide the fading" {
   scene = Scene { ..sand_flat, sea: each(lagoon, river_mouth), nearest: 5.0, farthest: 7.0 }
-  photo = scene.photograph_with_fish().followed_by(scene.open_water(1000.0, 1000.0, sunlight: 0.2))
+  photo = scene.photograph_with_fish().followed_by(scene.open_water(1000.0, brightest: 1.2))
   expect_school_restored(scene, restored(photo))
 }
 
@@ -518,14 +518,34 @@ fn Patch.scene(self, nearest: F64, farthest: F64) -> Scene {
 }
 
 // The distances that a map might give to open water.
-table Backdrop | nearest: F64 | farthest: F64 {
-  near_clamp   | 200.0        | 200.0
-  far_clamp    | 65_535.0     | 65_535.0
-  scattered    | 200.0        | 2000.0
+table OpenWaterMapping | distance: F64 | scatter: F64 {
+  near_clamp           | 200.0         | 0.0
+  far_clamp            | 65_535.0      | 0.0
+  scattered            | 200.0         | 1800.0
 }
 
-fn Backdrop.behind(self, scene: Scene, sunlight: Tenths) -> Photo {
-  scene.open_water(@nearest, @farthest, F64(sunlight) / 40.0)
+// How much open water's brightness varies, in fortieths of the veil's. That's up to a half.
+type Unevenness = Int where 0 <= it <= 20
+
+// Open water, of which up to a tenth is a diver. It's lit around the veil's brightness, or above
+// it.
+data OpenWater {
+  mapping: OpenWaterMapping,
+  unevenness: Unevenness,
+  is_centered: Bool,
+  diver_percent: Tenths,
+}
+
+fn OpenWater.behind(self, scene: Scene) -> Photo {
+  variation = F64(@unevenness) / 40.0
+  dimmest = if @is_centered { 1.0 - variation / 2.0 } else { 1.0 }
+  scene.open_water(
+    @mapping.distance,
+    @mapping.scatter,
+    dimmest,
+    dimmest + variation,
+    @diver_percent,
+  )
 }
 
 test "a flat wall is left alone, whatever else is in the picture" (
@@ -533,8 +553,7 @@ test "a flat wall is left alone, whatever else is in the picture" (
   start: Tenths,
   depth: Tenths,
   is_coral: Bool,
-  backdrop: Backdrop?,
-  sunlight: Tenths,
+  open_water: OpenWater?,
   fish_at: Tenths?,
 ) {
   nearest = 2.0 + F64(start)
@@ -546,7 +565,7 @@ test "a flat wall is left alone, whatever else is in the picture" (
   }
 
   var photo = scene.photograph()
-  if backdrop is some(water) { photo = photo.followed_by(water.behind(scene, sunlight)) }
+  if open_water is some(water) { photo = photo.followed_by(water.behind(scene)) }
   if fish_at is some(tenths) {
     photo = photo.followed_by(scene.grouper(0.5 + 2.0 * F64(tenths)))
   }
@@ -684,19 +703,6 @@ test "filler in a picture doesn't change the water that's found, wherever the ma
   }
 
   expect restored(border.followed_by(photo)).outcome == restored(photo).outcome
-}
-
-test "open water behind a reef doesn't change a fish's color, however it's lit" (
-  patch: Patch,
-  start: Tenths,
-  depth: Tenths,
-  backdrop: Backdrop,
-  sunlight: Tenths,
-) {
-  nearest = 1.0 + F64(start) / 2.0
-  scene = patch.scene(nearest, nearest + 2.5 + F64(depth))
-  photo = scene.photograph_with_fish().followed_by(backdrop.behind(scene, sunlight))
-  expect_school_restored(scene, restored(photo))
 }
 
 test "bare sand that spans too little distance is left alone for that reason" {
@@ -1198,20 +1204,14 @@ test "nor red whose fading couldn't be measured" {
   expect restored(photo, with_balance(4.0, 1.0, 1.0)) == restored(photo)
 }
 
-fn Scene.sunlit_water(self, dimmest: F64, brightest: F64) -> Photo {
-  @open_water(200.0, 200.0, brightest - dimmest, dimmest)
-}
-
-fn Scene.water_with_diver(self) -> Photo { @with_diver(@sunlit_water(1.0, 1.0), percent: 3) }
-
 const garden_wall = Scene { ..garden, nearest: 4.7, farthest: 5.3 }
 
 test "a wall is left alone, though the open water behind it is uneven or holds a diver" {
   scene = Scene { ..garden_wall, sea: each(lagoon, clear_water), seed: each(0..10) }
   for water in [
-    scene.sunlit_water(0.8, 1.2),
-    scene.sunlit_water(1.0, 1.5),
-    scene.water_with_diver(),
+    scene.open_water(dimmest: 0.8, brightest: 1.2),
+    scene.open_water(dimmest: 1.0, brightest: 1.5),
+    scene.open_water(diver_percent: 3),
   ] {
     photo = scene.photograph().followed_by(water)
     expect_left_alone(photo, :too_little_distance)
@@ -1223,7 +1223,9 @@ test "so two such pictures don't spoil a dive of 20 good ones" {
   var outcomes = List.filled_by(20, i => measured(Scene { ..garden, seed: seed + i }.photograph()))
   for i in 20..22 {
     scene = Scene { ..garden_wall, seed: seed + i }
-    outcomes.push(measured(scene.photograph().followed_by(scene.sunlit_water(1.0, 1.5))))
+    outcomes.push(
+      measured(scene.photograph().followed_by(scene.open_water(dimmest: 1.0, brightest: 1.5)))
+    )
   }
 
   dive = outcomes.filter_map(outcome => {
@@ -1236,7 +1238,7 @@ test "so two such pictures don't spoil a dive of 20 good ones" {
 
 test "a reef is corrected, though the open water behind it is uneven" {
   scene = Scene { ..garden, sea: each(lagoon, clear_water), seed: each(0..10) }
-  photo = scene.photograph().followed_by(scene.sunlit_water(0.78, 1.22))
+  photo = scene.photograph().followed_by(scene.open_water(dimmest: 0.78, brightest: 1.22))
   result = restored(scene.orange_row().followed_by(photo))
   expect_row_restored(result)
   expect result.water().reach < 25.0
@@ -1244,25 +1246,15 @@ test "a reef is corrected, though the open water behind it is uneven" {
 
 test "a diver in the open water doesn't stretch the reach" {
   scene = Scene { ..garden, farthest: 8.0, seed: each(0..10) }
-  photo = scene.photograph().followed_by(scene.water_with_diver())
+  photo = scene.photograph().followed_by(scene.open_water(diver_percent: 3))
   result = restored(scene.fish(20.0).followed_by(photo))
   expect result.water().reach < 15.0
   expect not Channel.all.any(channel => result.is_reliable(0, channel))
 }
 
-// Open water whose brightness varies by up to a half, and of which up to a tenth is a diver.
-data Blue { backdrop: Backdrop, sunlight: Tenths, is_centered: Bool, diver_percent: Tenths }
-
-fn Blue.behind(self, scene: Scene) -> Photo {
-  sunlight = F64(@sunlight) / 20.0
-  dimmest = if @is_centered { 1.0 - sunlight / 2.0 } else { 1.0 }
-  water = scene.open_water(@backdrop.nearest, @backdrop.farthest, sunlight, dimmest)
-  scene.with_diver(water, @diver_percent)
-}
-
 test "no open water makes a wall deep enough, or a dim reef bright enough" (
   patch: Patch,
-  blue: Blue,
+  open_water: OpenWater,
   start: Tenths,
 ) {
   nearest = 2.0 + F64(start)
@@ -1271,18 +1263,19 @@ test "no open water makes a wall deep enough, or a dim reef bright enough" (
     light: 0.05,
   })
 
-  expect measured(scene.photograph().followed_by(blue.behind(scene))) is not :restored(_)
+  expect measured(scene.photograph().followed_by(open_water.behind(scene))) is not :restored(_)
 }
 
 test "no open water changes a reef's colors or its reach" (
   patch: Patch,
-  blue: Blue,
+  open_water: OpenWater,
   start: Tenths,
   depth: Tenths,
 ) {
   nearest = 1.0 + F64(start) / 2.0
   scene = patch.scene(nearest, nearest + 2.5 + F64(depth))
-  result = restored(scene.photograph_with_fish().followed_by(blue.behind(scene)))
+  water = each(open_water, OpenWater { ..open_water, diver_percent: 0 })
+  result = restored(scene.photograph_with_fish().followed_by(water.behind(scene)))
   expect_school_restored(scene, result)
   expect scene.farthest < F64(result.water().reach) < 2.0 * scene.farthest
 }

@@ -224,31 +224,27 @@ pub fn Scene.grouper(self, distance: F64) -> Photo { @fish(distance, @size / 10,
 // The school's pixels come first.
 pub fn Scene.photograph_with_fish(self) -> Photo { @school().followed_by(@photograph()) }
 
-// Open water that the map puts from `nearest` to `farthest`, with as many pixels as a third of the
-// reef. Its brightness runs from `dimmest` times the veil's to that plus `sunlight`.
+// Open water with as many pixels as a third of the reef. The map puts it at `distance`, or up to
+// `scatter` behind that. Its brightness runs from `dimmest` to `brightest` times the veil's. Of
+// each 100 pixels, `diver_percent` are a dark diver at 10 m, whom the map misses.
 pub fn Scene.open_water(
   self,
-  nearest: F64,
-  farthest: F64,
-  sunlight: F64,
+  distance: F64 = 200.0,
+  scatter: F64 = 0.0,
   dimmest: F64 = 1.0,
+  brightest: F64 = 1.0,
+  diver_percent: Size = 0,
 ) -> Photo {
   veil = Color(@sea.red.veil_level, @sea.green.veil_level, @sea.blue.veil_level).times(@light)
   var rng = random.new(@seed + 1), photo = Photo.empty()
   for _ in 0..@size / 3 {
-    sheen = dimmest + sunlight * rng.float()
-    distance = nearest + (farthest - nearest) * rng.float()
-    photo.add(@with_noise(veil.times(sheen), edit rng), distance, Color.gray(0.0))
+    sheen = dimmest + (brightest - dimmest) * rng.float()
+    own_distance = distance + scatter * rng.float()
+    photo.add(@with_noise(veil.times(sheen), edit rng), own_distance, Color.gray(0.0))
   }
 
-  photo
-}
-
-// Puts a dark diver, who is truly at 10 m, in this many of each 100 pixels. The map misses them.
-pub fn Scene.with_diver(self, take photo: Photo, percent: Size) -> Photo {
-  diver = @surface(0.02, 10.0, photo.pixels.size)
-  for i, edit color in photo.pixels {
-    if i % 100 < percent { color = diver[i] }
+  for i, color in @surface(0.02, 10.0, photo.pixels.size) {
+    if i % 100 < diver_percent { photo.pixels[i] = color }
   }
 
   photo
