@@ -68,7 +68,7 @@ test "a white balance dims noise, but doesn't brighten it" {
   expect with_balance(-0.5, 3.0, each(F32(0.5), 2.0)) == unrecoverable(0.0)
 }
 
-test "it does the same to a channel whose fading isn't known" {
+test "a white balance dims a channel whose fading isn't known, but doesn't brighten it" {
   expect with_balance(0.5, 1.0, 0.5, is_fade_known: false).value == 0.25
   expect with_balance(0.5, 1.0, 2.0, is_fade_known: false) == undercorrected(0.5)
 }

@@ -117,7 +117,7 @@ test "a picture is corrected as a plain version would" (samples: List<(u8, u8, u
   expect_as_plain_version(samples, lagoon_water, white_balance.neutral)
 }
 
-test "and balanced as one would, whether or not green's fading is known" (
+test "a picture is balanced as a plain version would, whether or not green's fading is known" (
   samples: List<(u8, u8, u8, u8)>,
   steps: [u8; 3],
   is_fade_known: Bool,

@@ -18,22 +18,22 @@ fn rate_of(signal: fn(F32) -> F32) -> F32? {
 
 fn faded(rate: F32, distance: F32) -> F32 { 0.4 * (-rate * distance).exp() }
 
-test "the rate is found in clear and in murky water" {
+test "the fading is found in clear and in murky water" {
   truth = each(F32(0.02), 0.3, 1.5)
   expect rate_of(distance => faded(truth, distance)) is some(rate) and rate.is_near(truth, 1e-4)
 }
 
-test "bright sand in the foreground doesn't tilt it" {
+test "bright sand in the foreground doesn't tilt the fading" {
   found = rate_of(distance => faded(0.3, distance) * if distance < 3.0 { 2.5 } else { 1.0 })
   expect found is some(rate) and rate.is_near(0.3, 1e-4)
 }
 
-test "bands that hold only noise don't flatten it" {
+test "bands that hold only noise don't flatten the fading" {
   found = rate_of(distance => max(faded(1.0, distance), 0.003))
   expect found is some(rate) and rate.is_near(1.0, 1e-4)
 }
 
-test "an error of up to half the noise floor in every band hardly tilts it" (
+test "an error of up to half the noise floor in every band hardly tilts the fading" (
   speed: Tenths,
   size: Tenths,
 ) {
@@ -43,7 +43,7 @@ test "an error of up to half the noise floor in every band hardly tilts it" (
   expect found is some(rate) and rate.is_near(truth, truth / 14.0)
 }
 
-test "where the shadows are known, a veil that's a little off doesn't tilt it" {
+test "where the shadows are known, a veil that's a little off doesn't tilt the fading" {
   bands = List.filled_by(24, i => {
     distance = 1.0 + F32(i) / 2.0
     shadow = Rgb { red: sea.at(distance) + faded(0.3, distance) / 10.0, green: 0.0, blue: 0.0 }

@@ -35,7 +35,7 @@ test "ten times the noise floor is enough for a picture, at any one range and in
   expect is_bright_enough(bands, sea, noise_floor) == is_enough
 }
 
-test "three times is enough for a channel's fading, and a fainter channel keeps only its veil" {
+test "three times the noise floor is enough for a fading, and a fainter channel keeps only its veil" {
   bright = each(Channel.all)
   (times, is_enough) = each((F32(2.99), false), (F32(3), true))
   water = trusted_water(sea, [faint, band_with(bright, times), faint], reach: 100.0, noise_floor)
@@ -46,7 +46,7 @@ test "three times is enough for a channel's fading, and a fainter channel keeps 
   }
 }
 
-test "a band with no shadows, or with a jump, doesn't count, however bright it is" {
+test "a band with no shadows, or with a jump, never makes a picture or a channel bright enough" {
   bright = band_with(:red, 100.0)
   bands = [
     each(Band { ..bright, shows_lit_floor: false }, Band { ..bright, has_jump: true }),

@@ -17,7 +17,9 @@ test "a reef gets its colors back, in blue water and in green" {
   expect_colors_back(photo, 0.02)
 }
 
-test "so does any reef that's large enough for its random colors to average out" (seed: u32) {
+test "any reef that's large enough for its random colors to average out gets them back" (
+  seed: u32,
+) {
   photo = Scene { sea: each(lagoon, river_mouth), size: 60_000, seed }.photograph()
   expect_colors_back(photo, 0.02)
 }
@@ -110,11 +112,11 @@ test "open water behind a flat wall doesn't make it look deep" {
   expect_left_alone(photo, :too_little_distance)
 }
 
-test "nor does a fish in front of it" {
+test "a fish in front of a flat wall doesn't make it look deep" {
   expect_left_alone(wall.photograph().followed_by(wall.grouper(3.0)), :too_few_shadows)
 }
 
-test "two ranges aren't enough" {
+test "a scene with only two ranges is left alone" {
   var photo = Scene {}.photograph()
   for edit distance in photo.distances {
     distance = if distance < 6.0 { 3.0 } else { 9.0 }
@@ -189,7 +191,7 @@ test "a map with fewer than 10,000 known pixels is left alone" {
   expect_left_alone(photo, :too_few_pixels)
 }
 
-test "exactly 10,000 are enough, unless one of them has a NaN or is exactly black" {
+test "10,000 known pixels are enough, unless one of them has a NaN or is exactly black" {
   var photo = sparse_garden(10_000)
   expect restored(photo).outcome is :restored(_)
 
@@ -354,7 +356,7 @@ test "bare sand's pixels of unknown distance are still marked so" {
   expect_left_alone(photo, :too_few_shadows)
 }
 
-test "two ranges with shadows aren't enough" {
+test "a scene with shadows at only two ranges is left alone" {
   near = Scene { ..bare_sand, nearest: 2.0, farthest: 2.0, size: 4000 }.photograph()
   middle = Scene { ..sand_flat, nearest: 6.0, farthest: 6.0, size: 4000 }.photograph()
   far = Scene { ..sand_flat, nearest: 10.0, farthest: 10.0, size: 4000 }.photograph()
@@ -416,44 +418,44 @@ table Ground   | floor: Floor {
   coral        | :coral
 }
 
-table Reach | nearest: F64 | farthest: F64 {
-  short     | 1.0          | 4.0
-  middle    | 1.5          | 12.0
-  long      | 1.5          | 25.0
+table Span | nearest: F64 | farthest: F64 {
+  short    | 1.0          | 4.0
+  middle   | 1.5          | 12.0
+  long     | 1.5          | 25.0
 }
 
-table Shade | share: F64 {
-  light     | 0.05
-  usual     | 0.1
-  heavy     | 0.3
+table ShadowShare | share: F64 {
+  light           | 0.05
+  usual           | 0.1
+  heavy           | 0.3
 }
 
-table Darkness | reflected: F64 {
-  black        | 0.0
-  deep         | 0.01
-  dim          | 0.03
-  gray         | 0.05
+table ShadowLight | reflected: F64 {
+  black           | 0.0
+  deep            | 0.01
+  dim             | 0.03
+  gray            | 0.05
 }
 
-// A scene for a test to draw.
-data Survey {
+// A floor of sand or coral, in any of the waters, with any of the spans and shadows above.
+data Reef {
   waters: Waters,
   ground: Ground,
-  reach: Reach,
-  shade: Shade,
-  darkness: Darkness,
+  span: Span,
+  shade: ShadowShare,
+  shadow_light: ShadowLight,
   has_perspective: Bool,
   seed: u32,
 }
 
-fn Survey.scene(self, shaded: Stretch) -> Scene {
+fn Reef.scene(self, shaded: Stretch) -> Scene {
   Scene {
     ..sand_flat,
     sea: @waters.sea,
     floor: @ground.floor,
-    nearest: @reach.nearest,
-    farthest: @reach.farthest,
-    shadow: @darkness.reflected,
+    nearest: @span.nearest,
+    farthest: @span.farthest,
+    shadow: @shadow_light.reflected,
     shadow_share: @shade.share,
     has_perspective: @has_perspective,
     seed: @seed,
@@ -464,52 +466,52 @@ fn Survey.scene(self, shaded: Stretch) -> Scene {
 // How far off any fish may be. Coral's random colors don't quite average out at each range. And
 // where it has no shadows, far dark coral fades until it looks just like them, so the shadow rule
 // can't tell.
-table tolerance(ground: Ground, is_partly_bare: Bool, reach: Reach) -> F64 {
+table tolerance(ground: Ground, is_partly_bare: Bool, span: Span) -> F64 {
   :coral | false | _     => 0.08
   :coral | true  | :long => 0.3
   :coral | true  | _     => 0.1
   _      | _     | _     => 0.05
 }
 
-fn Survey.expect_restored(self, scene: Scene, photo: Photo, result: Restored) {
+fn Reef.expect_restored(self, scene: Scene, photo: Photo, result: Restored) {
   expect_floor_restored(photo, result, scene.shadow)
-  expect_school_restored(scene, result, tolerance(@ground, scene.shaded != :everywhere, @reach))
+  expect_school_restored(scene, result, tolerance(@ground, scene.shaded != :everywhere, @span))
 }
 
-fn Reach.at(self, tenths: Tenths) -> F64 { @nearest + (@farthest - @nearest) * F64(tenths) / 10.0 }
+fn Span.at(self, tenths: Tenths) -> F64 { @nearest + (@farthest - @nearest) * F64(tenths) / 10.0 }
 
 test "wherever its shadows are, a picture is corrected properly or left alone" (
-  survey: Survey,
+  reef: Reef,
   a: Tenths,
   b: Tenths,
   is_bare_between: Bool,
 ) {
-  (near, far) = (survey.reach.at(min(a, b)), survey.reach.at(max(a, b)))
-  scene = survey.scene(if is_bare_between { :outside(near, far) } else { :between(near, far) })
+  (near, far) = (reef.span.at(min(a, b)), reef.span.at(max(a, b)))
+  scene = reef.scene(if is_bare_between { :outside(near, far) } else { :between(near, far) })
   photo = scene.photograph_with_fish()
   result = restored(photo)
-  if result.outcome != :too_few_shadows { survey.expect_restored(scene, photo, result) }
+  if result.outcome != :too_few_shadows { reef.expect_restored(scene, photo, result) }
 }
 
-test "a picture with shadows at every range is corrected properly" (survey: Survey) {
-  scene = survey.scene(:everywhere)
+test "a picture with shadows at every range is corrected properly" (reef: Reef) {
+  scene = reef.scene(:everywhere)
   photo = scene.photograph_with_fish()
-  survey.expect_restored(scene, photo, restored(photo))
+  reef.expect_restored(scene, photo, restored(photo))
 }
 
-test "a floor of sand with no shadows is always left alone" (survey: Survey) {
-  scene = Scene { ..survey.scene(:nowhere), floor: :sand(each(0.0, 0.25)) }
+test "a floor of sand with no shadows is always left alone" (reef: Reef) {
+  scene = Scene { ..reef.scene(:nowhere), floor: :sand(each(0.0, 0.25)) }
   expect_left_alone(scene.photograph(), :too_few_shadows)
 }
 
 // A small floor of sand, whose own colors hardly sway the fit, for a test to place where it likes.
-data Patch { waters: Waters, darkness: Darkness, seed: u32 }
+data SandFloor { waters: Waters, shadow_light: ShadowLight, seed: u32 }
 
-fn Patch.scene(self, nearest: F64, farthest: F64) -> Scene {
+fn SandFloor.scene(self, nearest: F64, farthest: F64) -> Scene {
   Scene {
     ..sand_flat,
     sea: @waters.sea,
-    shadow: @darkness.reflected,
+    shadow: @shadow_light.reflected,
     seed: @seed,
     size: 24_000,
     nearest,
@@ -549,7 +551,7 @@ fn OpenWater.behind(self, scene: Scene) -> Photo {
 }
 
 test "a flat wall is left alone, whatever else is in the picture" (
-  patch: Patch,
+  sand: SandFloor,
   start: Tenths,
   depth: Tenths,
   is_coral: Bool,
@@ -558,7 +560,7 @@ test "a flat wall is left alone, whatever else is in the picture" (
 ) {
   nearest = 2.0 + F64(start)
   scene = Scene {
-    ..patch.scene(nearest, nearest + max(0.6, nearest / 5.0) * F64(depth) / 10.0),
+    ..sand.scene(nearest, nearest + max(0.6, nearest / 5.0) * F64(depth) / 10.0),
     floor: if is_coral { :coral } else { :sand(0.1) },
     // In ordinary light, a far wall in murky water would be left alone just for being faint.
     light: each(1.0, 3.0),
@@ -574,27 +576,28 @@ test "a flat wall is left alone, whatever else is in the picture" (
 }
 
 test "however far behind the reef a fish is, it's right or it's marked, and its noise isn't boosted" (
-  patch: Patch,
+  sand: SandFloor,
   start: Tenths,
   depth: Tenths,
   beyond: Tenths,
 ) {
   nearest = 1.0 + F64(start) / 5.0
   scene = Scene {
-    ..patch.scene(nearest, nearest + 1.2 + F64(depth)),
+    ..sand.scene(nearest, nearest + 1.2 + F64(depth)),
     fish_beyond: 3.0 * F64(beyond),
   }
 
   expect_school_restored(scene, restored(scene.photograph_with_fish()))
 }
 
-// How large a fish is. Of one that's middling, under 100 pixels are left without the strays.
-type Bulk = absent | middling(Tenths) | large
+// How large a fish in front is. Of one that's middling, under 100 pixels are left without the
+// strays.
+type FishSize = absent | middling(Tenths) | large
 
 // Sand whose true signal is known, for a test to make as faint as it likes.
-data Gloom { waters: Waters, weakest: Channel, shade: Shade, fish: Bulk, seed: u32 }
+data FaintSand { waters: Waters, weakest: Channel, shade: ShadowShare, fish: FishSize, seed: u32 }
 
-fn Gloom.scene(self, nearest: F64) -> Scene {
+fn FaintSand.scene(self, nearest: F64) -> Scene {
   Scene {
     floor: :sand(0.1),
     sea: @waters.sea.hardest_on(@weakest),
@@ -607,7 +610,7 @@ fn Gloom.scene(self, nearest: F64) -> Scene {
 }
 
 // A fish in front is far brighter than the floor, but tells nothing of the water.
-fn Gloom.photograph(self, scene: Scene) -> Photo {
+fn FaintSand.photograph(self, scene: Scene) -> Photo {
   (share_of_distance, size) = match @fish {
     :absent => (1.0, 0)
     :middling(tenths) => (0.6, 495 + 9 * tenths)
@@ -618,62 +621,62 @@ fn Gloom.photograph(self, scene: Scene) -> Photo {
 }
 
 test "a picture is corrected exactly if its floor is somewhere ten times the noise floor" (
-  gloom: Gloom,
+  sand: FaintSand,
   start: Tenths,
   margin: Tenths,
 ) {
-  sunny = gloom.scene(1.0 + F64(start))
+  sunny = sand.scene(1.0 + F64(start))
   signals = Channel.all.map(channel => sunny.sand_signal(channel, sunny.nearest))
   light_for_ten = 0.04 / (signals.max() else panic("there are no channels"))
 
   dim = Scene { ..sunny, light: light_for_ten * (0.95 - F64(margin) / 25.0) }
-  expect_left_alone(gloom.photograph(dim), :too_little_signal)
+  expect_left_alone(sand.photograph(dim), :too_little_signal)
 
   // The fit doesn't see the very nearest of the floor, which is a little brighter than the rest.
   bright = Scene { ..sunny, light: light_for_ten * (1.15 + F64(margin) / 5.0) }
-  expect restored(gloom.photograph(bright)).outcome is :restored(_)
+  expect restored(sand.photograph(bright)).outcome is :restored(_)
 }
 
-test "a faint reef is left alone for that reason, though a small fish is far in front of it" {
-  gloom = Gloom { waters: :murky, weakest: :green, shade: :usual, fish: :absent, seed: 0 }
-  scene = Scene { ..gloom.scene(8.0), light: 0.5 }
-  photo = gloom.photograph(scene)
+test "a faint reef has too little signal, though a small fish is far in front of it" {
+  sand = FaintSand { waters: :murky, weakest: :green, shade: :usual, fish: :absent, seed: 0 }
+  scene = Scene { ..sand.scene(8.0), light: 0.5 }
+  photo = sand.photograph(scene)
   expect_left_alone(photo, :too_little_signal)
   expect_left_alone(photo.followed_by(scene.fish(2.0, size: 585)), :too_little_signal)
 }
 
 // Returns the scene that begins where its weakest channel is this many times the noise floor.
-fn Gloom.faded_to(self, times: F64) -> Scene {
+fn FaintSand.faded_to(self, times: F64) -> Scene {
   near = @scene(1.0)
   fade_rate = near.sea.get(@weakest).fade_rate
   @scene((near.sand_signal(@weakest, 0.0) / (times * 0.004)).ln() / fade_rate)
 }
 
 test "a channel that's nowhere three times the noise floor is never boosted or called reliable" (
-  gloom: Gloom,
+  sand: FaintSand,
   margin: Tenths,
 ) {
-  scene = gloom.faded_to(2.7 - F64(margin) / 6.0)
-  photo = scene.fish(2.0).followed_by(gloom.photograph(scene))
+  scene = sand.faded_to(2.7 - F64(margin) / 6.0)
+  photo = scene.fish(2.0).followed_by(sand.photograph(scene))
   result = restored(photo)
   for channel in Channel.all {
-    expect (result.water().get(channel).fade_rate is none) == (channel == gloom.weakest)
+    expect (result.water().get(channel).fade_rate is none) == (channel == sand.weakest)
   }
 
   for i, color in photo.pixels {
-    expect result.pixels[i].get(gloom.weakest) <= max(color.get(gloom.weakest), 0.0)
-    expect not result.is_reliable(i, gloom.weakest)
+    expect result.pixels[i].get(sand.weakest) <= max(color.get(sand.weakest), 0.0)
+    expect not result.is_reliable(i, sand.weakest)
   }
 }
 
-test "a channel that's brighter than that is measured, for a fish in front of the reef too" (
-  gloom: Gloom,
+test "a channel that's well over three times the noise floor is measured, and restores a near fish" (
+  sand: FaintSand,
   margin: Tenths,
 ) {
   // The fit doesn't see the very nearest of the floor, which in murky water is an eighth brighter.
   times = 3.7 + F64(margin)
-  scene = gloom.faded_to(times)
-  result = restored(scene.fish(2.0).followed_by(gloom.photograph(scene)))
+  scene = sand.faded_to(times)
+  result = restored(scene.fish(2.0).followed_by(sand.photograph(scene)))
   expect result.mask[0] == 0
 
   // A channel that only just counts as measured can be off by more, as README.md says.
@@ -687,13 +690,13 @@ table Filler | value: F32 {
 }
 
 test "filler in a picture doesn't change the water that's found, wherever the map puts it" (
-  patch: Patch,
+  sand: SandFloor,
   filler: Filler,
   amount: Tenths,
   start: Tenths,
   depth: Tenths,
 ) {
-  photo = patch.scene(1.5, 12.0).photograph()
+  photo = sand.scene(1.5, 12.0).photograph()
   color = gray(filler.value)
   count = 200 * amount * amount
   border = Photo {
@@ -939,7 +942,7 @@ test "a water that makes no sense isn't applied, whatever the exposure" {
   expect_not_applied(each(bad_waters()), each(F32(1), 0.0), :bad_water)
 }
 
-test "nor is a good water at an exposure that makes no sense, or makes a level overflow" {
+test "a water isn't applied at an exposure that makes no sense, or makes a level overflow" {
   expect_not_applied(lagoon_water, each(bad_exposures), :bad_exposure)
   expect_not_applied(lagoon_with(each(Channel.all), level: 4.0), 1e38, :bad_exposure)
 }
@@ -988,7 +991,7 @@ test "pixels that are beyond the reach or aren't usable don't make up for dark o
   expect_wrong_water(dimmed_school(31, 0.06).followed_by(others))
 }
 
-test "nor do they count as dark" {
+test "pixels that are beyond the reach or aren't usable don't count as too dark for the water" {
   var photo = dimmed_school(31, 0.06)
   (color, distance) = each(
     (photo.pixels[0], F32(25)),
@@ -1005,7 +1008,7 @@ test "nor do they count as dark" {
   expect applied(photo).outcome is :restored(_)
 }
 
-test "a pixel that's just at the reach counts" {
+test "a pixel that's just at the reach can count as too dark for the water" {
   expect_wrong_water(dimmed_school(31, 0.06), Water { ..lagoon_water, reach: 4.0 })
 }
 
@@ -1062,7 +1065,7 @@ test "a water that makes no sense isn't combined, though an earlier exposure is 
   expect combine([first, water_b, bad]) fails :bad_water
 }
 
-test "nor is one whose exposure makes no sense, or makes a level overflow" {
+test "a water isn't combined if its exposure makes no sense, or makes a level overflow" {
   expect combine([
     water_a,
     water_b,
@@ -1197,7 +1200,7 @@ test "a white balance doesn't brighten red that has sunk below the noise floor" 
     and result.mask == [picture.red_unrecoverable]
 }
 
-test "nor red whose fading couldn't be measured" {
+test "a white balance doesn't brighten red whose fading couldn't be measured" {
   scene = Scene { ..garden, nearest: 10.0, farthest: 22.0 }
   photo = scene.fish(4.0).followed_by(scene.photograph())
   expect restored(photo).water().red.fade_rate is none
@@ -1218,7 +1221,7 @@ test "a wall is left alone, though the open water behind it is uneven or holds a
   }
 }
 
-test "so two such pictures don't spoil a dive of 20 good ones" {
+test "two walls before uneven open water don't spoil a dive of 20 good pictures" {
   seed = 100 * each(0..10)
   var outcomes = List.filled_by(20, i => measured(Scene { ..garden, seed: seed + i }.photograph()))
   for i in 20..22 {
@@ -1253,13 +1256,13 @@ test "a diver in the open water doesn't stretch the reach" {
 }
 
 test "no open water makes a wall deep enough, or a dim reef bright enough" (
-  patch: Patch,
+  sand: SandFloor,
   open_water: OpenWater,
   start: Tenths,
 ) {
   nearest = 2.0 + F64(start)
-  scene = each(patch.scene(nearest, nearest + 0.6), Scene {
-    ..patch.scene(nearest, nearest + 6.0),
+  scene = each(sand.scene(nearest, nearest + 0.6), Scene {
+    ..sand.scene(nearest, nearest + 6.0),
     light: 0.05,
   })
 
@@ -1267,13 +1270,13 @@ test "no open water makes a wall deep enough, or a dim reef bright enough" (
 }
 
 test "no open water changes a reef's colors or its reach" (
-  patch: Patch,
+  sand: SandFloor,
   open_water: OpenWater,
   start: Tenths,
   depth: Tenths,
 ) {
   nearest = 1.0 + F64(start) / 2.0
-  scene = patch.scene(nearest, nearest + 2.5 + F64(depth))
+  scene = sand.scene(nearest, nearest + 2.5 + F64(depth))
   water = each(open_water, OpenWater { ..open_water, diver_percent: 0 })
   result = restored(scene.photograph_with_fish().followed_by(water.behind(scene)))
   expect_school_restored(scene, result)
@@ -1306,7 +1309,7 @@ test "a few nearly black pixels get a picture left alone, and not corrected with
   }
 }
 
-test "fewer of them, or ones that are exactly black, do no harm" {
+test "one nearly black pixel in 150 does no harm, and nor do many that are exactly black" {
   scene = Scene { ..garden, sea: each(lagoon, clear_water, river_mouth), seed: each(0..10) }
   for photo in [scene.with_near_black(150), scene.with_border(0.0, 20)] {
     expect_row_restored(restored(scene.orange_row().followed_by(photo)))
@@ -1343,17 +1346,17 @@ test "a reef in water with no veil is left alone, but applying that water correc
 
 // A border with a black level of up to 0.01, or a black surface up to half a meter from the camera.
 // A border that's paler than the nearest shadows can't be told from a weak veil, as README.md says.
-type Blot = border(Tenths) | surface(Tenths)
+type NearBlack = border(Tenths) | surface(Tenths)
 
-type BlotStep = Int where 3 <= it <= 200
+type NearBlackStep = Int where 3 <= it <= 200
 
 test "however many pixels are nearly black, a picture is corrected properly or left alone" (
-  survey: Survey,
-  blot: Blot,
-  step: BlotStep,
+  reef: Reef,
+  kind: NearBlack,
+  step: NearBlackStep,
 ) {
-  scene = survey.scene(:everywhere)
-  blots = match blot {
+  scene = reef.scene(:everywhere)
+  dark_pixels = match kind {
     :border(tenths) => {
       value = F32(tenths) / 1000.0
       List.filled(scene.size, gray(value))
@@ -1361,7 +1364,7 @@ test "however many pixels are nearly black, a picture is corrected properly or l
     :surface(tenths) => scene.surface(0.0, F64(tenths) / 20.0, scene.size)
   }
 
-  result = restored(scene.school().followed_by(scene.photograph().mixed_with(blots, step)))
+  result = restored(scene.school().followed_by(scene.photograph().mixed_with(dark_pixels, step)))
   if result.outcome != :too_few_shadows { expect_school_restored(scene, result, 0.08) }
 }
 
@@ -1379,7 +1382,7 @@ test "a flat wall is left alone, though the fish in front of it has dark marking
   }
 }
 
-test "such a fish doesn't get a faint red measured" {
+test "a fish with dark markings doesn't get a faint red measured" {
   scene = Scene { ..garden, nearest: 10.0, farthest: 22.0, seed: each(0..10) }
   photo = scene.photograph().followed_by(scene.big_fish(each(spotted, striped)))
   result = restored(scene.fish(4.0).followed_by(photo))
@@ -1388,7 +1391,7 @@ test "such a fish doesn't get a faint red measured" {
   expect_fish_right(result, 0.05, [:green, :blue])
 }
 
-test "or a dim reef corrected" {
+test "a fish with dark markings doesn't get a dim reef corrected" {
   scene = Scene { ..garden, sea: clear_water, light: 0.1, nearest: 4.0, seed: each(0..10) }
   photo = scene.photograph().followed_by(scene.big_fish(each(spotted, striped)))
   expect_left_alone(photo, :too_little_signal)
@@ -1406,13 +1409,13 @@ test "a reef in full light is corrected properly, whatever markings a big fish h
 type DarkStep = Int where 2 <= it <= 150
 
 // A fish of any size in front of a reef, which may have another like it halfway to the camera.
-data Visitor { dark_step: DarkStep?, along: Tenths, bulk: Tenths, has_mate: Bool }
+data FishInFront { dark_step: DarkStep?, along: Tenths, size: Tenths, has_mate: Bool }
 
-fn Visitor.before(self, scene: Scene) -> Photo {
+fn FishInFront.before(self, scene: Scene) -> Photo {
   distance = scene.nearest * (0.2 + F64(@along) / 20.0)
 
   // Of the smallest, under 100 pixels are left without the strays.
-  size = 500 + 10 * @bulk * @bulk * @bulk
+  size = 500 + 10 * @size * @size * @size
   fish = scene.big_fish(@dark_step, distance, size)
   if @has_mate {
     fish.followed_by(scene.big_fish(@dark_step, distance / 2.0, size))
@@ -1422,32 +1425,31 @@ fn Visitor.before(self, scene: Scene) -> Photo {
 }
 
 test "no fish in front makes a wall deep enough, or a dim reef bright enough" (
-  patch: Patch,
-  visitor: Visitor,
+  sand: SandFloor,
+  fish: FishInFront,
   start: Tenths,
 ) {
   nearest = 3.0 + F64(start)
-  scene = each(patch.scene(nearest, nearest + 0.6), Scene {
-    ..patch.scene(nearest, nearest + 6.0),
+  scene = each(sand.scene(nearest, nearest + 0.6), Scene {
+    ..sand.scene(nearest, nearest + 6.0),
     light: 0.07,
   })
 
-  expect measured(scene.photograph().followed_by(visitor.before(scene))) is not :restored(_)
+  expect measured(scene.photograph().followed_by(fish.before(scene))) is not :restored(_)
 }
 
 test "no fish in front changes a reef's colors, or gets a faint channel measured" (
-  gloom: Gloom,
-  visitor: Visitor,
+  sand: FaintSand,
+  fish: FishInFront,
 ) {
   (times, is_measured) = each((2.5, false), (8.0, true))
-  scene = gloom.faded_to(times)
-  result =
-    restored(scene.fish(2.0).followed_by(scene.photograph()).followed_by(visitor.before(scene)))
-  expect (result.water().get(gloom.weakest).fade_rate is not none) == is_measured
+  scene = sand.faded_to(times)
+  result = restored(scene.fish(2.0).followed_by(scene.photograph()).followed_by(fish.before(scene)))
+  expect (result.water().get(sand.weakest).fade_rate is not none) == is_measured
   expect_fish_right(
     result,
     0.05,
-    Channel.all.filter(channel => is_measured or channel != gloom.weakest),
+    Channel.all.filter(channel => is_measured or channel != sand.weakest),
   )
 }
 
@@ -1492,8 +1494,8 @@ test "white sand with dark coral is corrected properly, though its share of shad
 test "any mix of sand and dark coral is corrected properly, however its shadows are spread" (
   waters: Waters,
   sand: Tenths,
-  near: Shade,
-  far: Shade,
+  near: ShadowShare,
+  far: ShadowShare,
   seed: u32,
 ) {
   scene = Scene {
@@ -1512,8 +1514,8 @@ test "any mix of sand and dark coral is corrected properly, however its shadows 
 
 // The fish shares its one range with the first of the reef, whose shadows are that range's darkest.
 test "a small fish doesn't make a murky reef pass for open water" {
-  gloom = Gloom { waters: :murky, weakest: :blue, shade: :heavy, fish: :absent, seed: 1 }
-  scene = gloom.faded_to(each(1.0, 2.5))
+  sand = FaintSand { waters: :murky, weakest: :blue, shade: :heavy, fish: :absent, seed: 1 }
+  scene = sand.faded_to(each(1.0, 2.5))
   fish = scene.big_fish(each(plain, spotted), scene.nearest / 5.0, size: 580)
   expect measured(scene.photograph().followed_by(fish)) is :restored(_)
 }

@@ -75,7 +75,7 @@ test "up to a fifth of the distance may lack shadows, and is left out" {
   expect kept_of([bare, bare, shaded, shaded]) is none
 }
 
-test "exactly a fifth may lack them, and no more" {
+test "exactly a fifth of the distance may lack shadows, and no more" {
   // The distances come to 45 m, of which 9 lack shadows in the first scene, and 10 in the second.
   expect kept_of(List.filled(8, shaded) + [bare]) is not none
   expect kept_of([bare] + List.filled(7, shaded) + [bare]) is none
@@ -134,7 +134,7 @@ test "over the far half of the distance, a veil has to grow by a hundredth of th
   expect not pales(0.0299, 0.138629)
 }
 
-test "unless it's as bright as that light" {
+test "a veil that's as bright as the floor's light doesn't have to grow" {
   expect pales(0.75, 100.0)
   expect not pales(each(F32(0), 0.74), 100.0)
 }

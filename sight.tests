@@ -17,7 +17,7 @@ test "open water is left out if it's at least twice as far as the band before it
   expect before_open_water(reef + [band_at(distance, 0.25, 0.25)]).size == kept_count
 }
 
-test "what has contrast is open water too, unless its hue changes with distance" {
+test "open water may have contrast, unless its hue changes with distance" {
   (red, kept_count) = each((F32(0.25), 1), (F32(0.24), 1), (F32(0.23), 4))
   var farthest = band_at(400.0, 0.25, 0.1)
   farthest.typical.color.red = red
@@ -25,7 +25,7 @@ test "what has contrast is open water too, unless its hue changes with distance"
   expect before_open_water(all).size == kept_count
 }
 
-test "or it's less than four times as far as the band before it" {
+test "open water that has contrast has to be four times as far as the band before it" {
   (distance, kept_count) = each((F32(19.9), 2), (F32(20), 1))
   expect before_open_water([band_at(5.0), band_at(distance, 0.25, 0.1)]).size == kept_count
 }
@@ -48,7 +48,7 @@ test "the reef begins with the first layer that's deep by itself, or else with t
   expect fish_among([1.0, 2.0, 2.1, 3.0, 3.5, 4.0, 8.0]) == 3
 }
 
-test "its first band is left out too if that has a jump in it" {
+test "the reef's first band is taken for fish too if it has a jump in it" {
   bands = [band_at(2.0), Band { ..band_at(5.0), has_jump: true }, band_at(5.2)]
   expect behind_fish(bands, min_span: 1.0) == bands[2..]
   expect behind_fish(bands[1..], min_span: 1.0) == bands[2..]

@@ -30,7 +30,7 @@ test "bands with no shadows don't lift the veil" {
   expect fit(bands, :blue, noise_floor: 0.004).is_near(sea)
 }
 
-test "a band that's too dark doesn't lower it" {
+test "a band that's too dark doesn't lower the veil" {
   bands = bands_with(1.0, distance => if distance == 7.0 { 0.0 } else { sea.at(distance) })
   expect fit(bands, :blue, noise_floor: 0.004).is_near(sea)
 }
