@@ -1,16 +1,18 @@
-import ./picture { Channel, unknown_distance, untouched }
-import ./water { Veil, WaterChannel }
+import ./picture { Channel, red_undercorrected, red_unrecoverable, unknown_distance, untouched }
 import ./tests/calls {
-  Restored, applied, expect_left_alone, expect_wrong_water, measured, restored, with_balance,
+  applied, expect_left_alone, expect_wrong_water, measured, restored, with_balance,
 }
+import ./tests/drawn { FaintSand, OpenWater, Reef, SandFloor, ShadowShare, Waters }
 import ./tests/helpers { Tenths, bits_of, gray, is_near }
 import ./tests/judging {
   expect_colors_back, expect_fish_right, expect_floor_restored, expect_row_restored,
   expect_school_restored, mean_error,
 }
 import ./tests/scenes {
-  Color, Floor, Optics, Photo, Scene, Sea, Stretch, clear_water, lagoon, lagoon_water, river_mouth,
+  Color, Floor, Optics, Photo, Scene, Sea, Stretch, bare_sand, clear_water, dimmed_school, garden,
+  lagoon, lagoon_water, river_mouth, sand_flat, sea_floor, shaded_sand, sparse_garden, wall,
 }
+import ./water { Veil, WaterChannel }
 
 test "a reef gets its colors back, in blue water and in green" {
   photo = Scene { sea: each(lagoon, river_mouth) }.photograph()
@@ -39,9 +41,6 @@ test "the water that's reported is the water that was there" (seed: u32) {
       and F64(rate).is_near(truth.fade_rate, truth.fade_rate / 20.0)
   }
 }
-
-// Most of its pixels are near, and its shadows aren't quite black.
-const sea_floor = Scene { farthest: 20.0, size: 30_000, shadow: 0.02, has_perspective: true }
 
 test "far red that holds only noise isn't boosted, however many pixels are near" (seed: u32) {
   photo = Scene { ..sea_floor, sea: each(lagoon, river_mouth), seed }.photograph()
@@ -105,8 +104,6 @@ test "a few wrong distances don't make a flat wall look deep" {
   expect_left_alone(photo, :too_little_distance)
 }
 
-const wall = Scene { nearest: 10.0, farthest: 10.8, size: 60_000 }
-
 test "open water behind a flat wall doesn't make it look deep" {
   photo = wall.photograph().followed_by(wall.open_water(1000.0))
   expect_left_alone(photo, :too_little_distance)
@@ -133,8 +130,6 @@ test "a picture with too few pixels is left alone" {
 test "a picture of nothing but haze is left alone" {
   expect_left_alone(Scene { nearest: 100.0, farthest: 200.0 }.photograph(), :too_little_signal)
 }
-
-const garden = Scene { floor: :garden, size: 60_000, shadow_share: 0.15 }
 
 test "coral in a tenth of the light is left alone, with or without shadows" {
   scene = Scene { ..garden, light: 0.1, shaded: each(Stretch.nowhere, :everywhere) }
@@ -164,7 +159,7 @@ test "red isn't boosted or trusted on a fish in front of a reef that shows too l
   // range.
   result = restored(scene.fish(4.0, size: each(1, 1300)).followed_by(scene.photograph()))
   expect result.water().red.fade_rate is none
-  expect result.mask[0] == picture.red_undercorrected
+  expect result.mask[0] == red_undercorrected
   expect result.pixels[0].red.is_near(0.15, 0.01)
   expect_fish_right(result, 0.05, [:green, :blue])
 }
@@ -172,16 +167,6 @@ test "red isn't boosted or trusted on a fish in front of a reef that shows too l
 test "a fish in front of a nearer reef gets all of its colors back" {
   scene = Scene { ..garden, nearest: 5.0, farthest: 17.0 }
   expect_fish_right(restored(scene.fish(4.0).followed_by(scene.photograph())), 0.05)
-}
-
-// Only `count` of the pixels have a distance. They're spread evenly, and include the last.
-fn sparse_garden(count: Size) -> Photo {
-  var photo = garden.photograph()
-  for i, edit distance in photo.distances {
-    if i * count / garden.size == (i + 1) * count / garden.size { distance = 0.0 }
-  }
-
-  photo
 }
 
 test "a map with fewer than 10,000 known pixels is left alone" {
@@ -200,9 +185,6 @@ test "10,000 known pixels are enough, unless one of them has a NaN or is exactly
   expect restored(photo).outcome == :too_few_pixels
 }
 
-const sand_flat = Scene { floor: :sand(0.1), nearest: 1.5, size: 60_000, shadow: 0.01 }
-const bare_sand = Scene { ..sand_flat, shaded: :nowhere }
-
 test "a fish has its own color at every distance, or else the mask warns of it" {
   scene = Scene {
     ..sand_flat,
@@ -218,8 +200,6 @@ test "a fish far behind a short reef isn't called reliable with the wrong color"
   scene = Scene { ..sand_flat, nearest: 1.0, farthest: 4.0, fish_beyond: 12.0 }
   expect_school_restored(scene, restored(scene.photograph_with_fish()))
 }
-
-const shaded_sand = Scene { floor: :sand(0.1), size: 60_000, shadow_share: 0.15 }
 
 test "the reach behind a far, short reef goes by its span, and not by its distance" {
   scene = Scene { ..shaded_sand, sea: clear_water, nearest: 6.0, farthest: 9.0 }
@@ -405,81 +385,6 @@ test "sand whose shadows end at 5 m doesn't turn orange" {
   if result.outcome is :restored(_) { expect_floor_restored(photo, result) }
 }
 
-table Waters | sea: Sea {
-  blue       | lagoon
-  clear      | clear_water
-  murky      | river_mouth
-}
-
-table Ground   | floor: Floor {
-  even_sand    | :sand(0.0)
-  sand         | :sand(0.1)
-  rippled_sand | :sand(0.25)
-  coral        | :coral
-}
-
-table Span | nearest: F64 | farthest: F64 {
-  short    | 1.0          | 4.0
-  middle   | 1.5          | 12.0
-  long     | 1.5          | 25.0
-}
-
-table ShadowShare | share: F64 {
-  light           | 0.05
-  usual           | 0.1
-  heavy           | 0.3
-}
-
-table ShadowLight | reflected: F64 {
-  black           | 0.0
-  deep            | 0.01
-  dim             | 0.03
-  gray            | 0.05
-}
-
-// A floor of sand or coral, in any of the waters, with any of the spans and shadows above.
-data Reef {
-  waters: Waters,
-  ground: Ground,
-  span: Span,
-  shade: ShadowShare,
-  shadow_light: ShadowLight,
-  has_perspective: Bool,
-  seed: u32,
-}
-
-fn Reef.scene(self, shaded: Stretch) -> Scene {
-  Scene {
-    ..sand_flat,
-    sea: @waters.sea,
-    floor: @ground.floor,
-    nearest: @span.nearest,
-    farthest: @span.farthest,
-    shadow: @shadow_light.reflected,
-    shadow_share: @shade.share,
-    has_perspective: @has_perspective,
-    seed: @seed,
-    shaded,
-  }
-}
-
-// How far off any fish may be. Coral's random colors don't quite average out at each range. And
-// where it has no shadows, far dark coral fades until it looks just like them, so the shadow rule
-// can't tell.
-table tolerance(ground: Ground, is_partly_bare: Bool, span: Span) -> F64 {
-  :coral | false | _     => 0.08
-  :coral | true  | :long => 0.3
-  :coral | true  | _     => 0.1
-  _      | _     | _     => 0.05
-}
-
-fn Reef.expect_restored(self, scene: Scene, photo: Photo, result: Restored) {
-  expect_floor_restored(photo, result, scene.shadow)
-  expect_school_restored(scene, result, tolerance(@ground, scene.shaded != :everywhere, @span))
-}
-
-fn Span.at(self, tenths: Tenths) -> F64 { @nearest + (@farthest - @nearest) * F64(tenths) / 10.0 }
-
 test "wherever its shadows are, a picture is corrected properly or left alone" (
   reef: Reef,
   a: Tenths,
@@ -502,52 +407,6 @@ test "a picture with shadows at every range is corrected properly" (reef: Reef) 
 test "a floor of sand with no shadows is always left alone" (reef: Reef) {
   scene = Scene { ..reef.scene(:nowhere), floor: :sand(each(0.0, 0.25)) }
   expect_left_alone(scene.photograph(), :too_few_shadows)
-}
-
-// A small floor of sand, whose own colors hardly sway the fit, for a test to place where it likes.
-data SandFloor { waters: Waters, shadow_light: ShadowLight, seed: u32 }
-
-fn SandFloor.scene(self, nearest: F64, farthest: F64) -> Scene {
-  Scene {
-    ..sand_flat,
-    sea: @waters.sea,
-    shadow: @shadow_light.reflected,
-    seed: @seed,
-    size: 24_000,
-    nearest,
-    farthest,
-  }
-}
-
-// The distances that a map might give to open water.
-table OpenWaterMapping | distance: F64 | scatter: F64 {
-  near_clamp           | 200.0         | 0.0
-  far_clamp            | 65_535.0      | 0.0
-  scattered            | 200.0         | 1800.0
-}
-
-// How much open water's brightness varies, in fortieths of the veil's. That's up to a half.
-type Unevenness = Int where 0 <= it <= 20
-
-// Open water, of which up to a tenth is a diver. It's lit around the veil's brightness, or above
-// it.
-data OpenWater {
-  mapping: OpenWaterMapping,
-  unevenness: Unevenness,
-  is_centered: Bool,
-  diver_percent: Tenths,
-}
-
-fn OpenWater.behind(self, scene: Scene) -> Photo {
-  variation = F64(@unevenness) / 40.0
-  dimmest = if @is_centered { 1.0 - variation / 2.0 } else { 1.0 }
-  scene.open_water(
-    @mapping.distance,
-    @mapping.scatter,
-    dimmest,
-    dimmest + variation,
-    @diver_percent,
-  )
 }
 
 test "a flat wall is left alone, whatever else is in the picture" (
@@ -590,36 +449,6 @@ test "however far behind the reef a fish is, it's right or it's marked, and its 
   expect_school_restored(scene, restored(scene.photograph_with_fish()))
 }
 
-// How large a fish in front is. Of one that's middling, under 100 pixels are left without the
-// strays.
-type FishSize = absent | middling(Tenths) | large
-
-// Sand whose true signal is known, for a test to make as faint as it likes.
-data FaintSand { waters: Waters, weakest: Channel, shade: ShadowShare, fish: FishSize, seed: u32 }
-
-fn FaintSand.scene(self, nearest: F64) -> Scene {
-  Scene {
-    floor: :sand(0.1),
-    sea: @waters.sea.hardest_on(@weakest),
-    shadow_share: @shade.share,
-    seed: @seed,
-    size: 24_000,
-    nearest,
-    farthest: nearest + 6.0,
-  }
-}
-
-// A fish in front is far brighter than the floor, but tells nothing of the water.
-fn FaintSand.photograph(self, scene: Scene) -> Photo {
-  (share_of_distance, size) = match @fish {
-    :absent => (1.0, 0)
-    :middling(tenths) => (0.6, 495 + 9 * tenths)
-    :large => (0.25, 2400)
-  }
-
-  scene.photograph_with_fish().followed_by(scene.fish(share_of_distance * scene.nearest, size))
-}
-
 test "a picture is corrected exactly if its floor is somewhere ten times the noise floor" (
   sand: FaintSand,
   start: Tenths,
@@ -643,13 +472,6 @@ test "a faint reef has too little signal, though a small fish is far in front of
   photo = sand.photograph(scene)
   expect_left_alone(photo, :too_little_signal)
   expect_left_alone(photo.followed_by(scene.fish(2.0, size: 585)), :too_little_signal)
-}
-
-// Returns the scene that begins where its weakest channel is this many times the noise floor.
-fn FaintSand.faded_to(self, times: F64) -> Scene {
-  near = @scene(1.0)
-  fade_rate = near.sea.get(@weakest).fade_rate
-  @scene((near.sand_signal(@weakest, 0.0) / (times * 0.004)).ln() / fade_rate)
 }
 
 test "a channel that's nowhere three times the noise floor is never boosted or called reliable" (
@@ -952,20 +774,6 @@ test "a water may have no veil, or no measured fading" {
   expect applied(garden.fish(4.0), water).outcome == :restored(water)
 }
 
-// Returns 1,000 fish at 4 m, of which the first `count` have this value in one channel.
-fn dimmed_school(count: Size, value: F32, channel: Channel = :green) -> Photo {
-  var photo = garden.fish(4.0, size: 1000)
-  for edit color in photo.pixels[..count] {
-    match channel {
-      :red => color.red = value
-      :green => color.green = value
-      :blue => color.blue = value
-    }
-  }
-
-  photo
-}
-
 test "a picture is left alone if over 3% of it is too dark for the water, in any channel" {
   // At 4 m the limits are 0.0117, 0.0637 and 0.0961.
   (channel, dark, bright) = each(
@@ -1185,7 +993,7 @@ test "a white balance stops at the limit, and the mask says so" {
   // At 4 m, red's fading already calls for a gain of 4.95.
   result = applied(garden.fish(4.0), settings: with_balance(4.0, 2.0, 1.25))
   expect is_near(result.pixels[0], (0.151422 * 10.0, 0.9, 0.1), 0.001)
-  expect result.mask == [picture.red_undercorrected]
+  expect result.mask == [red_undercorrected]
 }
 
 test "a white balance that's divided by its greatest multiplier has nothing held back" {
@@ -1196,8 +1004,7 @@ test "a white balance that's divided by its greatest multiplier has nothing held
 test "a white balance doesn't brighten red that has sunk below the noise floor" {
   result = applied(garden.fish(14.0), settings: with_balance(4.0, 2.0, 1.25))
   expect result.pixels[0].red == applied(garden.fish(14.0)).pixels[0].red
-  expect is_near(result.pixels[0], (0.003, 0.9, 0.1), 0.001)
-    and result.mask == [picture.red_unrecoverable]
+  expect is_near(result.pixels[0], (0.003, 0.9, 0.1), 0.001) and result.mask == [red_unrecoverable]
 }
 
 test "a white balance doesn't brighten red whose fading couldn't be measured" {

@@ -119,6 +119,17 @@ pub data Scene {
   fish_beyond: F64 = 0.0,
 }
 
+// The reef that most tests start from.
+pub const garden = Scene { floor: :garden, size: 60_000, shadow_share: 0.15 }
+
+// Most of its pixels are near, and its shadows aren't quite black.
+pub const sea_floor = Scene { farthest: 20.0, size: 30_000, shadow: 0.02, has_perspective: true }
+
+pub const sand_flat = Scene { floor: :sand(0.1), nearest: 1.5, size: 60_000, shadow: 0.01 }
+pub const bare_sand = Scene { ..sand_flat, shaded: :nowhere }
+pub const shaded_sand = Scene { floor: :sand(0.1), size: 60_000, shadow_share: 0.15 }
+pub const wall = Scene { nearest: 10.0, farthest: 10.8, size: 60_000 }
+
 pub data Photo { pixels: List<Rgb>, distances: List<F32>, truth: List<Rgb> }
 
 fn Photo.empty() -> Photo { Photo { pixels: [], distances: [], truth: [] } }
@@ -171,6 +182,16 @@ pub fn Scene.photograph(self) -> Photo {
   photo
 }
 
+// Only `count` of the pixels have a distance. They're spread evenly, and include the last.
+pub fn sparse_garden(count: Size) -> Photo {
+  var photo = garden.photograph()
+  for i, edit distance in photo.distances {
+    if i * count / garden.size == (i + 1) * count / garden.size { distance = 0.0 }
+  }
+
+  photo
+}
+
 // A fit evens out the floor's own color even if it's wrong, since too much gain can make up for too
 // much veil. So each channel of a fish is brighter than the floor in one species, and darker in
 // one.
@@ -194,6 +215,20 @@ const orange = Color(0.75, 0.45, 0.08)
 pub fn Scene.fish(self, distance: F64, size: Size = 1, color: Color = orange) -> Photo {
   var photo = Photo.empty()
   for _ in 0..size { photo.add(@seen(color, distance), distance, color) }
+  photo
+}
+
+// Returns 1,000 fish at 4 m, of which the first `count` have this value in one channel.
+pub fn dimmed_school(count: Size, value: F32, channel: Channel = :green) -> Photo {
+  var photo = garden.fish(4.0, size: 1000)
+  for edit color in photo.pixels[..count] {
+    match channel {
+      :red => color.red = value
+      :green => color.green = value
+      :blue => color.blue = value
+    }
+  }
+
   photo
 }
 
