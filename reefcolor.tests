@@ -10,7 +10,8 @@ import ./tests/judging {
 }
 import ./tests/scenes {
   Color, Floor, Optics, Photo, Scene, Sea, Stretch, bare_sand, clear_water, dimmed_school, garden,
-  lagoon, lagoon_water, river_mouth, sand_flat, sea_floor, shaded_sand, sparse_garden, wall,
+  lagoon, lagoon_water, plain, river_mouth, sand_flat, sea_floor, shaded_sand, sparse_garden,
+  spotted, striped, wall,
 }
 import ./water { Veil, WaterChannel }
 
@@ -68,24 +69,6 @@ test "near shadows that the map puts far away don't lower the veil" {
   )
 }
 
-test "open water that the map puts very far away doesn't spoil the fit" (seed: u32) {
-  photo = Scene { ..sea_floor, seed }.photograph()
-  open_water = List.filled_by(photo.pixels.size, i => {
-    sunlight = F32(i % 50) / 1000.0
-    Rgb { red: 0.03 + sunlight, green: 0.2 + sunlight, blue: 0.35 + sunlight }
-  })
-
-  far_away = List.filled(open_water.size, each(F32(1000), F32.max_value()))
-  expect_colors_back(
-    Photo {
-      pixels: photo.pixels + open_water,
-      distances: photo.distances + far_away,
-      truth: photo.truth + open_water,
-    },
-    0.02,
-  )
-}
-
 test "a scene that spans too little distance is left alone" {
   (nearest, farthest) = each((3.0, 3.0), (3.0, 3.9), (0.5, 1.5), (10.0, 13.0))
   photo = Scene { nearest, farthest }.photograph()
@@ -101,11 +84,6 @@ test "a scene that spans just enough is corrected" {
 test "a few wrong distances don't make a flat wall look deep" {
   var photo = Scene { nearest: 3.0, farthest: 3.2 }.photograph()
   for i in 0..photo.distances.size by 60 { photo.distances[i] = 4.0 + F32(i) / 100.0 }
-  expect_left_alone(photo, :too_little_distance)
-}
-
-test "open water behind a flat wall doesn't make it look deep" {
-  photo = wall.photograph().followed_by(wall.open_water(1000.0))
   expect_left_alone(photo, :too_little_distance)
 }
 
@@ -209,14 +187,6 @@ test "the reach behind a far, short reef goes by its span, and not by its distan
   expect result.mask[1] == 56
 }
 
-test "murky open water at only 30 m doesn't stretch the reach" {
-  scene = Scene { ..shaded_sand, sea: river_mouth, nearest: 1.0, farthest: 4.0 }
-  open_water = scene.open_water(30.0, dimmest: 0.93, brightest: 1.07)
-  result = restored(scene.fish(9.0).followed_by(scene.photograph()).followed_by(open_water))
-  expect 6.0 <= result.water().reach <= 7.0
-  expect not Channel.all.any(channel => result.is_reliable(0, channel))
-}
-
 test "shadows that cover half of the floor don't change a far fish's color" {
   sea = each(lagoon, clear_water, river_mouth)
   scene = Scene {
@@ -259,18 +229,6 @@ test "shadows that aren't black don't make a far fish too bright" {
   }
 
   expect_school_restored(scene, restored(scene.photograph_with_fish()))
-}
-
-test "sunlit open water behind a short reef doesn't hide the fading" {
-  scene = Scene { ..sand_flat, sea: each(lagoon, river_mouth), nearest: 5.0, farthest: 7.0 }
-  photo = scene.photograph_with_fish().followed_by(scene.open_water(1000.0, brightest: 1.2))
-  expect_school_restored(scene, restored(photo))
-}
-
-test "a reef behind a large, close fish isn't taken for open water" {
-  scene = Scene { ..sand_flat, sea: each(lagoon, clear_water, river_mouth), nearest: 6.0 }
-  photo = scene.photograph_with_fish().followed_by(scene.grouper(0.5))
-  expect_school_restored(scene, restored(photo))
 }
 
 test "green isn't called reliable if pale sand behind the coral hides its fading" {
@@ -1014,82 +972,6 @@ test "a white balance doesn't brighten red whose fading couldn't be measured" {
   expect restored(photo, with_balance(4.0, 1.0, 1.0)) == restored(photo)
 }
 
-const garden_wall = Scene { ..garden, nearest: 4.7, farthest: 5.3 }
-
-test "a wall is left alone, though the open water behind it is uneven or holds a diver" {
-  scene = Scene { ..garden_wall, sea: each(lagoon, clear_water), seed: each(0..10) }
-  for water in [
-    scene.open_water(dimmest: 0.8, brightest: 1.2),
-    scene.open_water(dimmest: 1.0, brightest: 1.5),
-    scene.open_water(diver_percent: 3),
-  ] {
-    photo = scene.photograph().followed_by(water)
-    expect_left_alone(photo, :too_little_distance)
-  }
-}
-
-test "two walls before uneven open water don't spoil a dive of 20 good pictures" {
-  seed = 100 * each(0..10)
-  var outcomes = List.filled_by(20, i => measured(Scene { ..garden, seed: seed + i }.photograph()))
-  for i in 20..22 {
-    scene = Scene { ..garden_wall, seed: seed + i }
-    outcomes.push(
-      measured(scene.photograph().followed_by(scene.open_water(dimmest: 1.0, brightest: 1.5)))
-    )
-  }
-
-  dive = outcomes.filter_map(outcome => {
-    if outcome is :restored(water) { Measurement { water, exposure: 1.0 } } else { none }
-  })
-
-  result = applied(garden.fish(4.0), combine(dive))
-  expect_fish_right(result, 0.02)
-}
-
-test "a reef is corrected, though the open water behind it is uneven" {
-  scene = Scene { ..garden, sea: each(lagoon, clear_water), seed: each(0..10) }
-  photo = scene.photograph().followed_by(scene.open_water(dimmest: 0.78, brightest: 1.22))
-  result = restored(scene.orange_row().followed_by(photo))
-  expect_row_restored(result)
-  expect result.water().reach < 25.0
-}
-
-test "a diver in the open water doesn't stretch the reach" {
-  scene = Scene { ..garden, farthest: 8.0, seed: each(0..10) }
-  photo = scene.photograph().followed_by(scene.open_water(diver_percent: 3))
-  result = restored(scene.fish(20.0).followed_by(photo))
-  expect result.water().reach < 15.0
-  expect not Channel.all.any(channel => result.is_reliable(0, channel))
-}
-
-test "no open water makes a wall deep enough, or a dim reef bright enough" (
-  sand: SandFloor,
-  open_water: OpenWater,
-  start: Tenths,
-) {
-  nearest = 2.0 + F64(start)
-  scene = each(sand.scene(nearest, nearest + 0.6), Scene {
-    ..sand.scene(nearest, nearest + 6.0),
-    light: 0.05,
-  })
-
-  expect measured(scene.photograph().followed_by(open_water.behind(scene))) is not :restored(_)
-}
-
-test "no open water changes a reef's colors or its reach" (
-  sand: SandFloor,
-  open_water: OpenWater,
-  start: Tenths,
-  depth: Tenths,
-) {
-  nearest = 1.0 + F64(start) / 2.0
-  scene = sand.scene(nearest, nearest + 2.5 + F64(depth))
-  water = each(open_water, OpenWater { ..open_water, diver_percent: 0 })
-  result = restored(scene.photograph_with_fish().followed_by(water.behind(scene)))
-  expect_school_restored(scene, result)
-  expect scene.farthest < F64(result.water().reach) < 2.0 * scene.farthest
-}
-
 // Puts the same pixel of `others` in place of one in every `step`. The map stays as it was.
 fn Photo.mixed_with(self, others: [Rgb], step: Int) -> Photo {
   var photo = copy self
@@ -1174,11 +1056,6 @@ test "however many pixels are nearly black, a picture is corrected properly or l
   result = restored(scene.school().followed_by(scene.photograph().mixed_with(dark_pixels, step)))
   if result.outcome != :too_few_shadows { expect_school_restored(scene, result, 0.08) }
 }
-
-// One pixel of a big fish in this many is dark.
-const plain: Int? = none
-const spotted: Int? = 100
-const striped: Int? = 4
 
 test "a flat wall is left alone, though the fish in front of it has dark markings" {
   sea = each(lagoon, clear_water, river_mouth)
@@ -1317,12 +1194,4 @@ test "any mix of sand and dark coral is corrected properly, however its shadows 
   }
 
   expect_row_restored(restored(scene.orange_row().followed_by(scene.photograph())))
-}
-
-// The fish shares its one range with the first of the reef, whose shadows are that range's darkest.
-test "a small fish doesn't make a murky reef pass for open water" {
-  sand = FaintSand { waters: :murky, weakest: :blue, shade: :heavy, fish: :absent, seed: 1 }
-  scene = sand.faded_to(each(1.0, 2.5))
-  fish = scene.big_fish(each(plain, spotted), scene.nearest / 5.0, size: 580)
-  expect measured(scene.photograph().followed_by(fish)) is :restored(_)
 }

@@ -239,6 +239,11 @@ pub fn Scene.orange_row(self) -> Photo {
   photo
 }
 
+// One pixel of a big fish in this many is dark.
+pub const plain: Int? = none
+pub const spotted: Int? = 100
+pub const striped: Int? = 4
+
 // An orange fish with no noise, which is a tenth as deep as it's far. If `dark_step` is given, one
 // pixel in that many is an eye, a spot or a stripe, which reflects 0.01.
 pub fn Scene.big_fish(self, dark_step: Int?, distance: F64 = 2.0, size: Size = 6000) -> Photo {
