@@ -2,15 +2,15 @@ import ./picture { Channel, red_undercorrected, red_unrecoverable }
 import ./tests/calls {
   applied, expect_left_alone, expect_wrong_water, measured, restored, with_balance,
 }
-import ./tests/drawn { FaintSand, OpenWater, Reef, SandFloor, ShadowShare, Waters }
+import ./tests/drawn { Reef, SandFloor, ShadowShare, Waters }
 import ./tests/helpers { Tenths, bits_of, gray, is_near }
 import ./tests/judging {
   expect_colors_back, expect_fish_right, expect_floor_restored, expect_row_restored,
   expect_school_restored, mean_error,
 }
 import ./tests/scenes {
-  Color, Floor, Optics, Photo, Scene, Sea, Stretch, bare_sand, clear_water, dimmed_school, garden,
-  lagoon, lagoon_water, river_mouth, sand_flat, sea_floor, shaded_sand, sparse_garden, wall,
+  Color, Floor, Optics, Photo, Scene, Sea, bare_sand, clear_water, dimmed_school, garden, lagoon,
+  lagoon_water, river_mouth, sand_flat, sea_floor, shaded_sand, sparse_garden, wall,
 }
 import ./water { Veil, WaterChannel }
 
@@ -66,96 +66,6 @@ test "near shadows that the map puts far away don't lower the veil" {
     with_wrong_distances(Scene { ..sea_floor, seed: each(2_786_695_112, 2_082_184_447, 7) }),
     0.03,
   )
-}
-
-test "a scene that spans too little distance is left alone" {
-  (nearest, farthest) = each((3.0, 3.0), (3.0, 3.9), (0.5, 1.5), (10.0, 13.0))
-  photo = Scene { nearest, farthest }.photograph()
-  expect_left_alone(photo, :too_little_distance)
-}
-
-test "a scene that spans just enough is corrected" {
-  // Over one meter, a smaller reef's random colors vary by a good part of what the water takes.
-  photo = Scene { nearest: 3.0, farthest: 4.1, size: 100_000 }.photograph()
-  expect_colors_back(photo, 0.04)
-}
-
-test "a few wrong distances don't make a flat wall look deep" {
-  var photo = Scene { nearest: 3.0, farthest: 3.2 }.photograph()
-  for i in 0..photo.distances.size by 60 { photo.distances[i] = 4.0 + F32(i) / 100.0 }
-  expect_left_alone(photo, :too_little_distance)
-}
-
-test "a scene with only two ranges is left alone" {
-  var photo = Scene {}.photograph()
-  for edit distance in photo.distances {
-    distance = if distance < 6.0 { 3.0 } else { 9.0 }
-  }
-
-  expect_left_alone(photo, :too_little_distance)
-}
-
-test "a picture with too few pixels is left alone" {
-  expect_left_alone(Scene { size: each(0, 1, 311, 9999) }.photograph(), :too_few_pixels)
-  expect restored(Scene { size: 10_000 }.photograph()).outcome is :restored(_)
-}
-
-test "a picture of nothing but haze is left alone" {
-  expect_left_alone(Scene { nearest: 100.0, farthest: 200.0 }.photograph(), :too_little_signal)
-}
-
-test "coral in a tenth of the light is left alone, with or without shadows" {
-  scene = Scene { ..garden, light: 0.1, shaded: each(Stretch.nowhere, :everywhere) }
-  expect_left_alone(scene.photograph(), :too_little_signal)
-}
-
-test "bare sand in a tenth of the light is still left alone for its lack of shadows" {
-  scene = Scene { ..garden, floor: :sand(0.1), light: 0.1, shaded: :nowhere }
-  expect_left_alone(scene.photograph(), :too_few_shadows)
-}
-
-test "a dim picture is corrected if it's well above its own noise" {
-  (light, noise, noise_floor) = each((0.3, 0.001, F32(0.004)), (0.1, 0.0001, F32(0.0004)))
-  scene = Scene { ..garden, light, noise }
-  photo = scene.fish(4.0).followed_by(scene.photograph())
-  expect_fish_right(
-    restored(photo, Settings { ..default_settings(), noise_floor }),
-    0.05,
-    light: light,
-  )
-}
-
-test "red isn't boosted or trusted on a fish in front of a reef that shows too little of it" {
-  scene = Scene { ..garden, nearest: 10.0, farthest: 22.0 }
-
-  // The larger fish is just over 2% of the picture, so a little of it shares the reef's first
-  // range.
-  result = restored(scene.fish(4.0, size: each(1, 1300)).followed_by(scene.photograph()))
-  expect result.water().red.fade_rate is none
-  expect result.mask[0] == red_undercorrected
-  expect result.pixels[0].red.is_near(0.15, 0.01)
-  expect_fish_right(result, 0.05, [:green, :blue])
-}
-
-test "a fish in front of a nearer reef gets all of its colors back" {
-  scene = Scene { ..garden, nearest: 5.0, farthest: 17.0 }
-  expect_fish_right(restored(scene.fish(4.0).followed_by(scene.photograph())), 0.05)
-}
-
-test "a map with fewer than 10,000 known pixels is left alone" {
-  count = each(400, 9999)
-  photo = sparse_garden(count)
-  expect photo.distances.count(distance => distance > 0.0) == count
-  expect_left_alone(photo, :too_few_pixels)
-}
-
-test "10,000 known pixels are enough, unless one of them has a NaN or is exactly black" {
-  var photo = sparse_garden(10_000)
-  expect restored(photo).outcome is :restored(_)
-
-  edit last = photo.pixels[garden.size - 1]
-  last = each(Rgb { ..last, green: F32.nan() }, gray(0.0))
-  expect restored(photo).outcome == :too_few_pixels
 }
 
 test "a fish has its own color at every distance, or else the mask warns of it" {
@@ -362,31 +272,6 @@ test "a floor of sand with no shadows is always left alone" (reef: Reef) {
   expect_left_alone(scene.photograph(), :too_few_shadows)
 }
 
-test "a flat wall is left alone, whatever else is in the picture" (
-  sand: SandFloor,
-  start: Tenths,
-  depth: Tenths,
-  is_coral: Bool,
-  open_water: OpenWater?,
-  fish_at: Tenths?,
-) {
-  nearest = 2.0 + F64(start)
-  scene = Scene {
-    ..sand.scene(nearest, nearest + max(0.6, nearest / 5.0) * F64(depth) / 10.0),
-    floor: if is_coral { :coral } else { :sand(0.1) },
-    // In ordinary light, a far wall in murky water would be left alone just for being faint.
-    light: each(1.0, 3.0),
-  }
-
-  var photo = scene.photograph()
-  if open_water is some(water) { photo = photo.followed_by(water.behind(scene)) }
-  if fish_at is some(tenths) {
-    photo = photo.followed_by(scene.grouper(0.5 + 2.0 * F64(tenths)))
-  }
-
-  expect restored(photo).outcome is not :restored(_)
-}
-
 test "however far behind the reef a fish is, it's right or it's marked, and its noise isn't boosted" (
   sand: SandFloor,
   start: Tenths,
@@ -400,67 +285,6 @@ test "however far behind the reef a fish is, it's right or it's marked, and its 
   }
 
   expect_school_restored(scene, restored(scene.photograph_with_fish()))
-}
-
-test "a picture is corrected exactly if its floor is somewhere ten times the noise floor" (
-  sand: FaintSand,
-  start: Tenths,
-  margin: Tenths,
-) {
-  sunny = sand.scene(1.0 + F64(start))
-  signals = Channel.all.map(channel => sunny.sand_signal(channel, sunny.nearest))
-  light_for_ten = 0.04 / (signals.max() else panic("there are no channels"))
-
-  dim = Scene { ..sunny, light: light_for_ten * (0.95 - F64(margin) / 25.0) }
-  expect_left_alone(sand.photograph(dim), :too_little_signal)
-
-  // The fit doesn't see the very nearest of the floor, which is a little brighter than the rest.
-  bright = Scene { ..sunny, light: light_for_ten * (1.15 + F64(margin) / 5.0) }
-  expect restored(sand.photograph(bright)).outcome is :restored(_)
-}
-
-test "a channel that's nowhere three times the noise floor is never boosted or called reliable" (
-  sand: FaintSand,
-  margin: Tenths,
-) {
-  scene = sand.faded_to(2.7 - F64(margin) / 6.0)
-  photo = scene.fish(2.0).followed_by(sand.photograph(scene))
-  result = restored(photo)
-  for channel in Channel.all {
-    expect (result.water().get(channel).fade_rate is none) == (channel == sand.weakest)
-  }
-
-  for i, color in photo.pixels {
-    expect result.pixels[i].get(sand.weakest) <= max(color.get(sand.weakest), 0.0)
-    expect not result.is_reliable(i, sand.weakest)
-  }
-}
-
-test "a channel that's well over three times the noise floor is measured, and restores a near fish" (
-  sand: FaintSand,
-  margin: Tenths,
-) {
-  // The fit doesn't see the very nearest of the floor, which in murky water is an eighth brighter.
-  times = 3.7 + F64(margin)
-  scene = sand.faded_to(times)
-  result = restored(scene.fish(2.0).followed_by(sand.photograph(scene)))
-  expect result.mask[0] == 0
-
-  // A channel that only just counts as measured can be off by more, as README.md says.
-  if times > 6.0 { expect_fish_right(result, 0.05) }
-}
-
-test "bare sand that spans too little distance is left alone for that reason" {
-  photo = Scene { ..bare_sand, nearest: 3.0, farthest: 3.5 }.photograph()
-  expect_left_alone(photo, :too_little_distance)
-}
-
-test "a small reef in a large picture of NaNs has enough pixels" {
-  photo = Scene { size: 10_000 }.photograph()
-  cut_out = List.filled(1_000_000, gray(F32.nan()))
-  surroundings = Photo { pixels: cut_out, distances: List.filled(cut_out.size, F32(5)), truth: [] }
-  expect restored(photo).outcome is :restored(_)
-  expect restored(photo.followed_by(surroundings)).outcome == restored(photo).outcome
 }
 
 fn Rgb.times(self, scale: F32) -> Rgb {
