@@ -1,12 +1,12 @@
 import ./picture { Channel, red_undercorrected, red_unrecoverable }
 import ./tests/calls { applied, expect_wrong_water, measured, restored, with_balance }
-import ./tests/helpers { bits_of, gray, is_near }
+import ./tests/helpers { is_near }
 import ./tests/judging { expect_fish_right }
 import ./tests/scenes {
   Color, Optics, Photo, Scene, Sea, bare_sand, dimmed_school, garden, lagoon, lagoon_water,
   river_mouth, sea_floor, sparse_garden, wall,
 }
-import ./water { Veil, WaterChannel }
+import ./tests/waters { bad_exposures, bad_waters, lagoon_with }
 
 fn Rgb.times(self, scale: F32) -> Rgb {
   Rgb { red: @red * scale, green: @green * scale, blue: @blue * scale }
@@ -104,164 +104,6 @@ test "measuring a picture gives the water or the reason that restoring it does" 
 
   scene = each(garden, bare_sand, wall, Scene { ..garden, light: 0.1 }, Scene { size: 400 })
   expect measured(scene.photograph()) == restored(scene.photograph()).outcome
-}
-
-test "applying a picture's own water gives what restoring it does, bit for bit" {
-  settings = each(default_settings(), Settings {
-    ..default_settings(),
-    noise_floor: 0.006,
-    max_gain: 4.0,
-    min_span: 2.0,
-  })
-
-  photo = garden.photograph()
-  :restored(water) = measured(photo, settings) else panic("it has no water")
-  (result, expected) = (applied(photo, water, settings: settings), restored(photo, settings))
-  expect result.outcome == expected.outcome and result.mask == expected.mask
-  expect result.pixels.map(color => bits_of(color)) == expected.pixels.map(color => bits_of(color))
-}
-
-test "a given water corrects and marks just four pixels" {
-  var photo = garden.fish(4.0).followed_by(garden.fish(14.0)).followed_by(garden.fish(25.0))
-  photo = photo.followed_by(Photo { ..garden.fish(4.0), distances: [0.0] })
-  result = applied(photo)
-  expect result.mask == [0, 1, 49, 192]
-  expect is_near(result.pixels[0], (0.75, 0.45, 0.08), 0.001)
-  expect is_near(result.pixels[1], (0.003, 0.45, 0.08), 0.001)
-  expect result.pixels[3] == photo.pixels[3]
-}
-
-test "with a limit of exactly 1, a fish only loses its veil" {
-  result = applied(garden.fish(4.0), settings: Settings { ..default_settings(), max_gain: 1.0 })
-  expect is_near(result.pixels[0], (0.151, 0.302, 0.06), 0.001) and result.mask == [56]
-}
-
-test "a corrected picture stays on the scale of its own exposure" {
-  result = applied(Scene { light: 2.0 }.fish(4.0), exposure: 2.0)
-  expect is_near(result.pixels[0], (1.5, 0.9, 0.16), 0.001) and result.mask == [0]
-  expect result.water().green
-    == WaterChannel { ..lagoon_water.green, veil: Veil { level: 0.4, rate: 0.15 } }
-}
-
-test "an empty picture counts as corrected by a given water" {
-  expect applied(garden.fish(4.0, size: 0)).outcome == :restored(lagoon_water)
-}
-
-fn Water.with_channel(self, channel: Channel, changed: WaterChannel) -> Water {
-  match channel {
-    :red => Water { ..self, red: changed }
-    :green => Water { ..self, green: changed }
-    :blue => Water { ..self, blue: changed }
-  }
-}
-
-fn lagoon_with(
-  channel: Channel,
-  level: F32 = 0.2,
-  rate: F32 = 0.15,
-  fade_rate: F32? = 0.1,
-) -> Water {
-  lagoon_water.with_channel(channel, WaterChannel { veil: Veil { level, rate }, fade_rate })
-}
-
-// Returns the lagoon with each of its numbers spoiled in each way.
-fn bad_waters() -> List<Water> {
-  var waters: List<Water> = [Water { ..lagoon_water, reach: 0.0 }]
-  for bad in [F32(-0.1), F32.nan(), F32.infinity()] {
-    waters.push(Water { ..lagoon_water, reach: bad })
-    for channel in Channel.all {
-      waters.push(lagoon_with(channel, level: bad))
-      waters.push(lagoon_with(channel, rate: bad))
-      waters.push(lagoon_with(channel, fade_rate: bad))
-    }
-  }
-
-  waters + Channel.all.map(channel => lagoon_with(channel, fade_rate: 0.0))
-}
-
-const bad_exposures: List<F32> = [0.0, -1.0, F32.nan(), F32.infinity()]
-
-fn expect_not_applied(water: Water, exposure: F32, problem: BadInput) {
-  photo = garden.fish(4.0, size: 3)
-  var pixels = copy photo.pixels, mask = List.filled(3, u8(0xff))
-  expect apply(
-    edit pixels,
-    photo.distances,
-    edit mask,
-    default_settings(),
-    water,
-    exposure,
-  ) fails found and found == problem
-  expect pixels == photo.pixels and mask == [0xff, 0xff, 0xff]
-}
-
-test "a water that makes no sense isn't applied, whatever the exposure" {
-  expect_not_applied(each(bad_waters()), each(F32(1), 0.0), :bad_water)
-}
-
-test "a water isn't applied at an exposure that makes no sense, or makes a level overflow" {
-  expect_not_applied(lagoon_water, each(bad_exposures), :bad_exposure)
-  expect_not_applied(lagoon_with(each(Channel.all), level: 4.0), 1e38, :bad_exposure)
-}
-
-test "a water may have no veil, or no measured fading" {
-  water = lagoon_with(each(Channel.all), level: 0.0, rate: 0.0, fade_rate: none)
-  expect applied(garden.fish(4.0), water).outcome == :restored(water)
-}
-
-test "a picture is left alone if over 3% of it is too dark for the water, in any channel" {
-  // At 4 m the limits are 0.0117, 0.0637 and 0.0961.
-  (channel, dark, bright) = each(
-    (Channel.red, F32(0.011), F32(0.012)),
-    (Channel.green, F32(0.06), F32(0.065)),
-    (Channel.blue, F32(0.095), F32(0.097)),
-  )
-
-  expect applied(dimmed_school(30, dark, channel)).outcome is :restored(_)
-  expect_wrong_water(dimmed_school(31, dark, channel))
-  expect applied(dimmed_school(31, bright, channel)).outcome is :restored(_)
-}
-
-test "pixels that are beyond the reach or aren't usable don't make up for dark ones" {
-  fish = garden.fish(4.0, size: 1000)
-  others = each(
-    garden.fish(25.0, size: 1000),
-    Photo { ..fish, distances: List.filled(1000, F32(0)) },
-    Photo { ..fish, pixels: List.filled(1000, gray(0.0)) },
-    dimmed_school(1000, F32.nan()),
-  )
-
-  expect_wrong_water(dimmed_school(31, 0.06).followed_by(others))
-}
-
-test "pixels that are beyond the reach or aren't usable don't count as too dark for the water" {
-  var photo = dimmed_school(31, 0.06)
-  (color, distance) = each(
-    (photo.pixels[0], F32(25)),
-    (photo.pixels[0], F32.infinity()),
-    (gray(0.0), F32(4)),
-    (Rgb { ..photo.pixels[0], red: -F32.infinity() }, F32(4)),
-  )
-
-  for i in 0..31 {
-    photo.pixels[i] = color
-    photo.distances[i] = distance
-  }
-
-  expect applied(photo).outcome is :restored(_)
-}
-
-test "a pixel that's just at the reach can count as too dark for the water" {
-  expect_wrong_water(dimmed_school(31, 0.06), Water { ..lagoon_water, reach: 4.0 })
-}
-
-test "darkness is judged at the picture's exposure, and by the caller's noise floor" {
-  photo = Scene { ..garden, light: 0.5 }.photograph()
-  expect_wrong_water(photo)
-  expect applied(photo, exposure: 0.5).outcome is :restored(_)
-
-  noisy = Settings { ..default_settings(), noise_floor: 0.01 }
-  expect applied(dimmed_school(31, 0.06), settings: noisy).outcome is :restored(_)
 }
 
 fn green_water(level: F32, fade_rate: F32?, reach: F32, exposure: F32 = 1.0) -> Measurement {
