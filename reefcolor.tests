@@ -1,30 +1,9 @@
+// Tests the settings and the refusals, which the calls share. tests/ has a file for each other
+// rule.
+
 import ./tests/calls { measured, restored, with_balance }
 import ./tests/scenes {
   Photo, Scene, bare_sand, garden, lagoon_water, river_mouth, sea_floor, wall,
-}
-
-fn Rgb.times(self, scale: F32) -> Rgb {
-  Rgb { red: @red * scale, green: @green * scale, blue: @blue * scale }
-}
-
-// The proofs follow the settings only through the correction, so this follows them through the fit.
-// Scaling by a power of two rounds nothing.
-test "the pixels' scale and the unit of distance change nothing, if the settings are in them too" {
-  (scale, unit) = each((F32(65_536), F32(1024)), (F32(1.0 / 256.0), F32(1.0 / 1024.0)))
-  photo = each(sea_floor, Scene { sea: river_mouth, farthest: 25.0 }, bare_sand).photograph()
-  usual = default_settings()
-  result = restored(
-    Photo {
-      ..photo,
-      pixels: photo.pixels.map(color => color.times(scale)),
-      distances: photo.distances.map(distance => distance * unit),
-    },
-    Settings { ..usual, noise_floor: usual.noise_floor * scale, min_span: usual.min_span * unit },
-  )
-
-  unscaled = restored(photo)
-  expect result.mask == unscaled.mask
-  expect result.pixels == unscaled.pixels.map(color => color.times(scale))
 }
 
 // README.md gives these.
@@ -71,6 +50,14 @@ test "a setting that's out of range is refused" {
   expect_refused(12_000, 12_000, Settings { ..good, min_span: bad }, :bad_min_span)
 }
 
+test "a bad multiplier is refused, after the sizes and the other settings" {
+  bad = each(F32(0), -1.0, F32.nan(), F32.infinity())
+  settings =
+    each(with_balance(bad, 1.0, 1.0), with_balance(1.0, bad, 1.0), with_balance(1.0, 1.0, bad))
+  expect_refused(12_000, 12_000, settings, :bad_white_balance)
+  expect_refused(12_000, 12_000, Settings { ..settings, min_span: 0.0 }, :bad_min_span)
+}
+
 test "of several mistakes, the sizes are refused first, and then each setting in its order" {
   good = default_settings()
   var settings = Settings {
@@ -93,18 +80,34 @@ test "of several mistakes, the sizes are refused first, and then each setting in
   expect_refused(12_000, 12_000, settings, :bad_white_balance)
 }
 
+fn Rgb.times(self, scale: F32) -> Rgb {
+  Rgb { red: @red * scale, green: @green * scale, blue: @blue * scale }
+}
+
+// The proofs follow the settings only through the correction, so this follows them through the fit.
+// Scaling by a power of two rounds nothing.
+test "the pixels' scale and the unit of distance change nothing, if the settings are in them too" {
+  (scale, unit) = each((F32(65_536), F32(1024)), (F32(1.0 / 256.0), F32(1.0 / 1024.0)))
+  photo = each(sea_floor, Scene { sea: river_mouth, farthest: 25.0 }, bare_sand).photograph()
+  usual = default_settings()
+  result = restored(
+    Photo {
+      ..photo,
+      pixels: photo.pixels.map(color => color.times(scale)),
+      distances: photo.distances.map(distance => distance * unit),
+    },
+    Settings { ..usual, noise_floor: usual.noise_floor * scale, min_span: usual.min_span * unit },
+  )
+
+  unscaled = restored(photo)
+  expect result.mask == unscaled.mask
+  expect result.pixels == unscaled.pixels.map(color => color.times(scale))
+}
+
 test "measuring a picture gives the water or the reason that restoring it does" {
   expect measured(garden.photograph()) is :restored(_)
   expect measured(bare_sand.photograph()) == :too_few_shadows
 
   scene = each(garden, bare_sand, wall, Scene { ..garden, light: 0.1 }, Scene { size: 400 })
   expect measured(scene.photograph()) == restored(scene.photograph()).outcome
-}
-
-test "a bad multiplier is refused, after the sizes and the other settings" {
-  bad = each(F32(0), -1.0, F32.nan(), F32.infinity())
-  settings =
-    each(with_balance(bad, 1.0, 1.0), with_balance(1.0, bad, 1.0), with_balance(1.0, 1.0, bad))
-  expect_refused(12_000, 12_000, settings, :bad_white_balance)
-  expect_refused(12_000, 12_000, Settings { ..settings, min_span: 0.0 }, :bad_min_span)
 }

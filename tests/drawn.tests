@@ -2,7 +2,7 @@
 
 import ../picture { Channel }
 import ./calls { Restored }
-import ./helpers { Tenths, gray }
+import ./helpers { Tenths }
 import ./judging { expect_floor_restored, expect_school_restored }
 import ./scenes { Floor, Photo, Scene, Sea, Stretch, clear_water, lagoon, river_mouth, sand_flat }
 
@@ -149,7 +149,7 @@ pub table OpenWaterMapping | distance: F64 | scatter: F64 {
 }
 
 // How much open water's brightness varies, in fortieths of the veil's. That's up to a half.
-pub type Unevenness = Int where 0 <= it <= 20
+type Unevenness = Int where 0 <= it <= 20
 
 // Open water, of which up to a tenth is a diver. It's lit around the veil's brightness, or above
 // it.

@@ -25,7 +25,7 @@ test "a wall is left alone, though the open water behind it is uneven or holds a
   scene = Scene { ..garden_wall, sea: each(lagoon, clear_water), seed: each(0..10) }
   for water in [
     scene.open_water(dimmest: 0.8, brightest: 1.2),
-    scene.open_water(dimmest: 1.0, brightest: 1.5),
+    scene.open_water(brightest: 1.5),
     scene.open_water(diver_percent: 3),
   ] {
     photo = scene.photograph().followed_by(water)
@@ -38,9 +38,7 @@ test "two walls before uneven open water don't spoil a dive of 20 good pictures"
   var outcomes = List.filled_by(20, i => measured(Scene { ..garden, seed: seed + i }.photograph()))
   for i in 20..22 {
     scene = Scene { ..garden_wall, seed: seed + i }
-    outcomes.push(
-      measured(scene.photograph().followed_by(scene.open_water(dimmest: 1.0, brightest: 1.5)))
-    )
+    outcomes.push(measured(scene.photograph().followed_by(scene.open_water(brightest: 1.5))))
   }
 
   dive = outcomes.filter_map(outcome => {

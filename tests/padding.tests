@@ -121,10 +121,7 @@ test "however many pixels are nearly black, a picture is corrected properly or l
 ) {
   scene = reef.scene(:everywhere)
   dark_pixels = match kind {
-    :border(tenths) => {
-      value = F32(tenths) / 1000.0
-      List.filled(scene.size, gray(value))
-    }
+    :border(tenths) => List.filled(scene.size, gray(F32(tenths) / 1000.0))
     :surface(tenths) => scene.surface(0.0, F64(tenths) / 20.0, scene.size)
   }
 
