@@ -1,19 +1,6 @@
 #!/bin/sh
 # Tests the dive's caller. Its argument is the folder that has it, restore_photo and make_sample.
-set -eu
-
-PATH=$(cd "$1" && pwd):$PATH
-work=$(mktemp -d)
-trap 'rm -r "$work"' EXIT
-mkdir "$work/dive"
-cd "$work/dive"
-
-expect_equal() {
-  if [ "$1" != "$2" ]; then
-    echo "expected '$2', but got '$1'" >&2
-    exit 1
-  fi
-}
+. "$(dirname "$0")/test_helpers.sh"
 
 line() { printf '%s\t%s\t%s\t%s\t%s\n' "$@"; }
 
@@ -22,32 +9,23 @@ sample() { line "$1.pfm" "$1_map.pfm" "${2:-1}" "out/$1.pfm" "out/$1.pgm"; }
 
 reefs() { for name in a b c; do sample $name "${1:-1}"; done; }
 
-snapshot() { find . -type f -exec cksum {} + | sort; }
-
-# Takes the list from its input. No file may be added or changed.
+# Takes the list from its input.
 expect_refused() {
   cat >list
-  before=$(snapshot)
-  status=0
-  restore_dive list >../report 2>../errors || status=$?
-  expect_equal "$status $(cat ../errors)" "1 restore_dive: $1"
-  expect_equal "$(snapshot)" "$before"
+  expect_failure 1 "restore_dive: $1" restore_dive list
 }
-
-# The mask follows a header of 15 bytes.
-mark_at() { od -An -tu1 -j $((15 + $3 * 900 + $2)) -N1 "$1" | tr -d ' '; }
 
 mkdir out
 for name in a b c; do make_sample $name.pfm ${name}_map.pfm; done
 make_sample sand.pfm sand_map.pfm --bare-sand
 
 { reefs; sample sand; } >list
-restore_dive list >../report
-expect_equal "$(cat ../report)" "a.pfm: measured
+restore_dive list >"$report"
+expect_equal "$(cat "$report")" "a.pfm: measured
 b.pfm: measured
 c.pfm: measured
 sand.pfm: not measured: too few shadows to tell the veil from the sea floor
-$(restore_photo a.pfm a_map.pfm ../alone.pfm ../alone.pgm)
+$(restore_photo a.pfm a_map.pfm alone.pfm alone.pgm)
 reach: 24.2
 a.pfm: corrected
 b.pfm: corrected
@@ -55,35 +33,32 @@ c.pfm: corrected
 sand.pfm: corrected"
 expect_equal "$(echo out/*)" "out/a.pfm out/a.pgm out/b.pfm out/b.pgm out/c.pfm out/c.pgm out/sand.pfm out/sand.pgm"
 
-# The reefs are alike, so the dive's water is that of each. The sand has open water at the top, and a near fish.
-cmp ../alone.pfm out/a.pfm
-cmp ../alone.pgm out/c.pgm
-expect_equal "$(mark_at out/sand.pgm 0 0) $(mark_at out/sand.pgm 180 432)" "192 0"
-if cmp -s sand.pfm out/sand.pfm; then
-  echo "the sand wasn't changed" >&2
-  exit 1
-fi
+# The reefs are alike, so the dive's water is that of each.
+cmp alone.pfm out/a.pfm
+cmp alone.pgm out/c.pgm
+expect_equal "$(water_and_fish_marks out/sand.pgm)" "192 0"
+expect_different sand.pfm out/sand.pfm
 
 # Exposures count both ways. The last picture is half as bright as its line says.
 { reefs 2; line a.pfm a_map.pfm 4 out/dark.pfm out/dark.pgm; } >list
-restore_dive list >../report
-expect_equal "$(grep -c '^green: veil 0.099 ' ../report)" 1
-expect_equal "$(tail -n 2 ../report)" "c.pfm: corrected
+restore_dive list >"$report"
+expect_equal "$(grep -c '^green: veil 0.099 ' "$report")" 1
+expect_equal "$(tail -n 2 "$report")" "c.pfm: corrected
 a.pfm: left alone: it's darker than the water allows"
-cmp ../alone.pfm out/a.pfm
+cmp alone.pfm out/a.pfm
 cmp a.pfm out/dark.pfm
-expect_equal "$(mark_at out/dark.pgm 0 0) $(mark_at out/dark.pgm 180 432)" "192 128"
+expect_equal "$(water_and_fish_marks out/dark.pgm)" "192 128"
 
 # A list may have CR LF, empty lines, spaces in its names and no last newline, and may discard outputs.
 rm out/*
 { reefs | sed 's/$/\r/'; printf '\nsand.pfm\tsand_map.pfm\t1\t/dev/null\tout/bare sand.pgm'; } >list
-restore_dive list >../report
-cmp ../alone.pgm out/c.pgm
+restore_dive list >"$report"
+cmp alone.pgm out/c.pgm
 test -f 'out/bare sand.pgm'
 rm out/*
 
 { sample a; sample b; sample sand; } | expect_refused "too few pictures gave a water: 2, and it takes 3"
-expect_equal "$(tail -n 1 ../report)" "sand.pfm: not measured: too few shadows to tell the veil from the sea floor"
+expect_equal "$(tail -n 1 "$report")" "sand.pfm: not measured: too few shadows to tell the veil from the sea floor"
 expect_refused "too few pictures gave a water: 0, and it takes 3" </dev/null
 
 # Each of these has three good reefs, which mustn't be written before the mistake is found.

@@ -1,18 +1,6 @@
 #!/bin/sh
 # Tests both callers' --white-balance. Its argument is the folder that has them and make_sample.
-set -eu
-
-PATH=$(cd "$1" && pwd):$PATH
-work=$(mktemp -d)
-trap 'rm -r "$work"' EXIT
-cd "$work"
-
-expect_equal() {
-  if [ "$1" != "$2" ]; then
-    echo "expected '$2', but got '$1'" >&2
-    exit 1
-  fi
-}
+. "$(dirname "$0")/test_helpers.sh"
 
 # These are the examples of README.md. Each takes its options, and writes to out/.
 photo() { restore_photo "$@" reef1.pfm reef1.map.pfm out/reef1.pfm out/reef1.pgm; }
@@ -59,25 +47,23 @@ done
 
 mkdir out
 
-# Takes the status and the first line of errors that a command has to end with. It may write nothing.
-expect_refused() {
-  expected=$1
-  shift
-  status=0
-  "$@" >report 2>errors || status=$?
-  expect_equal "$status $(head -n 1 errors)" "$expected"
-  expect_equal "$(ls out; cat report)" ""
+# A mistake in the arguments is found before any picture is reported on.
+expect_silent_failure() {
+  expect_failure "$@"
+  expect_equal "$(cat "$report")" ""
 }
 
 complaint="isn't three positive, finite numbers between commas"
 for caller in photo dive; do
   for value in 2,1 2,1,1,1 2,0,1 2,nan,1 red '' 2,,1 2,1, 2,1,1, 2,1,1x '2 1 1' -2,1,1 2,1,inf 1e39,1,1 1,1,1e-50; do
-    expect_refused "1 restore_$caller: the white balance '$value' $complaint" $caller --white-balance "$value"
+    expect_silent_failure 1 "restore_$caller: the white balance '$value' $complaint" $caller --white-balance "$value"
   done
 
-  expect_refused "1 restore_$caller: the white balance '' $complaint" restore_$caller --white-balance
+  expect_silent_failure 1 "restore_$caller: the white balance '' $complaint" restore_$caller --white-balance
 done
 
-expect_refused "2 usage: restore_dive [--white-balance R,G,B] LIST" restore_dive --white-balance 2,1,1
-expect_refused "2 usage: restore_photo [--white-balance R,G,B] PHOTO.pfm DISTANCES.pfm RESTORED.pfm MASK.pgm" \
+expect_silent_failure 2 "usage: restore_dive [--white-balance R,G,B] LIST
+Each line of LIST has PHOTO.pfm, DISTANCES.pfm, EXPOSURE, RESTORED.pfm and MASK.pgm, between tabs." \
+  restore_dive --white-balance 2,1,1
+expect_silent_failure 2 "usage: restore_photo [--white-balance R,G,B] PHOTO.pfm DISTANCES.pfm RESTORED.pfm MASK.pgm" \
   restore_photo reef1.pfm reef1.map.pfm out/reef1.pfm out/reef1.pgm --white-balance 2,1,1
