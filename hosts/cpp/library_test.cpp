@@ -137,8 +137,7 @@ void expect_channel_unharmed(float before, float after, bool is_unrecoverable) {
   EXPECT(after <= std::max(before, 0.0f) * (is_unrecoverable ? 1 : settings.max_gain));
 }
 
-// Distances of every magnitude also give the fit far more ranges than a reef does.
-void random_bits_break_no_rule(const reefcolor_Settings &settings) {
+Photo random_bits() {
   std::mt19937 rng(1);
   const auto any_float = [&] { return from_bits(uint32_t(rng())); };
   const auto positive_float = [&] { return std::abs(any_float()); };
@@ -148,12 +147,21 @@ void random_bits_break_no_rule(const reefcolor_Settings &settings) {
     photo.distances.push_back(any_float());
   }
 
-  // The darkest of them are nearly black at every range.
+  return photo;
+}
+
+// Distances of every magnitude give the fit far more bands than a reef does. The darkest pixels are
+// nearly black in all of them.
+void random_bits_are_left_alone(const reefcolor_Settings &settings) {
+  const Photo photo = random_bits();
   const Restored fitted = restore(photo, settings);
   EXPECT(fitted.ended(reefcolor_Outcome_too_few_shadows) && same_bits(fitted.pixels, photo.pixels));
   std::printf("random bits took %.0f ms\n", fitted.seconds * 1000);
+}
 
-  // Among enough bright pixels, a given water corrects them.
+void a_given_water_harms_no_random_bits(const reefcolor_Settings &settings) {
+  // Among enough bright pixels, they aren't too dark for the water.
+  Photo photo = random_bits();
   photo.pixels.resize(5'000'000, fish_color);
   photo.distances.resize(photo.pixels.size(), 1);
   const Restored out = apply(photo, lagoon, settings);
@@ -277,8 +285,11 @@ void a_full_size_photograph_of_bare_sand_is_left_alone() {
 int main() {
   fish_have_the_same_color_at_every_distance();
   unknown_pixels_keep_every_bit();
-  random_bits_break_no_rule(reefcolor_default_settings());
-  random_bits_break_no_rule(with_balance(3e38f, 4, 1e-44f));
+  for (const reefcolor_Settings &settings : {reefcolor_default_settings(), with_balance(3e38f, 4, 1e-44f)}) {
+    random_bits_are_left_alone(settings);
+    a_given_water_harms_no_random_bits(settings);
+  }
+
   a_flat_scene_is_left_alone();
   a_nearly_black_border_is_not_taken_for_shadows();
   an_empty_picture_is_left_alone();
