@@ -2,7 +2,7 @@
 # Tests both callers' --white-balance. Its argument is the folder that has them and make_sample.
 . "$(dirname "$0")/test_helpers.sh"
 
-# These are the examples of README.md. Each takes its options, and writes to out/.
+# These run the callers as README.md does. Each takes its options, and writes to out/.
 photo() { restore_photo "$@" reef1.pfm reef1.map.pfm out/reef1.pfm out/reef1.pgm; }
 dive() { restore_dive "$@" dive.txt; }
 
