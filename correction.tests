@@ -83,7 +83,7 @@ fn plain_channel(value: F32, distance: F64, water: WaterChannel) -> (F64, u8) {
   (signal * min(needed, allowed), if needed > allowed or distance > reach { 8 } else { 0 })
 }
 
-// The same with a white balance, which multiplies the channel unless rule 2, 3 or 12 forbids it.
+// The same with a white balance, which multiplies the channel unless rule 2, 3 or 4 forbids it.
 fn plain_balanced(value: F32, distance: F64, water: WaterChannel, multiplier: F64) -> (F64, u8) {
   (restored, mark) = plain_channel(value, distance, water)
   if multiplier <= 1.0 { return (restored * multiplier, mark) }
