@@ -38,6 +38,17 @@ test "bare sand that spans too little distance is left alone for that reason" {
   expect_left_alone(photo, :too_little_distance)
 }
 
+test "haze behind a flat wall is too little distance, but bare floor there is too few shadows" {
+  wall = Scene { nearest: 5.0, farthest: 5.8, size: 30_000 }
+  haze = Scene { nearest: 5.8, farthest: 12.0, shadow_share: 1.0 }
+  photo = wall.photograph().followed_by(haze.photograph())
+  expect_left_alone(photo, :too_little_distance)
+
+  // This is too little of the distance to be the reason by itself.
+  bare = Scene { nearest: 4.85, farthest: 4.85, size: 2000, shaded: :nowhere }
+  expect_left_alone(bare.photograph().followed_by(photo), :too_few_shadows)
+}
+
 test "a flat wall is left alone, whatever else is in the picture" (
   sand: SandFloor,
   start: Tenths,
